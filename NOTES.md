@@ -1,0 +1,19 @@
+# Notes
+
+## Open questions about the spec
+- **Does a duplicate inside one pool count as a clash?** Here it does, unless the pool's duplicates
+  were prevented. So two disjoint pools never clash with each other, but each may still clash with
+  itself.
+- **Which risk does a recommended length meet?** Here it's the chance that a future identifier equals
+  another future one or an existing one. Clashes among the existing identifiers are left out, since
+  no length can undo them.
+
+## Rules that must always hold
+1. The true chance of a clash lies between the printed bounds. So do the chance of no clash and the
+   expected number of matching pairs.
+2. Pools that can't produce the same identifier have exactly zero chance of clashing with each other,
+   and pools that can are never treated as separate.
+3. A length is recommended only when its printed upper bound meets the requested risk.
+4. A tiny risk isn't rounded to 0, and a near certainty isn't rounded to a sure thing.
+5. Billions of identifiers take no longer than hundreds.
+6. A description that's mistyped or impossible is refused, and never guessed at.
