@@ -1,0 +1,135 @@
+// Multiword fixed-point arithmetic that never loses track of the true value.
+//
+// A number is known only by two bounds. Each operation rounds the lower one down and the upper one
+// up, so a formula's true value lies within its result however few bits are used.
+import big { Nat, power }
+import ./nat
+
+part fixed_lemmas
+
+// A number that isn't negative, and is from `low` to `high`, in units of 2^-bits.
+pub type Bounds { pub readonly low: Nat, pub readonly high: Nat, pub readonly bits: Size }
+
+// An exact number, for claims.
+pub spec data Fraction { top: Int, bottom: Int }
+
+// Whether top / bottom is within the bounds.
+pub spec fn Bounds.holds(self, top: Int, bottom: Int) -> Bool {
+  bottom > 0 and @low.value() * bottom <= top * power(2, @bits) <= @high.value() * bottom
+}
+
+pub fn exactly(whole: Nat, bits: Size) -> Bounds {
+  claim result.bits == bits and result.holds(whole.value(), 1)
+  claim result.low == result.high
+
+  units = whole.shl(bits)
+  Bounds { low: units, high: units, bits }
+}
+
+pub fn ratio(top: Nat, bottom: Nat, bits: Size) -> Bounds {
+  require not bottom.is_zero()
+  claim result.bits == bits and result.holds(top.value(), bottom.value())
+  claim result.high.value() <= result.low.value() + 1
+
+  exactly(top, bits).over(bottom)
+}
+
+pub fn Bounds.plus(self, other: Bounds) -> Bounds {
+  require other.bits == @bits
+  claim every a: Fraction, b: Fraction {
+    if @holds(a.top, a.bottom) and other.holds(b.top, b.bottom) {
+      result.holds(a.top * b.bottom + b.top * a.bottom, a.bottom * b.bottom)
+    }
+  }
+
+  Bounds { low: @low.add(other.low), high: @high.add(other.high), bits: @bits }
+}
+
+// The true difference mustn't be negative. The bounds may overlap, and then the lower one is 0.
+pub fn Bounds.minus(self, other: Bounds) -> Bounds {
+  require other.bits == @bits, not nat.is_below(@high, other.low)
+  claim every a: Fraction, b: Fraction {
+    if @holds(a.top, a.bottom)
+        and other.holds(b.top, b.bottom)
+        and a.top * b.bottom >= b.top * a.bottom {
+      result.holds(a.top * b.bottom - b.top * a.bottom, a.bottom * b.bottom)
+    }
+  }
+
+  Bounds { low: nat.excess(@low, other.high), high: nat.excess(@high, other.low), bits: @bits }
+}
+
+pub fn Bounds.times(self, other: Bounds) -> Bounds {
+  require other.bits == @bits
+  claim every a: Fraction, b: Fraction {
+    if @holds(a.top, a.bottom) and other.holds(b.top, b.bottom) {
+      result.holds(a.top * b.top, a.bottom * b.bottom)
+    }
+  } by {
+    product_is_held(self, other, result, a, b)
+  }
+
+  Bounds {
+    low: nat.shift_right(@low.mul(other.low), @bits, :down),
+    high: nat.shift_right(@high.mul(other.high), @bits, :up),
+    bits: @bits,
+  }
+}
+
+pub fn Bounds.times_whole(self, factor: Nat) -> Bounds {
+  claim every a: Fraction {
+    if @holds(a.top, a.bottom) { result.holds(a.top * factor.value(), a.bottom) }
+  }
+
+  Bounds { low: @low.mul(factor), high: @high.mul(factor), bits: @bits }
+}
+
+pub fn Bounds.over(self, divisor: Nat) -> Bounds {
+  require not divisor.is_zero()
+  claim every a: Fraction {
+    if @holds(a.top, a.bottom) { result.holds(a.top, a.bottom * divisor.value()) }
+  }
+
+  Bounds {
+    low: nat.divide(@low, divisor, :down),
+    high: nat.divide(@high, divisor, :up),
+    bits: @bits,
+  }
+}
+
+pub fn Bounds.reciprocal(self) -> Bounds {
+  require not @low.is_zero(), not @high.is_zero()
+  claim every a: Fraction {
+    if @holds(a.top, a.bottom) { result.holds(a.bottom, a.top) }
+  } by {
+    reciprocal_is_held(self, result, a)
+  }
+
+  one = nat.of(1).shl(@bits).shl(@bits)
+  Bounds { low: nat.divide(one, @high, :down), high: nat.divide(one, @low, :up), bits: @bits }
+}
+
+// Returns the same number at another precision. Nothing is lost if that's a higher one.
+pub fn Bounds.with_bits(self, bits: Size) -> Bounds {
+  claim result.bits == bits
+  claim every a: Fraction {
+    if @holds(a.top, a.bottom) { result.holds(a.top, a.bottom) }
+  }
+
+  Bounds {
+    low: nat.shift_right(@low.shl(bits), @bits, :down),
+    high: nat.shift_right(@high.shl(bits), @bits, :up),
+    bits,
+  }
+}
+
+// Returns bounds for anything from 0 up to this number, such as the rest of a series.
+pub fn Bounds.or_less(self) -> Bounds {
+  claim every a: Fraction, b: Fraction {
+    if @holds(a.top, a.bottom) and b.bottom > 0 and 0 <= b.top * a.bottom <= a.top * b.bottom {
+      result.holds(b.top, b.bottom)
+    }
+  }
+
+  Bounds { low: Nat.zero(), high: @high, bits: @bits }
+}
