@@ -1,0 +1,97 @@
+// Decimal numbers of ten significant digits, which is how every bound is printed.
+import big { Nat, power }
+import ./fixed { Bounds }
+import ./nat { Direction }
+
+const significant_digits = 10
+
+type Digits = Int where 1_000_000_000 <= it < 10_000_000_000
+
+// A positive figure is digits × 10^exponent. The chance that 10^19 identifiers avoid each other can
+// have an exponent that doesn't fit in an Int.
+pub type Figure = zero | positive(digits: Digits, exponent: i128)
+
+pub const one: Figure = :positive(1_000_000_000, -9)
+
+pub data Range { low: Figure, high: Figure }
+
+// Returns the nearest figure on that side of top / bottom.
+pub fn round(top: Nat, bottom: Nat, direction: Direction) -> Figure {
+  require not bottom.is_zero()
+  claim (result is :zero) == (top.value() == 0)
+  claim result.is_rounded(top.value(), bottom.value(), direction)
+
+  if top.is_zero() { return :zero }
+
+  // Start a little too low, as log10(2) is about 0.30103, and go up until the digits fit.
+  doublings = top.bit_length() - bottom.bit_length() - 1
+  var exponent = i128(doublings) * 30_103 / 100_000 - significant_digits - 1
+  ten = nat.of(10)
+  loop {
+    scaled_top = top.mul(ten.pow(Size(max(-exponent, 0))))
+    scaled_bottom = bottom.mul(ten.pow(Size(max(exponent, 0))))
+    if nat.divide(scaled_top, scaled_bottom, direction).to_u64() is some(digits)
+        and digits < 10_000_000_000 {
+      return :positive(Int(digits), exponent)
+    }
+
+    exponent += 1
+  }
+}
+
+// Whether the figure is on that side of top / bottom, and less than one in its last digit away.
+pub spec fn Figure.is_rounded(self, top: Int, bottom: Int, direction: Direction) -> Bool {
+  :positive(digits, exponent) = self else return top == 0
+  nat.is_rounded(digits, top * power(10, -exponent), bottom * power(10, exponent), direction)
+}
+
+pub fn range_of(bounds: Bounds) -> Range {
+  claim result.low.is_rounded(bounds.low.value(), power(2, bounds.bits), :down)
+  claim result.high.is_rounded(bounds.high.value(), power(2, bounds.bits), :up)
+
+  unit = nat.of(1).shl(bounds.bits)
+  Range { low: round(bounds.low, unit, :down), high: round(bounds.high, unit, :up) }
+}
+
+// Multiplies by 10^places.
+pub fn Figure.shifted(self, places: i128) -> Figure {
+  match self {
+    :zero => :zero
+    :positive(digits, exponent) => :positive(digits, exponent + places)
+  }
+}
+
+pub fn Figure.is_at_most(self, other: Figure) -> Bool {
+  claim result == is_no_larger(self, other)
+
+  :positive(digits, exponent) = self else return true
+  :positive(other_digits, other_exponent) = other else return false
+  (exponent, digits) <= (other_exponent, other_digits)
+}
+
+// Compares the numbers that two figures stand for.
+pub spec fn is_no_larger(a: Figure, b: Figure) -> Bool {
+  :positive(a_digits, a_exponent) = a else return true
+  :positive(b_digits, b_exponent) = b else return false
+  a_digits * power(10, a_exponent - b_exponent) <= b_digits * power(10, b_exponent - a_exponent)
+}
+
+// A figure is written out in full unless it needs a long run of zeros.
+pub Figure is Shown {
+  fn text(self) -> Text {
+    :positive(digits, exponent) = self else return "0"
+    magnitude = exponent + significant_digits - 1
+    if 0 <= magnitude < significant_digits {
+      with_point("{digits}", Int(magnitude) + 1)
+    } else if -4 <= magnitude < 0 {
+      with_point("0".repeat(Int(-magnitude)) + "{digits}", 1)
+    } else {
+      "{with_point("{digits}", 1)}e{magnitude}"
+    }
+  }
+}
+
+fn with_point(digits: Str, whole_digits: Size) -> Text {
+  if whole_digits == digits.size { return digits }
+  "{digits[..whole_digits]}.{digits[whole_digits..]}".without_trailing_zeros()
+}
