@@ -61,6 +61,10 @@ pub fn Figure.shifted(self, places: i128) -> Figure {
   }
 }
 
+pub fn Range.shifted(self, places: i128) -> Range {
+  Range { low: @low.shifted(places), high: @high.shifted(places) }
+}
+
 pub fn Figure.is_at_most(self, other: Figure) -> Bool {
   claim result == is_no_larger(self, other)
 

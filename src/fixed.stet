@@ -45,6 +45,12 @@ pub fn Bounds.plus(self, other: Bounds) -> Bounds {
   Bounds { low: @low.add(other.low), high: @high.add(other.high), bits: @bits }
 }
 
+// Adds numbers whose precisions may differ.
+pub fn Bounds.plus_at_finest(self, other: Bounds) -> Bounds {
+  bits = max(@bits, other.bits)
+  @with_bits(bits).plus(other.with_bits(bits))
+}
+
 // The true difference mustn't be negative. The bounds may overlap, and then the lower one is 0.
 pub fn Bounds.minus(self, other: Bounds) -> Bounds {
   require other.bits == @bits, not nat.is_below(@high, other.low)

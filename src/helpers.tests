@@ -1,4 +1,5 @@
 import big { Nat }
+import ./figure { Figure, Range }
 import ./fixed { Bounds }
 
 // So few bits that a slip of one unit shows, and a float is as good as exact.
@@ -19,4 +20,26 @@ pub fn sure_digits(bounds: Bounds, places: Size) -> Text {
   low = bounds.low.mul(scale).shr(bounds.bits).decimal()
   high = bounds.high.mul(scale).shr(bounds.bits).decimal()
   if low == high { low } else { "from {low} to {high}" }
+}
+
+pub fn shown(range: Range) -> Text { "{range.low} {range.high}" }
+
+// Returns -1, 0 or 1 as the figure is below, at or above top / bottom.
+fn compare(figure: Figure, top: Nat, bottom: Nat) -> Int {
+  :positive(digits, exponent) = figure else return Nat.zero().compare(top)
+  ten = Nat.from_u64(10)
+  scaled = Nat.from_u64(u64(digits)).mul(bottom).mul(ten.pow(Size(max(exponent, 0))))
+  scaled.compare(top.mul(ten.pow(Size(max(-exponent, 0)))))
+}
+
+pub fn holds_exactly(range: Range, top: Nat, bottom: Nat) -> Bool {
+  compare(range.low, top, bottom) <= 0 and compare(range.high, top, bottom) >= 0
+}
+
+// Whether both ends are within a few parts in a billion of top / bottom. For 0, they have to be 0.
+pub fn holds_tightly(range: Range, top: Nat, bottom: Nat) -> Bool {
+  scaled = bottom.mul(Nat.from_u64(1_000_000_000))
+  holds_exactly(range, top, bottom)
+    and compare(range.low, top.mul(Nat.from_u64(999_999_998)), scaled) >= 0
+    and compare(range.high, top.mul(Nat.from_u64(1_000_000_002)), scaled) <= 0
 }
