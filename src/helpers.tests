@@ -1,6 +1,8 @@
 import big { Nat }
+import ./alphabet { Alphabet }
 import ./figure { Figure, Range }
 import ./fixed { Bounds }
+import ./space { Length, Space }
 
 // So few bits that a slip of one unit shows, and a float is as good as exact.
 pub type FewBits = Int where 0 <= it <= 24
@@ -42,4 +44,34 @@ pub fn holds_tightly(range: Range, top: Nat, bottom: Nat) -> Bool {
   holds_exactly(range, top, bottom)
     and compare(range.low, top.mul(Nat.from_u64(999_999_998)), scaled) >= 0
     and compare(range.high, top.mul(Nat.from_u64(1_000_000_002)), scaled) <= 0
+}
+
+pub fn space_of(prefix: Str, alphabet: Str, length: Length) -> Space {
+  Space { prefix, alphabet: Alphabet.read(alphabet) else panic("not an alphabet"), length }
+}
+
+// Spaces that are small enough to list. Between them they're equal, nested, partly overlapping and
+// disjoint, by prefix, by alphabet and by width.
+pub table Tiny | prefix: Str | alphabet: Str | length: Length {
+  ab           | ""          | "[ab]"        | 2
+  abc          | ""          | "[abc]"       | 2
+  bc           | ""          | "[bc]"        | 2
+  cd           | ""          | "[cd]"        | 2
+  a_then_ab    | "a"         | "[ab]"        | 1
+  a_then_abcd  | "a"         | "[a-d]"       | 1
+  b_then_bcd   | "b"         | "[bcd]"       | 1
+  narrow       | ""          | "[abc]"       | 1
+  wide         | "ab"        | "[abc]"       | 1
+  a_then_two   | "a"         | "[ab]"        | 2
+}
+
+pub fn Tiny.space(self) -> Space { space_of(@prefix, @alphabet, @length) }
+
+pub fn every_identifier(space: Space) -> List<Text> {
+  var found: List<Text> = [space.prefix]
+  for _ in 0..space.length {
+    found = found.flat_map(start => space.alphabet.members.map(next => "{start}{Char(next)}"))
+  }
+
+  found
 }

@@ -1,0 +1,33 @@
+fn reread(text: Str) -> Text { Alphabet.read(text).map(found => "{found}") else "refused" }
+
+test reread {
+  "hex"       => "[0-9a-f]"
+  "base64url" => "[0-9A-Z_a-z-]"
+  "[cba9]"    => "[9a-c]"
+  "[-ba]"     => "[ab-]"
+  "[9:;]"     => "[9:;]"
+  "[[]]"      => "[[]]"
+  "HEX"       => "refused"
+  "a-z"       => "refused"
+  "[]"        => "refused"
+  "[a]"       => "refused"
+  "[a-cb]"    => "refused"
+  "[z-a]"     => "refused"
+  "[A-z]"     => "refused"
+  "[a b]"     => "refused"
+  "[aé]"      => "refused"
+}
+
+test "the named alphabets have their usual sizes" {
+  sizes = Named.all.map(named => (Alphabet.read(named.name) else panic("unknown")).members.size)
+  expect sizes == [2, 10, 16, 32, 32, 36, 58, 62, 64]
+}
+
+type Printable = u8 where '!' <= it <= '~'
+
+test "an alphabet reads back from its text" (characters: List<Printable>) {
+  var members: List<u8> = ['a', 'b']
+  for character in characters { members.push_unique(character) }
+  alphabet = Alphabet { members: members.sorted() }
+  expect Alphabet.read("{alphabet}") == alphabet
+}
