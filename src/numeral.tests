@@ -1,0 +1,23 @@
+fn count(text: Str) -> Int? { Count.read(text)?.value }
+
+test count {
+  "0"                     => 0
+  "0.0e99"                => 0
+  "007"                   => 7
+  "4_000_000_000"         => 4_000_000_000
+  "2.5e9"                 => 2_500_000_000
+  "2.5E+9"                => 2_500_000_000
+  "1200e-2"               => 12
+  "9223372036854775807"   => 9_223_372_036_854_775_807
+  "9223372036854775808"   => none
+  "1e19"                  => none
+  "1e9223372036854775807" => none
+  "1.5"                   => none
+  "-1"                    => none
+  "1,000"                 => none
+  "1__0"                  => none
+  "1."                    => none
+  "1e"                    => none
+  "e9"                    => none
+  ""                      => none
+}

@@ -1,0 +1,106 @@
+// Reads the administrators' descriptions. Each line has a pool's name and then its settings:
+//
+//     acme-users  count=4e9  prefix=usr_  alphabet=hex  length=16  duplicates=prevented
+import big { Nat }
+import ./alphabet { Alphabet }
+import ./hazard { Duplicates }
+import ./nat
+import ./numeral { Count }
+import ./space { Length, Space }
+
+pub data Pool { name: Text, space: Space, count: Int, duplicates: Duplicates } where count >= 0
+
+pub data Mistake { line_number: Int, problem: Problem }
+
+pub type Problem =
+  | no_name
+  | repeated_name(Text)
+  | unknown_setting(Text)
+  | repeated_setting(Key)
+  | missing(Key)
+  | invalid(Key)
+  | too_many(space_size: Nat)
+
+pub type Key = count | prefix | alphabet | length | duplicates
+
+pub Problem is Shown {
+  fn text(self) -> Text {
+    match self {
+      :no_name => "a line starts with the pool's name"
+      :repeated_name(name) => "there's already a pool named {name}"
+      :unknown_setting(word) =>
+        "expected count=, prefix=, alphabet=, length= or duplicates=, but found {word}"
+      :repeated_setting(key) => "{key.name} is given twice"
+      :missing(key) => "{key.name} is missing"
+      :invalid(key) => "{key.name} {rule_for(key)}"
+      :too_many(size) => "duplicates can't have been prevented, as only {size} identifiers exist"
+    }
+  }
+}
+
+table rule_for(key: Key) -> Text {
+  :count      => Count.misfit
+  :prefix     => "can't have quotes or control characters"
+  :alphabet   => Alphabet.misfit
+  :length     => "must be from 1 to {space.max_length}"
+  :duplicates => "must be possible or prevented"
+}
+
+// Blank lines are skipped, and so is a word that starts with #, with the rest of its line.
+pub fn parse(text: Str) -> List<Pool> {
+  var pools = List<Pool>(), names = Set<Text>()
+  for index, line in text.lines() {
+    words = line.words().list()
+    comment_at = words.find_where(word => word.starts_with("#")) else words.size
+    if comment_at == 0 { continue }
+    line_number = index + 1
+    pool = parse_pool(words[0], words[1..comment_at]) catch problem {
+      fail Mistake { line_number, problem }
+    }
+
+    if names.has(pool.name) {
+      fail Mistake { line_number, problem: :repeated_name(pool.name) }
+    }
+
+    names.add(pool.name)
+    pools.push(pool)
+  }
+
+  pools
+}
+
+fn parse_pool(name: Str, settings: [Str]) -> Pool {
+  if name.has('=') { fail Problem.no_name }
+  var values = Map<Key, Text>()
+  for setting in settings {
+    (key_name, some(value)) = setting.cut('=') else fail Problem.unknown_setting(setting)
+    key = Key.from_name(key_name) else fail Problem.unknown_setting(setting)
+    if values.has(key) { fail Problem.repeated_setting(key) }
+    values[key] = value
+  }
+
+  count = required(values, :count, text => Count.read(text)).value
+  space = Space {
+    prefix: values.get(:prefix) else "",
+    alphabet: required(values, :alphabet, text => Alphabet.read(text)),
+    length: required(values, :length, text => Length.of(try text.parse_digits(10))),
+  }
+
+  duplicates = required(values, :duplicates, text => Duplicates.from_name(text))
+  if not is_prefix(space.prefix) { fail Problem.invalid(:prefix) }
+  if duplicates == :prevented and nat.is_below(space.size(), nat.of(count)) {
+    fail Problem.too_many(space.size())
+  }
+
+  Pool { name, space, count, duplicates }
+}
+
+fn required<T>(values: Map<Key, Text>, key: Key, read: fn(Str) -> T?) -> T {
+  text = values.get(key) else fail Problem.missing(key)
+  read(text) else fail Problem.invalid(key)
+}
+
+// Quotes around a prefix would be taken for part of it, and would hide an overlap.
+pub fn is_prefix(text: Str) -> Bool {
+  text.chars.all(c => not c.is_unsafe_to_print() and c is not '"' | '\'')
+}

@@ -1,0 +1,48 @@
+import ./helpers { space_of }
+
+test "settings come in any order, among comments and blank lines" {
+  text = """
+    # Acme
+    users count=4e9 prefix=usr_ alphabet=hex length=16 duplicates=prevented # since 2019
+
+    \torders  duplicates=possible length=8 alphabet=[#a-z] count=0\r
+    """
+  expect parse(text) == [
+    Pool {
+      name: "users",
+      space: space_of("usr_", "hex", 16),
+      count: 4_000_000_000,
+      duplicates: :prevented,
+    },
+    Pool { name: "orders", space: space_of("", "[#a-z]", 8), count: 0, duplicates: :possible },
+  ]
+}
+
+// Returns what's said about a good line after one part of it is replaced.
+fn complaint(part: Str, replacement: Str) -> Text {
+  line = "a count=100 alphabet=digits length=2 duplicates=prevented".replace(part, replacement)
+  _ = parse(line) catch mistake { return "{mistake.problem}" }
+  "accepted"
+}
+
+test complaint {
+  "100", "100"               => "accepted"
+  "100", "101"               => "duplicates can't have been prevented, as only 100 identifiers exist"
+  "100", "1,000"             => "count must be a whole number below 2^63, such as 4_000_000 or 2.5e9"
+  "a count", "count"         => "a line starts with the pool's name"
+  "count", "size"            => "expected count=, prefix=, alphabet=, length= or duplicates=, but found size=100"
+  "count=", ""               => "expected count=, prefix=, alphabet=, length= or duplicates=, but found 100"
+  "=2", "=2 length=3"        => "length is given twice"
+  "=2", "=0"                 => "length must be from 1 to 4096"
+  "=2", "=4096"              => "accepted"
+  "=2", "=4097"              => "length must be from 1 to 4096"
+  "=2", `=2 prefix=""`       => "prefix can't have quotes or control characters"
+  "=2", "=2 prefix="         => "accepted"
+  "prevented", "yes"         => "duplicates must be possible or prevented"
+  "duplicates=prevented", "" => "duplicates is missing"
+}
+
+test "a name is used once, and a mistake says which line it's on" {
+  line = "a count=1 alphabet=hex length=2 duplicates=possible"
+  expect parse("{line}\n\n{line}") fails Mistake { line_number: 3, problem: :repeated_name("a") }
+}
