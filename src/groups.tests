@@ -1,0 +1,57 @@
+import ./helpers { Tiny, every_identifier }
+
+fn pools_in(spaces: [Tiny]) -> List<Pool> {
+  List.filled_by(spaces.size, at => Pool {
+    name: "{at}",
+    space: spaces[at].space(),
+    count: 1,
+    duplicates: :possible,
+  })
+}
+
+fn shared_identifiers(a: Space, b: Space) -> Int {
+  in_b = every_identifier(b)
+  every_identifier(a).count(identifier => in_b.has(identifier))
+}
+
+// Groups are parted by semicolons, and layers by commas.
+fn outline(spaces: [Tiny]) -> Text {
+  separate(pools_in(spaces))
+    .map(
+      group => group.layers.map(layer => layer.pools.map(pool => pool.name).join(" ")).join(", ")
+    )
+    .join("; ")
+}
+
+test outline {
+  []                            => ""
+  [:ab, :cd, :narrow, :ab]      => "0 3; 1; 2"
+  [:abc, :ab, :a_then_ab]       => "2, 1, 0"
+  [:ab, :cd, :bc]               => "0, 1, 2"
+  [:a_then_abcd, :b_then_bcd]   => "0; 1"
+  [:wide, :narrow, :a_then_two] => "0, 2; 1"
+}
+
+type Few = List<Tiny> where it.size <= 8
+
+test "every pool is in one layer, and every overlap is listed within a group" (spaces: Few) {
+  pools = pools_in(spaces)
+  groups = separate(pools)
+  layers = groups.flat_map(group => group.layers)
+  expect layers.flat_map(layer => layer.pools).sorted_by(pool => pool.name) == pools
+
+  for group in groups {
+    for layer in group.layers {
+      own = layer.pools[0].space
+      expect layer.pools.all(pool => pool.space == own) and layer.count == nat.of(layer.pools.size)
+
+      // The count includes the layer itself.
+      expect layers.count(other => shared_identifiers(own, other.pools[0].space) > 0)
+        == layer.overlaps.size + 1
+      for overlap in layer.overlaps {
+        other = group.layers[overlap.other].pools[0].space
+        expect overlap.size == nat.of(shared_identifiers(own, other))
+      }
+    }
+  }
+}
