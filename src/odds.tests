@@ -1,0 +1,69 @@
+import ./hazard { Duplicates }
+import ./helpers { Tiny, every_identifier, holds_exactly, holds_tightly, shown, space_of }
+import ./model { TinyPool, TinyPools }
+import ./pools { Pool }
+import ./space
+
+fn summary_of(pools: [Pool]) -> Summary {
+  total(groups.separate(pools).map(group => of_group(group))).summary()
+}
+
+fn is_nested_or_disjoint(a: Pool, b: Pool) -> Bool {
+  (in_a, in_b) = (every_identifier(a.space), every_identifier(b.space))
+  both = in_a.count(identifier => in_b.has(identifier))
+  both == 0 or both == in_a.size or both == in_b.size
+}
+
+fn check_against_model(tiny: [TinyPool]) {
+  pools = model.pools_of(tiny)
+  found = summary_of(pools)
+  safe = model.chance_of_no_clash(pools)
+  clashing = nat.excess(safe.bottom, safe.top)
+  expect holds_exactly(found.chances.no_clash, safe.top, safe.bottom)
+  expect holds_exactly(found.chances.clash, clashing, safe.bottom)
+  if pools.all(a => pools.all(b => is_nested_or_disjoint(a, b))) {
+    expect holds_tightly(found.chances.no_clash, safe.top, safe.bottom)
+    expect holds_tightly(found.chances.clash, clashing, safe.bottom)
+  }
+
+  (all, between) = (model.expected_pairs(pools, true), model.expected_pairs(pools, false))
+  expect holds_tightly(found.pairs, all.top, all.bottom)
+  expect holds_tightly(found.pairs_between_pools, between.top, between.bottom)
+}
+
+test "the bounds hold what's found by counting every outcome" (tiny: TinyPools) {
+  check_against_model(tiny)
+}
+
+test "the same, for every two small spaces" {
+  (first, second) = (each(Tiny.all), each(Tiny.all))
+  for duplicates in Duplicates.all {
+    check_against_model([
+      TinyPool { space: first, count: 2, duplicates },
+      TinyPool { space: second, count: 1, duplicates: :possible },
+    ])
+  }
+}
+
+fn billions(prefix: Str, alphabet: Str, length: space.Length, duplicates: Duplicates) -> Pool {
+  Pool { name: "", space: space_of(prefix, alphabet, length), count: 4_000_000_000, duplicates }
+}
+
+test "disjoint pools have exactly zero chance of clashing with each other" {
+  duplicates = each(Duplicates.all)
+  found = summary_of([
+    billions("", "hex", 16, duplicates),
+    billions("", "hex", 17, duplicates),
+    billions("u", "hex", 15, duplicates),
+    billions("", "[A-Z]", 16, duplicates),
+  ])
+  expect shown(found.pairs_between_pools) == "0 0"
+  expect (shown(found.chances.clash) == "0 0") == (duplicates == :prevented)
+}
+
+test "billions in nested spaces" {
+  // The hazard is 4e9 * 4e9 / 2^64, and 2.2e-10 of that more.
+  found = summary_of([billions("", "hex", 16, :prevented), billions("ab", "hex", 14, :prevented)])
+  expect shown(found.chances.clash) == "0.5799416875 0.5799416876"
+  expect shown(found.pairs) == "0.8673617379 0.867361738"
+}
