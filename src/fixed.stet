@@ -139,3 +139,10 @@ pub fn Bounds.or_less(self) -> Bounds {
 
   Bounds { low: Nat.zero(), high: @high, bits: @bits }
 }
+
+// Returns bounds for anything from this number up to `other`.
+pub fn Bounds.up_to(self, other: Bounds) -> Bounds {
+  require other.bits == @bits
+
+  Bounds { low: @low, high: other.high, bits: @bits }
+}

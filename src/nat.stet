@@ -12,6 +12,14 @@ pub fn of(n: Int) -> Nat {
 
 pub fn is_below(a: Nat, b: Nat) -> Bool { a.compare(b) < 0 }
 
+pub fn smaller(a: Nat, b: Nat) -> Nat {
+  if is_below(b, a) { b } else { a }
+}
+
+pub fn larger(a: Nat, b: Nat) -> Nat {
+  if is_below(a, b) { b } else { a }
+}
+
 // Returns how far `a` is above `b`, which is 0 if it isn't.
 pub fn excess(a: Nat, b: Nat) -> Nat {
   claim result.value() == max(a.value() - b.value(), 0)

@@ -3,8 +3,9 @@
 // Think of the pools as drawn one after another, from the smallest space to the largest. The chance
 // of no clash is the product of each draw's chance of being free, given that there's been no clash
 // so far, and that depends only on how many earlier identifiers are in its space. If spaces are
-// equal or nested, that number is known exactly.
+// equal or nested, that number is known exactly. Otherwise its average is bounded.
 import big { Nat }
+import ./crowding { Crowding }
 import ./figure { Range }
 import ./fixed { Bounds }
 import ./groups { Group, Layer }
@@ -24,10 +25,11 @@ pub type Odds {
 pub data Summary { chances: Chances, pairs: Range, pairs_between_pools: Range }
 
 pub fn of_group(group: Group) -> Odds {
+  crowdings = crowding.of_group(group)
   var odds = Odds {}
   for at, layer in group.layers {
     bits = hazard.bits_for(layer.size)
-    var taken = taken_by_earlier(group, at, bits)
+    var taken = taken_by_earlier(group, crowdings, at, bits)
     for pool in layer.pools {
       least = hazard.of_draws(layer.size, taken.low, pool.count, pool.duplicates, bits)
       most = if taken.high == taken.low {
@@ -47,13 +49,12 @@ pub fn of_group(group: Group) -> Odds {
 }
 
 // Bounds how many identifiers of earlier layers are in this one's space.
-fn taken_by_earlier(group: Group, at: Size, bits: Size) -> Bounds {
+fn taken_by_earlier(group: Group, crowdings: [Crowding], at: Size, bits: Size) -> Bounds {
   var taken = fixed.exactly(Nat.zero(), bits)
   for overlap in group.layers[at].overlaps {
     if overlap.other > at { continue }
     earlier = group.layers[overlap.other]
-    all = fixed.exactly(earlier.count, bits)
-    taken = taken.plus(if overlap.size == earlier.size { all } else { all.or_less() })
+    taken = taken.plus(crowdings[overlap.other].count_in(earlier, overlap.size, bits))
   }
 
   taken

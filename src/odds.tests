@@ -67,3 +67,24 @@ test "billions in nested spaces" {
   expect shown(found.chances.clash) == "0.5799416875 0.5799416876"
   expect shown(found.pairs) == "0.8673617379 0.867361738"
 }
+
+test "billions in spaces that partly overlap" {
+  // They share a[2-7]{15}, so 1.6e19 * 6^15 / (16^16 * 32^15) = 1.0794917836e-11 pairs match.
+  found = summary_of([billions("", "hex", 16, :prevented), billions("a", "base32", 15, :prevented)])
+  expect shown(found.chances.clash) == "1.079491783e-11 1.079491784e-11"
+}
+
+test "the bounds hold for every three spaces that meet, from sparse to crowded" {
+  spaces = [Tiny.ab, :abc, :bc, :cd, :a_then_abcd, :b_then_bcd]
+  first = each(0..spaces.size - 2)
+  second = each(first + 1..spaces.size - 1)
+  for third in second + 1..spaces.size {
+    for (a, b, c) in [(1, 1, 1), (2, 1, 1), (1, 2, 1), (1, 1, 2), (1, 1, 3), (3, 1, 1), (2, 2, 2)] {
+      check_against_model([
+        TinyPool { space: spaces[first], count: a, duplicates: :prevented },
+        TinyPool { space: spaces[second], count: b, duplicates: :possible },
+        TinyPool { space: spaces[third], count: c, duplicates: :prevented },
+      ])
+    }
+  }
+}
