@@ -45,6 +45,26 @@ pub fn of_draws(size: Nat, taken: Nat, count: Int, duplicates: Duplicates, bits:
   })
 }
 
+// Returns the hazard of a clash whose chance is the upper end of these bounds.
+pub fn of_chance(chance: Bounds) -> Hazard {
+  trimmed = leading_bits(chance)
+  one = nat.of(1).shl(trimmed.bits)
+  if not nat.is_below(trimmed.high, one) { return :infinite }
+  :finite(series.ln_ratio(one, nat.excess(one, trimmed.high), trimmed.bits))
+}
+
+// Where nothing large cancels, only a number's leading bits matter, and a series needs fewer terms.
+fn leading_bits(number: Bounds) -> Bounds {
+  number.with_bits(guard_bits + max(number.bits - number.high.bit_length(), 0))
+}
+
+// This is false if the two are too close to tell apart.
+pub fn Hazard.is_below(self, other: Hazard) -> Bool {
+  :finite(a) = self else return false
+  :finite(b) = other else return true
+  nat.is_below(a.high.shl(b.bits), b.low.shl(a.bits))
+}
+
 pub fn Hazard.plus(self, other: Hazard) -> Hazard {
   (:finite(a), :finite(b)) = (self, other) else return :infinite
   :finite(a.plus_at_finest(b))
@@ -56,9 +76,8 @@ pub fn Hazard.chances(self) -> Chances {
     no_clash: Range { low: :zero, high: :zero },
   }
 
-  // Nothing large cancels from here on, so only the hazard's leading bits matter.
-  bits = guard_bits + max(bounds.bits - bounds.high.bit_length(), 0)
-  hazard = bounds.with_bits(bits)
+  hazard = leading_bits(bounds)
+  bits = hazard.bits
 
   // e^-hazard = leading / 10^zeros, where `leading` is from about 0.1 to 1.
   ln_ten = series.ln_ratio(nat.of(10), nat.of(1), guard_bits).with_bits(bits)

@@ -8,7 +8,7 @@ import big { Nat }
 import ./crowding { Crowding }
 import ./figure { Range }
 import ./fixed { Bounds }
-import ./groups { Group, Layer }
+import ./groups { Group, Layer, Overlap }
 import ./hazard { Chances, Hazard }
 import ./nat
 
@@ -45,7 +45,26 @@ pub fn of_group(group: Group) -> Odds {
     odds = odds.plus(pairs_added_by(group, at, bits))
   }
 
+  if odds.least != odds.most { odds.narrow_by_pairs(group) }
   odds
+}
+
+// Where a nearly full space partly overlaps another, the bounds above are far apart, and these
+// simpler ones can be closer.
+fn Odds.narrow_by_pairs(edit self, group: Group) {
+  // A clash is no likelier than its expected number of pairs (Markov's inequality).
+  ceiling = hazard.of_chance(@pairs())
+  if ceiling.is_below(@most) { @most = ceiling }
+
+  // Two layers that expect p matching pairs avoid each other with a chance of at most e^-p, since
+  // drawing without replacement is the more concentrated (Hoeffding 1963, theorem 4).
+  for at, layer in group.layers {
+    for overlap in layer.overlaps {
+      if overlap.other > at { continue }
+      floor: Hazard = :finite(pairs_in(group, layer, overlap))
+      if @least.is_below(floor) { @least = floor }
+    }
+  }
 }
 
 // Bounds how many identifiers of earlier layers are in this one's space.
@@ -77,13 +96,20 @@ fn pairs_added_by(group: Group, at: Size, bits: Size) -> Odds {
   var between_pools = fixed.ratio(between, layer.size, bits)
   for overlap in layer.overlaps {
     if overlap.other > at { continue }
-    earlier = group.layers[overlap.other]
-    matches = layer.count.mul(earlier.count).mul(overlap.size)
-    between_pools = between_pools.plus(fixed.ratio(matches, layer.size.mul(earlier.size), bits))
+    between_pools = between_pools.plus(pairs_in(group, layer, overlap))
   }
 
   Odds { within_pools: fixed.ratio(within, layer.size, bits), between_pools }
 }
+
+// Returns the expected number of pairs that match in one of a layer's overlaps.
+fn pairs_in(group: Group, layer: Layer, overlap: Overlap) -> Bounds {
+  other = group.layers[overlap.other]
+  matches = layer.count.mul(other.count).mul(overlap.size)
+  fixed.ratio(matches, layer.size.mul(other.size), hazard.bits_for(layer.size))
+}
+
+fn Odds.pairs(self) -> Bounds { @within_pools.plus_at_finest(@between_pools) }
 
 // Combines the odds of separate groups, or of one draw after another.
 pub fn Odds.plus(self, other: Odds) -> Odds {
@@ -103,7 +129,7 @@ pub fn Odds.summary(self) -> Summary {
       clash: Range { low: best.clash.low, high: worst.clash.high },
       no_clash: Range { low: worst.no_clash.low, high: best.no_clash.high },
     },
-    pairs: figure.range_of(@within_pools.plus_at_finest(@between_pools)),
+    pairs: figure.range_of(@pairs()),
     pairs_between_pools: figure.range_of(@between_pools),
   }
 }

@@ -88,3 +88,17 @@ test "the bounds hold for every three spaces that meet, from sparse to crowded" 
     }
   }
 }
+
+fn beside_a_full_space(hex_count: Int) -> Chances {
+  full = space_of("a", "base36", 7)
+  summary_of([
+    Pool { name: "", space: space_of("", "hex", 8), count: hex_count, duplicates: :prevented },
+    Pool { name: "", space: full, count: Int(36).pow(7), duplicates: :prevented },
+  ]).chances
+}
+
+test "a full space that partly overlaps another still gives useful bounds" {
+  // One identifier clashes just when it starts with an a, and 1 - e^(-1/16) is 0.06058693718.
+  expect shown(beside_a_full_space(1).clash) == "0.06058693718 0.06250000001"
+  expect shown(beside_a_full_space(1 << 32).clash) == "0.9999999999 1"
+}
