@@ -1,0 +1,94 @@
+import ./hazard { Duplicates }
+import ./helpers { Tiny, every_identifier, holds_exactly, space_of }
+import ./model { TinyPool }
+
+fn plan_of(count: Int, alphabet: Str, risk: Figure) -> Plan {
+  Plan { count, prefix: "", alphabet: space_of("", alphabet, 1).alphabet, risk }
+}
+
+fn advice_for(pools: [Pool], plan: Plan) -> Text {
+  advice = recommend(pools, plan) else return "none"
+  "{advice.length} at {advice.upper_bound}, not {lengths_to_avoid(pools, plan, advice.length)}"
+}
+
+fn hex_pool(length: Length) -> Pool {
+  Pool {
+    name: "",
+    space: space_of("", "hex", length),
+    count: 1_000_000_000_000,
+    duplicates: :possible,
+  }
+}
+
+test "a length that existing pools have filled is passed over, or warned of" {
+  // A million draws from 16^18 clash with a chance of 1.06e-10, and from 16^17 with 1.7e-9.
+  plan = plan_of(1_000_000, "hex", figure.one.shifted(-9))
+  expect advice_for([], plan) == "18 at 1.058790126e-10, not []"
+  expect advice_for([hex_pool(18)], plan) == "19 at 6.617438283e-12, not []"
+  expect advice_for([hex_pool(20), hex_pool(32)], plan) == "18 at 1.058790126e-10, not [20]"
+}
+
+test "a risk of 0 is met only where a clash is impossible" {
+  expect advice_for([], plan_of(2, "hex", :zero)) == "none"
+  expect advice_for([hex_pool(1)], plan_of(1, "hex", :zero)) == "2 at 0, not []"
+  expect advice_for([hex_pool(1)], plan_of(0, "hex", :zero)) == "1 at 0, not []"
+}
+
+test "the longest length is tried, and no longer one" {
+  risk = upper_bound([], plan_of(2, "binary", :zero), max_length)
+  expect recommend([], plan_of(2, "binary", risk))?.length == max_length
+  expect recommend([], plan_of(3, "binary", risk)) is none
+}
+
+// Goes through every sequence of draws, and counts those in which no new identifier is a repeat.
+fn count_safe(draws: [Draw], earlier: [(Text, Int)]) -> (Int, Int) {
+  draw = draws.first() else return (1, 1)
+  var safe = 0, all = 0
+  for identifier in draw.choices {
+    if draw.duplicates == :prevented and earlier.has((identifier, draw.pool)) { continue }
+    (later_safe, later_all) = count_safe(draws[1..], earlier + [(identifier, draw.pool)])
+    all += later_all
+    if not (draw.is_new and earlier.any(used => used.0 == identifier)) { safe += later_safe }
+  }
+
+  (safe, all)
+}
+
+data Draw { choices: List<Text>, pool: Int, duplicates: Duplicates, is_new: Bool }
+
+test "the true risk is never above the upper bound" (first: Tiny, second: TinyPool, future: Tiny) {
+  existing = model.pools_of([TinyPool { space: first, count: 1, duplicates: :possible }, second])
+  var draws = List<Draw>()
+  for at, pool in existing {
+    choices = every_identifier(pool.space)
+    draws.grow_by(pool.count, Draw {
+      choices,
+      pool: at,
+      duplicates: pool.duplicates,
+      is_new: false,
+    })
+  }
+
+  choices = every_identifier(future.space())
+  draws.grow_by(2, Draw { choices, pool: -1, duplicates: :possible, is_new: true })
+  (safe, all) = count_safe(draws, [])
+  plan = Plan { count: 2, prefix: future.prefix, alphabet: future.space().alphabet, risk: :zero }
+  range = figure.Range { low: :zero, high: upper_bound(existing, plan, future.length) }
+  expect holds_exactly(range, nat.of(all - safe), nat.of(all))
+}
+
+type Places = Int where 0 <= it <= 12
+type ShortLength = Int where 1 <= it <= 20
+type Lengths = List<ShortLength> where it.size <= 4
+
+test "the advice is what trying every length finds" (count: u16, places: Places, used: Lengths) {
+  pools = used.map(length => hex_pool(length))
+  plan = plan_of(count, "hex", figure.one.shifted(-places))
+  meeting = List
+    .filled_by(24, at => Length(at + 1))
+    .filter(length => upper_bound(pools, plan, length).is_at_most(plan.risk))
+  advice = recommend(pools, plan) else panic("24 characters are enough")
+  avoided = lengths_to_avoid(pools, plan, advice.length)
+  expect advice.length == meeting[0]
+  for length in advice.length..=24 { expect meeting.has(length) != avoided.has(length) }
+}
