@@ -1,38 +1,84 @@
-// odds [FILE]
+// odds [FILE] [--growth COUNT --risk CHANCE --alphabet NAME [--prefix TEXT]]
 import cli
 import io
 import system
-import ./pools
+import ./alphabet { Alphabet }
+import ./growth { Plan }
+import ./numeral { Count, Risk }
+import ./pools { Pool }
 import ./report
 
 // Bounds the chance of duplicates among pools of random identifiers. FILE, or else standard input,
 // has a line for each pool, such as:
 // users count=4e9 prefix=usr_ alphabet=hex length=16 duplicates=prevented
-data Options { file: cli.FileOrDash? }
+data Options {
+  file: cli.FileOrDash?,
+  growth: Count?,       // recommend a length for this many more identifiers
+  risk: Risk?,          // the highest acceptable chance that any of them clashes
+  alphabet: Alphabet?,  // what they'll be drawn from, such as hex, base62 or [a-z0-9]
+  prefix: Prefix?,      // what they'll start with
+}
 
-Options is cli.Cli { file as "FILE" }
+type Prefix = Text where pools.is_prefix(it), "can't have quotes or control characters"
 
+Options is cli.Cli {
+  file as "FILE",
+  growth as "--growth COUNT",
+  risk as "--risk CHANCE",
+  alphabet as "--alphabet NAME",
+  prefix as "--prefix TEXT"
+}
+
+const no_length_will_do = 1
 const bad_input = 2
 const output_lost = 3
 
+type Refusal { message: Text }
+
 fn main() -> u8 {
   options = cli.read<Options>("odds") catch e { return cli.report(e) }
-  input = io.reader_or_stdin(options.file?.path()).read_all() catch e {
-    return stop(bad_input, "{e}")
+  (plan, existing) = (plan_of(options), read_pools(options)) catch refusal {
+    return stop(bad_input, refusal.message)
   }
 
-  text = input.utf8() else return stop(bad_input, "the input isn't UTF-8")
+  var output = report.of_pools(existing), exit_code: u8 = 0
+  if plan is some(wanted) {
+    advice = growth.recommend(existing, wanted)
+    output.add("\n{report.of_growth(existing, wanted, advice)}")
+    if advice is none { exit_code = no_length_will_do }
+  }
+
+  io.write_stdout(output) catch e { return stop(output_lost, "the output is incomplete: {e}") }
+
+  exit_code
+}
+
+fn plan_of(options: Options) -> Plan? {
+  match (options.growth, options.risk, options.alphabet, options.prefix) {
+    (none, none, none, none) => none
+    (some(count), some(risk), some(alphabet), prefix) => Plan {
+      count: count.value,
+      prefix: prefix else "",
+      alphabet,
+      risk: risk.limit,
+    }
+    else => fail Refusal { message: "to plan growth, give --growth, --risk and --alphabet" }
+  }
+}
+
+fn read_pools(options: Options) -> List<Pool> {
+  input = io.reader_or_stdin(options.file?.path()).read_all() catch e {
+    fail Refusal { message: "{e}" }
+  }
+
+  text = input.utf8() else fail Refusal { message: "the input isn't UTF-8" }
   described = pools.parse(text) catch mistake {
-    return stop(bad_input, "line {mistake.line_number}: {mistake.problem}")
+    fail Refusal { message: "line {mistake.line_number}: {mistake.problem}" }
   }
 
   // An empty pipe mustn't pass for a risk of 0.
-  if described.is_empty() { return stop(bad_input, "no pools are described") }
-  io.write_stdout(report.of_pools(described)) catch e {
-    return stop(output_lost, "the output is incomplete: {e}")
-  }
-
-  0
+  if described.is_empty() { fail Refusal { message: "no pools are described" } }
+  described
 }
 
 fn stop(exit_code: u8, message: Str) -> u8 {

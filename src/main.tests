@@ -85,3 +85,58 @@ test "bad input is refused, and no odds are printed" with scenarios {
     expect run_command("binary") == refusal("the input isn't UTF-8")
   })
 }
+
+// Returns the result with just the last paragraph of what was printed.
+fn plan_growth(options: Str) -> CommandResult {
+  result = run_command("merger {options}")
+  CommandResult { ..result, stdout: result.stdout.split_text("\n\n").last() else "" }
+}
+
+test "a length is recommended, with a warning of longer ones that are in use" with scenarios {
+  expected = """
+    Growth by 1,000,000, at a risk of at most 1e-9
+      recommended length       18, as in usr_[0-9a-f]\{18}
+      chance of a new clash    at most 1.058790126e-10
+      longer lengths to avoid  20 (shared with existing pools)
+
+    """
+  with_tool(() => {
+    expect plan_growth("--growth 1e6 --risk 1e-9 --alphabet hex --prefix usr_")
+      == CommandResult { stdout: expected }
+  })
+}
+
+test "a risk that the upper bound just meets, and one that it just misses" with scenarios {
+  with_tool(() => {
+    options = "--growth 1e6 --alphabet hex --risk"
+    expect plan_growth("{options} 1.058790126e-10").stdout.contains("length     18,")
+    expect plan_growth("{options} 1.05879012599e-10").stdout.contains("length     19,")
+  })
+}
+
+test "no length is recommended for a risk that can't be met" with scenarios {
+  with_tool(() => {
+    expect plan_growth("--growth 2 --risk 0 --alphabet binary") == CommandResult {
+      exit_code: 1,
+      stdout: "Growth by 2, at a risk of at most 0\n  no length up to 4096 meets that risk\n",
+    }
+  })
+}
+
+test "a plan that's incomplete or out of range is refused" with scenarios {
+  incomplete = refusal("to plan growth, give --growth, --risk and --alphabet")
+  with_tool(() => {
+    expect plan_growth("--growth 5 --risk 0.1") == incomplete
+    expect plan_growth("--prefix a") == incomplete
+    expect plan_growth("--growth 5 --risk 2 --alphabet hex")
+      == refusal("--risk must be a chance from 0 to 1, such as 0.001 or 1e-9 (see --help)")
+  })
+}
+
+test "lost output has its own exit code" with scenarios {
+  with_tool(() => {
+    process = scenarios.start_command("merger")
+    process.close_output()
+    expect process.wait_for_exit(1m) == 3
+  })
+}

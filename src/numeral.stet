@@ -1,5 +1,7 @@
 // Numbers as an administrator writes them: 4_000_000_000, 2.5e9 or 0.001. They're read exactly.
 import big { Nat }
+import ./figure { Figure }
+import ./nat
 
 // The number is digits × 10^exponent, and the digits don't end in 0.
 pub data Numeral { digits: Nat, exponent: i128 }
@@ -44,4 +46,23 @@ pub Count is Shown, FromText {
     value = numeral.digits.mul(Nat.from_u64(10).pow(Size(numeral.exponent)))
     Count { value: try value.to_integer().to_int() }
   }
+}
+
+// A chance to stay within. It's rounded down to a figure, which can only make it stricter.
+pub data Risk { limit: Figure }
+
+pub Risk is Shown, FromText {
+  misfit = "must be a chance from 0 to 1, such as 0.001 or 1e-9"
+
+  fn text(self) -> Text { "{@limit}" }
+
+  fn read(text: Str) -> Risk? {
+    numeral = try read(text)
+    if not numeral.rounded(:up).is_at_most(figure.one) { return none }
+    Risk { limit: numeral.rounded(:down) }
+  }
+}
+
+fn Numeral.rounded(self, direction: nat.Direction) -> Figure {
+  figure.round(@digits, nat.of(1), direction).shifted(@exponent)
 }

@@ -21,3 +21,18 @@ test count {
   "e9"                    => none
   ""                      => none
 }
+
+fn risk(text: Str) -> Text { Risk.read(text).map(found => "{found}") else "refused" }
+
+test risk {
+  "0"                      => "0"
+  "1.000"                  => "1"
+  "0.000_001"              => "1e-6"
+  "25e-2"                  => "0.25"
+  "0.99999999999999"       => "0.9999999999"
+  "1e-9223372036854775807" => "1e-9223372036854775807"
+  "1.00000000000001"       => "refused"
+  "1e9"                    => "refused"
+  "-0.1"                   => "refused"
+  "1%"                     => "refused"
+}

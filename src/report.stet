@@ -2,8 +2,10 @@
 import unicode
 import ./figure { Range }
 import ./groups { Group }
+import ./growth { Advice, Plan }
 import ./odds { Summary }
 import ./pools { Pool }
+import ./space { max_length }
 
 pub fn of_pools(pools: [Pool]) -> Text {
   separated = groups.separate(pools)
@@ -21,6 +23,22 @@ pub fn of_pools(pools: [Pool]) -> Text {
   }
 
   text + odds_table("All pools", odds.total(all_odds).summary())
+}
+
+pub fn of_growth(pools: [Pool], plan: Plan, advice: Advice?) -> Text {
+  heading = "Growth by {plan.count.with_commas()}, at a risk of at most {plan.risk}\n"
+  found = advice else return heading + "  no length up to {max_length} meets that risk\n"
+  var rows: List<List<Text>> = [
+    ["  recommended length", "{found.length}, as in {plan.space(found.length)}"],
+    ["  chance of a new clash", "at most {found.upper_bound}"],
+  ]
+
+  avoided = growth.lengths_to_avoid(pools, plan, found.length).map(length => "{length}")
+  if not avoided.is_empty() {
+    rows.push(["  longer lengths to avoid", "{avoided.join(", ")} (shared with existing pools)"])
+  }
+
+  heading + unicode.format_table(rows, [])
 }
 
 fn pool_table(group: Group) -> Text {
