@@ -10,6 +10,8 @@ import ./series
 // These are kept beyond the bits that a result needs, and are far more than rounding uses up.
 pub const guard_bits = 192
 
+const ln_ten: Bounds = series.ln_ratio(nat.of(10), nat.of(1), guard_bits)
+
 // The hazard is infinite if a clash is certain.
 pub type Hazard = finite(Bounds) | infinite
 
@@ -80,9 +82,9 @@ pub fn Hazard.chances(self) -> Chances {
   bits = hazard.bits
 
   // e^-hazard = leading / 10^zeros, where `leading` is from about 0.1 to 1.
-  ln_ten = series.ln_ratio(nat.of(10), nat.of(1), guard_bits).with_bits(bits)
-  zeros = nat.divide(hazard.low, ln_ten.high, :down)
-  leading = series.exp(hazard.minus(ln_ten.times_whole(zeros))).reciprocal()
+  per_zero = ln_ten.with_bits(bits)
+  zeros = nat.divide(hazard.low, per_zero.high, :down)
+  leading = series.exp(hazard.minus(per_zero.times_whole(zeros))).reciprocal()
   places = zeros.to_integer().to_i128() else panic("a hazard is under 2^70 for each pool")
 
   // Once there are too many zeros for 1 - no_clash to show, it doesn't matter how many.
