@@ -47,6 +47,12 @@ pub fn Bounds.plus(self, other: Bounds) -> Bounds {
 
 // Adds numbers whose precisions may differ.
 pub fn Bounds.plus_at_finest(self, other: Bounds) -> Bounds {
+  claim every a: Fraction, b: Fraction {
+    if @holds(a.top, a.bottom) and other.holds(b.top, b.bottom) {
+      result.holds(a.top * b.bottom + b.top * a.bottom, a.bottom * b.bottom)
+    }
+  }
+
   bits = max(@bits, other.bits)
   @with_bits(bits).plus(other.with_bits(bits))
 }

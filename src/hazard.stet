@@ -31,6 +31,15 @@ pub fn bits_for(size: Nat) -> Size { 3 * size.bit_length() + guard_bits }
 pub fn of_draws(size: Nat, taken: Nat, count: Int, duplicates: Duplicates, bits: Size) -> Hazard {
   require count >= 0
 
+  // A clash is called certain exactly when the last draw has no room.
+  claim (result is :infinite)
+    == (count > 0 and taken.value() >= (size.value() - (count - 1)) * big.power(2, bits))
+
+  // Identifiers that have nothing to clash with have no hazard at all.
+  claim if taken.value() == 0 and duplicates == :prevented and count <= size.value() {
+    result is :finite(bounds) and bounds.high.value() == 0
+  }
+
   if count == 0 { return zero() }
   free = nat.excess(size.shl(bits), taken)
   if not nat.is_below(nat.of(count - 1).shl(bits), free) { return :infinite }
