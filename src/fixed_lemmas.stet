@@ -24,8 +24,6 @@ proof fn product_is_held(x: Bounds, y: Bounds, product: Bounds, a: Fraction, b: 
       b.top * one,
       y.high.value() * b.bottom,
     )
-    products_keep_order(product.low.value() * one, x.low.value() * y.low.value(), bottom, bottom)
-    products_keep_order(x.high.value() * y.high.value(), product.high.value() * one, bottom, bottom)
     factor_cancels(product.low.value() * bottom, a.top * b.top * one, one)
     factor_cancels(a.top * b.top * one, product.high.value() * bottom, one)
   }
@@ -36,18 +34,6 @@ proof fn reciprocal_is_held(x: Bounds, inverse: Bounds, a: Fraction) {
   require inverse.low.value() * x.high.value() <= power(2, x.bits) * power(2, x.bits)
   require power(2, x.bits) * power(2, x.bits) <= inverse.high.value() * x.low.value()
   claim if x.holds(a.top, a.bottom) { inverse.holds(a.bottom, a.top) }
-
-  if x.holds(a.top, a.bottom) {
-    one = power(2, x.bits)
-    (low, high) = (inverse.low.value(), inverse.high.value())
-    prove a.top > 0
-    products_keep_order(low, low, a.top * one, x.high.value() * a.bottom)
-    products_keep_order(high, high, x.low.value() * a.bottom, a.top * one)
-    products_keep_order(low * x.high.value(), one * one, a.bottom, a.bottom)
-    products_keep_order(one * one, high * x.low.value(), a.bottom, a.bottom)
-    factor_cancels(low * a.top, a.bottom * one, one)
-    factor_cancels(a.bottom * one, high * a.top, one)
-  }
 }
 
 proof fn products_keep_order(a: Int, b: Int, c: Int, d: Int) {
