@@ -17,3 +17,16 @@
 4. A tiny risk isn't rounded to 0, and a near certainty isn't rounded to a sure thing.
 5. Billions of identifiers take no longer than hundreds.
 6. A description that's mistyped or impossible is refused, and never guessed at.
+
+## Other rules that a user would notice
+- A recommended length counts only the random characters, and is the shortest whose bound meets the
+  risk. Longer lengths that miss it, because existing pools use them, are listed to be avoided.
+- A length whose true risk is exactly the requested one is passed over if its upper bound is rounded
+  above that.
+- A requested risk with more than ten significant digits is rounded down.
+- Input with no pools is refused. To plan a new system, describe a pool with `count=0`.
+- Also refused are a repeated pool name or setting, a comma in a number, an alphabet that lists a
+  character twice or has a range such as `A-z`, and a pool too large to have been free of duplicates.
+- A pool's prefix can't have spaces, quotes or control characters.
+- The spec gives no limits. Counts stop below 2^63 and lengths at 4096, so that no single line can
+  exhaust time or memory.
