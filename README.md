@@ -39,8 +39,8 @@ It exits with 1 if no length meets the risk, 2 for bad input, and 3 if its outpu
 | `length` | How many random characters follow the prefix, from 1 to 4096 |
 | `duplicates` | `prevented` if the pool never repeats itself, as under a unique index, or else `possible` |
 
-A word that starts with `#` begins a comment. Leave out fixed characters that all the pools share,
-so version 4 UUIDs are `prefix=uuid alphabet=binary length=122`.
+A word that starts with `#` begins a comment. Version 4 UUIDs have 122 random bits, so to compare
+pools of them with each other, write `alphabet=binary length=122`.
 
 ## The model
 Each random character is drawn uniformly and independently. Where duplicates were prevented, a repeat
