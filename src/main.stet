@@ -19,7 +19,7 @@ data Options {
   prefix: Prefix?,      // what they'll start with
 }
 
-type Prefix = Text where pools.is_prefix(it), "can't have quotes or control characters"
+type Prefix = Text where pools.is_prefix(it), "can't have spaces, quotes or invisible characters"
 
 Options is cli.Cli {
   file as "FILE",

@@ -2,6 +2,7 @@
 //
 //     acme-users  count=4e9  prefix=usr_  alphabet=hex  length=16  duplicates=prevented
 import big { Nat }
+import unicode
 import ./alphabet { Alphabet }
 import ./hazard { Duplicates }
 import ./nat
@@ -13,6 +14,7 @@ pub data Pool { name: Text, space: Space, count: Int, duplicates: Duplicates } w
 pub data Mistake { line_number: Int, problem: Problem }
 
 pub type Problem =
+  | lone_carriage_return
   | no_name
   | repeated_name(Text)
   | unknown_setting(Text)
@@ -26,6 +28,7 @@ pub type Key = count | prefix | alphabet | length | duplicates
 pub Problem is Shown {
   fn text(self) -> Text {
     match self {
+      :lone_carriage_return => "a line has to end with LF or CR LF, and not with CR alone"
       :no_name => "a line starts with the pool's name"
       :repeated_name(name) => "there's already a pool named {name}"
       :unknown_setting(word) =>
@@ -40,7 +43,7 @@ pub Problem is Shown {
 
 table rule_for(key: Key) -> Text {
   :count      => Count.misfit
-  :prefix     => "can't have quotes or control characters"
+  :prefix     => "can't have spaces, quotes or invisible characters"
   :alphabet   => Alphabet.misfit
   :length     => "must be from 1 to {space.max_length}"
   :duplicates => "must be possible or prevented"
@@ -50,10 +53,14 @@ table rule_for(key: Key) -> Text {
 pub fn parse(text: Str) -> List<Pool> {
   var pools = List<Pool>(), names = Set<Text>()
   for index, line in text.lines() {
+    line_number = index + 1
+
+    // An editor may show this as two lines, and a comment on the first would hide the second.
+    if line.trim().has('\r') { fail Mistake { line_number, problem: :lone_carriage_return } }
+
     words = line.words().list()
     comment_at = words.find_where(word => word.starts_with("#")) else words.size
     if comment_at == 0 { continue }
-    line_number = index + 1
     pool = parse_pool(words[0], words[1..comment_at]) catch problem {
       fail Mistake { line_number, problem }
     }
@@ -100,7 +107,15 @@ fn required<T>(values: Map<Key, Text>, key: Key, read: fn(Str) -> T?) -> T {
   read(text) else fail Problem.invalid(key)
 }
 
-// Quotes around a prefix would be taken for part of it, and would hide an overlap.
-pub fn is_prefix(text: Str) -> Bool {
-  text.chars.all(c => not c.is_unsafe_to_print() and c is not '"' | '\'')
+// Quotes around a prefix would be taken for part of it, and would hide an overlap. So would a blank
+// or invisible character that was pasted with it.
+pub fn is_prefix(text: Str) -> Bool { text.chars.all(c => is_visible(c) and not is_quote(c)) }
+
+fn is_visible(c: Char) -> Bool {
+  not (c.is_unsafe_to_print() or c.is_space() or unicode.is_default_ignorable(c))
+}
+
+// The range has the curly quotes, high and low.
+fn is_quote(c: Char) -> Bool {
+  c is '"' | '\'' | '`' | '\u{2018}'..='\u{201f}' | '«' | '»' | '‹' | '›'
 }

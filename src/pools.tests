@@ -36,7 +36,8 @@ test complaint {
   "=2", "=0"                 => "length must be from 1 to 4096"
   "=2", "=4096"              => "accepted"
   "=2", "=4097"              => "length must be from 1 to 4096"
-  "=2", `=2 prefix=""`       => "prefix can't have quotes or control characters"
+  "=2", `=2 prefix=""`       => "prefix can't have spaces, quotes or invisible characters"
+  "=2", "=2 prefix=é/用_"    => "accepted"
   "=2", "=2 prefix="         => "accepted"
   "prevented", "yes"         => "duplicates must be possible or prevented"
   "duplicates=prevented", "" => "duplicates is missing"
@@ -45,4 +46,21 @@ test complaint {
 test "a name is used once, and a mistake says which line it's on" {
   line = "a count=1 alphabet=hex length=2 duplicates=possible"
   expect parse("{line}\n\n{line}") fails Mistake { line_number: 3, problem: :repeated_name("a") }
+}
+
+// Each of these was once accepted, and its pool then seemed unable to clash with one under usr_.
+test "a prefix that was pasted with quotes or an unseen character is refused" {
+  prefix =
+    each("“usr_”", "‘usr_’", "„usr_“", "`usr_`", "usr_\u{a0}", "usr_\u{200b}", "\u{feff}usr_")
+  expect parse(
+    "a count=1 prefix={prefix} alphabet=hex length=2 duplicates=possible"
+  ) fails Mistake { line_number: 1, problem: :invalid(:prefix) }
+}
+
+test "a comment can't hide the pools after a lone carriage return" {
+  settings = "count=1 alphabet=hex length=2 duplicates=possible"
+  expect parse("a {settings} # old\rb {settings}\r") fails Mistake {
+    line_number: 1,
+    problem: :lone_carriage_return,
+  }
 }
