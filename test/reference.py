@@ -1,12 +1,14 @@
 #!/usr/bin/env python3
 """Compares the built program with answers that Python works out by other methods."""
+import itertools
 import os
 import random
 import re
 import subprocess
+from collections import Counter
 from decimal import MAX_EMAX, MIN_EMIN, Decimal, getcontext
 from fractions import Fraction
-from math import comb
+from math import comb, factorial, prod
 
 getcontext().prec = 400
 getcontext().Emax, getcontext().Emin = MAX_EMAX, MIN_EMIN
@@ -82,6 +84,45 @@ def hundreds_in_partly_overlapping_spaces():
     check(pools, Fraction(ways, outcomes), is_tight=False)
 
 
+def ways_without_a_clash(regions, counts):
+    """Counts the ways to give each pool its own set of identifiers, as src/regions.tests explains."""
+    sparing = {owners: {} for owners in regions}
+    for drawn in itertools.product(*(range(count + 1) for count in counts)):
+        fewer = [drawn[:i] + (drawn[i] - 1,) + drawn[i + 1:] for i in range(len(counts))]
+        ways = 1
+        if any(drawn):
+            i = next(i for i, count in enumerate(drawn) if count)
+            ways = sum(size * sparing[owners][fewer[i]] for owners, size in regions.items() if i in owners) // drawn[i]
+        for owners, table in sparing.items():
+            table[drawn] = ways - sum(table.get(fewer[i], 0) for i in owners)
+    return ways
+
+
+def spaces_that_all_partly_overlap():
+    """Every two of three to five spaces share some identifiers, and neither holds the other."""
+    most = rng.choice([[16, 16, 16], [60, 12, 4], [400, 3, 2], [7, 6, 6, 5], [40, 3, 3, 3], [4, 3, 3, 3, 3]])
+    rng.shuffle(most)
+    while True:
+        width = rng.randint(1, 4)
+        shapes = [(rng.choice(["", "", "a", "ab"])[: width - 1], rng.sample("abcdefg", rng.randint(2, 6))) for _ in most]
+        spaces = [
+            {prefix + "".join(rest) for rest in itertools.product(letters, repeat=width - len(prefix))}
+            for prefix, letters in shapes
+        ]
+        if all(a & b and a - b for a, b in itertools.permutations(spaces, 2)):
+            break
+
+    pools, counts, outcomes = [], [], []
+    for (prefix, letters), space, limit in zip(shapes, spaces, most):
+        count, prevented = min(limit, rng.randint(1, len(space))), rng.random() < 0.7
+        pools.append(pool(count, prefix, f"[{''.join(letters)}]", width - len(prefix), prevented))
+        counts.append(count)
+        outcomes.append(comb(len(space), count) if prevented else Fraction(len(space) ** count, factorial(count)))
+    regions = Counter(tuple(i for i, space in enumerate(spaces) if each in space) for each in set.union(*spaces))
+    check(pools, Fraction(ways_without_a_clash(regions, counts), prod(outcomes)), is_tight=False)
+
+
 for _ in range(200):
     billions_in_nested_spaces()
     hundreds_in_partly_overlapping_spaces()
+    spaces_that_all_partly_overlap()
