@@ -2,6 +2,7 @@
 
 // The members are in order, so two alphabets are equal if they have the same characters.
 pub type Alphabet { pub readonly members: List<u8> } where members.size >= 2
+  claim @members.strictly_sorted((a, b) => a < b)
 
 Alphabet is Ordered
 
@@ -60,8 +61,18 @@ fn from_listing(listing: [u8]) -> Alphabet? {
 
   // A character that's listed twice would be drawn twice as often, which the model doesn't cover.
   members.sort()
-  if members.size < 2 or Set.of(members).size < members.size { return none }
+  if members.size < 2 or has_repeat(members) { return none }
   Alphabet { members }
+}
+
+fn has_repeat(sorted: [u8]) -> Bool {
+  claim result == any at in 1..sorted.size { sorted[at - 1] == sorted[at] }
+
+  for at in 1..sorted.size {
+    if sorted[at - 1] == sorted[at] { return true }
+  }
+
+  false
 }
 
 // A range such as A-z is refused, since it would take in punctuation and overstate the alphabet.
