@@ -29,7 +29,7 @@ fn check_presence(crowding: Crowding, regions: [Region], ways: Ways, at: Int) {
 // Checks each bound against the exact average, however many of the others have been drawn.
 fn check_averages(spaces: [Space], counts: [Int]) {
   for group in groups.separate(pools_in(spaces, counts)) {
-    regions = regions_of(group.layers.map(layer => layer.pools[0].space))
+    regions = regions_of(group.layers.map(layer => layer.space))
     most = group.layers.map(layer => layer.pools.sum(pool => pool.count))
     table = count_ways(regions, most)
     var stride = 1

@@ -3,82 +3,310 @@ import big { Nat }
 import graph { UnionFind }
 import ./nat
 import ./pools { Pool }
-import ./space { Space }
+import ./space { Space, in_both }
+
+part groups_lemmas
 
 // Spaces that are joined by overlaps. The layers go from the smallest space to the largest.
 pub data Group { layers: List<Layer> }
 
 // All the pools that draw from one space. `size` is the space's, and `count` is the pools' total.
-pub data Layer { pools: List<Pool>, size: Nat, count: Nat, overlaps: List<Overlap> }
+pub data Layer { space: Space, pools: List<Pool>, size: Nat, count: Nat, overlaps: List<Overlap> }
 
 // `size` identifiers are also in the space of the layer at `other`.
 pub data Overlap { other: Size, size: Nat }
 
+// Whether the layers are in order of size, and each has the right size, count and overlaps.
+pub spec fn Group.is_right(self) -> Bool {
+  every at, layer in @layers {
+    layer.is_right()
+      and lists_overlaps(layer.overlaps, @layers.map(each => each.space), at)
+      and every earlier in @layers[..at] { earlier.size.value() <= layer.size.value() }
+  }
+}
+
+pub spec fn Layer.is_right(self) -> Bool {
+  @size.value() == @space.capacity()
+    and @count.value() == @pools.sum(pool => pool.count)
+    and every pool in @pools { pool.space == @space }
+}
+
+// Whether the list has each other space that overlaps the one at `at`, just once, and nothing else.
+pub spec fn lists_overlaps(overlaps: [Overlap], spaces: [Space], at: Int) -> Bool {
+  opaque
+
+  0 <= at < spaces.size
+    and has_true_overlaps(overlaps, spaces, at)
+    and every other in 0..spaces.size {
+      if other != at and in_both(spaces[at], spaces[other]) > 0 { names(overlaps, other) }
+    }
+}
+
+pub spec fn has_true_overlaps(overlaps: [Overlap], spaces: [Space], at: Int) -> Bool {
+  0 <= at < spaces.size
+    and overlaps.all_distinct(overlap => overlap.other)
+    and every overlap in overlaps {
+      overlap.other < spaces.size
+        and overlap.other != at
+        and overlap.size.value() == in_both(spaces[at], spaces[overlap.other])
+        and overlap.size.value() > 0
+    }
+}
+
+pub spec fn names(overlaps: [Overlap], other: Int) -> Bool {
+  any overlap in overlaps { overlap.other == other }
+}
+
+pub spec fn are_apart(a: Group, b: Group) -> Bool {
+  every first in a.layers {
+    every second in b.layers { in_both(first.space, second.space) == 0 }
+  }
+}
+
 // The groups are in the order of their first pools.
 pub fn separate(pools: [Pool]) -> List<Group> {
-  var by_space = Map<Space, List<Pool>>()
-  for pool in pools { by_space.get_or_insert(pool.space, []).push(pool) }
+  claim every group in result { group.is_right() }
+
+  // Pools in different groups have no identifier in common.
+  claim every j in 0..result.size {
+    every i in 0..j { are_apart(result[i], result[j]) }
+  }
+
+  // Each pool is in a layer, and no space has two layers, so no pool is lost or counted twice.
+  claim every pool in pools {
+    any group in result {
+      any layer in group.layers { layer.space == pool.space }
+    }
+  }
+
+  claim every group in result {
+    group.layers.all_distinct(layer => layer.space) and every layer in group.layers {
+      layer.pools == pools.filter(pool => pool.space == layer.space)
+    }
+  }
+
+  by_space = pools.group_by(pool => pool.space)
   spaces = by_space.keys()
   overlaps = find_overlaps(spaces)
   sizes = spaces.map(space => space.size())
+  parts = connected(overlaps)
 
   var groups = List<Group>(), place_in_group = List.filled(spaces.size, 0)
-  for joined in connected(overlaps) {
-    var members = copy joined
-    members.sort_with((a, b) => nat.is_below(sizes[a], sizes[b]))
-    for place, member in members { place_in_group[member] = place }
-    groups.push(Group {
+  for done, joined in parts {
+    invariant groups.size == done and place_in_group.size == spaces.size
+    invariant every at, group in groups {
+      group.is_right() and is_made_of(group, parts[at], spaces, pools)
+    }
+
+    members = by_size(joined, sizes)
+    note_places(edit place_in_group, members)
+    group = Group {
       layers: members.map(
         member => layer_of(
+          spaces[member],
           by_space[spaces[member]],
           sizes[member],
-          overlaps[member].map(overlap => Overlap {
-            ..overlap,
-            other: place_in_group[overlap.other],
-          }),
+          renumbered(overlaps[member], place_in_group),
         )
       ),
-    })
+    }
+
+    prove every at, layer in group.layers {
+      lists_overlaps(layer.overlaps, group.layers.map(each => each.space), at)
+    } by {
+      renumbering_keeps_overlaps(
+        overlaps[members[at]],
+        layer.overlaps,
+        spaces,
+        group.layers.map(each => each.space),
+        members,
+        at,
+      )
+    }
+
+    prove every layer in group.layers {
+      layer.is_right() and layer.pools == pools.filter(pool => pool.space == layer.space)
+    }
+
+    prove group.is_right()
+    prove is_made_of(group, joined, spaces, pools)
+    groups.push(group)
+  }
+
+  prove every j in 0..groups.size {
+    every i in 0..j { are_apart(groups[i], groups[j]) }
+  } by {
+    parts_are_apart(groups[i], groups[j], parts[i], parts[j], spaces, pools, overlaps)
+  }
+
+  prove every index, space in spaces {
+    any group in groups {
+      any layer in group.layers { layer.space == space }
+    }
+  } by {
+    if parts.find_where(part => part.has(index)) is some(at) {
+      prove is_made_of(groups[at], parts[at], spaces, pools)
+    }
   }
 
   groups
 }
 
-fn layer_of(take pools: List<Pool>, take size: Nat, take overlaps: List<Overlap>) -> Layer {
+fn by_size(joined: [Int], sizes: [Nat]) -> List<Int> {
+  proved require every member in joined { 0 <= member < sizes.size }
+  claim is_permutation(result, joined)
+  claim every j in 0..result.size {
+    every i in 0..j { sizes[result[i]].value() <= sizes[result[j]].value() }
+  }
+
+  var members = copy joined
+  members.sort_with((a, b) => nat.is_below(sizes[a], sizes[b]))
+  members
+}
+
+fn note_places(edit places: [Int], members: [Int]) {
+  proved require members.all_distinct(member => member)
+  claim every place, member in members { 0 <= member < places.size and places[member] == place }
+
+  for place, member in members { places[member] = place }
+}
+
+fn renumbered(overlaps: [Overlap], places: [Int]) -> List<Overlap> {
+  claim result.size == overlaps.size
+  claim every at, overlap in overlaps {
+    overlap.other < places.size
+      and result[at].size == overlap.size
+      and result[at].other == places[overlap.other]
+  }
+
+  overlaps.map(overlap => Overlap { ..overlap, other: places[overlap.other] })
+}
+
+fn layer_of(
+  take space: Space,
+  take pools: List<Pool>,
+  take size: Nat,
+  take overlaps: List<Overlap>,
+) -> Layer {
+  claim result.space == space
+    and result.pools == pools
+    and result.size == size
+    and result.overlaps == overlaps
+  claim result.count.value() == pools.sum(pool => pool.count)
+
   var count = Nat.zero()
   for pool in pools { count = count.add(nat.of(pool.count)) }
-  Layer { pools, size, count, overlaps }
+  Layer { space, pools, size, count, overlaps }
 }
 
 // Two spaces overlap only if their widths are equal and one's prefix starts the other's. In sorted
 // order, all such spaces come just after the one with the shorter prefix, so most pairs are
 // skipped.
 fn find_overlaps(spaces: [Space]) -> List<List<Overlap>> {
-  var order = List.filled_by(spaces.size, index => index)
-  order.sort_by(index => (spaces[index].width(), spaces[index].prefix[..]))
+  claim result.size == spaces.size
+  claim every at, found in result { lists_overlaps(found, spaces, at) }
+
+  order = sorted_order(spaces)
   var overlaps = List.filled(spaces.size, List<Overlap>())
   for at, index in order {
+    invariant has_found(overlaps, spaces, order, at, at + 1)
+
     first = spaces[index]
-    for other in order[at + 1..] {
-      second = spaces[other]
-      if second.width() != first.width() or not second.prefix.starts_with(first.prefix) { break }
-      size = space.overlap(first, second)
-      if size.is_zero() { continue }
-      overlaps[index].push(Overlap { other, size })
-      overlaps[other].push(Overlap { other: index, size })
+    var next = at + 1
+    while next < order.size and may_overlap(first, spaces[order[next]]) {
+      other = order[next]
+      size = space.overlap(first, spaces[other])
+      spec before = overlaps
+      if not size.is_zero() {
+        overlaps[index].push(Overlap { other, size })
+        overlaps[other].push(Overlap { other: index, size })
+      }
+
+      proof pair_is_added(before, overlaps, spaces, order, at, next)
+      next += 1
     }
+
+    proof rest_can_be_skipped(overlaps, spaces, order, at, next)
+  }
+
+  prove every at, found in overlaps { lists_overlaps(found, spaces, at) } by {
+    all_are_found(overlaps, spaces, order, at)
   }
 
   overlaps
 }
 
+fn may_overlap(first: Space, later: Space) -> Bool {
+  later.width() == first.width() and later.prefix.starts_with(first.prefix)
+}
+
+// Returns the spaces' positions, sorted by width and then by prefix.
+fn sorted_order(spaces: [Space]) -> List<Int> {
+  claim is_order(result, spaces.size) and is_sorted(result, spaces)
+
+  var order = List.filled_by(spaces.size, index => index)
+  order.sort_by(index => (spaces[index].width(), spaces[index].prefix[..]))
+  order
+}
+
+// Splits the spaces into parts that no overlap leads out of.
 fn connected(overlaps: [List<Overlap>]) -> List<List<Int>> {
-  var sets = UnionFind.new()
-  for index, found in overlaps {
-    for overlap in found { _ = sets.union(index, overlap.other) }
+  proved require every found in overlaps {
+    every overlap in found { overlap.other < overlaps.size }
   }
 
-  var by_root = Map<Int, List<Int>>()
-  for index, root in sets.labels(overlaps.size) { by_root.get_or_insert(root, []).push(index) }
+  claim every part in result {
+    is_closed(part, overlaps) and part.all_distinct(index => index)
+  }
+
+  claim every index in 0..overlaps.size { result.any(part => part.has(index)) }
+  claim every j in 0..result.size {
+    every i in 0..j {
+      every index in result[i] { not result[j].has(index) }
+    }
+  }
+
+  roots = roots_of(overlaps)
+  indexes = List.filled_by(overlaps.size, index => index)
+  by_root = indexes.group_by(index => roots[index])
+  prove every root, part in by_root {
+    (every index in part { 0 <= index < roots.size and roots[index] == root })
+      and every index in 0..roots.size {
+        if roots[index] == root { part.has(index) }
+      }
+  } by {
+    prove every index in 0..roots.size {
+      if roots[index] == root { part.has(index) }
+    } by {
+      prove indexes[index] == index
+    }
+  }
+
+  prove every _, part in by_root { is_closed(part, overlaps) }
+
   by_root.values()
+}
+
+// Returns a number for each space, which is the same for any two that overlap.
+fn roots_of(overlaps: [List<Overlap>]) -> List<Size> {
+  proved require every found in overlaps {
+    every overlap in found { overlap.other < overlaps.size }
+  }
+
+  claim result.size == overlaps.size
+  claim every index, found in overlaps {
+    every overlap in found { result[overlap.other] == result[index] }
+  }
+
+  var sets = UnionFind.new()
+  for index, found in overlaps {
+    for at, overlap in found {
+      invariant every earlier in 0..index { is_joined(sets, earlier, overlaps[earlier]) }
+      invariant is_joined(sets, index, found[..at])
+
+      _ = sets.union(index, overlap.other)
+    }
+  }
+
+  sets.labels(overlaps.size)
 }

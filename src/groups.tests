@@ -42,14 +42,14 @@ test "every pool is in one layer, and every overlap is listed within a group" (s
 
   for group in groups {
     for layer in group.layers {
-      own = layer.pools[0].space
+      own = layer.space
       expect layer.pools.all(pool => pool.space == own) and layer.count == nat.of(layer.pools.size)
 
       // The count includes the layer itself.
-      expect layers.count(other => shared_identifiers(own, other.pools[0].space) > 0)
+      expect layers.count(other => shared_identifiers(own, other.space) > 0)
         == layer.overlaps.size + 1
       for overlap in layer.overlaps {
-        other = group.layers[overlap.other].pools[0].space
+        other = group.layers[overlap.other].space
         expect overlap.size == nat.of(shared_identifiers(own, other))
       }
     }

@@ -10,10 +10,7 @@ pub proof fn order_is_ignored(a: Space, b: Space) {
 proof fn starts_ignore_order(a: Space, b: Space, size: Int) {
   claim starts_in_both(a, b, size) == starts_in_both(b, a, size)
 
-  if size > 0 {
-    starts_ignore_order(a, b, size - 1)
-    prove bytes_in_both(a, b, size - 1) == bytes_in_both(b, a, size - 1)
-  }
+  if size > 0 { starts_ignore_order(a, b, size - 1) }
 }
 
 // This ties the count to the identifiers themselves.
@@ -31,9 +28,7 @@ proof fn start_is_counted(a: Space, b: Space, identifier: [u8], size: Int) {
   if size > 0 {
     start_is_counted(a, b, identifier, size - 1)
     byte = Int(identifier[size - 1])
-    prove a.allows(size - 1, byte) and b.allows(size - 1, byte)
     prove range_list(0, 256)[byte] == byte
-    prove bytes_in_both(a, b, size - 1) > 0
   }
 }
 
@@ -80,7 +75,6 @@ proof fn prefix_is_counted(short: Space, long: Space, size: Int) {
     prefix_is_counted(short, long, size - 1)
     only = long.prefix[size - 1]
     counted_by_byte([only], byte => short.allows(size - 1, byte), 256)
-    prove bytes_in_both(short, long, size - 1) == Int(short.allows(size - 1, only))
   }
 }
 
@@ -113,9 +107,5 @@ proof fn counted_by_byte(members: [u8], is_wanted: fn(Int) -> Bool, end: Int) {
     }
 
     counted_by_byte(rest, is_wanted, end - 1)
-    prove range_list(0, end - 1)
-        .count(byte => is_wanted(byte) and members.any(member => member == byte))
-      == range_list(0, end - 1)
-        .count(byte => is_wanted(byte) and rest.any(member => member == byte))
   }
 }
