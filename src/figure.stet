@@ -1,6 +1,6 @@
 // Decimal numbers of ten significant digits, which is how every bound is printed.
 import big { Nat, power }
-import ./fixed { Bounds }
+import ./fixed { Bounds, Fraction }
 import ./nat { Direction }
 
 const significant_digits = 10
@@ -45,7 +45,26 @@ pub spec fn Figure.is_rounded(self, top: Int, bottom: Int, direction: Direction)
   nat.is_rounded(digits, top * power(10, -exponent), bottom * power(10, exponent), direction)
 }
 
+// The number that a figure stands for.
+pub spec fn Figure.value(self) -> Fraction {
+  claim result.top >= 0 and result.bottom > 0
+
+  :positive(digits, exponent) = self else return Fraction { top: 0, bottom: 1 }
+  Fraction { top: digits * power(10, exponent), bottom: power(10, -exponent) }
+}
+
+// Whether top / bottom is within the range.
+pub spec fn Range.holds(self, top: Int, bottom: Int) -> Bool {
+  bottom > 0
+    and @low.value().top * bottom <= top * @low.value().bottom
+    and top * @high.value().bottom <= @high.value().top * bottom
+}
+
 pub fn range_of(bounds: Bounds) -> Range {
+  claim every a: Fraction {
+    if bounds.holds(a.top, a.bottom) { result.holds(a.top, a.bottom) }
+  }
+
   claim result.low.is_rounded(bounds.low.value(), power(2, bounds.bits), :down)
   claim result.high.is_rounded(bounds.high.value(), power(2, bounds.bits), :up)
 

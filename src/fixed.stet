@@ -18,6 +18,17 @@ pub spec fn Bounds.holds(self, top: Int, bottom: Int) -> Bool {
   bottom > 0 and @low.value() * bottom <= top * power(2, @bits) <= @high.value() * bottom
 }
 
+// Whether `sum` holds the sum of any two numbers that `x` and `y` hold.
+pub spec fn is_sum(sum: Bounds, x: Bounds, y: Bounds) -> Bool {
+  opaque
+
+  every a: Fraction, b: Fraction {
+    if x.holds(a.top, a.bottom) and y.holds(b.top, b.bottom) {
+      sum.holds(a.top * b.bottom + b.top * a.bottom, a.bottom * b.bottom)
+    }
+  }
+}
+
 pub fn exactly(whole: Nat, bits: Size) -> Bounds {
   claim result.bits == bits and result.holds(whole.value(), 1)
   claim result.low == result.high
@@ -36,22 +47,14 @@ pub fn ratio(top: Nat, bottom: Nat, bits: Size) -> Bounds {
 
 pub fn Bounds.plus(self, other: Bounds) -> Bounds {
   require other.bits == @bits
-  claim every a: Fraction, b: Fraction {
-    if @holds(a.top, a.bottom) and other.holds(b.top, b.bottom) {
-      result.holds(a.top * b.bottom + b.top * a.bottom, a.bottom * b.bottom)
-    }
-  }
+  claim is_sum(result, self, other)
 
   Bounds { low: @low.add(other.low), high: @high.add(other.high), bits: @bits }
 }
 
 // Adds numbers whose precisions may differ.
 pub fn Bounds.plus_at_finest(self, other: Bounds) -> Bounds {
-  claim every a: Fraction, b: Fraction {
-    if @holds(a.top, a.bottom) and other.holds(b.top, b.bottom) {
-      result.holds(a.top * b.bottom + b.top * a.bottom, a.bottom * b.bottom)
-    }
-  }
+  claim is_sum(result, self, other)
 
   bits = max(@bits, other.bits)
   @with_bits(bits).plus(other.with_bits(bits))

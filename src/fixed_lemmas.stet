@@ -45,3 +45,14 @@ proof fn factor_cancels(a: Int, b: Int, factor: Int) {
   require factor > 0, a * factor <= b * factor
   claim a <= b
 }
+
+// Bounds hold a number however it's written.
+pub proof fn equal_is_held(x: Bounds, top: Int, bottom: Int, new_top: Int, new_bottom: Int) {
+  require x.holds(top, bottom), new_bottom > 0, top * new_bottom == new_top * bottom
+  claim x.holds(new_top, new_bottom)
+}
+
+pub proof fn sum_is_held(sum: Bounds, x: Bounds, y: Bounds, a: Int, b: Int, bottom: Int) {
+  require is_sum(sum, x, y), x.holds(a, bottom), y.holds(b, bottom)
+  claim sum.holds(a + b, bottom)
+}

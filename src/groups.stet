@@ -27,6 +27,7 @@ pub spec fn Group.is_right(self) -> Bool {
 
 pub spec fn Layer.is_right(self) -> Bool {
   @size.value() == @space.capacity()
+    and @pools.size > 0
     and @count.value() == @pools.sum(pool => pool.count)
     and every pool in @pools { pool.space == @space }
 }
@@ -57,6 +58,25 @@ pub spec fn names(overlaps: [Overlap], other: Int) -> Bool {
   any overlap in overlaps { overlap.other == other }
 }
 
+pub spec fn pools_in(layers: [Layer]) -> [Pool] { layers.flat_map(layer => layer.pools) }
+
+pub spec fn all_pools(groups: [Group]) -> [Pool] {
+  groups.flat_map(group => pools_in(group.layers))
+}
+
+// Whether the layers' spaces differ, and each has all of that space's pools.
+pub spec fn gathers(layers: [Layer], pools: [Pool]) -> Bool {
+  layers.all_distinct(layer => layer.space) and every layer in layers {
+    layer.pools == pools.filter(pool => pool.space == layer.space)
+  }
+}
+
+pub spec fn are_all_apart(groups: [Group]) -> Bool {
+  every j in 0..groups.size {
+    every i in 0..j { are_apart(groups[i], groups[j]) }
+  }
+}
+
 pub spec fn are_apart(a: Group, b: Group) -> Bool {
   every first in a.layers {
     every second in b.layers { in_both(first.space, second.space) == 0 }
@@ -68,22 +88,11 @@ pub fn separate(pools: [Pool]) -> List<Group> {
   claim every group in result { group.is_right() }
 
   // Pools in different groups have no identifier in common.
-  claim every j in 0..result.size {
-    every i in 0..j { are_apart(result[i], result[j]) }
-  }
+  claim are_all_apart(result)
 
-  // Each pool is in a layer, and no space has two layers, so no pool is lost or counted twice.
-  claim every pool in pools {
-    any group in result {
-      any layer in group.layers { layer.space == pool.space }
-    }
-  }
-
-  claim every group in result {
-    group.layers.all_distinct(layer => layer.space) and every layer in group.layers {
-      layer.pools == pools.filter(pool => pool.space == layer.space)
-    }
-  }
+  // No pool is lost or counted twice, and each space has one layer.
+  claim is_permutation(all_pools(result), pools) by { each_pool_is_kept(result, pools) }
+  claim every group in result { gathers(group.layers, pools) }
 
   by_space = pools.group_by(pool => pool.space)
   spaces = by_space.keys()
@@ -139,11 +148,7 @@ pub fn separate(pools: [Pool]) -> List<Group> {
     parts_are_apart(groups[i], groups[j], parts[i], parts[j], spaces, pools, overlaps)
   }
 
-  prove every index, space in spaces {
-    any group in groups {
-      any layer in group.layers { layer.space == space }
-    }
-  } by {
+  prove every index, space in spaces { has_space(groups, space) } by {
     if parts.find_where(part => part.has(index)) is some(at) {
       prove is_made_of(groups[at], parts[at], spaces, pools)
     }
@@ -274,12 +279,6 @@ fn connected(overlaps: [List<Overlap>]) -> List<List<Int>> {
       and every index in 0..roots.size {
         if roots[index] == root { part.has(index) }
       }
-  } by {
-    prove every index in 0..roots.size {
-      if roots[index] == root { part.has(index) }
-    } by {
-      prove indexes[index] == index
-    }
   }
 
   prove every _, part in by_root { is_closed(part, overlaps) }

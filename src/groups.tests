@@ -1,6 +1,6 @@
 import ./helpers { Tiny, every_identifier }
 
-fn pools_in(spaces: [Tiny]) -> List<Pool> {
+fn one_in_each(spaces: [Tiny]) -> List<Pool> {
   List.filled_by(spaces.size, at => Pool {
     name: "{at}",
     space: spaces[at].space(),
@@ -16,7 +16,7 @@ fn shared_identifiers(a: Space, b: Space) -> Int {
 
 // Groups are parted by semicolons, and layers by commas.
 fn outline(spaces: [Tiny]) -> Text {
-  separate(pools_in(spaces))
+  separate(one_in_each(spaces))
     .map(
       group => group.layers.map(layer => layer.pools.map(pool => pool.name).join(" ")).join(", ")
     )
@@ -35,7 +35,7 @@ test outline {
 type Few = List<Tiny> where it.size <= 8
 
 test "every pool is in one layer, and every overlap is listed within a group" (spaces: Few) {
-  pools = pools_in(spaces)
+  pools = one_in_each(spaces)
   groups = separate(pools)
   layers = groups.flat_map(group => group.layers)
   expect layers.flat_map(layer => layer.pools).sorted_by(pool => pool.name) == pools

@@ -189,3 +189,45 @@ proof fn parts_are_apart(
     prove lists_overlaps(overlaps[i], spaces, i)
   }
 }
+
+spec fn has_space(groups: [Group], space: Space) -> Bool {
+  any group in groups {
+    any layer in group.layers { layer.space == space }
+  }
+}
+
+proof fn each_pool_is_kept(groups: [Group], pools: [Pool]) {
+  require are_all_apart(groups), every group in groups { gathers(group.layers, pools) }
+  require every pool in pools { has_space(groups, pool.space) }
+  claim is_permutation(all_pools(groups), pools)
+
+  prove every pool in all_pools(groups) + pools {
+    all_pools(groups).count_of(pool) == pools.count_of(pool)
+  } by {
+    copies_in_groups(groups, pools, pool)
+  }
+}
+
+proof fn copies_in_groups(groups: [Group], pools: [Pool], pool: Pool) {
+  require are_all_apart(groups), every group in groups { gathers(group.layers, pools) }
+  claim all_pools(groups).count_of(pool)
+    == if has_space(groups, pool.space) { pools.count_of(pool) } else { 0 }
+
+  if groups.last() is some(last) {
+    rest = groups[..groups.size - 1]
+    copies_in_groups(rest, pools, pool)
+    copies_in_layers(last.layers, pools, pool)
+    space.overlaps_itself(pool.space)
+  }
+}
+
+proof fn copies_in_layers(layers: [Layer], pools: [Pool], pool: Pool) {
+  require gathers(layers, pools)
+  claim pools_in(layers).count_of(pool)
+    == if layers.any(layer => layer.space == pool.space) { pools.count_of(pool) } else { 0 }
+
+  if layers.last() is some(last) {
+    rest = layers[..layers.size - 1]
+    copies_in_layers(rest, pools, pool)
+  }
+}

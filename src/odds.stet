@@ -7,10 +7,15 @@
 import big { Nat }
 import ./crowding { Crowding }
 import ./figure { Range }
-import ./fixed { Bounds }
-import ./groups { Group, Layer, Overlap }
+import ./fixed { Bounds, Fraction }
+import ./groups { Group, Layer, Overlap, all_pools, pools_in }
 import ./hazard { Chances, Hazard }
 import ./nat
+import ./pairs { Scale, is_scale }
+import ./pools { Pool }
+import ./space
+
+part odds_lemmas
 
 pub type Odds {
   // The true hazard is between these two.
@@ -24,34 +29,88 @@ pub type Odds {
 
 pub data Summary { chances: Chances, pairs: Range, pairs_between_pools: Range }
 
-pub fn of_group(group: Group) -> Odds {
+// The groups, each one's odds, and the odds of all the pools together.
+pub data Survey { groups: List<Group>, by_group: List<Odds>, total: Odds }
+
+// Whether the expected numbers of matching pairs among these pools are within the bounds.
+pub spec fn Odds.has_pairs_of(self, pools: [Pool]) -> Bool {
+  every scale: Scale {
+    if is_scale(pools, scale.value) {
+      @within_pools.holds(pairs.within(pools, scale.value), scale.value * scale.value)
+        and @between_pools.holds(pairs.between(pools, scale.value), scale.value * scale.value)
+    }
+  }
+}
+
+pub fn survey(pools: [Pool]) -> Survey {
+  claim result.total.has_pairs_of(pools)
+  claim result.by_group.size == result.groups.size
+  claim every at, odds in result.by_group { odds.has_pairs_of(pools_in(result.groups[at].layers)) }
+
+  separated = groups.separate(pools)
+  var total = Odds {}, by_group = List<Odds>()
+  for at, group in separated {
+    invariant total.has_pairs_of(all_pools(separated[..at]))
+    invariant by_group.size == at
+      and every i, odds in by_group { odds.has_pairs_of(pools_in(separated[i].layers)) }
+
+    odds = of_group(group)
+    spec before = total
+    total = total.plus(odds)
+    proof group_is_added(separated, at, before, odds, total)
+    by_group.push(odds)
+  }
+
+  proof order_is_ignored(total, all_pools(separated), pools)
+  Survey { groups: separated, by_group, total }
+}
+
+fn of_group(group: Group) -> Odds {
+  proved require group.is_right()
+  claim result.has_pairs_of(pools_in(group.layers))
+
   crowdings = crowding.of_group(group)
   var odds = Odds {}
   for at, layer in group.layers {
+    invariant odds.has_pairs_of(pools_in(group.layers[..at]))
+
     bits = hazard.bits_for(layer.size)
-    var taken = taken_by_earlier(group, crowdings, at, bits)
-    for pool in layer.pools {
-      least = hazard.of_draws(layer.size, taken.low, pool.count, pool.duplicates, bits)
-      most = if taken.high == taken.low {
-        least
-      } else {
-        hazard.of_draws(layer.size, taken.high, pool.count, pool.duplicates, bits)
-      }
-
-      odds = odds.plus(Odds { least, most })
-      taken = taken.plus(fixed.exactly(nat.of(pool.count), bits))
-    }
-
-    odds = odds.plus(pairs_added_by(group, at, bits))
+    (least, most) = hazards_of(layer, taken_by_earlier(group, crowdings, at, bits))
+    (within_pools, between_pools) = pairs_added_by(group, at, bits)
+    spec before = odds
+    added = Odds { least, most, within_pools, between_pools }
+    odds = odds.plus(added)
+    proof layer_is_added(group, at, before, added, odds)
   }
 
   if odds.least != odds.most { odds.narrow_by_pairs(group) }
   odds
 }
 
+// Returns the least and the most hazard of drawing a layer's pools, after the earlier layers.
+fn hazards_of(layer: Layer, taken_before: Bounds) -> (Hazard, Hazard) {
+  bits = taken_before.bits
+  var taken = copy taken_before, least = hazard.zero(), most = hazard.zero()
+  for pool in layer.pools {
+    low = hazard.of_draws(layer.size, taken.low, pool.count, pool.duplicates, bits)
+    least = least.plus(low)
+    most = if taken.high == taken.low {
+      most.plus(low)
+    } else {
+      most.plus(hazard.of_draws(layer.size, taken.high, pool.count, pool.duplicates, bits))
+    }
+
+    taken = taken.plus(fixed.exactly(nat.of(pool.count), bits))
+  }
+
+  (least, most)
+}
+
 // Where a nearly full space partly overlaps another, the bounds above are far apart, and these
 // simpler ones can be closer.
 fn Odds.narrow_by_pairs(edit self, group: Group) {
+  claim @within_pools == old @within_pools and @between_pools == old @between_pools
+
   // A clash is no likelier than its expected number of pairs (Markov's inequality).
   ceiling = hazard.of_chance(@pairs())
   if ceiling.is_below(@most) { @most = ceiling }
@@ -79,11 +138,39 @@ fn taken_by_earlier(group: Group, crowdings: [Crowding], at: Size, bits: Size) -
   taken
 }
 
-// Returns the pairs that match inside a layer, or between it and an earlier one.
-fn pairs_added_by(group: Group, at: Size, bits: Size) -> Odds {
+// Returns the pairs that match inside a layer's pools, and those between one of its pools and
+// another, in it or in an earlier layer.
+fn pairs_added_by(group: Group, at: Size, bits: Size) -> (Bounds, Bounds) {
+  proved require group.is_right() and at < group.layers.size
+  claim are_pairs_added_by(group, at, result.0, result.1)
+
   layer = group.layers[at]
+  (within, between) = candidate_pairs(layer.pools)
+  within_pools = fixed.ratio(within, layer.size, bits)
+  var between_pools = fixed.ratio(between, layer.size, bits)
+  proof pairs_of_one_space(group, at, within_pools, between_pools)
+  for done, overlap in layer.overlaps {
+    if overlap.other > at { continue }
+    added = pairs_in(group, layer, overlap)
+    spec before = between_pools
+    between_pools = between_pools.plus(added)
+    proof overlap_is_added(group, at, done, before, added, between_pools)
+  }
+
+  proof overlaps_are_all(group, at)
+  (within_pools, between_pools)
+}
+
+// Counts the pairs of identifiers that could match, inside these pools and between them.
+fn candidate_pairs(pools: [Pool]) -> (Nat, Nat) {
+  claim result.0.value() == pools.sum(pool => pairs.own_pairs(pool))
+  claim result.1.value() == pairs.candidates(pools)
+
   var within = Nat.zero(), between = Nat.zero(), drawn = Nat.zero()
-  for pool in layer.pools {
+  for at, pool in pools {
+    invariant within.value() == pools[..at].sum(each => pairs.own_pairs(each))
+    invariant drawn.value() == pools[..at].sum(each => each.count)
+
     count = nat.of(pool.count)
     if pool.duplicates == :possible {
       within = within.add(count.mul(nat.excess(count, nat.of(1))).shr(1))
@@ -93,17 +180,13 @@ fn pairs_added_by(group: Group, at: Size, bits: Size) -> Odds {
     drawn = drawn.add(count)
   }
 
-  var between_pools = fixed.ratio(between, layer.size, bits)
-  for overlap in layer.overlaps {
-    if overlap.other > at { continue }
-    between_pools = between_pools.plus(pairs_in(group, layer, overlap))
-  }
-
-  Odds { within_pools: fixed.ratio(within, layer.size, bits), between_pools }
+  (within, between)
 }
 
 // Returns the expected number of pairs that match in one of a layer's overlaps.
 fn pairs_in(group: Group, layer: Layer, overlap: Overlap) -> Bounds {
+  claim holds_overlap(result, group, layer, overlap)
+
   other = group.layers[overlap.other]
   matches = layer.count.mul(other.count).mul(overlap.size)
   fixed.ratio(matches, layer.size.mul(other.size), hazard.bits_for(layer.size))
@@ -112,7 +195,9 @@ fn pairs_in(group: Group, layer: Layer, overlap: Overlap) -> Bounds {
 fn Odds.pairs(self) -> Bounds { @within_pools.plus_at_finest(@between_pools) }
 
 // Combines the odds of separate groups, or of one draw after another.
-pub fn Odds.plus(self, other: Odds) -> Odds {
+fn Odds.plus(self, other: Odds) -> Odds {
+  claim adds_pairs(self, other, result)
+
   Odds {
     least: @least.plus(other.least),
     most: @most.plus(other.most),
@@ -122,6 +207,26 @@ pub fn Odds.plus(self, other: Odds) -> Odds {
 }
 
 pub fn Odds.summary(self) -> Summary {
+  claim every within: Fraction, between: Fraction {
+    if @within_pools.holds(within.top, between.bottom)
+        and @between_pools.holds(between.top, between.bottom) {
+      result.pairs.holds(within.top + between.top, between.bottom)
+        and result.pairs_between_pools.holds(between.top, between.bottom)
+    }
+  }
+
+  all_pairs = @pairs()
+  prove every within: Fraction, between: Fraction {
+    if @within_pools.holds(within.top, between.bottom)
+        and @between_pools.holds(between.top, between.bottom) {
+      all_pairs.holds(within.top + between.top, between.bottom)
+    }
+  } by {
+    fixed.sum_is_held(
+      all_pairs, @within_pools, @between_pools, within.top, between.top, between.bottom,
+    )
+  }
+
   best = @least.chances()
   worst = if @most == @least { best } else { @most.chances() }
   Summary {
@@ -129,13 +234,7 @@ pub fn Odds.summary(self) -> Summary {
       clash: Range { low: best.clash.low, high: worst.clash.high },
       no_clash: Range { low: worst.no_clash.low, high: best.no_clash.high },
     },
-    pairs: figure.range_of(@pairs()),
+    pairs: figure.range_of(all_pairs),
     pairs_between_pools: figure.range_of(@between_pools),
   }
-}
-
-pub fn total(all: [Odds]) -> Odds {
-  var sum = Odds {}
-  for odds in all { sum = sum.plus(odds) }
-  sum
 }

@@ -1,12 +1,8 @@
 import ./hazard { Duplicates }
 import ./helpers { Tiny, every_identifier, holds_exactly, holds_tightly, shown, space_of }
 import ./model { TinyPool, TinyPools }
-import ./pools { Pool }
-import ./space
 
-fn summary_of(pools: [Pool]) -> Summary {
-  total(groups.separate(pools).map(group => of_group(group))).summary()
-}
+fn summary_of(pools: [Pool]) -> Summary { survey(pools).total.summary() }
 
 fn is_nested_or_disjoint(a: Pool, b: Pool) -> Bool {
   (in_a, in_b) = (every_identifier(a.space), every_identifier(b.space))

@@ -8,21 +8,20 @@ import ./pools { Pool }
 import ./space { max_length }
 
 pub fn of_pools(pools: [Pool]) -> Text {
-  separated = groups.separate(pools)
-  all_odds = separated.map(group => odds.of_group(group))
+  survey = odds.survey(pools)
   var text = ""
-  for index, group in separated {
+  for index, group in survey.groups {
     text.add("Group {index + 1}\n{pool_table(group)}\n")
-    if separated.size > 1 {
-      text.add("{odds_table("This group", all_odds[index].summary())}\n")
+    if survey.groups.size > 1 {
+      text.add("{odds_table("This group", survey.by_group[index].summary())}\n")
     }
   }
 
-  if separated.size > 1 {
+  if survey.groups.size > 1 {
     text.add("Pools in different groups can't clash with each other.\n\n")
   }
 
-  text + odds_table("All pools", odds.total(all_odds).summary())
+  text + odds_table("All pools", survey.total.summary())
 }
 
 pub fn of_growth(pools: [Pool], plan: Plan, advice: Advice?) -> Text {

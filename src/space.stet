@@ -67,7 +67,6 @@ pub fn Space.width(self) -> Int { @prefix.size + @length }
 
 pub fn Space.size(self) -> Nat {
   claim result.value() == @capacity()
-  claim result.value() == in_both(self, self) by { counted_in_order(self, self) }
 
   nat.of(@alphabet.members.size).pow(@length)
 }

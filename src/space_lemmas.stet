@@ -13,6 +13,12 @@ proof fn starts_ignore_order(a: Space, b: Space, size: Int) {
   if size > 0 { starts_ignore_order(a, b, size - 1) }
 }
 
+pub proof fn overlaps_itself(space: Space) {
+  claim in_both(space, space) == space.capacity()
+
+  counted_in_order(space, space)
+}
+
 // This ties the count to the identifiers themselves.
 pub proof fn shared_identifier_is_counted(a: Space, b: Space, identifier: [u8]) {
   require a.has(identifier), b.has(identifier)
