@@ -1,6 +1,7 @@
 // Decimal numbers of ten significant digits, which is how every bound is printed.
 import big { Nat, power }
-import ./fixed { Bounds, Fraction }
+import ./fixed { Bounds }
+import ./fraction { Fraction }
 import ./nat { Direction }
 
 const significant_digits = 10

@@ -3,6 +3,7 @@
 // A number is known only by two bounds. Each operation rounds the lower one down and the upper one
 // up, so a formula's true value lies within its result however few bits are used.
 import big { Nat, power }
+import ./fraction { Fraction }
 import ./nat
 
 part fixed_lemmas
@@ -10,8 +11,9 @@ part fixed_lemmas
 // A number that isn't negative, and is from `low` to `high`, in units of 2^-bits.
 pub type Bounds { pub readonly low: Nat, pub readonly high: Nat, pub readonly bits: Size }
 
-// An exact number, for claims.
-pub spec data Fraction { top: Int, bottom: Int }
+// The two ends, as exact numbers.
+pub spec fn Bounds.lower(self) -> Fraction { fraction.of(@low.value(), power(2, @bits)) }
+pub spec fn Bounds.upper(self) -> Fraction { fraction.of(@high.value(), power(2, @bits)) }
 
 // Whether top / bottom is within the bounds.
 pub spec fn Bounds.holds(self, top: Int, bottom: Int) -> Bool {
@@ -152,6 +154,9 @@ pub fn Bounds.or_less(self) -> Bounds {
 // Returns bounds for anything from this number up to `other`.
 pub fn Bounds.up_to(self, other: Bounds) -> Bounds {
   require other.bits == @bits
+  claim every a: Fraction {
+    if @lower().is_at_most(a) and a.is_at_most(other.upper()) { result.holds(a.top, a.bottom) }
+  }
 
   Bounds { low: @low, high: other.high, bits: @bits }
 }

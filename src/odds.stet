@@ -7,7 +7,8 @@
 import big { Nat }
 import ./crowding { Crowding }
 import ./figure { Range }
-import ./fixed { Bounds, Fraction }
+import ./fixed { Bounds }
+import ./fraction { Fraction }
 import ./groups { Group, Layer, Overlap, all_pools, pools_in }
 import ./hazard { Chances, Hazard }
 import ./nat
@@ -51,8 +52,6 @@ pub fn survey(pools: [Pool]) -> Survey {
   var total = Odds {}, by_group = List<Odds>()
   for at, group in separated {
     invariant total.has_pairs_of(all_pools(separated[..at]))
-    invariant by_group.size == at
-      and every i, odds in by_group { odds.has_pairs_of(pools_in(separated[i].layers)) }
 
     odds = of_group(group)
     spec before = total

@@ -31,7 +31,6 @@ pub proof fn order_is_ignored(a: [Pool], b: [Pool], scale: Int) {
   each_pair_twice(a, scale)
   prove every pool in a { with_pool(a, pool, scale) == with_pool(b, pool, scale) }
   prove across(a, a, scale) == across(b, a, scale)
-  prove across(b, a, scale) == across(b, b, scale)
 }
 
 proof fn each_pair_twice(pools: [Pool], scale: Int) {

@@ -1,8 +1,12 @@
 // Logarithms and exponentials. Each series is summed until its terms vanish at the given
 // precision, and a bound on all the terms that are left is then added to the upper end.
-import big { Nat }
+import big { Nat, power }
+import ./exponential
 import ./fixed { Bounds }
+import ./fraction { Fraction }
 import ./nat
+
+part series_exp_lemmas
 
 // Returns ln(top / bottom).
 pub fn ln_ratio(top: Nat, bottom: Nat, bits: Size) -> Bounds {
@@ -19,29 +23,40 @@ pub fn ln_ratio(top: Nat, bottom: Nat, bits: Size) -> Bounds {
 fn ln_up_to_two(top: Nat, bottom: Nat, bits: Size) -> Bounds {
   z = fixed.ratio(nat.excess(top, bottom), top.add(bottom), bits)
   z_squared = z.times(z)
-  var sum = fixed.exactly(Nat.zero(), bits), power = z, exponent = 1
-  while not power.low.is_zero() {
-    sum = sum.plus(power.over(nat.of(exponent)))
-    power = power.times(z_squared)
+  var sum = fixed.exactly(Nat.zero(), bits), odd_power = z, exponent = 1
+  while not odd_power.low.is_zero() {
+    sum = sum.plus(odd_power.over(nat.of(exponent)))
+    odd_power = odd_power.times(z_squared)
     exponent += 2
   }
 
-  sum.plus(halving_tail(power)).times_whole(nat.of(2))
+  sum.plus(halving_tail(odd_power)).times_whole(nat.of(2))
 }
 
 // Returns e^x, by 1 + x + x^2 / 2! + …. It takes over 2x terms, so keep x small.
 pub fn exp(x: Bounds) -> Bounds {
+  // result.low <= e^x.low, and e^x.high <= result.high.
+  claim result.bits == x.bits and exponential.is_at_most(x.upper(), result.upper())
+  claim result.low.is_zero()
+    or exponential.is_at_most(x.lower().negated(), result.lower().inverse())
+
   // From this term on, each is at most half the one before.
   halving_from = nat.shift_right(x.high.shl(1), x.bits, :up)
 
   var sum = fixed.exactly(Nat.zero(), x.bits), term = fixed.exactly(nat.of(1), x.bits), index = 0
   while not term.low.is_zero() or nat.is_below(nat.of(index), halving_from) {
+    invariant index >= 0 and is_exp_so_far(x, sum, term, index)
+
+    spec (sum_before, term_before) = (sum, term)
     sum = sum.plus(term)
     index += 1
     term = term.times(x).over(nat.of(index))
+    proof exp_term_is_added(x, sum_before, term_before, index, term)
   }
 
-  sum.plus(halving_tail(term))
+  total = sum.plus(halving_tail(term))
+  proof exp_rest_is_bounded(x, sum, term, index, total)
+  total
 }
 
 // Bounds the sum of endless terms, if none is more than half the one before.
