@@ -4,6 +4,7 @@
 // up, so a formula's true value lies within its result however few bits are used.
 import big { Nat, power }
 import ./fraction { Fraction }
+import ./logarithm
 import ./nat
 
 part fixed_lemmas
@@ -20,6 +21,11 @@ pub spec fn Bounds.holds(self, top: Int, bottom: Int) -> Bool {
   bottom > 0 and @low.value() * bottom <= top * power(2, @bits) <= @high.value() * bottom
 }
 
+// Whether ln y is within the bounds.
+pub spec fn Bounds.holds_ln(self, y: Fraction) -> Bool {
+  logarithm.is_between(@lower(), y, @upper())
+}
+
 // Whether `sum` holds the sum of any two numbers that `x` and `y` hold.
 pub spec fn is_sum(sum: Bounds, x: Bounds, y: Bounds) -> Bool {
   opaque
@@ -27,6 +33,16 @@ pub spec fn is_sum(sum: Bounds, x: Bounds, y: Bounds) -> Bool {
   every a: Fraction, b: Fraction {
     if x.holds(a.top, a.bottom) and y.holds(b.top, b.bottom) {
       sum.holds(a.top * b.bottom + b.top * a.bottom, a.bottom * b.bottom)
+    }
+  }
+}
+
+pub spec fn is_product(product: Bounds, x: Bounds, y: Bounds) -> Bool {
+  opaque
+
+  every a: Fraction, b: Fraction {
+    if x.holds(a.top, a.bottom) and y.holds(b.top, b.bottom) {
+      product.holds(a.top * b.top, a.bottom * b.bottom)
     }
   }
 }
@@ -49,7 +65,12 @@ pub fn ratio(top: Nat, bottom: Nat, bits: Size) -> Bounds {
 
 pub fn Bounds.plus(self, other: Bounds) -> Bounds {
   require other.bits == @bits
-  claim is_sum(result, self, other)
+  claim result.bits == @bits and is_sum(result, self, other)
+  claim every y: Fraction, z: Fraction {
+    if @holds_ln(y) and other.holds_ln(z) { result.holds_ln(y.times(z)) }
+  } by {
+    logarithms_add(self, y, other, z, result)
+  }
 
   Bounds { low: @low.add(other.low), high: @high.add(other.high), bits: @bits }
 }
@@ -78,12 +99,8 @@ pub fn Bounds.minus(self, other: Bounds) -> Bounds {
 
 pub fn Bounds.times(self, other: Bounds) -> Bounds {
   require other.bits == @bits
-  claim every a: Fraction, b: Fraction {
-    if @holds(a.top, a.bottom) and other.holds(b.top, b.bottom) {
-      result.holds(a.top * b.top, a.bottom * b.bottom)
-    }
-  } by {
-    product_is_held(self, other, result, a, b)
+  claim result.bits == @bits and is_product(result, self, other) by {
+    product_rounds_outward(self, other, result)
   }
 
   Bounds {
@@ -96,6 +113,12 @@ pub fn Bounds.times(self, other: Bounds) -> Bounds {
 pub fn Bounds.times_whole(self, factor: Nat) -> Bounds {
   claim every a: Fraction {
     if @holds(a.top, a.bottom) { result.holds(a.top * factor.value(), a.bottom) }
+  }
+
+  claim every y: Fraction {
+    if @holds_ln(y) { result.holds_ln(y.to_the(factor.value())) }
+  } by {
+    logarithm_multiplies(self, y, factor.value(), result)
   }
 
   Bounds { low: @low.mul(factor), high: @high.mul(factor), bits: @bits }

@@ -1,7 +1,28 @@
 // The algebra behind the claims in fixed.stet.
 part of fixed
 
-proof fn product_is_held(x: Bounds, y: Bounds, product: Bounds, a: Fraction, b: Fraction) {
+proof fn product_rounds_outward(x: Bounds, y: Bounds, product: Bounds) {
+  require y.bits == x.bits, product.bits == x.bits
+  require product.low.value() * power(2, x.bits) <= x.low.value() * y.low.value()
+  require x.high.value() * y.high.value() <= product.high.value() * power(2, x.bits)
+  claim is_product(product, x, y)
+
+  prove every a: Fraction, b: Fraction {
+    if x.holds(a.top, a.bottom) and y.holds(b.top, b.bottom) {
+      product.holds(a.top * b.top, a.bottom * b.bottom)
+    }
+  } by {
+    one_product_rounds_outward(x, y, product, a, b)
+  }
+}
+
+proof fn one_product_rounds_outward(
+  x: Bounds,
+  y: Bounds,
+  product: Bounds,
+  a: Fraction,
+  b: Fraction,
+) {
   require y.bits == x.bits, product.bits == x.bits
   require product.low.value() * power(2, x.bits) <= x.low.value() * y.low.value()
   require x.high.value() * y.high.value() <= product.high.value() * power(2, x.bits)
@@ -55,4 +76,41 @@ pub proof fn equal_is_held(x: Bounds, top: Int, bottom: Int, new_top: Int, new_b
 pub proof fn sum_is_held(sum: Bounds, x: Bounds, y: Bounds, a: Int, b: Int, bottom: Int) {
   require is_sum(sum, x, y), x.holds(a, bottom), y.holds(b, bottom)
   claim sum.holds(a + b, bottom)
+}
+
+pub proof fn product_is_held(product: Bounds, x: Bounds, y: Bounds, a: Fraction, b: Fraction) {
+  require is_product(product, x, y), x.holds(a.top, a.bottom), y.holds(b.top, b.bottom)
+  claim product.holds(a.top * b.top, a.bottom * b.bottom)
+}
+
+pub proof fn logarithms_add(a: Bounds, y: Fraction, b: Bounds, z: Fraction, sum: Bounds) {
+  require a.holds_ln(y), b.holds_ln(z)
+  require sum.lower().is_at_most(a.lower().plus(b.lower())),
+    a.upper().plus(b.upper()).is_at_most(sum.upper())
+  claim sum.holds_ln(y.times(z))
+
+  logarithm.adds(a.lower(), y, a.upper(), b.lower(), z, b.upper())
+  logarithm.widens(
+    a.lower().plus(b.lower()),
+    y.times(z),
+    a.upper().plus(b.upper()),
+    sum.lower(),
+    y.times(z),
+    sum.upper(),
+  )
+}
+
+proof fn logarithm_multiplies(a: Bounds, y: Fraction, n: Int, product: Bounds) {
+  require a.holds_ln(y), n >= 0, product.bits == a.bits
+  require product.low.value() == a.low.value() * n, product.high.value() == a.high.value() * n
+  claim product.holds_ln(y.to_the(n))
+
+  logarithm.multiplies(a.lower(), y, a.upper(), n)
+  prove a.lower().times(fraction.whole(n)) == product.lower()
+    and a.upper().times(fraction.whole(n)) == product.upper()
+}
+
+pub proof fn equal_logarithm_is_held(a: Bounds, y: Fraction, same: Fraction) {
+  require a.holds_ln(y), y.equals(same)
+  claim a.holds_ln(same)
 }

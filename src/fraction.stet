@@ -80,6 +80,8 @@ pub proof fn power_grows(a: Int, b: Int, n: Int) {
   if n > 0 { power_grows(a, b, n - 1) }
 }
 
+pub proof fn power_of_one(n: Int) { claim power(1, n) == 1 }
+
 pub proof fn power_of_factors(a: Int, b: Int, n: Int) {
   claim power(a * b, n) == power(a, n) * power(b, n)
 
