@@ -177,6 +177,15 @@ proof fn rate_splits(top: Int, a_top: Int, b_top: Int, bottom: Int, steps: Int) 
   fraction.power_of_factors(unit, unit, steps)
 }
 
+// If e^x <= a and e^-x <= b, then a b is at least 1.
+pub proof fn cancels(x: Fraction, a: Fraction, b: Fraction) {
+  require is_at_most(x, a), is_at_most(x.negated(), b)
+  claim a.bottom * b.bottom <= a.top * b.top
+
+  adds(x, a, x.negated(), b)
+  at_zero(x.plus(x.negated()), a.times(b))
+}
+
 // e^(n x) = (e^x)^n.
 pub proof fn multiplies(x: Fraction, limit: Fraction, n: Int) {
   require is_at_most(x, limit), n >= 0

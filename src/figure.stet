@@ -46,6 +46,17 @@ pub spec fn Figure.is_rounded(self, top: Int, bottom: Int, direction: Direction)
   nat.is_rounded(digits, top * power(10, -exponent), bottom * power(10, exponent), direction)
 }
 
+pub spec fn ten_to_the(n: Int) -> Fraction { fraction.of(power(10, n), power(10, -n)) }
+
+pub proof fn powers_of_ten_multiply(m: Int, n: Int) {
+  claim ten_to_the(m + n).equals(ten_to_the(m).times(ten_to_the(n)))
+
+  big.exponents_add(10, max(m, 0), max(n, 0))
+  big.exponents_add(10, max(-m, 0), max(-n, 0))
+  big.exponents_add(10, max(m + n, 0), max(-m, 0) + max(-n, 0))
+  big.exponents_add(10, max(-m - n, 0), max(m, 0) + max(n, 0))
+}
+
 // The number that a figure stands for.
 pub spec fn Figure.value(self) -> Fraction {
   claim result.top >= 0 and result.bottom > 0
@@ -62,6 +73,8 @@ pub spec fn Range.holds(self, top: Int, bottom: Int) -> Bool {
 }
 
 pub fn range_of(bounds: Bounds) -> Range {
+  claim result.low.value().is_at_most(bounds.lower())
+    and bounds.upper().is_at_most(result.high.value())
   claim every a: Fraction {
     if bounds.holds(a.top, a.bottom) { result.holds(a.top, a.bottom) }
   }
@@ -75,6 +88,10 @@ pub fn range_of(bounds: Bounds) -> Range {
 
 // Multiplies by 10^places.
 pub fn Figure.shifted(self, places: i128) -> Figure {
+  claim result.value().equals(@value().times(ten_to_the(places))) by {
+    if self is :positive(_, exponent) { powers_of_ten_multiply(exponent, places) }
+  }
+
   match self {
     :zero => :zero
     :positive(digits, exponent) => :positive(digits, exponent + places)

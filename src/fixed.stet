@@ -21,6 +21,10 @@ pub spec fn Bounds.holds(self, top: Int, bottom: Int) -> Bool {
   bottom > 0 and @low.value() * bottom <= top * power(2, @bits) <= @high.value() * bottom
 }
 
+pub spec fn Bounds.covers(self, other: Bounds) -> Bool {
+  @lower().is_at_most(other.lower()) and other.upper().is_at_most(@upper())
+}
+
 // Whether ln y is within the bounds.
 pub spec fn Bounds.holds_ln(self, y: Fraction) -> Bool {
   logarithm.is_between(@lower(), y, @upper())
@@ -139,6 +143,8 @@ pub fn Bounds.over(self, divisor: Nat) -> Bounds {
 
 pub fn Bounds.reciprocal(self) -> Bounds {
   require not @low.is_zero(), not @high.is_zero()
+  claim result.lower().is_at_most(@upper().inverse())
+    and @lower().inverse().is_at_most(result.upper())
   claim every a: Fraction {
     if @holds(a.top, a.bottom) { result.holds(a.bottom, a.top) }
   } by {
@@ -151,7 +157,7 @@ pub fn Bounds.reciprocal(self) -> Bounds {
 
 // Returns the same number at another precision. Nothing is lost if that's a higher one.
 pub fn Bounds.with_bits(self, bits: Size) -> Bounds {
-  claim result.bits == bits
+  claim result.bits == bits and result.covers(self)
   claim every a: Fraction {
     if @holds(a.top, a.bottom) { result.holds(a.top, a.bottom) }
   }

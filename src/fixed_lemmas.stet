@@ -114,3 +114,10 @@ pub proof fn equal_logarithm_is_held(a: Bounds, y: Fraction, same: Fraction) {
   require a.holds_ln(y), y.equals(same)
   claim a.holds_ln(same)
 }
+
+pub proof fn covered_logarithm_is_held(wider: Bounds, a: Bounds, y: Fraction) {
+  require a.holds_ln(y), wider.covers(a)
+  claim wider.holds_ln(y)
+
+  logarithm.widens(a.lower(), y, a.upper(), wider.lower(), y, wider.upper())
+}

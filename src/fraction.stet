@@ -30,6 +30,8 @@ pub spec fn Fraction.minus(self, other: Fraction) -> Fraction { @plus(other.nega
 
 pub spec fn Fraction.negated(self) -> Fraction { of(-@top, @bottom) }
 
+pub spec fn Fraction.complement(self) -> Fraction { of(@bottom - @top, @bottom) }
+
 pub spec fn Fraction.times(self, other: Fraction) -> Fraction {
   of(@top * other.top, @bottom * other.bottom)
 }
@@ -51,6 +53,16 @@ pub proof fn order_chains(a: Fraction, b: Fraction, c: Fraction) {
 pub proof fn sums_keep_order(a: Fraction, b: Fraction, c: Fraction, d: Fraction) {
   require a.is_at_most(b), c.is_at_most(d)
   claim a.plus(c).is_at_most(b.plus(d))
+}
+
+pub proof fn sum_over_one_bottom(a: Int, b: Int, c: Int, bottom: Int) {
+  require bottom > 0
+  claim of(a, bottom).plus(of(b, bottom)).is_at_most(of(c, bottom)) == (a + b <= c)
+  claim of(c, bottom).is_at_most(of(a, bottom).plus(of(b, bottom))) == (c <= a + b)
+}
+
+pub proof fn complements_reverse_order(a: Fraction, b: Fraction) {
+  claim b.complement().is_at_most(a.complement()) == a.is_at_most(b)
 }
 
 pub proof fn products_keep_order(a: Fraction, b: Fraction, c: Fraction, d: Fraction) {

@@ -1,16 +1,29 @@
 // A hazard is -ln of the chance of no clash. Hazards add where chances would multiply, and one
 // number keeps the digits of both a tiny risk (a hazard near 0) and a near certainty (a huge one).
 import big { Nat }
+import ./exponential
 import ./factorial
 import ./figure { Range }
 import ./fixed { Bounds }
+import ./fraction { Fraction }
+import ./logarithm
 import ./nat
 import ./series
+
+part hazard_lemmas
 
 // These are kept beyond the bits that a result needs, and are far more than rounding uses up.
 pub const guard_bits = 192
 
-const ln_ten: Bounds = series.ln_ratio(nat.of(10), nat.of(1), guard_bits)
+// A constant can't have a claim, but its type can.
+type LnTen { bounds: Bounds }
+  claim @bounds.holds_ln(fraction.whole(10))
+
+fn LnTen.new() -> LnTen {
+  LnTen { bounds: series.ln_ratio(nat.of(10), nat.of(1), guard_bits) }
+}
+
+const ln_ten: LnTen = LnTen.new()
 
 // The hazard is infinite if a clash is certain.
 pub type Hazard = finite(Bounds) | infinite
@@ -19,6 +32,32 @@ pub type Hazard = finite(Bounds) | infinite
 pub type Duplicates = possible | prevented
 
 pub data Chances { clash: Range, no_clash: Range }
+
+// Whether this chance of no clash is at most e^-hazard, going by the hazard's lower bound.
+pub spec fn Hazard.caps(self, no_clash: Fraction) -> Bool {
+  no_clash.top == 0
+    or self is :finite(bounds)
+      and no_clash.top > 0
+      and exponential.is_at_most(bounds.lower(), no_clash.inverse())
+}
+
+// Whether it's at least e^-hazard, going by the upper bound.
+pub spec fn Hazard.floors(self, no_clash: Fraction) -> Bool {
+  :finite(bounds) = self else return no_clash.top >= 0
+  exponential.is_at_most(bounds.upper().negated(), no_clash)
+}
+
+// Whether the figures allow a chance of no clash that's this high.
+pub spec fn Chances.caps(self, no_clash: Fraction) -> Bool {
+  no_clash.is_at_most(@no_clash.high.value())
+    and @clash.low.value().is_at_most(no_clash.complement())
+}
+
+// Whether they allow one that's this low.
+pub spec fn Chances.floors(self, no_clash: Fraction) -> Bool {
+  @no_clash.low.value().is_at_most(no_clash)
+    and no_clash.complement().is_at_most(@clash.high.value())
+}
 
 pub fn zero() -> Hazard { :finite(fixed.exactly(Nat.zero(), 0)) }
 
@@ -66,6 +105,8 @@ pub fn of_chance(chance: Bounds) -> Hazard {
 
 // Where nothing large cancels, only a number's leading bits matter, and a series needs fewer terms.
 fn leading_bits(number: Bounds) -> Bounds {
+  claim result.covers(number)
+
   number.with_bits(guard_bits + max(number.bits - number.high.bit_length(), 0))
 }
 
@@ -82,29 +123,58 @@ pub fn Hazard.plus(self, other: Hazard) -> Hazard {
 }
 
 pub fn Hazard.chances(self) -> Chances {
+  claim every no_clash: Fraction {
+    (if @caps(no_clash) { result.caps(no_clash) })
+      and (if @floors(no_clash) { result.floors(no_clash) })
+  }
+
   :finite(bounds) = self else return Chances {
     clash: Range { low: figure.one, high: figure.one },
     no_clash: Range { low: :zero, high: :zero },
   }
 
-  hazard = leading_bits(bounds)
-  bits = hazard.bits
+  (leading, zeros) = decay(leading_bits(bounds))
+  chances = chances_from(leading, zeros)
+  prove every no_clash: Fraction {
+    (if @caps(no_clash) { chances.caps(no_clash) })
+      and (if @floors(no_clash) { chances.floors(no_clash) })
+  } by {
+    chance_is_bounded(bounds, leading_bits(bounds), leading, zeros, chances, no_clash)
+  }
 
-  // e^-hazard = leading / 10^zeros, where `leading` is from about 0.1 to 1.
-  per_zero = ln_ten.with_bits(bits)
+  chances
+}
+
+// Returns e^-hazard as leading / 10^zeros, where `leading` is from about 0.1 to 1.
+fn decay(hazard: Bounds) -> (Bounds, i128) {
+  claim result.1 >= 0 and is_decay(hazard, result.0, result.1)
+
+  per_zero = ln_ten.bounds.with_bits(hazard.bits)
+  proof fixed.covered_logarithm_is_held(per_zero, ln_ten.bounds, fraction.whole(10))
   zeros = nat.divide(hazard.low, per_zero.high, :down)
-  leading = series.exp(hazard.minus(per_zero.times_whole(zeros))).reciprocal()
-  places = zeros.to_integer().to_i128() else panic("a hazard is under 2^70 for each pool")
+  in_zeros = per_zero.times_whole(zeros)
+  rest = hazard.minus(in_zeros)
+  growth = series.exp(rest)
+  leading = growth.reciprocal()
+  proof zeros_are_put_back(hazard, in_zeros, rest, growth, leading, zeros.value())
+  (leading, zeros.to_integer().to_i128() else panic("a hazard is under 2^70 for each pool"))
+}
+
+// Returns the figures for a chance of no clash of leading / 10^zeros.
+fn chances_from(leading: Bounds, zeros: i128) -> Chances {
+  proved require zeros >= 0
+  claim shows(result, leading, zeros)
 
   // Once there are too many zeros for 1 - no_clash to show, it doesn't matter how many.
-  no_clash = if places <= 20 {
-    leading.over(nat.of(10).pow(Size(places)))
+  no_clash = if zeros <= 20 {
+    leading.over(nat.of(10).pow(Size(zeros)))
   } else {
     leading.over(nat.of(10).pow(20)).or_less()
   }
 
-  Chances {
-    clash: figure.range_of(fixed.exactly(nat.of(1), bits).minus(no_clash)),
-    no_clash: figure.range_of(leading).shifted(-places),
-  }
+  clash = fixed.exactly(nat.of(1), leading.bits).minus(no_clash)
+  digits = figure.range_of(leading)
+  chances = Chances { clash: figure.range_of(clash), no_clash: digits.shifted(-zeros) }
+  proof figures_round_outward(chances, leading, zeros, digits, no_clash, clash)
+  chances
 }

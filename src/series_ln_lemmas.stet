@@ -276,7 +276,6 @@ proof fn ln_slopes(a: Int, b: Int, unit: Int, n: Int) {
   mul_nonnegative((b - a) * power(b, 2 * n), odd_product(n) * unit * unit)
   fraction.power_slopes(a, b, 2 * n + 1)
   gain = (b - a) * power(a, 2 * n)
-  mul_nonnegative(n, gain)
   product_grows(3 * a, 3 * a, unit, unit)
   mul_monotonic(
     gain * unit * unit,
