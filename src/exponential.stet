@@ -204,3 +204,20 @@ pub proof fn multiplies(x: Fraction, limit: Fraction, n: Int) {
     )
   }
 }
+
+// If e^(n x) <= limit^n, then e^x <= limit.
+pub proof fn divides(x: Fraction, limit: Fraction, n: Int) {
+  require n > 0, limit.top > 0, is_at_most(x.times(whole(n)), limit.to_the(n))
+  claim is_at_most(x, limit)
+
+  prove every growth: Compounding {
+    if growth.rate().is_below(x) { growth.total().is_at_most(limit) }
+  } by {
+    longer = Compounding { factor: growth.factor, steps: growth.steps * n }
+    prove longer.rate().is_below(x.times(whole(n)))
+    fraction.exponents_multiply(growth.factor.top, growth.steps, n)
+    fraction.exponents_multiply(growth.factor.bottom, growth.steps, n)
+    prove longer.total() == growth.total().to_the(n)
+    fraction.powers_keep_order(growth.total(), limit, n)
+  }
+}

@@ -121,3 +121,31 @@ pub proof fn covered_logarithm_is_held(wider: Bounds, a: Bounds, y: Fraction) {
 
   logarithm.widens(a.lower(), y, a.upper(), wider.lower(), y, wider.upper())
 }
+
+// A lower bound that came out below 0 can be raised to 0, since y is at least 1.
+pub proof fn clipped_logarithm_is_held(
+  x: Bounds,
+  low: Int,
+  y: Fraction,
+  high: Int,
+  same: Fraction,
+) {
+  require logarithm.is_between(
+    fraction.of(low, power(2, x.bits)),
+    y,
+    fraction.of(high, power(2, x.bits)),
+  )
+  require x.low.value() <= max(low, 0),
+    high <= x.high.value(),
+    y.equals(same),
+    same.top >= same.bottom
+  claim x.holds_ln(same)
+
+  (lower, upper) = (fraction.of(low, power(2, x.bits)), fraction.of(high, power(2, x.bits)))
+  if low < 0 {
+    logarithm.widens(lower, y, upper, lower, same, x.upper())
+    logarithm.is_not_negative(lower, same, x.upper(), x.lower())
+  } else {
+    logarithm.widens(lower, y, upper, x.lower(), same, x.upper())
+  }
+}

@@ -65,6 +65,14 @@ pub proof fn complements_reverse_order(a: Fraction, b: Fraction) {
   claim b.complement().is_at_most(a.complement()) == a.is_at_most(b)
 }
 
+pub proof fn difference_is_bounded(a_low: Int, a: Fraction, b_high: Int, b: Fraction, unit: Int) {
+  require unit > 0, of(a_low, unit).is_at_most(a), b.is_at_most(of(b_high, unit))
+  claim of(a_low - b_high, unit).is_at_most(a.minus(b))
+    and b.minus(a).is_at_most(of(b_high - a_low, unit))
+
+  mul_monotonic(a_low * a.bottom, a.top * unit, b.bottom)
+}
+
 pub proof fn products_keep_order(a: Fraction, b: Fraction, c: Fraction, d: Fraction) {
   require a.top >= 0, c.top >= 0, a.is_at_most(b), c.is_at_most(d)
   claim a.times(c).is_at_most(b.times(d))

@@ -48,6 +48,44 @@ pub proof fn adds(
   exponential.adds(high.negated(), y.inverse(), z_high.negated(), z.inverse())
 }
 
+pub proof fn adds_in_units(
+  low: Int,
+  y: Fraction,
+  high: Int,
+  z_low: Int,
+  z: Fraction,
+  z_high: Int,
+  unit: Int,
+) {
+  require unit > 0, is_between(fraction.of(low, unit), y, fraction.of(high, unit))
+  require is_between(fraction.of(z_low, unit), z, fraction.of(z_high, unit))
+  claim is_between(fraction.of(low + z_low, unit), y.times(z), fraction.of(high + z_high, unit))
+
+  adds(
+    fraction.of(low, unit),
+    y,
+    fraction.of(high, unit),
+    fraction.of(z_low, unit),
+    z,
+    fraction.of(z_high, unit),
+  )
+  widens(
+    fraction.of(low, unit).plus(fraction.of(z_low, unit)),
+    y.times(z),
+    fraction.of(high, unit).plus(fraction.of(z_high, unit)),
+    fraction.of(low + z_low, unit),
+    y.times(z),
+    fraction.of(high + z_high, unit),
+  )
+}
+
+pub proof fn is_not_negative(low: Fraction, y: Fraction, high: Fraction, zero: Fraction) {
+  require is_between(low, y, high), y.top >= y.bottom, zero.top == 0
+  claim is_between(zero, y, high)
+
+  exponential.at_zero(zero, y)
+}
+
 pub proof fn negates(low: Fraction, y: Fraction, high: Fraction) {
   require is_between(low, y, high)
   claim is_between(high.negated(), y.inverse(), low.negated())
@@ -59,6 +97,14 @@ pub proof fn multiplies(low: Fraction, y: Fraction, high: Fraction, n: Int) {
 
   exponential.multiplies(low, y, n)
   exponential.multiplies(high.negated(), y.inverse(), n)
+}
+
+pub proof fn divides(low: Fraction, y: Fraction, high: Fraction, n: Int) {
+  require n > 0, y.top > 0, is_between(low.times(whole(n)), y.to_the(n), high.times(whole(n)))
+  claim is_between(low, y, high)
+
+  exponential.divides(low, y, n)
+  exponential.divides(high.negated(), y.inverse(), n)
 }
 
 // 1 - 1 / y <= ln y <= y - 1.

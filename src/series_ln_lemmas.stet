@@ -357,7 +357,7 @@ spec fn is_ln_so_far(top: Int, unit: Int, sum: Bounds, odd_power: Bounds, n: Int
     and odd_power.holds(power(top, 2 * n + 1), power(unit, 2 * n + 1))
 }
 
-proof fn next_odd_power(
+pub proof fn next_odd_power(
   top: Int,
   unit: Int,
   n: Int,
