@@ -82,9 +82,14 @@ pub fn Bounds.plus(self, other: Bounds) -> Bounds {
 // Adds numbers whose precisions may differ.
 pub fn Bounds.plus_at_finest(self, other: Bounds) -> Bounds {
   claim is_sum(result, self, other)
+  claim result.lower().is_at_most(@lower().plus(other.lower()))
+    and @upper().plus(other.upper()).is_at_most(result.upper())
 
   bits = max(@bits, other.bits)
-  @with_bits(bits).plus(other.with_bits(bits))
+  (a, b) = (@with_bits(bits), other.with_bits(bits))
+  sum = a.plus(b)
+  proof ends_add(self, other, a, b, sum)
+  sum
 }
 
 // The true difference mustn't be negative. The bounds may overlap, and then the lower one is 0.

@@ -149,3 +149,15 @@ pub proof fn clipped_logarithm_is_held(
     logarithm.widens(lower, y, upper, x.lower(), same, x.upper())
   }
 }
+
+proof fn ends_add(x: Bounds, y: Bounds, a: Bounds, b: Bounds, sum: Bounds) {
+  require a.covers(x), b.covers(y), a.bits == sum.bits, b.bits == sum.bits
+  require sum.low.value() == a.low.value() + b.low.value(),
+    sum.high.value() == a.high.value() + b.high.value()
+  claim sum.lower().is_at_most(x.lower().plus(y.lower()))
+    and x.upper().plus(y.upper()).is_at_most(sum.upper())
+
+  fraction.sums_keep_order(a.lower(), x.lower(), b.lower(), y.lower())
+  fraction.order_chains(sum.lower(), a.lower().plus(b.lower()), x.lower().plus(y.lower()))
+  fraction.order_chains(x.upper().plus(y.upper()), a.upper().plus(b.upper()), sum.upper())
+}

@@ -1,6 +1,7 @@
 // A hazard is -ln of the chance of no clash. Hazards add where chances would multiply, and one
 // number keeps the digits of both a tiny risk (a hazard near 0) and a near certainty (a huge one).
 import big { Nat }
+import ./draws
 import ./exponential
 import ./factorial
 import ./figure { Range }
@@ -9,6 +10,7 @@ import ./fraction { Fraction }
 import ./logarithm
 import ./nat
 import ./series
+import ./stirling { falling }
 
 part hazard_lemmas
 
@@ -47,6 +49,8 @@ pub spec fn Hazard.floors(self, no_clash: Fraction) -> Bool {
   exponential.is_at_most(bounds.upper().negated(), no_clash)
 }
 
+pub spec fn Hazard.holds(self, no_clash: Fraction) -> Bool { @caps(no_clash) and @floors(no_clash) }
+
 // Whether the figures allow a chance of no clash that's this high.
 pub spec fn Chances.caps(self, no_clash: Fraction) -> Bool {
   no_clash.is_at_most(@no_clash.high.value())
@@ -59,7 +63,16 @@ pub spec fn Chances.floors(self, no_clash: Fraction) -> Bool {
     and no_clash.complement().is_at_most(@clash.high.value())
 }
 
-pub fn zero() -> Hazard { :finite(fixed.exactly(Nat.zero(), 0)) }
+pub fn zero() -> Hazard {
+  claim result is :finite(bounds) and bounds.low.value() == 0 and bounds.high.value() == 0
+  claim every no_clash: Fraction {
+    if no_clash.top == no_clash.bottom { result.holds(no_clash) }
+  } by {
+    if result is :finite(bounds) { zero_is_safe(bounds, no_clash) }
+  }
+
+  :finite(fixed.exactly(Nat.zero(), 0))
+}
 
 // A hazard in a space can be as small as 1 / size^2, and Stirling's series multiplies one rounding
 // error by the size.
@@ -70,6 +83,11 @@ pub fn bits_for(size: Nat) -> Size { 3 * size.bit_length() + guard_bits }
 pub fn of_draws(size: Nat, taken: Nat, count: Int, duplicates: Duplicates, bits: Size) -> Hazard {
   require count >= 0
 
+  // The hazard is that of the exact product, with a factor for each draw.
+  claim result.holds(
+    draws.no_clash(size.value(), fraction.of(taken.value(), big.power(2, bits)), count, duplicates)
+  )
+
   // A clash is called certain exactly when the last draw has no room.
   claim (result is :infinite)
     == (count > 0 and taken.value() >= (size.value() - (count - 1)) * big.power(2, bits))
@@ -79,6 +97,9 @@ pub fn of_draws(size: Nat, taken: Nat, count: Int, duplicates: Duplicates, bits:
     result is :finite(bounds) and bounds.high.value() == 0
   }
 
+  spec exact =
+    draws.no_clash(size.value(), fraction.of(taken.value(), big.power(2, bits)), count, duplicates)
+  proof simple_cases(size.value(), taken.value(), big.power(2, bits), count, duplicates, exact)
   if count == 0 { return zero() }
   free = nat.excess(size.shl(bits), taken)
   if not nat.is_below(nat.of(count - 1).shl(bits), free) { return :infinite }
@@ -87,12 +108,13 @@ pub fn of_draws(size: Nat, taken: Nat, count: Int, duplicates: Duplicates, bits:
   if taken.is_zero() and (count == 1 or duplicates == :prevented) { return zero() }
 
   all_distinct = factorial.ln_falling(size, free, count, bits)
-  :finite(match duplicates {
-    :possible => all_distinct
+  if duplicates == :possible { return :finite(all_distinct) }
 
-    // Such a pool is like any other, given that it didn't repeat itself.
-    :prevented => all_distinct.minus(factorial.ln_falling(size, size.shl(bits), count, bits))
-  })
+  // Such a pool is like any other, given that it didn't repeat itself.
+  alone = factorial.ln_falling(size, size.shl(bits), count, bits)
+  given_no_repeat = all_distinct.minus(alone)
+  proof quotient_is_held(size.value(), taken.value(), count, all_distinct, alone, given_no_repeat)
+  :finite(given_no_repeat)
 }
 
 // Returns the hazard of a clash whose chance is the upper end of these bounds.
@@ -117,7 +139,19 @@ pub fn Hazard.is_below(self, other: Hazard) -> Bool {
   nat.is_below(a.high.shl(b.bits), b.low.shl(a.bits))
 }
 
+// Whether `sum` goes with the product of any chances that `a` and `b` go with.
+pub spec fn is_sum(sum: Hazard, a: Hazard, b: Hazard) -> Bool {
+  opaque
+
+  every p: Fraction, q: Fraction {
+    (if a.caps(p) and b.caps(q) { sum.caps(p.times(q)) })
+      and (if a.floors(p) and b.floors(q) { sum.floors(p.times(q)) })
+  }
+}
+
 pub fn Hazard.plus(self, other: Hazard) -> Hazard {
+  claim is_sum(result, self, other) by { chances_multiply(self, other, result) }
+
   (:finite(a), :finite(b)) = (self, other) else return :infinite
   :finite(a.plus_at_finest(b))
 }

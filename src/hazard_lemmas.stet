@@ -1,4 +1,4 @@
-// Why the figures for a hazard bound e^-hazard, and 1 less that.
+// Why a hazard goes with its exact chance, and its figures bound that chance.
 part of hazard
 
 spec fn after_zeros(x: Fraction, zeros: Int) -> Fraction {
@@ -137,5 +137,157 @@ proof fn chance_is_bounded(
 
     fraction.order_chains(chances.no_clash.low.value(), low, no_clash)
     fraction.order_chains(no_clash.complement(), low.complement(), chances.clash.high.value())
+  }
+}
+
+proof fn inverse_is_held(bounds: Bounds, y: Fraction, no_clash: Fraction) {
+  require bounds.holds_ln(y), y.top * no_clash.top == y.bottom * no_clash.bottom
+  claim Hazard.finite(bounds).holds(no_clash)
+
+  fixed.equal_logarithm_is_held(bounds, y, no_clash.inverse())
+}
+
+proof fn zero_is_safe(bounds: Bounds, no_clash: Fraction) {
+  require bounds.low.value() == 0, bounds.high.value() == 0, no_clash.top == no_clash.bottom
+  claim Hazard.finite(bounds).holds(no_clash)
+
+  logarithm.of_one(no_clash, big.power(2, bounds.bits))
+}
+
+proof fn simple_cases(
+  size: Int,
+  taken: Int,
+  unit: Int,
+  count: Int,
+  duplicates: Duplicates,
+  exact: Fraction,
+) {
+  require size >= 0, taken >= 0, unit > 0, count >= 0
+  require exact == draws.no_clash(size, fraction.of(taken, unit), count, duplicates)
+  claim (exact.top == 0) == (count > 0 and size * unit - taken <= (count - 1) * unit)
+  claim if count == 0 or exact.top > 0 and taken == 0 and (count == 1 or duplicates == :prevented) {
+    exact.top == exact.bottom
+  }
+
+  claim if exact.top > 0 and duplicates == :possible {
+    exact == factorial.over_falling(size * unit, size * unit - taken, unit, count).inverse()
+  }
+
+  stirling.factors_are_positive(size * unit - taken, unit, count)
+}
+
+proof fn quotient_is_held(
+  size: Int,
+  taken: Int,
+  count: Int,
+  all_distinct: Bounds,
+  alone: Bounds,
+  total: Bounds,
+) {
+  require taken >= 0,
+    count > 0,
+    size * big.power(2, total.bits) - taken > (count - 1) * big.power(2, total.bits)
+  require all_distinct.bits == total.bits, alone.bits == total.bits
+  require all_distinct.holds_ln(
+    factorial.over_falling(
+      size * big.power(2, total.bits),
+      size * big.power(2, total.bits) - taken,
+      big.power(2, total.bits),
+      count,
+    )
+  )
+  require alone.holds_ln(
+    factorial.over_falling(
+      size * big.power(2, total.bits),
+      size * big.power(2, total.bits),
+      big.power(2, total.bits),
+      count,
+    )
+  )
+  require total.low.value() <= max(all_distinct.low.value() - alone.high.value(), 0),
+    total.high.value() >= all_distinct.high.value() - alone.low.value()
+  claim Hazard.finite(total)
+    .holds(draws.no_clash(size, fraction.of(taken, big.power(2, total.bits)), count, :prevented))
+
+  unit = big.power(2, total.bits)
+  (good, all) = (falling(size * unit - taken, unit, count), falling(size * unit, unit, count))
+  stirling.factors_are_positive(size * unit - taken, unit, count)
+  draws.falling_grows(size * unit - taken, size * unit, unit, unit, count)
+  (y, z) = (
+    fraction.of(big.power(size * unit, count), good),
+    fraction.of(big.power(size * unit, count), all),
+  )
+  logarithm.adds_in_units(
+    all_distinct.low.value(),
+    y,
+    all_distinct.high.value(),
+    -alone.high.value(),
+    z.inverse(),
+    -alone.low.value(),
+    unit,
+  )
+  fixed.clipped_logarithm_is_held(
+    total,
+    all_distinct.low.value() - alone.high.value(),
+    y.times(z.inverse()),
+    all_distinct.high.value() - alone.low.value(),
+    fraction.of(all, good),
+  )
+  inverse_is_held(total, fraction.of(all, good), fraction.of(good, all))
+}
+
+proof fn chances_multiply(a: Hazard, b: Hazard, sum: Hazard) {
+  require if (a, b) is (:finite(x), :finite(y)) {
+    sum is :finite(z)
+      and z.lower().is_at_most(x.lower().plus(y.lower()))
+      and x.upper().plus(y.upper()).is_at_most(z.upper())
+  } else {
+    sum is :infinite
+  }
+
+  claim is_sum(sum, a, b)
+
+  prove every p: Fraction, q: Fraction {
+    if a.caps(p) and b.caps(q) { sum.caps(p.times(q)) }
+  } by {
+    if (a, b, sum) is (:finite(x), :finite(y), :finite(z)) and p.top > 0 and q.top > 0 {
+      exponential.adds(x.lower(), p.inverse(), y.lower(), q.inverse())
+      exponential.loosens(
+        x.lower().plus(y.lower()),
+        p.inverse().times(q.inverse()),
+        z.lower(),
+        p.times(q).inverse(),
+      )
+    }
+  }
+
+  prove every p: Fraction, q: Fraction {
+    if a.floors(p) and b.floors(q) { sum.floors(p.times(q)) }
+  } by {
+    if (a, b, sum) is (:finite(x), :finite(y), :finite(z)) {
+      exponential.loosens(
+        x.upper().negated().plus(y.upper().negated()),
+        p.times(q),
+        z.upper().negated(),
+        p.times(q),
+      )
+    }
+  }
+}
+
+// A hazard that caps one chance caps any lower one, and one that floors it floors any higher one.
+pub proof fn loosens(hazard: Hazard, lower: Fraction, higher: Fraction) {
+  require lower.top >= 0, lower.is_at_most(higher)
+  claim if hazard.caps(higher) { hazard.caps(lower) }
+  claim if hazard.floors(lower) { hazard.floors(higher) }
+
+  if hazard is :finite(bounds) {
+    if hazard.caps(higher) and lower.top > 0 {
+      exponential.loosens(bounds.lower(), higher.inverse(), bounds.lower(), lower.inverse())
+    }
+
+    if hazard.floors(lower) {
+      exponential.loosens(bounds.upper().negated(), lower, bounds.upper().negated(), higher)
+    }
   }
 }

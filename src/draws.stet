@@ -1,0 +1,84 @@
+// What the chance of no clash is for a run of draws, for claims. It's the plain product, with a
+// factor for each draw.
+import big { power }
+import ./fraction { Fraction }
+import ./hazard { Duplicates }
+import ./stirling { falling }
+
+// The chance that `count` draws from a space of `size` all miss each other, and miss the `taken`
+// identifiers that are in use. If duplicates were prevented, it's given that they miss each other.
+pub spec fn no_clash(size: Int, taken: Fraction, count: Int, duplicates: Duplicates) -> Fraction {
+  opaque
+
+  claim result.top >= 0
+
+  unit = taken.bottom
+  fraction.of(
+    falling(size * unit - taken.top, unit, count),
+    max(outcomes(size, unit, count, duplicates), 1),
+  )
+}
+
+pub spec fn outcomes(size: Int, unit: Int, count: Int, duplicates: Duplicates) -> Int {
+  match duplicates {
+    :possible => power(size * unit, count)
+    :prevented => falling(size * unit, unit, count)
+  }
+}
+
+// A clash is no less likely if more is taken.
+pub proof fn falls_with_taken(
+  size: Int,
+  less: Fraction,
+  more: Fraction,
+  count: Int,
+  duplicates: Duplicates,
+) {
+  require size > 0, less.top >= 0, less.is_at_most(more)
+  claim no_clash(size, more, count, duplicates).is_at_most(no_clash(size, less, count, duplicates))
+
+  unit = less.bottom * more.bottom
+  (few, many) =
+    (fraction.of(less.top * more.bottom, unit), fraction.of(more.top * less.bottom, unit))
+  unit_is_ignored(size, less, more.bottom, count, duplicates)
+  unit_is_ignored(size, more, less.bottom, count, duplicates)
+  falling_grows(size * unit - many.top, size * unit - few.top, unit, unit, count)
+  prove no_clash(size, many, count, duplicates).is_at_most(no_clash(size, few, count, duplicates))
+}
+
+proof fn unit_is_ignored(
+  size: Int,
+  taken: Fraction,
+  factor: Int,
+  count: Int,
+  duplicates: Duplicates,
+) {
+  require size > 0, factor > 0, taken.top >= 0
+  claim no_clash(size, fraction.of(taken.top * factor, taken.bottom * factor), count, duplicates)
+    .equals(no_clash(size, taken, count, duplicates))
+
+  unit = taken.bottom
+  falling_scales(size * unit - taken.top, unit, factor, count)
+  falling_scales(size * unit, unit, factor, count)
+  fraction.power_of_factors(size * unit, factor, count)
+  falling_grows(size * unit - taken.top, size * unit, unit, unit, count)
+}
+
+proof fn falling_scales(first: Int, unit: Int, factor: Int, count: Int) {
+  require factor > 0
+  claim falling(first * factor, unit * factor, count)
+    == falling(first, unit, count) * power(factor, count)
+
+  if count > 0 {
+    falling_scales(first, unit, factor, count - 1)
+    prove max(first * factor - (count - 1) * (unit * factor), 0)
+      == max(first - (count - 1) * unit, 0) * factor
+  }
+}
+
+pub proof fn falling_grows(first: Int, higher: Int, unit: Int, finer: Int, count: Int) {
+  require first <= higher, finer <= unit
+  claim falling(first, unit, count) <= falling(higher, finer, count)
+
+  if count > 0 { falling_grows(first, higher, unit, finer, count - 1) }
+}
