@@ -12,8 +12,9 @@
 //
 // where "others" are upper bounds on the average number of other layers' identifiers there. Those
 // have to hold wherever this layer's are, and however many of the others have been drawn.
-import big { Nat }
+import big { Nat, power }
 import ./fixed { Bounds }
+import ./fraction { Fraction }
 import ./groups { Group, Layer }
 import ./hazard { guard_bits }
 import ./nat
@@ -49,16 +50,54 @@ fn least_room(group: Group, layer: Layer) -> Nat {
   nat.larger(room, nat.larger(layer.count, nat.of(1)))
 }
 
+// Whether this average meets the two inequalities above, and fits in the part.
+pub spec fn Crowding.allows(self, average: Fraction, layer: Layer, part: Int) -> Bool {
+  (n, size, unit) = (layer.count.value(), layer.size.value(), power(2, guard_bits))
+  free_in_part = max(part * unit - min(@others.value(), @density.value() * part), 0)
+  free_in_space = max(size * unit - @others.value(), 0)
+  average.is_at_most(fraction.whole(min(n, part)))
+    and size > 0
+    and fraction.of(n * free_in_part, size * unit).is_at_most(average)
+    and (free_in_space == 0 or average.is_at_most(fraction.of(n * (part * unit), free_in_space)))
+}
+
 // Bounds the average number of the layer's identifiers in a part of its space that has this size.
 pub fn Crowding.count_in(self, layer: Layer, part: Nat, bits: Size) -> Bounds {
+  claim result.bits == bits
+  claim if part == layer.size {
+    result.low == result.high and result.holds(layer.count.value(), 1)
+  }
+
+  claim every average: Fraction {
+    if part != layer.size and @allows(average, layer, part.value()) {
+      result.holds(average.top, average.bottom)
+    }
+  }
+
   if part == layer.size { return fixed.exactly(layer.count, bits) }
 
-  (part_units, space_units) = (part.shl(guard_bits), layer.size.shl(guard_bits))
-  free_in_part = nat.excess(part_units, nat.smaller(@others, @density.mul(part)))
-  free_in_space = nat.excess(space_units, @others)
-  fewest = fixed.ratio(layer.count.mul(free_in_part), space_units, bits)
+  @fewest_in(layer, part, bits).up_to(@most_in(layer, part, bits))
+}
+
+fn Crowding.fewest_in(self, layer: Layer, part: Nat, bits: Size) -> Bounds {
+  claim result.bits == bits
+  claim every average: Fraction {
+    if @allows(average, layer, part.value()) { result.lower().is_at_most(average) }
+  }
+
+  free_in_part = nat.excess(part.shl(guard_bits), nat.smaller(@others, @density.mul(part)))
+  fixed.ratio(layer.count.mul(free_in_part), layer.size.shl(guard_bits), bits)
+}
+
+fn Crowding.most_in(self, layer: Layer, part: Nat, bits: Size) -> Bounds {
+  claim result.bits == bits
+  claim every average: Fraction {
+    if @allows(average, layer, part.value()) { average.is_at_most(result.upper()) }
+  }
+
   all_that_fit = fixed.exactly(nat.smaller(layer.count, part), bits)
-  if free_in_space.is_zero() { return fewest.up_to(all_that_fit) }
-  most = fixed.ratio(layer.count.mul(part_units), free_in_space, bits)
-  fewest.up_to(if nat.is_below(most.high, all_that_fit.high) { most } else { all_that_fit })
+  free_in_space = nat.excess(layer.size.shl(guard_bits), @others)
+  if free_in_space.is_zero() { return all_that_fit }
+  most = fixed.ratio(layer.count.mul(part.shl(guard_bits)), free_in_space, bits)
+  if nat.is_below(most.high, all_that_fit.high) { most } else { all_that_fit }
 }

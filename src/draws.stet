@@ -2,7 +2,10 @@
 // factor for each draw.
 import big { power }
 import ./fraction { Fraction }
+import ./groups { Group, Overlap }
 import ./hazard { Duplicates }
+import ./pools { Pool }
+import ./space { Space, in_both }
 import ./stirling { falling }
 
 // The chance that `count` draws from a space of `size` all miss each other, and miss the `taken`
@@ -24,6 +27,51 @@ pub spec fn outcomes(size: Int, unit: Int, count: Int, duplicates: Duplicates) -
     :possible => power(size * unit, count)
     :prevented => falling(size * unit, unit, count)
   }
+}
+
+// The same for pools that draw from one space, one after another.
+pub spec fn no_clash_in_pools(pools: [Pool], size: Int, taken: Fraction) -> Fraction {
+  claim result.top >= 0
+
+  last = pools.last() else return fraction.whole(1)
+  earlier = pools[..pools.size - 1]
+  now_taken = taken.plus(fraction.whole(earlier.sum(pool => pool.count)))
+  no_clash_in_pools(earlier, size, taken)
+    .times(no_clash(size, now_taken, last.count, last.duplicates))
+}
+
+// Whether every two of the group's spaces are disjoint, or else one is inside the other.
+pub spec fn is_nested(group: Group) -> Bool {
+  every a in group.layers {
+    every b in group.layers { nests(a.space, b.space) }
+  }
+}
+
+pub spec fn nests(a: Space, b: Space) -> Bool {
+  in_both(a, b) == 0 or in_both(a, b) == min(a.capacity(), b.capacity())
+}
+
+// In a nested group, a layer's space has all the identifiers of each earlier one that it overlaps.
+pub spec fn taken_inside(group: Group, overlaps: [Overlap], at: Int) -> Int {
+  overlaps.sum(overlap => if overlap.other < at and group.layers.get(overlap.other) is some(inner) {
+    inner.count.value()
+  } else {
+    0
+  })
+}
+
+// The chance of no clash in the layers before `end`, if the group is nested.
+pub spec fn no_clash_in_layers(group: Group, end: Int) -> Fraction {
+  layer = group.layers.get(end - 1) else return fraction.whole(1)
+  taken = fraction.whole(taken_inside(group, layer.overlaps, end - 1))
+  no_clash_in_layers(group, end - 1)
+    .times(no_clash_in_pools(layer.pools, layer.size.value(), taken))
+}
+
+// The chance of no clash in any of these groups, if each is nested.
+pub spec fn no_clash_in_groups(all: [Group]) -> Fraction {
+  last = all.last() else return fraction.whole(1)
+  no_clash_in_groups(all[..all.size - 1]).times(no_clash_in_layers(last, last.layers.size))
 }
 
 // A clash is no less likely if more is taken.

@@ -62,6 +62,13 @@ pub fn exactly(whole: Nat, bits: Size) -> Bounds {
 pub fn ratio(top: Nat, bottom: Nat, bits: Size) -> Bounds {
   require not bottom.is_zero()
   claim result.bits == bits and result.holds(top.value(), bottom.value())
+  claim every a: Fraction {
+    (if fraction.of(top.value(), bottom.value()).is_at_most(a) { result.lower().is_at_most(a) })
+      and (if a.is_at_most(fraction.of(top.value(), bottom.value())) {
+        a.is_at_most(result.upper())
+      })
+  }
+
   claim result.high.value() <= result.low.value() + 1
 
   exactly(top, bits).over(bottom)

@@ -291,3 +291,9 @@ pub proof fn loosens(hazard: Hazard, lower: Fraction, higher: Fraction) {
     }
   }
 }
+
+pub proof fn product_is_held(sum: Hazard, a: Hazard, b: Hazard, p: Fraction, q: Fraction) {
+  require is_sum(sum, a, b)
+  claim if a.caps(p) and b.caps(q) { sum.caps(p.times(q)) }
+  claim if a.floors(p) and b.floors(q) { sum.floors(p.times(q)) }
+}

@@ -6,6 +6,7 @@
 // equal or nested, that number is known exactly. Otherwise its average is bounded.
 import big { Nat }
 import ./crowding { Crowding }
+import ./draws { is_nested }
 import ./figure { Range }
 import ./fixed { Bounds }
 import ./fraction { Fraction }
@@ -16,7 +17,7 @@ import ./pairs { Scale, is_scale }
 import ./pools { Pool }
 import ./space
 
-part odds_lemmas
+part odds_chance_lemmas, odds_pair_lemmas
 
 pub type Odds {
   // The true hazard is between these two.
@@ -43,15 +44,35 @@ pub spec fn Odds.has_pairs_of(self, pools: [Pool]) -> Bool {
   }
 }
 
+// Whether this chance of no clash goes with a hazard from the least to the most.
+pub spec fn Odds.holds(self, no_clash: Fraction) -> Bool {
+  @least.caps(no_clash) and @most.floors(no_clash)
+}
+
+pub spec fn Odds.has_chance_of(self, group: Group) -> Bool {
+  if is_nested(group) { @holds(draws.no_clash_in_layers(group, group.layers.size)) } else { true }
+}
+
 pub fn survey(pools: [Pool]) -> Survey {
+  claim is_permutation(all_pools(result.groups), pools) and groups.are_all_apart(result.groups)
+  claim every group in result.groups { group.is_right() }
+  claim if result.groups.all(group => is_nested(group)) {
+    result.total.holds(draws.no_clash_in_groups(result.groups))
+  }
+
   claim result.total.has_pairs_of(pools)
   claim result.by_group.size == result.groups.size
-  claim every at, odds in result.by_group { odds.has_pairs_of(pools_in(result.groups[at].layers)) }
+  claim every at, odds in result.by_group {
+    odds.has_pairs_of(pools_in(result.groups[at].layers)) and odds.has_chance_of(result.groups[at])
+  }
 
   separated = groups.separate(pools)
   var total = Odds {}, by_group = List<Odds>()
   for at, group in separated {
     invariant total.has_pairs_of(all_pools(separated[..at]))
+    invariant if separated[..at].all(each => is_nested(each)) {
+      total.holds(draws.no_clash_in_groups(separated[..at]))
+    }
 
     odds = of_group(group)
     spec before = total
@@ -67,14 +88,20 @@ pub fn survey(pools: [Pool]) -> Survey {
 fn of_group(group: Group) -> Odds {
   proved require group.is_right()
   claim result.has_pairs_of(pools_in(group.layers))
+  claim result.has_chance_of(group)
 
   crowdings = crowding.of_group(group)
   var odds = Odds {}
   for at, layer in group.layers {
     invariant odds.has_pairs_of(pools_in(group.layers[..at]))
+    invariant if is_nested(group) {
+      odds.least == odds.most and odds.holds(draws.no_clash_in_layers(group, at))
+    }
 
     bits = hazard.bits_for(layer.size)
-    (least, most) = hazards_of(layer, taken_by_earlier(group, crowdings, at, bits))
+    taken = taken_by_earlier(group, crowdings, at, bits)
+    (least, most) = hazards_of(layer, taken)
+    proof taken.low.equals_by_value(taken.high)
     (within_pools, between_pools) = pairs_added_by(group, at, bits)
     spec before = odds
     added = Odds { least, most, within_pools, between_pools }
@@ -88,17 +115,39 @@ fn of_group(group: Group) -> Odds {
 
 // Returns the least and the most hazard of drawing a layer's pools, after the earlier layers.
 fn hazards_of(layer: Layer, taken_before: Bounds) -> (Hazard, Hazard) {
+  proved require layer.size.value() > 0
+  claim are_hazards_of(result.0, result.1, layer.pools, layer.size.value(), taken_before)
+  claim if taken_before.low == taken_before.high { result.0 == result.1 }
+
   bits = taken_before.bits
   var taken = copy taken_before, least = hazard.zero(), most = hazard.zero()
-  for pool in layer.pools {
+  for at, pool in layer.pools {
+    invariant is_moved(taken, taken_before, layer.pools[..at].sum(each => each.count))
+    invariant are_hazards_of(least, most, layer.pools[..at], layer.size.value(), taken_before)
+    invariant if taken_before.low == taken_before.high { taken.low == taken.high and least == most }
+
+    spec (least_before, most_before) = (least, most)
     low = hazard.of_draws(layer.size, taken.low, pool.count, pool.duplicates, bits)
-    least = least.plus(low)
-    most = if taken.high == taken.low {
-      most.plus(low)
+    high = if taken.high == taken.low {
+      copy low
     } else {
-      most.plus(hazard.of_draws(layer.size, taken.high, pool.count, pool.duplicates, bits))
+      hazard.of_draws(layer.size, taken.high, pool.count, pool.duplicates, bits)
     }
 
+    least = least.plus(low)
+    most = most.plus(high)
+    proof pool_is_added(
+      layer.pools[..at + 1],
+      layer.size.value(),
+      taken_before,
+      taken,
+      least_before,
+      most_before,
+      low,
+      high,
+      least,
+      most,
+    )
     taken = taken.plus(fixed.exactly(nat.of(pool.count), bits))
   }
 
@@ -127,8 +176,19 @@ fn Odds.narrow_by_pairs(edit self, group: Group) {
 
 // Bounds how many identifiers of earlier layers are in this one's space.
 fn taken_by_earlier(group: Group, crowdings: [Crowding], at: Size, bits: Size) -> Bounds {
+  proved require group.is_right() and at < group.layers.size
+  claim if is_nested(group) {
+    is_exactly(result, draws.taken_inside(group, group.layers[at].overlaps, at))
+  }
+
   var taken = fixed.exactly(Nat.zero(), bits)
-  for overlap in group.layers[at].overlaps {
+  for done, overlap in group.layers[at].overlaps {
+    invariant taken.bits == bits
+    invariant if is_nested(group) {
+      is_exactly(taken, draws.taken_inside(group, group.layers[at].overlaps[..done], at))
+    }
+
+    proof earlier_layer_is_inside(group, at, overlap)
     if overlap.other > at { continue }
     earlier = group.layers[overlap.other]
     taken = taken.plus(crowdings[overlap.other].count_in(earlier, overlap.size, bits))
@@ -195,7 +255,8 @@ fn Odds.pairs(self) -> Bounds { @within_pools.plus_at_finest(@between_pools) }
 
 // Combines the odds of separate groups, or of one draw after another.
 fn Odds.plus(self, other: Odds) -> Odds {
-  claim adds_pairs(self, other, result)
+  claim adds_pairs(self, other, result) and adds_hazards(self, other, result)
+  claim if @least == @most and other.least == other.most { result.least == result.most }
 
   Odds {
     least: @least.plus(other.least),
@@ -206,6 +267,12 @@ fn Odds.plus(self, other: Odds) -> Odds {
 }
 
 pub fn Odds.summary(self) -> Summary {
+  claim every no_clash: Fraction {
+    if @holds(no_clash) {
+      result.chances.caps(no_clash) and result.chances.floors(no_clash)
+    }
+  }
+
   claim every within: Fraction, between: Fraction {
     if @within_pools.holds(within.top, between.bottom)
         and @between_pools.holds(between.top, between.bottom) {

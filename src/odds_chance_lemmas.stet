@@ -1,0 +1,94 @@
+// Why adding hazards by pool, by layer and by group multiplies the exact chances.
+part of odds
+
+spec fn adds_hazards(a: Odds, b: Odds, sum: Odds) -> Bool {
+  hazard.is_sum(sum.least, a.least, b.least) and hazard.is_sum(sum.most, a.most, b.most)
+}
+
+// Whether the two hazards are on either side of the exact one, for any number taken in the bounds.
+spec fn are_hazards_of(
+  least: Hazard,
+  most: Hazard,
+  pools: [Pool],
+  size: Int,
+  taken: Bounds,
+) -> Bool {
+  every exact: Fraction {
+    if taken.holds(exact.top, exact.bottom) {
+      least.caps(draws.no_clash_in_pools(pools, size, exact))
+        and most.floors(draws.no_clash_in_pools(pools, size, exact))
+    }
+  }
+}
+
+spec fn is_moved(after: Bounds, before: Bounds, n: Int) -> Bool {
+  after.bits == before.bits
+    and after.low.value() == before.low.value() + n * big.power(2, before.bits)
+    and after.high.value() == before.high.value() + n * big.power(2, before.bits)
+}
+
+spec fn is_exactly(bounds: Bounds, n: Int) -> Bool {
+  bounds.low.value() == n * big.power(2, bounds.bits) and bounds.high.value() == bounds.low.value()
+}
+
+proof fn pool_is_added(
+  pools: [Pool],
+  size: Int,
+  first_taken: Bounds,
+  taken: Bounds,
+  least_before: Hazard,
+  most_before: Hazard,
+  low: Hazard,
+  high: Hazard,
+  least: Hazard,
+  most: Hazard,
+) {
+  require size > 0,
+    pools.size > 0,
+    is_moved(taken, first_taken, pools[..pools.size - 1].sum(pool => pool.count))
+  require are_hazards_of(least_before, most_before, pools[..pools.size - 1], size, first_taken)
+  require low.caps(
+    draws.no_clash(
+      size,
+      taken.lower(),
+      pools[pools.size - 1].count,
+      pools[pools.size - 1].duplicates,
+    )
+  )
+  require high.floors(
+    draws.no_clash(
+      size,
+      taken.upper(),
+      pools[pools.size - 1].count,
+      pools[pools.size - 1].duplicates,
+    )
+  )
+  require hazard.is_sum(least, least_before, low), hazard.is_sum(most, most_before, high)
+  claim are_hazards_of(least, most, pools, size, first_taken)
+
+  (earlier, last) = (pools[..pools.size - 1], pools[pools.size - 1])
+  prove every exact: Fraction {
+    if first_taken.holds(exact.top, exact.bottom) {
+      least.caps(draws.no_clash_in_pools(pools, size, exact))
+        and most.floors(draws.no_clash_in_pools(pools, size, exact))
+    }
+  } by {
+    now = exact.plus(fraction.whole(earlier.sum(pool => pool.count)))
+    prove taken.lower().is_at_most(now) and now.is_at_most(taken.upper())
+    chance = draws.no_clash(size, now, last.count, last.duplicates)
+    draws.falls_with_taken(size, taken.lower(), now, last.count, last.duplicates)
+    draws.falls_with_taken(size, now, taken.upper(), last.count, last.duplicates)
+    hazard.loosens(low, chance, draws.no_clash(size, taken.lower(), last.count, last.duplicates))
+    hazard.loosens(high, draws.no_clash(size, taken.upper(), last.count, last.duplicates), chance)
+  }
+}
+
+proof fn earlier_layer_is_inside(group: Group, at: Int, overlap: Overlap) {
+  require group.is_right(), 0 <= at < group.layers.size, group.layers[at].overlaps.has(overlap)
+  claim overlap.other != at and overlap.other < group.layers.size
+  claim if is_nested(group) and overlap.other < at {
+    overlap.size == group.layers[overlap.other].size
+  }
+
+  overlap.size.equals_by_value(group.layers[overlap.other].size)
+}
