@@ -94,6 +94,17 @@ pub proof fn falls_with_taken(
   prove no_clash(size, many, count, duplicates).is_at_most(no_clash(size, few, count, duplicates))
 }
 
+// In an unused space, a clash is no likelier if the space is larger.
+pub proof fn rises_with_size(size: Int, larger: Int, count: Int) {
+  require 0 < size <= larger
+  claim no_clash(size, fraction.whole(0), count, :possible)
+    .is_at_most(no_clash(larger, fraction.whole(0), count, :possible))
+
+  falling_scales(size, 1, larger, count)
+  falling_scales(larger, 1, size, count)
+  falling_grows(size * larger, larger * size, larger, size, count)
+}
+
 proof fn unit_is_ignored(
   size: Int,
   taken: Fraction,

@@ -104,6 +104,7 @@ pub fn Range.shifted(self, places: i128) -> Range {
 
 pub fn Figure.is_at_most(self, other: Figure) -> Bool {
   claim result == is_no_larger(self, other)
+  claim result == @value().is_at_most(other.value()) by { values_compare(self, other) }
 
   :positive(digits, exponent) = self else return true
   :positive(other_digits, other_exponent) = other else return false
@@ -115,6 +116,21 @@ pub spec fn is_no_larger(a: Figure, b: Figure) -> Bool {
   :positive(a_digits, a_exponent) = a else return true
   :positive(b_digits, b_exponent) = b else return false
   a_digits * power(10, a_exponent - b_exponent) <= b_digits * power(10, b_exponent - a_exponent)
+}
+
+proof fn values_compare(a: Figure, b: Figure) {
+  claim is_no_larger(a, b) == a.value().is_at_most(b.value())
+
+  if (a, b) is (:positive(a_digits, m), :positive(b_digits, n)) {
+    (left, right) = (max(m, 0) + max(-n, 0), max(n, 0) + max(-m, 0))
+    common = min(left, right)
+    big.exponents_add(10, max(m, 0), max(-n, 0))
+    big.exponents_add(10, max(n, 0), max(-m, 0))
+    big.exponents_add(10, max(m - n, 0), common)
+    big.exponents_add(10, max(n - m, 0), common)
+    prove a.value().top * b.value().bottom == a_digits * power(10, m - n) * power(10, common)
+    prove b.value().top * a.value().bottom == b_digits * power(10, n - m) * power(10, common)
+  }
 }
 
 // A figure is written out in full unless it needs a long run of zeros.

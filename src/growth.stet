@@ -1,12 +1,16 @@
 // Finds how long future identifiers have to be.
 import big { Nat }
 import ./alphabet { Alphabet }
+import ./draws
 import ./figure { Figure }
-import ./fixed
-import ./hazard
+import ./fixed { Bounds }
+import ./fraction { Fraction }
+import ./hazard { Hazard }
 import ./nat
 import ./pools { Pool }
-import ./space { Length, Space, max_length }
+import ./space { Length, Space, in_both, max_length }
+
+part growth_lemmas
 
 // `count` more identifiers will be drawn, with nothing to prevent duplicates. `risk` is the highest
 // acceptable chance that any of them equals another, whether that's new or old.
@@ -18,11 +22,52 @@ pub fn Plan.space(self, length: Length) -> Space {
   Space { prefix: @prefix, alphabet: @alphabet, length }
 }
 
+// The chance of a new clash, by the plain product, if the average number is taken. The true chance
+// is no higher, as `upper_bound` explains.
+pub spec fn exact_risk(pools: [Pool], plan: Plan, length: Length) -> Fraction {
+  future = plan.space(length)
+  draws.no_clash(future.capacity(), average_taken(pools, future), plan.count, :possible)
+    .complement()
+}
+
+// How many of the pools' identifiers are in this space, on average.
+pub spec fn average_taken(pools: [Pool], future: Space) -> Fraction {
+  claim result.top >= 0
+
+  last = pools.last() else return fraction.whole(0)
+  earlier = average_taken(pools[..pools.size - 1], future)
+  shared = in_both(last.space, future)
+  if shared == 0 {
+    earlier
+  } else {
+    earlier.plus(fraction.of(last.count * shared, last.space.capacity()))
+  }
+}
+
+pub spec fn is_safe(pools: [Pool], plan: Plan, length: Length) -> Bool {
+  exact_risk(pools, plan, length).is_at_most(plan.risk.value())
+}
+
 // Returns the shortest length that meets the plan's risk, or none if no length does.
 pub fn recommend(pools: [Pool], plan: Plan) -> Advice? {
   claim if result is some(advice) {
     advice.upper_bound == upper_bound(pools, plan, advice.length)
       and figure.is_no_larger(advice.upper_bound, plan.risk)
+  }
+
+  claim if result is some(advice) { is_safe(pools, plan, advice.length) } by {
+    if result is some(advice) {
+      fraction.order_chains(
+        exact_risk(pools, plan, advice.length),
+        advice.upper_bound.value(),
+        plan.risk.value(),
+      )
+    }
+  }
+
+  // A length is only passed over if its bound misses the risk, or if it's too short even alone.
+  claim every length in shortest_alone(plan)..(result?.length else max_length + 1) {
+    not upper_bound(pools, plan, length).is_at_most(plan.risk)
   }
 
   // Longer isn't always safer, since a length may be one that existing pools use.
@@ -37,6 +82,10 @@ pub fn recommend(pools: [Pool], plan: Plan) -> Advice? {
 // With no existing pools the risk only falls with the length, so this is a binary search. The
 // result is above `max_length` if no length will do.
 fn shortest_alone(plan: Plan) -> Int {
+  claim 1 <= result <= max_length + 1
+  claim result == 1 or not upper_bound([], plan, result - 1).is_at_most(plan.risk)
+  claim result > max_length or upper_bound([], plan, result).is_at_most(plan.risk)
+
   var low = 1, high = max_length + 1
   while low < high {
     middle = (low + high) / 2
@@ -53,32 +102,86 @@ fn shortest_alone(plan: Plan) -> Int {
 // Returns the longer lengths that miss the risk, so that nobody rounds the advice up to one of
 // them.
 pub fn lengths_to_avoid(pools: [Pool], plan: Plan, recommended: Length) -> List<Length> {
+  claim every length in result {
+    length > recommended and not upper_bound(pools, plan, length).is_at_most(plan.risk)
+  }
+
+  // Whoever rounds the advice up to a length that isn't listed still meets the risk.
+  claim if is_safe(pools, plan, recommended) {
+    every length in recommended..=max_length { result.has(length) or is_safe(pools, plan, length) }
+  }
+
+  shared = shared_lengths(pools, plan, recommended)
+  var avoided = List<Length>()
+  for at, length in shared {
+    invariant every each in shared[..at] { avoided.has(each) or is_safe(pools, plan, each) }
+
+    bound = upper_bound(pools, plan, length)
+    if not bound.is_at_most(plan.risk) { avoided.push(length) }
+  }
+
+  prove every length in recommended..=max_length {
+    if is_safe(pools, plan, recommended) and length > recommended and not shared.has(length) {
+      is_safe(pools, plan, length)
+    }
+  } by {
+    longer_and_unshared_is_safe(pools, plan, recommended, length)
+  }
+
+  avoided
+}
+
+// Returns the lengths above `recommended` at which a new identifier could equal an old one.
+fn shared_lengths(pools: [Pool], plan: Plan, recommended: Length) -> List<Length> {
+  claim every length in result { length > recommended }
+  claim every length in recommended + 1..=max_length {
+    result.has(length) or every pool in pools { in_both(pool.space, plan.space(length)) == 0 }
+  }
+
   var shared = Set<Length>()
-  for pool in pools {
+  for at, pool in pools {
+    invariant every each in recommended + 1..=max_length {
+      shared.has(each)
+        or every earlier in pools[..at] { in_both(earlier.space, plan.space(each)) == 0 }
+    }
+
     length = Length.of(pool.space.width() - plan.prefix.size) else continue
     if length > recommended and not space.overlap(pool.space, plan.space(length)).is_zero() {
       shared.add(length)
     }
   }
 
-  shared.keys()
-    .sorted()
-    .filter(length => not upper_bound(pools, plan, length).is_at_most(plan.risk))
+  shared.keys().sorted()
 }
 
 // The chance that the new identifiers are all free is a convex function of how many are taken. So
 // putting the average for that number can only overstate the risk (Jensen's inequality), and so can
 // counting an old duplicate twice.
 pub fn upper_bound(pools: [Pool], plan: Plan, length: Length) -> Figure {
+  claim exact_risk(pools, plan, length).is_at_most(result.value())
+
   future = plan.space(length)
   size = future.size()
   bits = hazard.bits_for(size)
   var taken = fixed.exactly(Nat.zero(), bits)
-  for pool in pools {
+  for at, pool in pools {
+    invariant taken.bits == bits and holds_average(taken, pools[..at], future)
+
     shared = space.overlap(pool.space, future)
     if shared.is_zero() { continue }
-    taken = taken.plus(fixed.ratio(nat.of(pool.count).mul(shared), pool.space.size(), bits))
+    added = fixed.ratio(nat.of(pool.count).mul(shared), pool.space.size(), bits)
+    spec before = taken
+    taken = taken.plus(added)
+    proof pool_is_added(pools[..at + 1], future, before, added, taken)
   }
 
-  hazard.of_draws(size, taken.high, plan.count, :possible, bits).chances().clash.high
+  most = hazard.of_draws(size, taken.high, plan.count, :possible, bits)
+  proof most_floors_the_average(
+    most,
+    size.value(),
+    average_taken(pools, future),
+    taken.upper(),
+    plan.count,
+  )
+  most.chances().clash.high
 }
