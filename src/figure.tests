@@ -1,4 +1,5 @@
 import ./helpers
+import ./numeral
 
 fn both_ways(top: Int, bottom: Int) -> Text {
   "{round(nat.of(top), nat.of(bottom), :down)} {round(nat.of(top), nat.of(bottom), :up)}"
@@ -30,4 +31,17 @@ test "the printed text is the figure's value" (top: u32, bottom: u32) {
   low = "{round(a, b, :down)}".to_float() else panic("not a number")
   high = "{round(a, b, :up)}".to_float() else panic("not a number")
   expect low <= helpers.to_float(a, b) <= high <= low * 1.000_000_001_1
+}
+
+// Reading is proved exact, so this carries the claims about a figure over to its text.
+test "the printed text reads back as exactly the figure" (drawn: Digits, far: Int) {
+  for digits in [drawn, drawn / 1000 * 1000, 1_000_000_000, 1_000_000_001, 9_999_999_999] {
+    for exponent in List.filled_by(40, at => at - 25) + [far / 2] {
+      figure: Figure = :positive(digits, exponent)
+      read = numeral.read("{figure}") else panic("not a number")
+      for direction in Direction.all {
+        expect round(read.digits, nat.of(1), direction).shifted(read.exponent) == figure
+      }
+    }
+  }
 }

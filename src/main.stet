@@ -54,6 +54,10 @@ fn main() -> u8 {
 }
 
 fn plan_of(options: Options) -> Plan? {
+  claim if succeeds and result is some(plan) {
+    options.risk?.limit == plan.risk and options.growth?.value == plan.count
+  }
+
   match (options.growth, options.risk, options.alphabet, options.prefix) {
     (none, none, none, none) => none
     (some(count), some(risk), some(alphabet), prefix) => Plan {

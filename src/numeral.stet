@@ -1,20 +1,52 @@
 // Numbers as an administrator writes them: 4_000_000_000, 2.5e9 or 0.001. They're read exactly.
-import big { Nat }
-import ./figure { Figure }
+import big { Nat, power }
+import ./figure { Figure, ten_to_the }
+import ./fraction { Fraction }
 import ./nat
+
+part numeral_lemmas
 
 // The number is digits × 10^exponent, and the digits don't end in 0.
 pub data Numeral { digits: Nat, exponent: i128 }
 
+pub spec fn Numeral.value(self) -> Fraction { scientific(@digits.value(), @exponent) }
+
+pub spec fn scientific(digits: Int, exponent: Int) -> Fraction {
+  fraction.whole(digits).times(ten_to_the(exponent))
+}
+
+// The number that a well-formed text stands for.
+pub spec fn meaning(text: [u8]) -> Fraction {
+  opaque
+
+  (number, after_e) = text.lower_ascii().cut('e')
+  (before_point, after_point) = number.cut('.')
+  decimals = if after_point is some(written) { written.replace("_", "") } else { [] }
+  exponent = if after_e is some(written) { parsed_int(written) else 0 } else { 0 }
+  scientific(
+    value_of_digits(before_point.replace("_", "") + decimals, 10),
+    exponent - decimals.size,
+  )
+}
+
 pub fn read(text: Str) -> Numeral? {
+  claim if result is some(numeral) { numeral.value().equals(meaning(text)) }
+
   lowered = text.lower_ascii()
   (number, after_e) = lowered.cut('e')
   exponent = if after_e is some(written) { try written.to_int() } else { 0 }
   (before_point, after_point) = number.cut('.')
   whole = try digits_of(before_point)
-  fraction = if after_point is some(written) { try digits_of(written) } else { "" }
+  decimals = if after_point is some(written) { try digits_of(written) } else { "" }
 
-  digits = whole + fraction
+  digits = whole + decimals
+  prove meaning(text)
+    == scientific(value_of_digits(digits, 10), exponent + whole.size - digits.size)
+  proof zeros_move_to_the_exponent(
+    digits,
+    (digits.bytes.find_last_where(digit => digit != '0') else -1) + 1,
+    exponent + whole.size,
+  )
   last = digits.bytes.find_last_where(digit => digit != '0')
     else return Numeral { digits: Nat.zero(), exponent: 0 }
   Numeral {
@@ -41,6 +73,8 @@ pub Count is Shown, FromText {
   fn text(self) -> Text { "{@value}" }
 
   fn read(text: Str) -> Count? {
+    claim if result is some(count) { fraction.whole(count.value).equals(meaning(text)) }
+
     numeral = try read(text)
     if not (0 <= numeral.exponent <= 18) { return none }
     value = numeral.digits.mul(Nat.from_u64(10).pow(Size(numeral.exponent)))
@@ -57,12 +91,27 @@ pub Risk is Shown, FromText {
   fn text(self) -> Text { "{@limit}" }
 
   fn read(text: Str) -> Risk? {
+    // The limit is no higher than what was typed, and a chance above 1 is refused.
+    claim if result is some(risk) {
+      risk.limit.value().is_at_most(meaning(text)) and meaning(text).is_at_most(fraction.whole(1))
+    }
+
     numeral = try read(text)
-    if not numeral.rounded(:up).is_at_most(figure.one) { return none }
-    Risk { limit: numeral.rounded(:down) }
+    (limit, ceiling) = (numeral.rounded(:down), numeral.rounded(:up))
+    if not ceiling.is_at_most(figure.one) { return none }
+    proof fraction.order_chains(meaning(text), numeral.value(), ceiling.value())
+    Risk { limit }
   }
 }
 
 fn Numeral.rounded(self, direction: nat.Direction) -> Figure {
-  figure.round(@digits, nat.of(1), direction).shifted(@exponent)
+  claim match direction {
+    :down => result.value().is_at_most(@value())
+    :up => @value().is_at_most(result.value())
+  }
+
+  leading = figure.round(@digits, nat.of(1), direction)
+  shifted = leading.shifted(@exponent)
+  proof shifting_keeps_order(leading.value(), @digits.value(), @exponent, shifted.value())
+  shifted
 }
