@@ -73,6 +73,7 @@ pub spec fn Range.holds(self, top: Int, bottom: Int) -> Bool {
 }
 
 pub fn range_of(bounds: Bounds) -> Range {
+  claim (result.high is :zero) == bounds.high.is_zero()
   claim result.low.value().is_at_most(bounds.lower())
     and bounds.upper().is_at_most(result.high.value())
   claim every a: Fraction {

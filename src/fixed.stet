@@ -21,6 +21,8 @@ pub spec fn Bounds.holds(self, top: Int, bottom: Int) -> Bool {
   bottom > 0 and @low.value() * bottom <= top * power(2, @bits) <= @high.value() * bottom
 }
 
+pub spec fn Bounds.is_zero(self) -> Bool { @low.value() == 0 and @high.value() == 0 }
+
 pub spec fn Bounds.covers(self, other: Bounds) -> Bool {
   @lower().is_at_most(other.lower()) and other.upper().is_at_most(@upper())
 }
@@ -70,6 +72,7 @@ pub fn ratio(top: Nat, bottom: Nat, bits: Size) -> Bounds {
   }
 
   claim result.high.value() <= result.low.value() + 1
+  claim if top.is_zero() { result.is_zero() }
 
   exactly(top, bits).over(bottom)
 }
@@ -89,6 +92,7 @@ pub fn Bounds.plus(self, other: Bounds) -> Bounds {
 // Adds numbers whose precisions may differ.
 pub fn Bounds.plus_at_finest(self, other: Bounds) -> Bounds {
   claim is_sum(result, self, other)
+  claim if @is_zero() and other.is_zero() { result.is_zero() }
   claim result.lower().is_at_most(@lower().plus(other.lower()))
     and @upper().plus(other.upper()).is_at_most(result.upper())
 
@@ -155,6 +159,8 @@ pub fn Bounds.over(self, divisor: Nat) -> Bounds {
 
 pub fn Bounds.reciprocal(self) -> Bounds {
   require not @low.is_zero(), not @high.is_zero()
+  claim result.bits == @bits
+  claim if @high.value() == power(2, @bits) { result.low.value() == power(2, @bits) }
   claim result.lower().is_at_most(@upper().inverse())
     and @lower().inverse().is_at_most(result.upper())
   claim every a: Fraction {
@@ -170,6 +176,7 @@ pub fn Bounds.reciprocal(self) -> Bounds {
 // Returns the same number at another precision. Nothing is lost if that's a higher one.
 pub fn Bounds.with_bits(self, bits: Size) -> Bounds {
   claim result.bits == bits and result.covers(self)
+  claim if @is_zero() { result.is_zero() }
   claim every a: Fraction {
     if @holds(a.top, a.bottom) { result.holds(a.top, a.bottom) }
   }

@@ -51,6 +51,8 @@ pub spec fn Hazard.floors(self, no_clash: Fraction) -> Bool {
 
 pub spec fn Hazard.holds(self, no_clash: Fraction) -> Bool { @caps(no_clash) and @floors(no_clash) }
 
+pub spec fn Hazard.is_zero(self) -> Bool { self is :finite(bounds) and bounds.is_zero() }
+
 // Whether the figures allow a chance of no clash that's this high.
 pub spec fn Chances.caps(self, no_clash: Fraction) -> Bool {
   no_clash.is_at_most(@no_clash.high.value())
@@ -64,7 +66,7 @@ pub spec fn Chances.floors(self, no_clash: Fraction) -> Bool {
 }
 
 pub fn zero() -> Hazard {
-  claim result is :finite(bounds) and bounds.low.value() == 0 and bounds.high.value() == 0
+  claim result.is_zero()
   claim every no_clash: Fraction {
     if no_clash.top == no_clash.bottom { result.holds(no_clash) }
   } by {
@@ -94,7 +96,7 @@ pub fn of_draws(size: Nat, taken: Nat, count: Int, duplicates: Duplicates, bits:
 
   // Identifiers that have nothing to clash with have no hazard at all.
   claim if taken.value() == 0 and duplicates == :prevented and count <= size.value() {
-    result is :finite(bounds) and bounds.high.value() == 0
+    result.is_zero()
   }
 
   spec exact =
@@ -128,6 +130,7 @@ pub fn of_chance(chance: Bounds) -> Hazard {
 // Where nothing large cancels, only a number's leading bits matter, and a series needs fewer terms.
 fn leading_bits(number: Bounds) -> Bounds {
   claim result.covers(number)
+  claim if number.is_zero() { result.is_zero() }
 
   number.with_bits(guard_bits + max(number.bits - number.high.bit_length(), 0))
 }
@@ -151,12 +154,14 @@ pub spec fn is_sum(sum: Hazard, a: Hazard, b: Hazard) -> Bool {
 
 pub fn Hazard.plus(self, other: Hazard) -> Hazard {
   claim is_sum(result, self, other) by { chances_multiply(self, other, result) }
+  claim if @is_zero() and other.is_zero() { result.is_zero() }
 
   (:finite(a), :finite(b)) = (self, other) else return :infinite
   :finite(a.plus_at_finest(b))
 }
 
 pub fn Hazard.chances(self) -> Chances {
+  claim if @is_zero() { result.clash.high is :zero }
   claim every no_clash: Fraction {
     (if @caps(no_clash) { result.caps(no_clash) })
       and (if @floors(no_clash) { result.floors(no_clash) })
@@ -182,12 +187,16 @@ pub fn Hazard.chances(self) -> Chances {
 // Returns e^-hazard as leading / 10^zeros, where `leading` is from about 0.1 to 1.
 fn decay(hazard: Bounds) -> (Bounds, i128) {
   claim result.1 >= 0 and is_decay(hazard, result.0, result.1)
+  claim if hazard.is_zero() {
+    result.1 == 0 and result.0.low.value() == big.power(2, result.0.bits)
+  }
 
   per_zero = ln_ten.bounds.with_bits(hazard.bits)
   proof fixed.covered_logarithm_is_held(per_zero, ln_ten.bounds, fraction.whole(10))
   zeros = nat.divide(hazard.low, per_zero.high, :down)
   in_zeros = per_zero.times_whole(zeros)
   rest = hazard.minus(in_zeros)
+  prove if hazard.is_zero() { zeros.value() == 0 and rest.is_zero() }
   growth = series.exp(rest)
   leading = growth.reciprocal()
   proof zeros_are_put_back(hazard, in_zeros, rest, growth, leading, zeros.value())
@@ -198,6 +207,9 @@ fn decay(hazard: Bounds) -> (Bounds, i128) {
 fn chances_from(leading: Bounds, zeros: i128) -> Chances {
   proved require zeros >= 0
   claim shows(result, leading, zeros)
+  claim if zeros == 0 and leading.low.value() == big.power(2, leading.bits) {
+    result.clash.high is :zero
+  }
 
   // Once there are too many zeros for 1 - no_clash to show, it doesn't matter how many.
   no_clash = if zeros <= 20 {

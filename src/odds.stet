@@ -53,7 +53,23 @@ pub spec fn Odds.has_chance_of(self, group: Group) -> Bool {
   if is_nested(group) { @holds(draws.no_clash_in_layers(group, group.layers.size)) } else { true }
 }
 
+pub spec fn are_disjoint(pools: [Pool]) -> Bool {
+  every j in 0..pools.size {
+    every i in 0..j { space.in_both(pools[i].space, pools[j].space) == 0 }
+  }
+}
+
+pub spec fn never_repeats(pool: Pool) -> Bool {
+  pool.duplicates == :prevented and pool.count <= pool.space.capacity()
+}
+
 pub fn survey(pools: [Pool]) -> Survey {
+  // Disjoint pools have exactly zero chance of clashing with each other, and not just a tiny one.
+  claim if are_disjoint(pools) {
+    result.total.between_pools.is_zero()
+      and (result.total.most.is_zero() or not pools.all(pool => never_repeats(pool)))
+  }
+
   claim is_permutation(all_pools(result.groups), pools) and groups.are_all_apart(result.groups)
   claim every group in result.groups { group.is_right() }
   claim if result.groups.all(group => is_nested(group)) {
@@ -75,6 +91,7 @@ pub fn survey(pools: [Pool]) -> Survey {
     }
 
     odds = of_group(group)
+    proof disjoint_pools_are_alone(group, pools)
     spec before = total
     total = total.plus(odds)
     proof group_is_added(separated, at, before, odds, total)
@@ -89,11 +106,17 @@ fn of_group(group: Group) -> Odds {
   proved require group.is_right()
   claim result.has_pairs_of(pools_in(group.layers))
   claim result.has_chance_of(group)
+  claim if are_alone(group) { result.between_pools.is_zero() }
+  claim if are_alone(group) and never_repeat(group) { result.most.is_zero() }
 
   crowdings = crowding.of_group(group)
   var odds = Odds {}
   for at, layer in group.layers {
     invariant odds.has_pairs_of(pools_in(group.layers[..at]))
+    invariant if are_alone(group) and never_repeat(group) {
+      odds.least == odds.most and odds.most.is_zero()
+    }
+
     invariant if is_nested(group) {
       odds.least == odds.most and odds.holds(draws.no_clash_in_layers(group, at))
     }
@@ -118,6 +141,12 @@ fn hazards_of(layer: Layer, taken_before: Bounds) -> (Hazard, Hazard) {
   proved require layer.size.value() > 0
   claim are_hazards_of(result.0, result.1, layer.pools, layer.size.value(), taken_before)
   claim if taken_before.low == taken_before.high { result.0 == result.1 }
+  claim if taken_before.is_zero()
+      and layer.is_right()
+      and layer.pools is [only]
+      and never_repeats(only) {
+    result.1.is_zero()
+  }
 
   bits = taken_before.bits
   var taken = copy taken_before, least = hazard.zero(), most = hazard.zero()
@@ -125,6 +154,13 @@ fn hazards_of(layer: Layer, taken_before: Bounds) -> (Hazard, Hazard) {
     invariant is_moved(taken, taken_before, layer.pools[..at].sum(each => each.count))
     invariant are_hazards_of(least, most, layer.pools[..at], layer.size.value(), taken_before)
     invariant if taken_before.low == taken_before.high { taken.low == taken.high and least == most }
+
+    invariant if taken_before.is_zero()
+        and layer.is_right()
+        and layer.pools is [only]
+        and never_repeats(only) {
+      most.is_zero()
+    }
 
     spec (least_before, most_before) = (least, most)
     low = hazard.of_draws(layer.size, taken.low, pool.count, pool.duplicates, bits)
@@ -177,6 +213,7 @@ fn Odds.narrow_by_pairs(edit self, group: Group) {
 // Bounds how many identifiers of earlier layers are in this one's space.
 fn taken_by_earlier(group: Group, crowdings: [Crowding], at: Size, bits: Size) -> Bounds {
   proved require group.is_right() and at < group.layers.size
+  claim if group.layers[at].overlaps.is_empty() { result.is_zero() }
   claim if is_nested(group) {
     is_exactly(result, draws.taken_inside(group, group.layers[at].overlaps, at))
   }
@@ -202,6 +239,7 @@ fn taken_by_earlier(group: Group, crowdings: [Crowding], at: Size, bits: Size) -
 fn pairs_added_by(group: Group, at: Size, bits: Size) -> (Bounds, Bounds) {
   proved require group.is_right() and at < group.layers.size
   claim are_pairs_added_by(group, at, result.0, result.1)
+  claim if are_alone(group) { result.1.is_zero() }
 
   layer = group.layers[at]
   (within, between) = candidate_pairs(layer.pools)
@@ -257,6 +295,10 @@ fn Odds.pairs(self) -> Bounds { @within_pools.plus_at_finest(@between_pools) }
 fn Odds.plus(self, other: Odds) -> Odds {
   claim adds_pairs(self, other, result) and adds_hazards(self, other, result)
   claim if @least == @most and other.least == other.most { result.least == result.most }
+  claim if @most.is_zero() and other.most.is_zero() { result.most.is_zero() }
+  claim if @between_pools.is_zero() and other.between_pools.is_zero() {
+    result.between_pools.is_zero()
+  }
 
   Odds {
     least: @least.plus(other.least),
@@ -267,6 +309,8 @@ fn Odds.plus(self, other: Odds) -> Odds {
 }
 
 pub fn Odds.summary(self) -> Summary {
+  claim if @between_pools.is_zero() { result.pairs_between_pools.high is :zero }
+  claim if @most.is_zero() { result.chances.clash.high is :zero }
   claim every no_clash: Fraction {
     if @holds(no_clash) {
       result.chances.caps(no_clash) and result.chances.floors(no_clash)

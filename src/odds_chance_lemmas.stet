@@ -92,3 +92,40 @@ proof fn earlier_layer_is_inside(group: Group, at: Int, overlap: Overlap) {
 
   overlap.size.equals_by_value(group.layers[overlap.other].size)
 }
+
+// Whether each layer has one pool, and overlaps nothing.
+spec fn are_alone(group: Group) -> Bool {
+  every layer in group.layers { layer.pools.size == 1 and layer.overlaps.is_empty() }
+}
+
+spec fn never_repeat(group: Group) -> Bool {
+  every layer in group.layers { layer.pools.all(pool => never_repeats(pool)) }
+}
+
+proof fn disjoint_pools_are_alone(group: Group, pools: [Pool]) {
+  require group.is_right(), groups.gathers(group.layers, pools)
+  claim if are_disjoint(pools) { are_alone(group) }
+  claim if pools.all(pool => never_repeats(pool)) { never_repeat(group) }
+
+  if are_disjoint(pools) {
+    prove every at, layer in group.layers {
+      layer.pools.size == 1 and layer.overlaps.is_empty()
+    } by {
+      one_pool_has_the_space(pools, layer.space)
+      prove groups.has_true_overlaps(layer.overlaps, group.layers.map(each => each.space), at)
+      if layer.overlaps.first() is some(overlap) {
+        other = group.layers[overlap.other]
+        prove pools.has(layer.pools[0]) and pools.has(other.pools[0]) and layer.space != other.space
+        space.order_is_ignored(layer.space, other.space)
+      }
+    }
+  }
+}
+
+proof fn one_pool_has_the_space(pools: [Pool], own: space.Space) {
+  require are_disjoint(pools)
+  claim pools.filter(pool => pool.space == own).size <= 1
+
+  space.overlaps_itself(own)
+  if pools.size > 0 { one_pool_has_the_space(pools[..pools.size - 1], own) }
+}

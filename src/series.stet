@@ -75,6 +75,7 @@ pub fn exp(x: Bounds) -> Bounds {
   claim result.bits == x.bits and exponential.is_at_most(x.upper(), result.upper())
   claim result.low.is_zero()
     or exponential.is_at_most(x.lower().negated(), result.lower().inverse())
+  claim if x.is_zero() { result.high.value() == power(2, x.bits) }
 
   // From this term on, each is at most half the one before.
   halving_from = nat.shift_right(x.high.shl(1), x.bits, :up)
@@ -82,6 +83,11 @@ pub fn exp(x: Bounds) -> Bounds {
   var sum = fixed.exactly(Nat.zero(), x.bits), term = fixed.exactly(nat.of(1), x.bits), index = 0
   while not term.low.is_zero() or nat.is_below(nat.of(index), halving_from) {
     invariant index >= 0 and is_exp_so_far(x, sum, term, index)
+
+    invariant if x.is_zero() {
+      sum.high.value() + term.high.value() == power(2, x.bits)
+        and if index == 0 { term.low == term.high and sum.is_zero() } else { term.is_zero() }
+    }
 
     spec (sum_before, term_before) = (sum, term)
     sum = sum.plus(term)
