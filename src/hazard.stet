@@ -121,6 +121,14 @@ pub fn of_draws(size: Nat, taken: Nat, count: Int, duplicates: Duplicates, bits:
 
 // Returns the hazard of a clash whose chance is the upper end of these bounds.
 pub fn of_chance(chance: Bounds) -> Hazard {
+  claim every no_clash: Fraction {
+    if no_clash.top >= 0 and no_clash.complement().is_at_most(chance.upper()) {
+      result.floors(no_clash)
+    }
+  } by {
+    ceiling_floors(result, chance, leading_bits(chance), no_clash)
+  }
+
   trimmed = leading_bits(chance)
   one = nat.of(1).shl(trimmed.bits)
   if not nat.is_below(trimmed.high, one) { return :infinite }

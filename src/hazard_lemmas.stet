@@ -297,3 +297,19 @@ pub proof fn product_is_held(sum: Hazard, a: Hazard, b: Hazard, p: Fraction, q: 
   claim if a.caps(p) and b.caps(q) { sum.caps(p.times(q)) }
   claim if a.floors(p) and b.floors(q) { sum.floors(p.times(q)) }
 }
+
+proof fn ceiling_floors(ceiling: Hazard, chance: Bounds, trimmed: Bounds, no_clash: Fraction) {
+  require trimmed.covers(chance),
+    no_clash.top >= 0,
+    no_clash.complement().is_at_most(chance.upper())
+  require if ceiling is :finite(bounds) {
+    trimmed.upper().complement().top > 0 and bounds.holds_ln(trimmed.upper().complement().inverse())
+  }
+
+  claim ceiling.floors(no_clash)
+
+  if ceiling is :finite(bounds) {
+    least = trimmed.upper().complement()
+    loosens(ceiling, least, no_clash)
+  }
+}

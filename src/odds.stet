@@ -7,6 +7,7 @@
 import big { Nat }
 import ./crowding { Crowding }
 import ./draws { is_nested }
+import ./exponential
 import ./figure { Range }
 import ./fixed { Bounds }
 import ./fraction { Fraction }
@@ -63,6 +64,7 @@ pub spec fn never_repeats(pool: Pool) -> Bool {
   pool.duplicates == :prevented and pool.count <= pool.space.capacity()
 }
 
+// Separates the pools, and works out the odds of each group and of them all.
 pub fn survey(pools: [Pool]) -> Survey {
   // Disjoint pools have exactly zero chance of clashing with each other, and not just a tiny one.
   claim if are_disjoint(pools) {
@@ -70,8 +72,11 @@ pub fn survey(pools: [Pool]) -> Survey {
       and (result.total.most.is_zero() or not pools.all(pool => never_repeats(pool)))
   }
 
+  // The groups have just these pools, and no overlap is missed.
   claim is_permutation(all_pools(result.groups), pools) and groups.are_all_apart(result.groups)
   claim every group in result.groups { group.is_right() }
+
+  // The bounds hold the exact values, in all and for each group.
   claim if result.groups.all(group => is_nested(group)) {
     result.total.holds(draws.no_clash_in_groups(result.groups))
   }
@@ -154,7 +159,6 @@ fn hazards_of(layer: Layer, taken_before: Bounds) -> (Hazard, Hazard) {
     invariant is_moved(taken, taken_before, layer.pools[..at].sum(each => each.count))
     invariant are_hazards_of(least, most, layer.pools[..at], layer.size.value(), taken_before)
     invariant if taken_before.low == taken_before.high { taken.low == taken.high and least == most }
-
     invariant if taken_before.is_zero()
         and layer.is_right()
         and layer.pools is [only]
@@ -195,8 +199,18 @@ fn hazards_of(layer: Layer, taken_before: Bounds) -> (Hazard, Hazard) {
 fn Odds.narrow_by_pairs(edit self, group: Group) {
   claim @within_pools == old @within_pools and @between_pools == old @between_pools
 
+  // The two inequalities below aren't proved, but any chance that meets them is kept.
+  claim every no_clash: Fraction {
+    if (old self).holds(no_clash)
+        and meets_markov(no_clash, self)
+        and meets_hoeffding(no_clash, group) {
+      @holds(no_clash)
+    }
+  }
+
   // A clash is no likelier than its expected number of pairs (Markov's inequality).
   ceiling = hazard.of_chance(@pairs())
+  proof markov_is_rounded_up(self, @pairs())
   if ceiling.is_below(@most) { @most = ceiling }
 
   // Two layers that expect p matching pairs avoid each other with a chance of at most e^-p, since
@@ -204,7 +218,9 @@ fn Odds.narrow_by_pairs(edit self, group: Group) {
   for at, layer in group.layers {
     for overlap in layer.overlaps {
       if overlap.other > at { continue }
-      floor: Hazard = :finite(pairs_in(group, layer, overlap))
+      expected = pairs_in(group, layer, overlap)
+      proof hoeffding_caps(expected, group, layer, overlap)
+      floor: Hazard = :finite(expected)
       if @least.is_below(floor) { @least = floor }
     }
   }

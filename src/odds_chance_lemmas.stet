@@ -129,3 +129,50 @@ proof fn one_pool_has_the_space(pools: [Pool], own: space.Space) {
   space.overlaps_itself(own)
   if pools.size > 0 { one_pool_has_the_space(pools[..pools.size - 1], own) }
 }
+
+spec fn meets_markov(no_clash: Fraction, odds: Odds) -> Bool {
+  no_clash.complement().is_at_most(odds.within_pools.upper().plus(odds.between_pools.upper()))
+}
+
+spec fn meets_hoeffding(no_clash: Fraction, group: Group) -> Bool {
+  every layer in group.layers {
+    every overlap in layer.overlaps {
+      no_clash.top == 0
+        or no_clash.top > 0
+          and exponential.is_at_most(exact_pairs(group, layer, overlap), no_clash.inverse())
+    }
+  }
+}
+
+spec fn exact_pairs(group: Group, layer: Layer, overlap: Overlap) -> Fraction {
+  other = group.layers.get(overlap.other) else return fraction.whole(0)
+  fraction.of(
+    layer.count.value() * other.count.value() * overlap.size.value(),
+    max(layer.size.value() * other.size.value(), 1),
+  )
+}
+
+proof fn hoeffding_caps(expected: Bounds, group: Group, layer: Layer, overlap: Overlap) {
+  require group.layers.has(layer),
+    layer.overlaps.has(overlap),
+    holds_overlap(expected, group, layer, overlap)
+  claim every no_clash: Fraction {
+    if meets_hoeffding(no_clash, group) { Hazard.finite(expected).caps(no_clash) }
+  } by {
+    if no_clash.top > 0 {
+      exponential.loosens(
+        exact_pairs(group, layer, overlap),
+        no_clash.inverse(),
+        expected.lower(),
+        no_clash.inverse(),
+      )
+    }
+  }
+}
+
+proof fn markov_is_rounded_up(odds: Odds, all_pairs: Bounds) {
+  require odds.within_pools.upper().plus(odds.between_pools.upper()).is_at_most(all_pairs.upper())
+  claim every no_clash: Fraction {
+    if meets_markov(no_clash, odds) { no_clash.complement().is_at_most(all_pairs.upper()) }
+  }
+}
