@@ -106,6 +106,17 @@ test "a length is recommended, with a warning of longer ones that are in use" wi
   })
 }
 
+test "every longer length that misses the risk is listed, from the very next one" with scenarios {
+  pools = [19, 21, 22, 40].map(
+    length => "p{length} count=1e15 alphabet=hex length={length} duplicates=possible"
+  )
+  with_tool(() => {
+    result = run_command("--growth 1e6 --risk 1e-9 --alphabet hex", input: pools.join("\n"))
+    expect result.stdout.contains("recommended length       18,")
+    expect result.stdout.ends_with("to avoid  19, 21, 22 (shared with existing pools)\n")
+  })
+}
+
 test "a risk that the upper bound just meets, and one that it just misses" with scenarios {
   with_tool(() => {
     options = "--growth 1e6 --alphabet hex --risk"

@@ -8,6 +8,7 @@ import subprocess
 from collections import Counter
 from decimal import MAX_EMAX, MIN_EMIN, Decimal, getcontext
 from fractions import Fraction
+from functools import cache
 from math import comb, factorial, prod
 
 getcontext().prec = 400
@@ -20,16 +21,22 @@ def pool(count, prefix, alphabet, length, prevented):
     return f"count={count} prefix={prefix} alphabet={alphabet} length={length} duplicates={duplicates}"
 
 
-def check(pools, no_clash, is_tight):
+def run(pools, *options):
     text = "".join(f"pool{index} {line}\n" for index, line in enumerate(pools))
-    run = subprocess.run([os.environ["PROGRAM"]], input=text, text=True, capture_output=True, check=True)
-    totals = run.stdout.split("All pools")[1]
+    command = [os.environ["PROGRAM"], *options]
+    return text, subprocess.run(command, input=text, text=True, capture_output=True, check=True).stdout
+
+
+def check(pools, no_clash, is_tight):
+    text, output = run(pools)
+    totals = output.split("All pools")[1]
     for label, truth in [("chance of a clash", 1 - no_clash), ("chance of no clash", no_clash)]:
         low, high = map(Decimal, re.search(label + r" +(\S+) +(\S+)", totals).groups())
         assert low <= truth <= high, (text, label, low, high, float(truth))
         assert not is_tight or high - low <= high * Decimal("2.1e-9"), (text, label, low, high)
 
 
+@cache
 def power_sums(n, highest):
     """Returns the sum of k^p over 0 <= k < n, for each p up to highest."""
     sums = [n]
@@ -122,6 +129,29 @@ def spaces_that_all_partly_overlap():
     check(pools, Fraction(ways_without_a_clash(regions, counts), prod(outcomes)), is_tight=False)
 
 
+def growth_beside_existing_pools():
+    """The advice is the shortest length whose true risk is low enough, and names each longer one whose isn't."""
+    count, risk = rng.randint(10, 10 ** rng.randint(1, 10)), Decimal(rng.randint(10**11, 10**12)).scaleb(-rng.randint(15, 24))
+    used = {length: min(rng.randint(1, 10 ** rng.randint(1, 18)), 16**length) for length in rng.sample(range(1, 30), 12)}
+
+    def true_risk(length):
+        taken = used.get(length, 0)
+        # The series needs a sparse space. In a fuller one the risk is far above any that's asked for.
+        return 1 if 10 * (taken + count) > 16**length else 1 - (-hazard(16**length, taken, count)).exp()
+
+    pools = [pool(taken, "id-", "hex", length, True) for length, taken in used.items()]
+    text, output = run(pools, "--growth", str(count), "--risk", str(risk), "--alphabet", "hex", "--prefix", "id-")
+    length = int(re.search(r"recommended length +(\d+),", output)[1])
+    bound = Decimal(re.search(r"new clash +at most (\S+)", output)[1])
+    listed = re.search(r"to avoid +([\d, ]+) \(", output)
+    missing = [each for each in range(1, 32) if true_risk(each) > risk]
+    assert true_risk(length) <= bound <= risk, (text, output)
+    assert bound <= true_risk(length) * Decimal("1.000000002"), (text, output)
+    assert [*range(1, length), *map(int, listed[1].split(",") if listed else [])] == missing, (text, output)
+
+
+for _ in range(40):
+    growth_beside_existing_pools()
 for _ in range(200):
     billions_in_nested_spaces()
     hundreds_in_partly_overlapping_spaces()
