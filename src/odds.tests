@@ -17,6 +17,7 @@ fn check_against_model(tiny: [TinyPool]) {
   clashing = nat.excess(safe.bottom, safe.top)
   expect holds_exactly(found.chances.no_clash, safe.top, safe.bottom)
   expect holds_exactly(found.chances.clash, clashing, safe.bottom)
+  expect (found.chances.clash.low is :zero) == clashing.is_zero()
   if pools.all(a => pools.all(b => is_nested_or_disjoint(a, b))) {
     expect holds_tightly(found.chances.no_clash, safe.top, safe.bottom)
     expect holds_tightly(found.chances.clash, clashing, safe.bottom)
@@ -97,4 +98,29 @@ test "a full space that partly overlaps another still gives useful bounds" {
   // One identifier clashes just when it starts with an a, and 1 - e^(-1/16) is 0.06058693718.
   expect shown(beside_a_full_space(1).clash) == "0.06058693718 0.06250000001"
   expect shown(beside_a_full_space(1 << 32).clash) == "0.9999999999 1"
+}
+
+test "a tiny risk keeps its digits where three huge spaces partly overlap" {
+  // Every two share one identifier, so 3 * 1.6e19 / 4^1000 pairs are expected.
+  duplicates = each(Duplicates.all)
+  found =
+    summary_of(["[ab]", "[bc]", "[ac]"].map(alphabet => billions("", alphabet, 1000, duplicates)))
+  (pairs, size) = (nat.of(4_000_000_000).pow(2).mul(nat.of(3)), nat.of(2).pow(1000))
+  expect holds_tightly(found.pairs_between_pools, pairs, size.mul(size))
+  expect match duplicates {
+    :prevented => holds_tightly(found.chances.clash, pairs, size.mul(size))
+    :possible =>
+      holds_tightly(found.chances.clash, nat.of(3_999_999_999).mul(nat.of(6_000_000_000)), size)
+  }
+}
+
+test "a near certainty isn't a sure thing where three spaces partly overlap" {
+  // Every two share 4^28 identifiers, so 577.8 pairs are expected, and e^-pairs is 1.185157e-251.
+  found = summary_of(["[a-h]", "[e-l]", "[a-di-l]"].map(alphabet => Pool {
+    ..billions("", alphabet, 28, :prevented),
+    count: 1_000_000_000_000_000_000,
+  }))
+
+  expect shown(found.chances.clash) == "0.9999999999 1"
+  expect shown(found.chances.no_clash) == "1.185139027e-251 1.185209831e-251"
 }
