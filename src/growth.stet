@@ -24,7 +24,7 @@ pub fn Plan.space(self, length: Length) -> Space {
 
 // The chance of a new clash, by the plain product, if the average number is taken. The true chance
 // is no higher, as `upper_bound` explains.
-pub spec fn exact_risk(pools: [Pool], plan: Plan, length: Length) -> Fraction {
+pub spec fn risk_by_product(pools: [Pool], plan: Plan, length: Length) -> Fraction {
   future = plan.space(length)
   draws.no_clash(future.capacity(), average_taken(pools, future), plan.count, :possible)
     .complement()
@@ -45,7 +45,7 @@ pub spec fn average_taken(pools: [Pool], future: Space) -> Fraction {
 }
 
 pub spec fn is_safe(pools: [Pool], plan: Plan, length: Length) -> Bool {
-  exact_risk(pools, plan, length).is_at_most(plan.risk.value())
+  risk_by_product(pools, plan, length).is_at_most(plan.risk.value())
 }
 
 // Returns the shortest length that meets the plan's risk, or none if no length does.
@@ -58,7 +58,7 @@ pub fn recommend(pools: [Pool], plan: Plan) -> Advice? {
   claim if result is some(advice) { is_safe(pools, plan, advice.length) } by {
     if result is some(advice) {
       fraction.order_chains(
-        exact_risk(pools, plan, advice.length),
+        risk_by_product(pools, plan, advice.length),
         advice.upper_bound.value(),
         plan.risk.value(),
       )
@@ -158,7 +158,7 @@ fn shared_lengths(pools: [Pool], plan: Plan, recommended: Length) -> List<Length
 // putting the average for that number can only overstate the risk (Jensen's inequality), and so can
 // counting an old duplicate twice.
 pub fn upper_bound(pools: [Pool], plan: Plan, length: Length) -> Figure {
-  claim exact_risk(pools, plan, length).is_at_most(result.value())
+  claim risk_by_product(pools, plan, length).is_at_most(result.value())
 
   future = plan.space(length)
   size = future.size()

@@ -1,4 +1,4 @@
-// Why the computed bound is above the exact risk, and why unshared lengths needn't be tried.
+// Why the computed bound is above the plain product's, and why unshared lengths needn't be tried.
 part of growth
 
 spec fn holds_average(taken: Bounds, pools: [Pool], future: Space) -> Bool {

@@ -83,7 +83,6 @@ pub fn exp(x: Bounds) -> Bounds {
   var sum = fixed.exactly(Nat.zero(), x.bits), term = fixed.exactly(nat.of(1), x.bits), index = 0
   while not term.low.is_zero() or nat.is_below(nat.of(index), halving_from) {
     invariant index >= 0 and is_exp_so_far(x, sum, term, index)
-
     invariant if x.is_zero() {
       sum.high.value() + term.high.value() == power(2, x.bits)
         and if index == 0 { term.low == term.high and sum.is_zero() } else { term.is_zero() }

@@ -1,5 +1,5 @@
-// Why 2 (z + z^3 / 3 + …), with twice the next power of z for its rest, bounds ln((1 + z) / (1 -
-// z)).
+// Why z + z^3 / 3 + …, with twice the next power of z for its rest, bounds half of
+// ln((1 + z) / (1 - z)).
 //
 // It's the usual proof by slopes. Go from 0 to z in small steps. In each, the series and the
 // logarithm rise by the same, but for an error whose total vanishes as the steps get smaller.
