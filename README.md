@@ -55,20 +55,54 @@ Future identifiers are taken to be drawn with no check for duplicates. Their ris
 any of them equals another, new or old.
 
 ## What's proved
-- Fixed-point addition, subtraction, multiplication, division and changes of precision keep the
-  true value between their bounds.
-- Rounding to ten decimal digits takes a lower bound down and an upper bound up.
-- Two spaces' overlap is counted as zero exactly when no identifier is in both.
-- One pool's draws are called certain to clash exactly when the last has no room. A pool that
-  prevented duplicates, in a space that nothing else has used, adds exactly no risk.
-- A length is recommended only if the upper bound that was worked out for it is at most the risk.
+The proofs go from the list of pools, once it's been read, to the ten-digit figures, before they're
+written as text. They cover every run that doesn't panic.
+
+- **Expected pairs.** For any pools, the expected number of matching pairs is between its figures,
+  and so is the number between pools. That holds for each group and for the total.
+- **Chances, where spaces are equal, nested or disjoint.** The chances of a clash and of no clash
+  are between their figures, taking the chance of no clash to be the plain product, with a factor
+  for each identifier, in src/draws.stet. That covers the fixed-point arithmetic, the logarithm,
+  exponential and Stirling series with their remainders, and the decimal rounding.
+- **Chances, where spaces partly overlap.** Only some steps are proved. A pool's bounds hold the
+  plain product for any number of taken identifiers in the range that it's given. The formulas that
+  give that range, and the two that narrow the result, are rounded outward.
+- **Groups.** The size of a space and of an overlap is exact, and an overlap is zero exactly when no
+  identifier is in both spaces. Every pool is in one group, pools in different groups share no
+  identifier, and every overlap within a group is counted once.
+- **Disjoint pools.** If no two pools share an identifier, the total of pairs between pools is
+  exactly 0. If each also prevented its own duplicates, so is the chance of a clash.
+- **A recommended length.** Its upper bound is at most the risk, which is at most the number that
+  was typed. That bound is at least the chance given by the plain product, with the average number
+  of old identifiers taken. By the same product, every longer length up to 4096 meets the risk or is
+  listed, and a length is listed only if its own bound misses.
+- **No length is skipped once the search starts.** It starts at 1, or just after a length whose bound
+  misses the risk even with no pools, and stops at the first whose bound meets it. So it gives up
+  only if the bound for 4096 misses, with the pools or without them.
+- **Numbers.** A count that's accepted is read exactly.
+
+In the claims, e^x is defined by compound growth, in src/exponential.stet. The multiword integers
+come from the `big` library, whose claims are relied on.
 
 ## What's only tested
-That the true probability lies between the printed bounds also rests on the probability formulas, the
-series and their remainders, the sizes of overlaps, the grouping of pools, and reading and printing.
-Those are tested, as are the growth bound and that the length is the shortest whose bound meets the
-risk. The tests count every outcome in small spaces, run the series at very low precision, and compare
-the built program with exact sums in Python for pools of up to a trillion.
+- **That the plain product is the true chance.** The tests count every outcome in small spaces, and
+  compare the built program with exact sums in Python for pools of up to a trillion.
+- **That the bounds hold where spaces partly overlap.** That rests on the argument in
+  src/crowding.stet, on Markov's and Hoeffding's inequalities, and on how the steps are joined. The
+  tests count exactly for three to five spaces that all partly overlap, with up to 400 identifiers
+  in a pool, and check the averages in that argument too.
+- **That the true risk of growth is no higher than the product with the average** (Jensen's
+  inequality), and that no length before the search's start would do.
+- **That the bounds are close.** The proofs would allow bounds of 0 and 1, and advice that's too
+  cautious. So it's by tests that a tiny risk's lower bound stays above 0, and that a near certainty
+  keeps its digits. Where nearly full spaces partly overlap, the chance of no clash may have a lower
+  bound of 0.
+- **That groups are as small as they can be.**
+- **Reading and printing.** That's the rest of a pool's description, what's refused, the text of a
+  figure, and which figure goes in which row.
+- **That the work doesn't grow with the counts,** and that the program finishes without a panic.
+  Indexes, overflow and the preconditions of the arithmetic are checked at run time where the
+  compiler hasn't ruled them out, and a failure there prints no odds.
 
 ## Speed
 100,000 pools take about 2 seconds. Time and memory grow with the number of pairs of different
