@@ -18,6 +18,11 @@ test reread {
   "[aé]"      => "refused"
 }
 
+test "a pattern's syntax isn't taken for characters of the alphabet" {
+  expect reread(each(`[\d]`, `[\w-]`, "[^a-z]", "[0-9][a-f]", "[[0-9]]")) == "refused"
+  expect reread(`[A-Za-z0-9_\-]`) == reread("base64url")
+}
+
 test "the named alphabets have their usual sizes" {
   sizes = Named.all.map(named => (Alphabet.read(named.name) else panic("unknown")).members.size)
   expect sizes == [2, 10, 16, 32, 32, 36, 58, 62, 64]
