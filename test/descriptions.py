@@ -1,0 +1,50 @@
+#!/usr/bin/env python3
+"""Checks that the built program reads a description as other software would, or else refuses it."""
+import itertools
+import os
+import random
+import re
+import subprocess
+import warnings
+
+warnings.simplefilter("ignore", FutureWarning)  # Python may give [[ and -- other meanings one day.
+rng = random.Random(1)
+printable = [chr(code) for code in range(ord("!"), ord("~") + 1)]
+
+
+def report_of(text):
+    """Returns what's printed, or None if the description is refused."""
+    done = subprocess.run([os.environ["PROGRAM"]], input=text.encode(), capture_output=True)
+    assert done.returncode in (0, 2), (text, done)
+    return done.stdout.decode() if done.returncode == 0 else None
+
+
+def matched_by(pattern):
+    try:
+        return {each for each in printable if re.fullmatch(pattern, each)}
+    except re.error:
+        return set()
+
+
+def check_alphabet(alphabet, may_be_refused):
+    """An alphabet has just the characters that it matches as a regular expression, and is printed as one."""
+    output = report_of(f"a count=2 alphabet={alphabet} length=1 duplicates=possible")
+    if output is None:
+        assert may_be_refused, alphabet
+        return
+
+    printed = re.search(r"(\S+)\{1\}", output)[1]
+    size = round(1 / float(re.search(r"matching pairs +(\S+)", output)[1]))
+    assert matched_by(alphabet) == matched_by(printed), (alphabet, printed)
+    assert len(matched_by(alphabet)) == size, (alphabet, size)
+
+
+for size in (2, 3):
+    for listing in itertools.product(r"ad0.-^\[]", repeat=size):
+        check_alphabet(f"[{''.join(listing)}]", may_be_refused=True)
+for _ in range(600):
+    pieces = rng.choices([*"x_.-^\\[]", "a-f", "0-9", r"\-", r"\.", r"\\", r"\]", r"\w"], k=rng.randint(2, 5))
+    check_alphabet(f"[{''.join(pieces)}]", may_be_refused=True)
+for _ in range(200):
+    members = rng.sample(printable, rng.randint(2, len(printable)))
+    check_alphabet(f"[{re.escape(''.join(members))}]", may_be_refused=False)
