@@ -35,7 +35,7 @@ It exits with 1 if no length meets the risk, 2 for bad input, and 3 if its outpu
 |-|-|
 | `count` | How many were issued, such as `4_000_000` or `2.5e9`. It's below 2^63. |
 | `prefix` | The fixed text that each starts with, without quotes. It may be left out. |
-| `alphabet` | `binary`, `digits`, `hex` (lower case), `base32`, `crockford`, `base36` (lower case), `base58`, `base62`, `base64url`, or ASCII characters and ranges such as `[0-9A-F_]` |
+| `alphabet` | `binary`, `digits`, `hex` (lower case), `base32`, `crockford`, `base36` (lower case), `base58`, `base62`, `base64url`, or ASCII characters and ranges such as `[0-9A-F_]`. As in a regular expression, write `\[`, `\]`, `\\` and, at the start, `\^` |
 | `length` | How many random characters follow the prefix, from 1 to 4096 |
 | `duplicates` | `prevented` if the pool never repeats itself, as under a unique index, or else `possible` |
 

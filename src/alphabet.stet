@@ -1,4 +1,5 @@
-// The characters that an identifier's random part is drawn from.
+// The characters that an identifier's random part is drawn from. A listing of them, such as
+// [0-9a-f], means what it would in a regular expression, or else is refused.
 
 // The members are in order, so two alphabets are equal if they have the same characters.
 pub type Alphabet { pub readonly members: List<u8> } where members.size >= 2
@@ -19,7 +20,7 @@ table Named | listing: Str {
 }
 
 pub Alphabet is Shown, FromText {
-  misfit = "must be a name such as hex or base62, or two or more different ASCII characters as in [a-z0-9_]"
+  misfit = "must be a name such as hex or base62, or two or more different ASCII characters as in [a-z0-9_], with a backslash before a bracket, a backslash or a leading ^"
 
   fn text(self) -> Text {
     var listing = "", start = 0
@@ -29,9 +30,9 @@ pub Alphabet is Shown, FromText {
         continue
       }
 
-      if at - start >= 2 { listing.add("{Char(members[start])}-") }
-      if at - start == 1 { listing.push_char(Char(members[start])) }
-      listing.push_char(Char(member))
+      if at - start >= 2 { listing.add("{written(members[start])}-") }
+      if at - start == 1 { listing.add(written(members[start])) }
+      listing.add(written(member))
       start = at + 1
     }
 
@@ -45,17 +46,22 @@ pub Alphabet is Shown, FromText {
   }
 }
 
+fn written(member: u8) -> Text {
+  if member is '[' | ']' | '\\' | '^' { "\\{Char(member)}" } else { "{Char(member)}" }
+}
+
 fn from_listing(listing: [u8]) -> Alphabet? {
+  if listing.starts_with("^") { return none }  // That would mean every character but these.
   var members = List<u8>(), rest = listing
-  while rest is [first, ..] {
-    if rest is [_, '-', last, ..] {
+  while not rest.is_empty() {
+    (first, after) = try first_member(rest)
+    if after is ['-', last, ..] {
       if not is_range(first, last) { return none }
       for member in first..=last { members.push(member) }
-      rest = rest[3..]
+      rest = after[2..]
     } else {
-      if first is not '!'..='~' { return none }
       members.push(first)
-      rest = rest[1..]
+      rest = after
     }
   }
 
@@ -63,6 +69,21 @@ fn from_listing(listing: [u8]) -> Alphabet? {
   members.sort()
   if members.size < 2 or has_repeat(members) { return none }
   Alphabet { members }
+}
+
+// Returns the character that a listing starts with, and the rest. A backslash can only escape
+// punctuation, since \d and its like stand for whole classes.
+fn first_member(listing: [u8]) -> (u8, [u8])? {
+  match listing {
+    ['\\', escaped, ..] if is_punctuation(escaped) => (escaped, listing[2..])
+    ['[' | ']' | '\\', ..] => none
+    [plain, ..] if plain is '!'..='~' => (plain, listing[1..])
+    else => none
+  }
+}
+
+fn is_punctuation(byte: u8) -> Bool {
+  byte is '!'..='~' and not byte.is_letter() and not byte.is_digit()
 }
 
 fn has_repeat(sorted: [u8]) -> Bool {

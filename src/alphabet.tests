@@ -6,7 +6,11 @@ test reread {
   "[cba9]"    => "[9a-c]"
   "[-ba]"     => "[ab-]"
   "[9:;]"     => "[9:;]"
-  "[[]]"      => "[[]]"
+  `[\[\]]`    => `[\[\]]`
+  `[a^\\\.]`  => `[.\\\^a]`
+  "[[]]"      => "refused"
+  `[\.-a]`    => "refused"
+  `[ab\]`     => "refused"
   "HEX"       => "refused"
   "a-z"       => "refused"
   "[]"        => "refused"
