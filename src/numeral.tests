@@ -15,6 +15,7 @@ test count {
   "1.5"                   => none
   "-1"                    => none
   "1,000"                 => none
+  "250.000"               => none
   "1__0"                  => none
   "1."                    => none
   "1e"                    => none
