@@ -23,6 +23,12 @@ test count {
   ""                      => none
 }
 
+test "however its thousands are marked, a count is refused or is the one meant" (leading: u16) {
+  meant = Int(leading) * Int(10).pow(each(0..=12))
+  written = meant.with_commas().replace(",", each(",", ".", "'", " ", "\u{a0}", "_"))
+  expect (count(written) else meant) == meant
+}
+
 fn risk(text: Str) -> Text { Risk.read(text).map(found => "{found}") else "refused" }
 
 test risk {
