@@ -75,6 +75,9 @@ pub Count is Shown, FromText {
   fn read(text: Str) -> Count? {
     claim if result is some(count) { fraction.whole(count.value).equals(meaning(text)) }
 
+    // 250.000 means 250,000 in much of the world. With any other three digits it isn't whole.
+    if text.ends_with(".000") { return none }
+
     numeral = try read(text)
     if not (0 <= numeral.exponent <= 18) { return none }
     value = numeral.digits.mul(Nat.from_u64(10).pow(Size(numeral.exponent)))

@@ -7,6 +7,8 @@ test count {
   "4_000_000_000"         => 4_000_000_000
   "2.5e9"                 => 2_500_000_000
   "2.5E+9"                => 2_500_000_000
+  "2.000e9"               => 2_000_000_000
+  "250.0"                 => 250
   "1200e-2"               => 12
   "9223372036854775807"   => 9_223_372_036_854_775_807
   "9223372036854775808"   => none
