@@ -57,6 +57,21 @@ test "a prefix that was pasted with quotes or an unseen character is refused" {
   ) fails Mistake { line_number: 1, problem: :invalid(:prefix) }
 }
 
+test "a prefix with other quotes, a blank symbol or a word processor's dash is refused" {
+  prefix = each(
+    "\u{ff02}usr_\u{ff02}",
+    "「usr_」",
+    "´usr_´",
+    "ʼusr_ʼ",
+    "\u{275d}usr_\u{275e}",
+    "usr_\u{2800}",
+    "usr–",
+  )
+  expect parse(
+    "a count=1 prefix={prefix} alphabet=hex length=2 duplicates=possible"
+  ) fails Mistake { line_number: 1, problem: :invalid(:prefix) }
+}
+
 test "a comment can't hide the pools after a lone carriage return" {
   settings = "count=1 alphabet=hex length=2 duplicates=possible"
   expect parse("a {settings} # old\rb {settings}\r") fails Mistake {
