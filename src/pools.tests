@@ -72,6 +72,31 @@ test "a prefix with other quotes, a blank symbol or a word processor's dash is r
   ) fails Mistake { line_number: 1, problem: :invalid(:prefix) }
 }
 
+fn characters_with(property: Str) -> List<Char> {
+  ranges = unicode.property_ranges(property) else panic("not a Unicode property")
+  var found = List<Char>()
+  for range in ranges.chunks(2) {
+    for code in range[0]..=range[1] { found.push(Char.of(u32(code)) else panic("not a character")) }
+  }
+
+  found
+}
+
+test "a prefix has no character that Unicode calls a quote, a dash, a blank or syntax" {
+  property =
+    each("Quotation_Mark", "Dash", "White_Space", "Default_Ignorable_Code_Point", "Pattern_Syntax")
+  for c in characters_with(property) {
+    if Int(c) > 127 { expect not is_prefix("usr{c}") }
+  }
+}
+
+test "a prefix can have words in any script, and all that shows in ASCII but its quotes" {
+  expect is_prefix(each("café_", "cafe\u{301}_", "счёт-", "ユーザー_", "ग्राहक_", "عميل٣_"))
+  for c in characters_with("ASCII") {
+    expect is_prefix("usr{c}") == (c is '!'..='~' and c is not '"' | '\'' | '`')
+  }
+}
+
 test "a comment can't hide the pools after a lone carriage return" {
   settings = "count=1 alphabet=hex length=2 duplicates=possible"
   expect parse("a {settings} # old\rb {settings}\r") fails Mistake {
