@@ -30,8 +30,9 @@
   `A-z`, and a pool too large to have been free of duplicates.
 - A listed alphabet means what it would in a regular expression, and is printed that way. Any
   punctuation may be escaped. `[^…]`, a class such as `\d` and a bare bracket inside are refused.
-- A prefix, whether a pool's or `--prefix`, can't have spaces, quotes, or control or invisible
-  characters. That includes curly quotes, backticks and no-break spaces.
+- A prefix, whether a pool's or `--prefix`, can't have spaces, quotes, backticks, or control or
+  invisible characters. Beyond ASCII it can only have letters, their accents and digits, so an en
+  dash or an emoji is refused.
 - Lines end with LF or CR LF. A CR alone between two lines is refused.
 - The spec gives no limits. Counts stop below 2^63 and lengths at 4096, so that no single line can
   exhaust time or memory.

@@ -19,7 +19,8 @@ data Options {
   prefix: Prefix?,      // what they'll start with
 }
 
-type Prefix = Text where pools.is_prefix(it), "can't have spaces, quotes or invisible characters"
+type Prefix = Text
+  where pools.is_prefix(it), "can't have spaces, quotes, invisible characters or non-ASCII symbols"
 
 Options is cli.Cli {
   file as "FILE",

@@ -141,8 +141,9 @@ test "a plan that's incomplete or out of range is refused" with scenarios {
     expect plan_growth("--prefix a") == incomplete
     expect plan_growth("--growth 5 --risk 2 --alphabet hex")
       == refusal("--risk must be a chance from 0 to 1, such as 0.001 or 1e-9 (see --help)")
-    expect plan_growth("--growth 5 --risk 0.1 --alphabet hex --prefix usr_\u{a0}")
-      == refusal("--prefix: can't have spaces, quotes or invisible characters (see --help)")
+    expect plan_growth("--growth 5 --risk 0.1 --alphabet hex --prefix usr_\u{a0}") == refusal(
+      "--prefix: can't have spaces, quotes, invisible characters or non-ASCII symbols (see --help)"
+    )
   })
 }
 

@@ -43,7 +43,7 @@ pub Problem is Shown {
 
 table rule_for(key: Key) -> Text {
   :count      => Count.misfit
-  :prefix     => "can't have spaces, quotes or invisible characters"
+  :prefix     => "can't have spaces, quotes, invisible characters or non-ASCII symbols"
   :alphabet   => Alphabet.misfit
   :length     => "must be from 1 to {space.max_length}"
   :duplicates => "must be possible or prevented"
@@ -108,14 +108,18 @@ fn required<T>(values: Map<Key, Text>, key: Key, read: fn(Str) -> T?) -> T {
 }
 
 // Quotes around a prefix would be taken for part of it, and would hide an overlap. So would a blank
-// or invisible character that was pasted with it.
-pub fn is_prefix(text: Str) -> Bool { text.chars.all(c => is_visible(c) and not is_quote(c)) }
-
-fn is_visible(c: Char) -> Bool {
-  not (c.is_unsafe_to_print() or c.is_space() or unicode.is_default_ignorable(c))
+// that was pasted with it, or a dash that a word processor replaced. Unicode has too many of those
+// to list, so beyond ASCII a prefix can only have what words are made of.
+pub fn is_prefix(text: Str) -> Bool {
+  text.chars.all(c => match c {
+    '"' | '\'' | '`' => false
+    '!'..='~' => true
+    '\u{2b0}'..='\u{2ff}' | '\u{2e2f}' => false  // These count as letters, but look like quotes.
+    else => is_part_of_a_word(c)
+  })
 }
 
-// The range has the curly quotes, high and low.
-fn is_quote(c: Char) -> Bool {
-  c is '"' | '\'' | '`' | '\u{2018}'..='\u{201f}' | '«' | '»' | '‹' | '›'
+fn is_part_of_a_word(c: Char) -> Bool {
+  is_mark = unicode.category(c) is :nonspacing_mark | :spacing_mark
+  (unicode.is_letter(c) or unicode.is_digit(c) or is_mark) and not unicode.is_default_ignorable(c)
 }

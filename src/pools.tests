@@ -36,7 +36,7 @@ test complaint {
   "=2", "=0"                 => "length must be from 1 to 4096"
   "=2", "=4096"              => "accepted"
   "=2", "=4097"              => "length must be from 1 to 4096"
-  "=2", `=2 prefix=""`       => "prefix can't have spaces, quotes or invisible characters"
+  "=2", `=2 prefix=""`       => "prefix can't have spaces, quotes, invisible characters or non-ASCII symbols"
   "=2", "=2 prefix=é/用_"    => "accepted"
   "=2", "=2 prefix="         => "accepted"
   "prevented", "yes"         => "duplicates must be possible or prevented"
