@@ -39,6 +39,20 @@ def check_alphabet(alphabet, may_be_refused):
     assert len(matched_by(alphabet)) == size, (alphabet, size)
 
 
+def check_lines(between):
+    """Each line that Python sees is a pool in the report. Only odd line breaks may be refused."""
+    settings = "count=1 alphabet=hex length=2 duplicates=possible"
+    text = f"a {settings} # old{between}b {settings}\n"
+    output = report_of(text)
+    if output is None:
+        assert len(text.splitlines()) > 1 and between not in ("\n", "\r\n"), repr(between)
+    else:
+        assert output.count("duplicates possible") == len(text.splitlines()), repr(between)
+
+
+line_breaks = [chr(code) for code in range(0x110000) if len(f"a{chr(code)}b".splitlines()) > 1]
+for between in [*line_breaks, "\r\n", *map(chr, range(0x100)), *map(chr, range(0x2000, 0x2070))]:
+    check_lines(between)
 for size in (2, 3):
     for listing in itertools.product(r"ad0.-^\[]", repeat=size):
         check_alphabet(f"[{''.join(listing)}]", may_be_refused=True)
