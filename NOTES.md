@@ -33,6 +33,7 @@
 - A prefix, whether a pool's or `--prefix`, can't have spaces, quotes, backticks, or control or
   invisible characters. Beyond ASCII it can only have letters, their accents and digits, so an en
   dash or an emoji is refused.
-- Lines end with LF or CR LF. A CR alone between two lines is refused.
+- Lines end with LF or CR LF. A CR alone between two lines is refused, and so is any other line
+  break, such as a form feed or U+2028.
 - The spec gives no limits. Counts stop below 2^63 and lengths at 4096, so that no single line can
   exhaust time or memory.

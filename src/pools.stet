@@ -14,7 +14,7 @@ pub data Pool { name: Text, space: Space, count: Int, duplicates: Duplicates } w
 pub data Mistake { line_number: Int, problem: Problem }
 
 pub type Problem =
-  | lone_carriage_return
+  | odd_line_break
   | no_name
   | repeated_name(Text)
   | unknown_setting(Text)
@@ -28,7 +28,8 @@ pub type Key = count | prefix | alphabet | length | duplicates
 pub Problem is Shown {
   fn text(self) -> Text {
     match self {
-      :lone_carriage_return => "a line has to end with LF or CR LF, and not with CR alone"
+      :odd_line_break =>
+        "a line has to end with LF or CR LF, and not with CR alone or another break"
       :no_name => "a line starts with the pool's name"
       :repeated_name(name) => "there's already a pool named {name}"
       :unknown_setting(word) =>
@@ -56,7 +57,7 @@ pub fn parse(text: Str) -> List<Pool> {
     line_number = index + 1
 
     // An editor may show this as two lines, and a comment on the first would hide the second.
-    if line.trim().has('\r') { fail Mistake { line_number, problem: :lone_carriage_return } }
+    if has_line_break(line.trim()) { fail Mistake { line_number, problem: :odd_line_break } }
 
     words = line.words().list()
     comment_at = words.find_where(word => word.starts_with("#")) else words.size
@@ -74,6 +75,11 @@ pub fn parse(text: Str) -> List<Pool> {
   }
 
   pools
+}
+
+// These are Unicode's line breaks and paragraph separators.
+fn has_line_break(text: Str) -> Bool {
+  text.chars.any(c => c is '\n'..='\r' | '\u{1c}'..='\u{1e}' | '\u{85}' | '\u{2028}' | '\u{2029}')
 }
 
 fn parse_pool(name: Str, settings: [Str]) -> Pool {

@@ -101,12 +101,15 @@ test "a comment can't hide the pools after a lone carriage return" {
   settings = "count=1 alphabet=hex length=2 duplicates=possible"
   expect parse("a {settings} # old\rb {settings}\r") fails Mistake {
     line_number: 1,
-    problem: :lone_carriage_return,
+    problem: :odd_line_break,
   }
 }
 
 test "nor can it hide those after any other kind of line break" {
   settings = "count=1 alphabet=hex length=2 duplicates=possible"
   line_break = each("\u{b}", "\u{c}", "\u{85}", "\u{2028}", "\u{2029}")
-  expect parse("a {settings} # old{line_break}b {settings}") fails Mistake { line_number: 1, .. }
+  expect parse("a {settings} # old{line_break}b {settings}") fails Mistake {
+    line_number: 1,
+    problem: :odd_line_break,
+  }
 }
