@@ -147,6 +147,15 @@ test "a plan that's incomplete or out of range is refused" with scenarios {
   })
 }
 
+test "an option that's given twice is refused" with scenarios {
+  (option, value) =
+    each(("--growth", "5"), ("--risk", "0.5"), ("--alphabet", "base62"), ("--prefix", "ord_"))
+  with_tool(() => {
+    expect plan_growth("--growth 4e9 --risk 1e-9 --alphabet hex --prefix usr_ {option} {value}")
+      == refusal("{option} was given twice (see --help)")
+  })
+}
+
 test "lost output has its own exit code" with scenarios {
   with_tool(() => {
     process = scenarios.start_command("merger")
