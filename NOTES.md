@@ -25,9 +25,9 @@
   above that.
 - A requested risk with more than ten significant digits is rounded down.
 - Input with no pools is refused. To plan a new system, describe a pool with `count=0`.
-- Also refused are a repeated pool name or setting, a comma in a number, a count such as `250.000`
-  whose point may mark thousands, an alphabet that lists a character twice or has a range such as
-  `A-z`, and a pool too large to have been free of duplicates.
+- Also refused are a repeated pool name, setting or option, a comma in a number, a count such as
+  `250.000` whose point may mark thousands, an alphabet that lists a character twice or has a range
+  such as `A-z`, and a pool too large to have been free of duplicates.
 - A listed alphabet means what it would in a regular expression, and is printed that way. Any
   punctuation may be escaped. `[^…]`, a class such as `\d` and a bare bracket inside are refused.
 - A prefix, whether a pool's or `--prefix`, can't have spaces, quotes, backticks, or control or

@@ -37,7 +37,7 @@ const output_lost = 3
 type Refusal { message: Text }
 
 fn main() -> u8 {
-  options = cli.read<Options>("odds") catch e { return cli.report(e) }
+  options = cli.read<Options>("odds", reject_repeats: true) catch e { return cli.report(e) }
   (plan, existing) = (plan_of(options), read_pools(options)) catch refusal {
     return stop(bad_input, refusal.message)
   }
