@@ -55,9 +55,16 @@ fn main() -> u8 {
 }
 
 fn plan_of(options: Options) -> Plan? {
+  // The plan is just what was asked for, and a complete request always gets one.
   claim if succeeds and result is some(plan) {
-    options.risk?.limit == plan.risk and options.growth?.value == plan.count
+    options.risk?.limit == plan.risk
+      and options.growth?.value == plan.count
+      and options.alphabet == plan.alphabet
+      and (options.prefix else "") == plan.prefix
   }
+
+  claim (succeeds and result is not none)
+    == (options.growth is not none and options.risk is not none and options.alphabet is not none)
 
   match (options.growth, options.risk, options.alphabet, options.prefix) {
     (none, none, none, none) => none
