@@ -32,6 +32,23 @@ test "the named alphabets have their usual sizes" {
   expect sizes == [2, 10, 16, 32, 32, 36, 58, 62, 64]
 }
 
+fn spelled_out(name: Str) -> Text {
+  (Alphabet.read(name) else panic("unknown")).members.utf8_lossy()
+}
+
+// These are from RFC 4648, Crockford's definition and Bitcoin's, in ASCII's order.
+test spelled_out {
+  "binary"    => "01"
+  "digits"    => "0123456789"
+  "hex"       => "0123456789abcdef"
+  "base32"    => "234567ABCDEFGHIJKLMNOPQRSTUVWXYZ"
+  "crockford" => "0123456789ABCDEFGHJKMNPQRSTVWXYZ"
+  "base36"    => "0123456789abcdefghijklmnopqrstuvwxyz"
+  "base58"    => "123456789ABCDEFGHJKLMNPQRSTUVWXYZabcdefghijkmnopqrstuvwxyz"
+  "base62"    => "0123456789ABCDEFGHIJKLMNOPQRSTUVWXYZabcdefghijklmnopqrstuvwxyz"
+  "base64url" => "-0123456789ABCDEFGHIJKLMNOPQRSTUVWXYZ_abcdefghijklmnopqrstuvwxyz"
+}
+
 type Printable = u8 where '!' <= it <= '~'
 
 test "an alphabet reads back from its text" (characters: List<Printable>) {

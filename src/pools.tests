@@ -18,6 +18,22 @@ test "settings come in any order, among comments and blank lines" {
   ]
 }
 
+type PrefixByte = u8 where '!' <= it <= '~' and it is not '"' | '\'' | '`'
+data Drawn { prefix: List<PrefixByte>, length: Length, count: Count }
+
+test "every pool reads back from its description" (drawn: List<Drawn>) {
+  var text = "", described = List<Pool>()
+  for at, pool in drawn {
+    (prefix, count) = (pool.prefix.map(byte => "{Char(byte)}").join(""), pool.count.value)
+    text.add("P{at} count={count} prefix={prefix} alphabet=hex length={pool.length}")
+    text.add(" duplicates=possible\n")
+    space = space_of(prefix, "hex", pool.length)
+    described.push(Pool { name: "P{at}", space, count, duplicates: :possible })
+  }
+
+  expect parse(text) == described
+}
+
 // Returns what's said about a good line after one part of it is replaced.
 fn complaint(part: Str, replacement: Str) -> Text {
   line = "a count=100 alphabet=digits length=2 duplicates=prevented".replace(part, replacement)
