@@ -91,6 +91,21 @@ def hundreds_in_partly_overlapping_spaces():
     check(pools, Fraction(ways, outcomes), is_tight=False)
 
 
+def a_few_beside_billions_that_partly_overlap():
+    """The large pool may fill its space, and either space may be the smaller."""
+    spaces, shared = rng.choice([([("hex", 16), ("base58", 58)], 15), ([("hex", 16), ("[0-9A-F]", 16)], 10)])
+    (few_name, few_letters), (many_name, many_letters) = rng.sample(spaces, 2)
+    length = rng.randint(8, 10)
+    few_size, many_size, part = few_letters**length, many_letters**length, shared**length
+    few, many = rng.randint(1, 40), rng.choice([many_size, many_size - rng.randint(1, 100), rng.randint(1, many_size)])
+    no_clash = sum(
+        Fraction(comb(part, inside) * comb(few_size - part, few - inside), comb(few_size, few))
+        * Fraction(comb(many_size - many, inside), comb(many_size, inside))
+        for inside in range(few + 1)
+    )
+    check([pool(few, "", few_name, length, True), pool(many, "", many_name, length, True)], no_clash, is_tight=False)
+
+
 def ways_without_a_clash(regions, counts):
     """Counts the ways to give each pool its own set of identifiers, as src/regions.tests explains."""
     sparing = {owners: {} for owners in regions}
@@ -156,3 +171,5 @@ for _ in range(200):
     billions_in_nested_spaces()
     hundreds_in_partly_overlapping_spaces()
     spaces_that_all_partly_overlap()
+for _ in range(100):
+    a_few_beside_billions_that_partly_overlap()
