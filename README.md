@@ -35,7 +35,7 @@ It exits with 1 if no length meets the risk, 2 for bad input, and 3 if its outpu
 |-|-|
 | `count` | How many were issued, such as `4_000_000` or `2.5e9`. It's below 2^63. |
 | `prefix` | The fixed text that each starts with, without quotes. It may be left out. |
-| `alphabet` | `binary`, `digits`, `hex` (lower case), `base32`, `crockford`, `base36` (lower case), `base58`, `base62`, `base64url`, or ASCII characters and ranges such as `[0-9A-F_]`. As in a regular expression, write `\[`, `\]`, `\\` and, at the start, `\^` |
+| `alphabet` | `binary`, `digits`, `hex` (lower case), `base32` and `crockford` (upper case), `base36` (lower case), `base58`, `base62`, `base64url`, or ASCII characters and ranges such as `[0-9A-F_]`. As in a regular expression, write `\[`, `\]`, `\\` and, at the start, `\^` |
 | `length` | How many random characters follow the prefix, from 1 to 4096 |
 | `duplicates` | `prevented` if the pool never repeats itself, as under a unique index, or else `possible` |
 
@@ -65,8 +65,9 @@ written as text. They cover every run that doesn't panic.
   for each identifier, in src/draws.stet. That covers the fixed-point arithmetic, the logarithm,
   exponential and Stirling series with their remainders, and the decimal rounding.
 - **Chances, where spaces partly overlap.** Only some steps are proved. A pool's bounds hold the
-  plain product for any number of taken identifiers in the range that it's given. The formulas that
-  give that range, and the two that narrow the result, are rounded outward.
+  plain product for any number of taken identifiers in the range that it's given. That range is rounded
+  outward from the estimates of how crowded each space is, and so are the two formulas that narrow
+  the result. The estimates themselves, and their rounding, are only tested.
 - **Groups.** The size of a space and of an overlap is exact, and an overlap is zero exactly when no
   identifier is in both spaces. Every pool is in one group, pools in different groups share no
   identifier, and every overlap within a group is counted once.
@@ -79,7 +80,8 @@ written as text. They cover every run that doesn't panic.
 - **No length is skipped once the search starts.** It starts at 1, or just after a length whose bound
   misses the risk even with no pools, and stops at the first whose bound meets it. So it gives up
   only if the bound for 4096 misses, with the pools or without them.
-- **Numbers.** A count that's accepted is read exactly.
+- **Numbers and options.** A count that's accepted is read exactly. Once the options have been read,
+  growth is planned for just the count, risk, alphabet and prefix that they give.
 
 In the claims, e^x is defined by compound growth, in src/exponential.stet. The multiword integers
 come from the `big` library, whose claims are relied on.
@@ -90,16 +92,17 @@ come from the `big` library, whose claims are relied on.
 - **That the bounds hold where spaces partly overlap.** That rests on the argument in
   src/crowding.stet, on Markov's and Hoeffding's inequalities, and on how the steps are joined. The
   tests count exactly for three to five spaces that all partly overlap, with up to 400 identifiers
-  in a pool, and check the averages in that argument too.
+  in a pool, and check the averages in that argument too. For two spaces, one pool may have billions.
 - **That the true risk of growth is no higher than the product with the average** (Jensen's
   inequality), and that no length before the search's start would do.
 - **That the bounds are close.** The proofs would allow bounds of 0 and 1, and advice that's too
   cautious. So it's by tests that a tiny risk's lower bound stays above 0, and that a near certainty
-  keeps its digits. Where nearly full spaces partly overlap, the chance of no clash may have a lower
-  bound of 0.
+  keeps its digits. Where a nearly full space partly overlaps another, the chance of no clash may
+  have a lower bound of 0, even if it's far from 0.
 - **That groups are as small as they can be.**
 - **Reading and printing.** That's the rest of a pool's description, what's refused, the text of a
-  figure, and which figure goes in which row.
+  figure, and which figure goes in which row. Alphabets and line breaks are compared with how Python
+  reads them.
 - **That the work doesn't grow with the counts,** and that the program finishes without a panic.
   Indexes, overflow and the preconditions of the arithmetic are checked at run time where the
   compiler hasn't ruled them out, and a failure there prints no odds.
