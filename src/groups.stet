@@ -242,7 +242,7 @@ fn find_overlaps(spaces: [Space]) -> List<List<Overlap>> {
 }
 
 fn may_overlap(first: Space, later: Space) -> Bool {
-  later.width() == first.width() and later.prefix.starts_with(first.prefix)
+  later.width == first.width and later.prefix().starts_with(first.prefix())
 }
 
 // Returns the spaces' positions, sorted by width and then by prefix.
@@ -250,7 +250,7 @@ fn sorted_order(spaces: [Space]) -> List<Int> {
   claim is_order(result, spaces.size) and is_sorted(result, spaces)
 
   var order = List.filled_by(spaces.size, index => index)
-  order.sort_by(index => (spaces[index].width(), spaces[index].prefix[..]))
+  order.sort_by(index => (spaces[index].width, spaces[index].prefix()))
   order
 }
 

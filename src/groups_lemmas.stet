@@ -20,7 +20,7 @@ spec fn is_sorted(order: [Int], spaces: [Space]) -> Bool {
 }
 
 spec fn is_no_later(a: Space, b: Space) -> Bool {
-  a.width() < b.width() or a.width() == b.width() and not b.prefix.less(a.prefix)
+  a.width < b.width or a.width == b.width and not b.prefix().less(a.prefix())
 }
 
 // Whether the lists have just the overlaps of the pairs that come before (at, next) in the order.
@@ -101,7 +101,7 @@ proof fn none_overlap_after(first: Space, stop: Space, later: Space) {
   space.order_is_ignored(first, later)
   if in_both(first, later) > 0 {
     space.overlap_needs_a_shared_prefix(first, later)
-    prefixes_are_adjacent(first.prefix, stop.prefix, later.prefix)
+    prefixes_are_adjacent(first.prefix(), stop.prefix(), later.prefix())
   }
 }
 

@@ -18,9 +18,7 @@ pub data Plan { count: Int, prefix: Text, alphabet: Alphabet, risk: Figure } whe
 
 pub data Advice { length: Length, upper_bound: Figure }
 
-pub fn Plan.space(self, length: Length) -> Space {
-  Space { prefix: @prefix, alphabet: @alphabet, length }
-}
+pub fn Plan.space(self, length: Length) -> Space { Space.prefixed(@prefix, @alphabet, length) }
 
 // The chance of a new clash, by the plain product, if the average number is taken. The true chance
 // is no higher, as `upper_bound` explains.
@@ -145,7 +143,7 @@ fn shared_lengths(pools: [Pool], plan: Plan, recommended: Length) -> List<Length
         or every earlier in pools[..at] { in_both(earlier.space, plan.space(each)) == 0 }
     }
 
-    length = Length.of(pool.space.width() - plan.prefix.size) else continue
+    length = Length.of(pool.space.width - plan.prefix.size) else continue
     if length > recommended and not space.overlap(pool.space, plan.space(length)).is_zero() {
       shared.add(length)
     }

@@ -1,9 +1,9 @@
 import ./hazard { Duplicates }
-import ./helpers { Tiny, every_identifier, holds_exactly, space_of }
+import ./helpers { Tiny, alphabet_of, every_identifier, holds_exactly, space_of }
 import ./model { TinyPool }
 
 fn plan_of(count: Int, alphabet: Str, risk: Figure) -> Plan {
-  Plan { count, prefix: "", alphabet: space_of("", alphabet, 1).alphabet, risk }
+  Plan { count, prefix: "", alphabet: alphabet_of(alphabet), risk }
 }
 
 fn advice_for(pools: [Pool], plan: Plan) -> Text {
@@ -72,7 +72,13 @@ test "the true risk is never above the upper bound" (first: Tiny, second: TinyPo
   choices = every_identifier(future.space())
   draws.grow_by(2, Draw { choices, pool: -1, duplicates: :possible, is_new: true })
   (safe, all) = count_safe(draws, [])
-  plan = Plan { count: 2, prefix: future.prefix, alphabet: future.space().alphabet, risk: :zero }
+  plan = Plan {
+    count: 2,
+    prefix: future.prefix,
+    alphabet: alphabet_of(future.alphabet),
+    risk: :zero,
+  }
+
   range = figure.Range { low: :zero, high: upper_bound(existing, plan, future.length) }
   expect holds_exactly(range, nat.of(all - safe), nat.of(all))
 }

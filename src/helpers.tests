@@ -2,7 +2,7 @@ import big { Nat }
 import ./alphabet { Alphabet }
 import ./figure { Figure, Range }
 import ./fixed { Bounds }
-import ./space { Length, Space }
+import ./space { Length, Piece, Space }
 
 // So few bits that a slip of one unit shows, and a float is as good as exact.
 pub type FewBits = Int where 0 <= it <= 24
@@ -46,8 +46,10 @@ pub fn holds_tightly(range: Range, top: Nat, bottom: Nat) -> Bool {
     and compare(range.high, top.mul(Nat.from_u64(1_000_000_002)), scaled) <= 0
 }
 
+pub fn alphabet_of(text: Str) -> Alphabet { Alphabet.read(text) else panic("not an alphabet") }
+
 pub fn space_of(prefix: Str, alphabet: Str, length: Length) -> Space {
-  Space { prefix, alphabet: Alphabet.read(alphabet) else panic("not an alphabet"), length }
+  Space.prefixed(prefix, alphabet_of(alphabet), length)
 }
 
 // Spaces that are small enough to list. Between them they're equal, nested, partly overlapping and
@@ -67,10 +69,38 @@ pub table Tiny | prefix: Str | alphabet: Str | length: Length {
 
 pub fn Tiny.space(self) -> Space { space_of(@prefix, @alphabet, @length) }
 
-pub fn every_identifier(space: Space) -> List<Text> {
-  var found: List<Text> = [space.prefix]
-  for _ in 0..space.length {
-    found = found.flat_map(start => space.alphabet.members.map(next => "{start}{Char(next)}"))
+// Pieces whose characters often meet, to make spaces of every shape.
+pub type Letter = a | b | c | accented
+pub type TinyAlphabet = ab | bc | abc | cd
+pub type TinyLength = Int where 1 <= it <= 2
+pub type TinyPiece = fixed(Letter) | random(TinyAlphabet, TinyLength)
+pub type TinyPieces = List<TinyPiece> where it.size <= 4
+
+pub fn TinyPiece.piece(self) -> Piece {
+  match self {
+    :fixed(:accented) => :fixed("é")
+    :fixed(letter) => :fixed(letter.name)
+    :random(alphabet, length) => :random(alphabet_of("[{alphabet.name}]"), length)
+  }
+}
+
+pub fn space_from(pieces: [TinyPiece]) -> Space {
+  var space = Space.empty()
+  for piece in pieces { space.add(piece.piece()) }
+  space
+}
+
+pub fn every_identifier(space: Space) -> List<Text> { identifiers_of(space.pieces) }
+
+pub fn identifiers_of(pieces: [Piece]) -> List<Text> {
+  var found: List<Text> = [""]
+  for piece in pieces {
+    match piece {
+      :fixed(text) => found = found.map(start => "{start}{text}")
+      :random(alphabet, length) => for _ in 0..length {
+        found = found.flat_map(start => alphabet.members.map(next => "{start}{Char(next)}"))
+      }
+    }
   }
 
   found

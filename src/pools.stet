@@ -93,14 +93,15 @@ fn parse_pool(name: Str, settings: [Str]) -> Pool {
   }
 
   count = required(values, :count, text => Count.read(text)).value
-  space = Space {
-    prefix: values.get(:prefix) else "",
-    alphabet: required(values, :alphabet, text => Alphabet.read(text)),
-    length: required(values, :length, text => Length.of(try text.parse_digits(10))),
-  }
+  prefix = values.get(:prefix) else ""
+  space = Space.prefixed(
+    prefix,
+    required(values, :alphabet, text => Alphabet.read(text)),
+    required(values, :length, text => Length.of(try text.parse_digits(10))),
+  )
 
   duplicates = required(values, :duplicates, text => Duplicates.from_name(text))
-  if not is_prefix(space.prefix) { fail Problem.invalid(:prefix) }
+  if not is_prefix(prefix) { fail Problem.invalid(:prefix) }
   if duplicates == :prevented and nat.is_below(space.size(), nat.of(count)) {
     fail Problem.too_many(space.size())
   }

@@ -10,25 +10,49 @@ pub const max_length = 4096
 
 pub type Length = Int where 1 <= it <= max_length
 
-// Each identifier is the prefix and then `length` characters of the alphabet.
-pub data Space { prefix: Text, alphabet: Alphabet, length: Length }
+// A part of every identifier: some fixed text, or that many characters of an alphabet.
+pub type Piece = fixed(Text) | random(Alphabet, Length)
 
-pub spec fn Space.has(self, identifier: [u8]) -> Bool {
-  identifier.size == @prefix.size + @length and every at in 0..identifier.size {
-    if at < @prefix.size {
-      identifier[at] == @prefix[at]
-    } else {
-      @alphabet.members.has(identifier[at])
-    }
+// Each identifier has the pieces in order, and is `width` bytes long. Neighbours are joined
+// wherever they can be, so a set of identifiers is the same value however it was written.
+pub type Space { pub readonly pieces: List<Piece> = [], pub readonly width: Size = 0 }
+  claim @width == width_of(@pieces)
+  claim are_joined(@pieces)
+
+pub spec fn width_of(pieces: [Piece]) -> Int { pieces.sum(piece => piece.width()) }
+
+pub spec fn are_joined(pieces: [Piece]) -> Bool {
+  (every piece in pieces { piece.width() > 0 })
+    and every at in 1..pieces.size { not can_join(pieces[at - 1], pieces[at]) }
+}
+
+spec fn can_join(a: Piece, b: Piece) -> Bool {
+  match (a, b) {
+    (:fixed(_), :fixed(_)) => true
+    (:random(first, _), :random(second, _)) => first == second
+    else => false
   }
 }
 
+pub spec fn Space.has(self, identifier: [u8]) -> Bool {
+  identifier.size == @width and every at, byte in identifier { @allows(at, byte) }
+}
+
 // Whether an identifier can have this byte at this position.
-pub spec fn Space.allows(self, at: Int, byte: Int) -> Bool {
-  if 0 <= at < @prefix.size {
-    @prefix[at] == byte
-  } else {
-    @alphabet.members.any(member => member == byte)
+pub spec fn Space.allows(self, at: Int, byte: Int) -> Bool { allowed_by(@pieces, at, byte) }
+
+pub spec fn allowed_by(pieces: [Piece], at: Int, byte: Int) -> Bool {
+  claim if result { 0 <= at < width_of(pieces) and 0 <= byte < 256 }
+
+  last = pieces.last() else return false
+  earlier = pieces[..pieces.size - 1]
+  allowed_by(earlier, at, byte) or last.allows(at - width_of(earlier), byte)
+}
+
+pub spec fn Piece.allows(self, at: Int, byte: Int) -> Bool {
+  0 <= at < @width() and match self {
+    :fixed(text) => text[at] == byte
+    :random(alphabet, _) => alphabet.members.any(member => member == byte)
   }
 }
 
@@ -38,7 +62,7 @@ pub spec fn in_both(a: Space, b: Space) -> Int {
 
   claim result >= 0
 
-  if a.width() == b.width() { starts_in_both(a, b, a.width()) } else { 0 }
+  if a.width == b.width { starts_in_both(a, b, a.width) } else { 0 }
 }
 
 spec fn starts_in_both(a: Space, b: Space, size: Int) -> Int {
@@ -51,7 +75,7 @@ spec fn starts_in_both(a: Space, b: Space, size: Int) -> Int {
   }
 }
 
-spec fn bytes_in_both(a: Space, b: Space, at: Int) -> Int {
+pub spec fn bytes_in_both(a: Space, b: Space, at: Int) -> Int {
   range_list(0, 256).count(byte => a.allows(at, byte) and b.allows(at, byte))
 }
 
@@ -59,21 +83,84 @@ spec fn bytes_in_both(a: Space, b: Space, at: Int) -> Int {
 pub spec fn Space.capacity(self) -> Int {
   claim result > 0
 
-  power(@alphabet.members.size, @length)
+  capacity_of(@pieces)
 }
 
-// The bytes in each identifier.
-pub fn Space.width(self) -> Int { @prefix.size + @length }
+pub spec fn capacity_of(pieces: [Piece]) -> Int {
+  claim result > 0
+
+  last = pieces.last() else return 1
+  capacity_of(pieces[..pieces.size - 1]) * last.capacity()
+}
+
+pub spec fn Piece.capacity(self) -> Int {
+  claim result > 0
+
+  if self is :random(alphabet, length) { power(alphabet.members.size, length) } else { 1 }
+}
+
+pub fn Piece.width(self) -> Size {
+  match self {
+    :fixed(text) => text.size
+    :random(_, length) => length
+  }
+}
+
+pub fn Space.empty() -> Space { Space {} }
+
+// The prefix, and then `length` characters of the alphabet.
+pub fn Space.prefixed(prefix: Str, take alphabet: Alphabet, length: Length) -> Space {
+  var space = Space.empty()
+  space.add(:fixed(prefix))
+  space.add(:random(alphabet, length))
+  space
+}
+
+// Puts the piece at the end of every identifier.
+pub fn Space.add(edit self, take piece: Piece) {
+  // Joining it to its neighbour changes no identifier.
+  claim @width == old @width + piece.width()
+  claim every at: Int, byte: Int {
+    @allows(at, byte) == ((old self).allows(at, byte) or piece.allows(at - old @width, byte))
+  }
+
+  if piece.width() == 0 { return }
+  @width += piece.width()
+  match take (@pieces.pop(), piece) {
+    (some(:fixed(text)), :fixed(more)) => @pieces.push(:fixed(text + more))
+    (some(:random(alphabet, length)), :random(same, more)) if alphabet == same =>
+      @pieces.push(:random(alphabet, length + more))
+    (some(last), next) => {
+      @pieces.push(last)
+      @pieces.push(next)
+    }
+    (none, first) => @pieces.push(first)
+  }
+}
+
+// The fixed text that every identifier starts with.
+pub fn Space.prefix(self) -> Str {
+  if @pieces is [:fixed(text), ..] { text } else { "" }
+}
 
 pub fn Space.size(self) -> Nat {
   claim result.value() == @capacity()
 
-  nat.of(@alphabet.members.size).pow(@length)
+  var size = nat.of(1)
+  for at, piece in @pieces {
+    invariant size.value() == capacity_of(@pieces[..at])
+
+    if piece is :random(alphabet, length) {
+      size = size.mul(nat.of(alphabet.members.size).pow(length))
+    }
+  }
+
+  size
 }
 
 // Returns how many identifiers are in both spaces.
 pub fn overlap(a: Space, b: Space) -> Nat {
-  claim result.value() == in_both(a, b) by { order_is_ignored(a, b) }
+  claim result.value() == in_both(a, b)
 
   // It's 0 only if no identifier is in both.
   claim every identifier: [u8] {
@@ -83,31 +170,96 @@ pub fn overlap(a: Space, b: Space) -> Nat {
   // And it's 0 whenever that's so.
   claim if result.value() > 0 { a.has(example(a, b)) and b.has(example(a, b)) }
 
-  if a.prefix.size <= b.prefix.size { overlap_in_order(a, b) } else { overlap_in_order(b, a) }
-}
-
-// The shorter prefix has to start the longer, and the first random characters have to finish it.
-fn overlap_in_order(short: Space, long: Space) -> Nat {
-  require short.prefix.size <= long.prefix.size
-  claim result.value() == in_both(short, long) by { counted_in_order(short, long) }
-
-  if short.width() != long.width() or not long.prefix.starts_with(short.prefix) {
-    return Nat.zero()
-  }
-
-  members = short.alphabet.members
-  if not long.prefix.bytes[short.prefix.size..].all(byte => members.has(byte)) { return Nat.zero() }
-  nat.of(long.alphabet.members.count(member => members.has(member))).pow(long.length)
+  if a.width == b.width and compare(a, b) is :shared(size) { size } else { Nat.zero() }
 }
 
 // An identifier that's in both spaces, if any is.
 pub spec fn example(a: Space, b: Space) -> [u8] {
-  common = a.alphabet.members.first_where(member => b.alphabet.members.has(member)) else 0
-  long = if a.prefix.size <= b.prefix.size { b } else { a }
-  long.prefix.bytes + range_list(0, long.length).map(_ => common)
+  range_list(0, a.width).map(at => u8(common_byte(a, b, at)))
+}
+
+spec fn common_byte(a: Space, b: Space, at: Int) -> Int {
+  claim 0 <= result < 256
+
+  range_list(0, 256).find_where(byte => a.allows(at, byte) and b.allows(at, byte)) else 0
+}
+
+// Either some identifiers are in both spaces, or there's a position at which no byte fits both.
+pub type Comparison = shared(size: Nat) | conflict(at: Size)
+
+// The piece of a space that's being read, and the position at which it starts.
+data Cursor { index: Size = 0, start: Size = 0 }
+
+// Both spaces leave `choices` bytes open at each of `length` positions.
+data Stretch { choices: Size, length: Size }
+
+// Goes through both spaces, a stretch at a time. A stretch ends wherever a piece of either does.
+pub fn compare(a: Space, b: Space) -> Comparison {
+  proved require a.width == b.width
+  claim match result {
+    :shared(size) => size.value() == in_both(a, b) and size.value() > 0
+    :conflict(at) => at < a.width and bytes_in_both(a, b, at) == 0 and in_both(a, b) == 0
+  }
+
+  // Nothing is multiplied until the end, since a late conflict would waste that work.
+  var stretches = List<Stretch>(), in_a = Cursor {}, in_b = Cursor {}, at: Size = 0
+  while at < a.width {
+    (first, second) = (a.pieces[in_a.index], b.pieces[in_b.index])
+    (first_end, second_end) = (in_a.start + first.width(), in_b.start + second.width())
+    length = min(first_end, second_end) - at
+    if first_conflict(first, at - in_a.start, second, at - in_b.start, length) is some(offset) {
+      return :conflict(at + offset)
+    }
+
+    if first is :random(ours, _) and second is :random(theirs, _) {
+      stretches.push(Stretch { choices: common_members(ours, theirs), length })
+    }
+
+    at += length
+    if at == first_end { in_a = Cursor { index: in_a.index + 1, start: at } }
+    if at == second_end { in_b = Cursor { index: in_b.index + 1, start: at } }
+  }
+
+  var size = nat.of(1)
+  for stretch in stretches { size = size.mul(nat.of(stretch.choices).pow(stretch.length)) }
+  :shared(size)
+}
+
+// Lays `length` positions of one piece over as many of another, and finds one that no byte fits.
+fn first_conflict(a: Piece, a_from: Size, b: Piece, b_from: Size, length: Size) -> Size? {
+  match (a, b) {
+    (:fixed(ours), :fixed(theirs)) => {
+      same = ours.bytes[a_from..a_from + length].common_prefix(theirs.bytes[b_from..]).size
+      if same < length { same } else { none }
+    }
+    (:fixed(text), :random(alphabet, _)) =>
+      text.bytes[a_from..a_from + length].find_where(byte => not alphabet.members.has(byte))
+    (:random(alphabet, _), :fixed(text)) =>
+      text.bytes[b_from..b_from + length].find_where(byte => not alphabet.members.has(byte))
+    (:random(ours, _), :random(theirs, _)) => if ours.members.any(
+      member => theirs.members.has(member)
+    ) {
+      none
+    } else {
+      0
+    }
+  }
+}
+
+fn common_members(a: Alphabet, b: Alphabet) -> Size {
+  a.members.count(member => b.members.has(member))
 }
 
 // It's written as a pattern, as in usr_[0-9a-f]{16}.
 pub Space is Shown {
-  fn text(self) -> Text { "{@prefix}{@alphabet}\{{@length}}" }
+  fn text(self) -> Text { @pieces.map(piece => "{piece}").join("") }
+}
+
+pub Piece is Shown {
+  fn text(self) -> Text {
+    match self {
+      :fixed(text) => text
+      :random(alphabet, length) => "{alphabet}\{{length}}"
+    }
+  }
 }

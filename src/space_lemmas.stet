@@ -4,7 +4,7 @@ part of space
 pub proof fn order_is_ignored(a: Space, b: Space) {
   claim in_both(a, b) == in_both(b, a)
 
-  starts_ignore_order(a, b, a.width())
+  starts_ignore_order(a, b, a.width)
 }
 
 proof fn starts_ignore_order(a: Space, b: Space, size: Int) {
@@ -13,11 +13,7 @@ proof fn starts_ignore_order(a: Space, b: Space, size: Int) {
   if size > 0 { starts_ignore_order(a, b, size - 1) }
 }
 
-pub proof fn overlaps_itself(space: Space) {
-  claim in_both(space, space) == space.capacity()
-
-  counted_in_order(space, space)
-}
+pub proof fn overlaps_itself(space: Space) { claim in_both(space, space) == space.capacity() }
 
 // This ties the count to the identifiers themselves.
 pub proof fn shared_identifier_is_counted(a: Space, b: Space, identifier: [u8]) {
@@ -40,61 +36,8 @@ proof fn start_is_counted(a: Space, b: Space, identifier: [u8], size: Int) {
 
 pub proof fn overlap_needs_a_shared_prefix(a: Space, b: Space) {
   require in_both(a, b) > 0
-  claim a.width() == b.width()
-  claim a.prefix.starts_with(b.prefix) or b.prefix.starts_with(a.prefix)
-
-  order_is_ignored(a, b)
-  if a.prefix.size <= b.prefix.size { counted_in_order(a, b) } else { counted_in_order(b, a) }
-}
-
-proof fn counted_in_order(short: Space, long: Space) {
-  require short.prefix.size <= long.prefix.size
-  claim in_both(short, long)
-    == if short.width() == long.width() and starts_prefix(short, long, long.prefix.size) {
-      power(common_members(short, long), long.length)
-    } else {
-      0
-    }
-
-  claim starts_prefix(short, long, long.prefix.size)
-    == (long.prefix.starts_with(short.prefix)
-      and long.prefix.bytes[short.prefix.size..].all(byte => short.alphabet.members.has(byte)))
-
-  random_part_is_counted(short, long, long.length)
-  prefix_is_counted(short, long, long.prefix.size)
-}
-
-// Whether `short` allows the first bytes of the other's prefix.
-spec fn starts_prefix(short: Space, long: Space, size: Int) -> Bool {
-  every at in 0..min(size, long.prefix.size) { short.allows(at, long.prefix[at]) }
-}
-
-spec fn common_members(short: Space, long: Space) -> Int {
-  long.alphabet.members.count(member => short.alphabet.members.has(member))
-}
-
-proof fn prefix_is_counted(short: Space, long: Space, size: Int) {
-  require 0 <= size <= long.prefix.size
-  claim starts_in_both(short, long, size) == Int(starts_prefix(short, long, size))
-
-  if size > 0 {
-    prefix_is_counted(short, long, size - 1)
-    only = long.prefix[size - 1]
-    counted_by_byte([only], byte => short.allows(size - 1, byte), 256)
-  }
-}
-
-proof fn random_part_is_counted(short: Space, long: Space, length: Int) {
-  require short.prefix.size <= long.prefix.size, length >= 0
-  claim starts_in_both(short, long, long.prefix.size + length)
-    == starts_in_both(short, long, long.prefix.size) * power(common_members(short, long), length)
-
-  if length > 0 {
-    random_part_is_counted(short, long, length - 1)
-    at = long.prefix.size + length - 1
-    counted_by_byte(long.alphabet.members, byte => short.allows(at, byte), 256)
-    prove bytes_in_both(short, long, at) == common_members(short, long)
-  }
+  claim a.width == b.width
+  claim a.prefix().starts_with(b.prefix()) or b.prefix().starts_with(a.prefix())
 }
 
 // Going through the bytes finds each member once.
