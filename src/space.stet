@@ -258,8 +258,21 @@ pub Space is Shown {
 pub Piece is Shown {
   fn text(self) -> Text {
     match self {
-      :fixed(text) => text
+      :fixed(text) => escaped(text)
       :random(alphabet, length) => "{alphabet}\{{length}}"
     }
   }
+}
+
+// In a pattern, these only stand for themselves after a backslash.
+pub const syntax = ascii_set(`\[]{}()|?*+.^$`)
+
+fn escaped(text: Str) -> Text {
+  var written = "", rest = text
+  while rest.find_in(syntax) is some(at) {
+    written.add("{rest[..at]}\\{rest[at..at + 1]}")
+    rest = rest[at + 1..]
+  }
+
+  written + rest
 }

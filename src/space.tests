@@ -52,4 +52,11 @@ test "a prefix can be another space's random characters" {
   expect overlap(bare, space_of("é", "hex", 30)).is_zero()
 }
 
-expect "{space_of("usr_", "hex", 16)}" == `usr_[0-9a-f]{16}`
+fn printed(prefix: Str, length: Length) -> Text { "{space_of(prefix, "hex", length)}" }
+
+test printed {
+  "usr_", 16            => `usr_[0-9a-f]{16}`
+  "v1.", 1              => `v1\.[0-9a-f]{1}`
+  `\[]{}()|?*+.^$`, 2   => `\\\[\]\{\}\(\)\|\?\*\+\.\^\$[0-9a-f]{2}`
+  "é!#%&,-/:;<=>@_~", 2 => `é!#%&,-/:;<=>@_~[0-9a-f]{2}`
+}
