@@ -46,6 +46,16 @@ pub Alphabet is Shown, FromText {
   }
 }
 
+// Returns the alphabet of the listing that a pattern starts with, and what follows it.
+pub fn first_listing(pattern: Str) -> (Alphabet, Str)? {
+  var end = 0
+  while (try pattern.get(end)) != ']' {
+    end += if pattern[end] == '\\' { 2 } else { 1 }
+  }
+
+  (try Alphabet.read(pattern[..end + 1]), pattern[end + 1..])
+}
+
 fn written(member: u8) -> Text {
   if member is '[' | ']' | '\\' | '^' { "\\{Char(member)}" } else { "{Char(member)}" }
 }
@@ -82,7 +92,7 @@ fn first_member(listing: [u8]) -> (u8, [u8])? {
   }
 }
 
-fn is_punctuation(byte: u8) -> Bool {
+pub fn is_punctuation(byte: u8) -> Bool {
   byte is '!'..='~' and not byte.is_letter() and not byte.is_digit()
 }
 

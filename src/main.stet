@@ -5,6 +5,7 @@ import system
 import ./alphabet { Alphabet }
 import ./growth { Plan }
 import ./numeral { Count, Risk }
+import ./pattern
 import ./pools { Pool }
 import ./report
 
@@ -20,7 +21,8 @@ data Options {
 }
 
 type Prefix = Text
-  where pools.is_prefix(it), "can't have spaces, quotes, invisible characters or non-ASCII symbols"
+  where pattern.is_prefix(it),
+    "can't have spaces, quotes, invisible characters or non-ASCII symbols"
 
 Options is cli.Cli {
   file as "FILE",

@@ -163,3 +163,152 @@ test "lost output has its own exit code" with scenarios {
     expect process.wait_for_exit(1m) == 3
   })
 }
+
+test "UUIDs without dashes can clash with hex digits" with scenarios {
+  input = """
+    acme-users count=4000000000 pattern=uuid4 duplicates=prevented
+    globex-users count=1500000000 pattern=[a-f0-9]\{8}-[a-f0-9]\{4}-4[a-f0-9]\{3}-[ab89][a-f0-9]\{3}\\-[a-f0-9]\{12} duplicates=prevented
+    acme-files count=7000000000 alphabet=hex length=32 duplicates=prevented
+    globex-files count=3000000000 pattern=[0-9a-f]\{12}4[0-9a-f]\{3}[89ab][0-9a-f]\{15} duplicates=possible
+    """
+  expected = """
+    Group 1
+      acme-users    4,000,000,000  [0-9a-f]\{8}-[0-9a-f]\{4}-4[0-9a-f]\{3}-[89ab]\{1}[0-9a-f]\{3}-[0-9a-f]\{12}  duplicates prevented
+      globex-users  1,500,000,000  [0-9a-f]\{8}-[0-9a-f]\{4}-4[0-9a-f]\{3}-[89ab]\{1}[0-9a-f]\{3}-[0-9a-f]\{12}  duplicates prevented
+
+    This group                 at least         at most
+      chance of a clash        1.128474576e-18  1.128474577e-18
+      chance of no clash       0.9999999999     1
+      expected matching pairs  1.128474576e-18  1.128474577e-18
+      of those, between pools  1.128474576e-18  1.128474577e-18
+
+    Group 2
+      globex-files  3,000,000,000  [0-9a-f]\{12}4[0-9a-f]\{3}[89ab]\{1}[0-9a-f]\{15}  duplicates possible
+      acme-files    7,000,000,000  [0-9a-f]\{32}                                   duplicates prevented
+
+    This group                 at least         at most
+      chance of a clash        9.080693857e-19  9.080693858e-19
+      chance of no clash       0.9999999999     1
+      expected matching pairs  9.080693857e-19  9.080693858e-19
+      of those, between pools  6.171345341e-20  6.171345342e-20
+
+    Pools in different groups can't clash with each other.
+
+    All pools                  at least         at most
+      chance of a clash        2.036543962e-18  2.036543963e-18
+      chance of no clash       0.9999999999     1
+      expected matching pairs  2.036543962e-18  2.036543963e-18
+      of those, between pools  1.19018803e-18   1.190188031e-18
+
+    """
+  with_tool(() => {
+    expect run_command("", input: input) == CommandResult { stdout: expected }
+  })
+}
+
+test "pools that end in different regions can't clash" with scenarios {
+  input = """
+    europe count=900000000 pattern=ord_[0-9]\{10}-eu duplicates=prevented
+    america count=800000000 pattern=ord_[0-9]\{10}-us duplicates=prevented
+    """
+  expected = """
+    Group 1
+      europe  900,000,000  ord_[0-9]\{10}-eu  duplicates prevented
+
+    This group                 at least  at most
+      chance of a clash        0         0
+      chance of no clash       1         1
+      expected matching pairs  0         0
+      of those, between pools  0         0
+
+    Group 2
+      america  800,000,000  ord_[0-9]\{10}-us  duplicates prevented
+
+    This group                 at least  at most
+      chance of a clash        0         0
+      chance of no clash       1         1
+      expected matching pairs  0         0
+      of those, between pools  0         0
+
+    Pools in different groups can't clash with each other.
+
+    All pools                  at least  at most
+      chance of a clash        0         0
+      chance of no clash       1         1
+      expected matching pairs  0         0
+      of those, between pools  0         0
+
+    """
+  with_tool(() => {
+    expect run_command("", input: input) == CommandResult { stdout: expected }
+  })
+}
+
+test "one pool's fixed characters can be another's random ones" with scenarios {
+  input = """
+    invoices count=3000000 pattern=[A-Z]\{3}[0-9]\{21} duplicates=prevented
+    receipts count=7000000 pattern=R[0-9A-Z]\{22}[05] duplicates=prevented
+    credits count=11000000 pattern=[0-9]\{2}[0-9A-Z]\{21}7 duplicates=prevented
+    """
+  expected = """
+    Group 1
+      invoices  3,000,000  [A-Z]\{3}[0-9]\{21}     duplicates prevented
+      receipts  7,000,000  R[0-9A-Z]\{22}[05]\{1}  duplicates prevented
+
+    This group                 at least        at most
+      chance of a clash        4.66220032e-24  4.662200321e-24
+      chance of no clash       0.9999999999    1
+      expected matching pairs  4.66220032e-24  4.662200321e-24
+      of those, between pools  4.66220032e-24  4.662200321e-24
+
+    Group 2
+      credits  11,000,000  [0-9]\{2}[0-9A-Z]\{21}7  duplicates prevented
+
+    This group                 at least  at most
+      chance of a clash        0         0
+      chance of no clash       1         1
+      expected matching pairs  0         0
+      of those, between pools  0         0
+
+    Pools in different groups can't clash with each other.
+
+    All pools                  at least        at most
+      chance of a clash        4.66220032e-24  4.662200321e-24
+      chance of no clash       0.9999999999    1
+      expected matching pairs  4.66220032e-24  4.662200321e-24
+      of those, between pools  4.66220032e-24  4.662200321e-24
+
+    """
+  with_tool(() => {
+    expect run_command("", input: input) == CommandResult { stdout: expected }
+  })
+}
+
+test "a prefix and a pattern can describe one space" with scenarios {
+  input = """
+    old count=3000000 prefix=v1. alphabet=hex length=16 duplicates=prevented
+    new count=7000000 pattern=v1\\.[a-f0-9]\{6}[0-9a-f][0123456789abcdef]\{9} duplicates=possible
+    """
+  expected = """
+    Group 1
+      old  3,000,000  v1\\.[0-9a-f]\{16}  duplicates prevented
+      new  7,000,000  v1\\.[0-9a-f]\{16}  duplicates possible
+
+    All pools                  at least        at most
+      chance of a clash        2.46655671e-6   2.466556711e-6
+      chance of no clash       0.9999975334    0.9999975335
+      expected matching pairs  2.466559752e-6  2.466559753e-6
+      of those, between pools  1.138412281e-6  1.138412282e-6
+
+    """
+  with_tool(() => {
+    expect run_command("", input: input) == CommandResult { stdout: expected }
+  })
+}
+
+test "a pattern with a range of lengths is refused" with scenarios {
+  input = `codes count=1000 pattern=[A-Z]{2}[0-9]{4,8} duplicates=prevented`
+  with_tool(() => {
+    expect run_command("", input: input) == refusal("line 1: pattern {pattern.rule}")
+  })
+}

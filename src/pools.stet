@@ -1,12 +1,13 @@
 // Reads the administrators' descriptions. Each line has a pool's name and then its settings:
 //
 //     acme-users  count=4e9  prefix=usr_  alphabet=hex  length=16  duplicates=prevented
+//     eu-orders   count=9e8  pattern=ord_[0-9]{10}-eu  duplicates=prevented
 import big { Nat }
-import unicode
 import ./alphabet { Alphabet }
 import ./hazard { Duplicates }
 import ./nat
 import ./numeral { Count }
+import ./pattern { is_prefix }
 import ./space { Length, Space }
 
 pub data Pool { name: Text, space: Space, count: Int, duplicates: Duplicates } where count >= 0
@@ -19,11 +20,12 @@ pub type Problem =
   | repeated_name(Text)
   | unknown_setting(Text)
   | repeated_setting(Key)
+  | beside_pattern(Key)
   | missing(Key)
   | invalid(Key)
   | too_many(space_size: Nat)
 
-pub type Key = count | prefix | alphabet | length | duplicates
+pub type Key = count | pattern | prefix | alphabet | length | duplicates
 
 pub Problem is Shown {
   fn text(self) -> Text {
@@ -33,8 +35,9 @@ pub Problem is Shown {
       :no_name => "a line starts with the pool's name"
       :repeated_name(name) => "there's already a pool named {name}"
       :unknown_setting(word) =>
-        "expected count=, prefix=, alphabet=, length= or duplicates=, but found {word}"
+        "expected count=, pattern=, prefix=, alphabet=, length= or duplicates=, but found {word}"
       :repeated_setting(key) => "{key.name} is given twice"
+      :beside_pattern(key) => "pattern can't be given with {key.name}"
       :missing(key) => "{key.name} is missing"
       :invalid(key) => "{key.name} {rule_for(key)}"
       :too_many(size) => "duplicates can't have been prevented, as only {size} identifiers exist"
@@ -44,6 +47,7 @@ pub Problem is Shown {
 
 table rule_for(key: Key) -> Text {
   :count      => Count.misfit
+  :pattern    => pattern.rule
   :prefix     => "can't have spaces, quotes, invisible characters or non-ASCII symbols"
   :alphabet   => Alphabet.misfit
   :length     => "must be from 1 to {space.max_length}"
@@ -93,15 +97,9 @@ fn parse_pool(name: Str, settings: [Str]) -> Pool {
   }
 
   count = required(values, :count, text => Count.read(text)).value
-  prefix = values.get(:prefix) else ""
-  space = Space.prefixed(
-    prefix,
-    required(values, :alphabet, text => Alphabet.read(text)),
-    required(values, :length, text => Length.of(try text.parse_digits(10))),
-  )
-
+  space = described_space(values)
   duplicates = required(values, :duplicates, text => Duplicates.from_name(text))
-  if not is_prefix(prefix) { fail Problem.invalid(:prefix) }
+  if not is_prefix(values.get(:prefix) else "") { fail Problem.invalid(:prefix) }
   if duplicates == :prevented and nat.is_below(space.size(), nat.of(count)) {
     fail Problem.too_many(space.size())
   }
@@ -109,24 +107,23 @@ fn parse_pool(name: Str, settings: [Str]) -> Pool {
   Pool { name, space, count, duplicates }
 }
 
+fn described_space(values: Map<Key, Text>) -> Space {
+  if values.has(:pattern) {
+    for key in [Key.prefix, :alphabet, :length] {
+      if values.has(key) { fail Problem.beside_pattern(key) }
+    }
+
+    return required(values, :pattern, text => pattern.read(text))
+  }
+
+  Space.prefixed(
+    values.get(:prefix) else "",
+    required(values, :alphabet, text => Alphabet.read(text)),
+    required(values, :length, text => Length.of(try text.parse_digits(10))),
+  )
+}
+
 fn required<T>(values: Map<Key, Text>, key: Key, read: fn(Str) -> T?) -> T {
   text = values.get(key) else fail Problem.missing(key)
   read(text) else fail Problem.invalid(key)
-}
-
-// Quotes around a prefix would be taken for part of it, and would hide an overlap. So would a blank
-// that was pasted with it, or a dash that a word processor replaced. Unicode has too many of those
-// to list, so beyond ASCII a prefix can only have what words are made of.
-pub fn is_prefix(text: Str) -> Bool {
-  text.chars.all(c => match c {
-    '"' | '\'' | '`' => false
-    '!'..='~' => true
-    '\u{2b0}'..='\u{2ff}' | '\u{2e2f}' => false  // These count as letters, but look like quotes.
-    else => is_part_of_a_word(c)
-  })
-}
-
-fn is_part_of_a_word(c: Char) -> Bool {
-  is_mark = unicode.category(c) is :nonspacing_mark | :spacing_mark
-  (unicode.is_letter(c) or unicode.is_digit(c) or is_mark) and not unicode.is_default_ignorable(c)
 }

@@ -1,3 +1,4 @@
+import unicode
 import ./helpers { space_of }
 
 test "settings come in any order, among comments and blank lines" {
@@ -46,8 +47,8 @@ test complaint {
   "100", "101"               => "duplicates can't have been prevented, as only 100 identifiers exist"
   "100", "1,000"             => "count must be a whole number below 2^63, such as 4_000_000 or 2.5e9"
   "a count", "count"         => "a line starts with the pool's name"
-  "count", "size"            => "expected count=, prefix=, alphabet=, length= or duplicates=, but found size=100"
-  "count=", ""               => "expected count=, prefix=, alphabet=, length= or duplicates=, but found 100"
+  "count", "size"            => "expected count=, pattern=, prefix=, alphabet=, length= or duplicates=, but found size=100"
+  "count=", ""               => "expected count=, pattern=, prefix=, alphabet=, length= or duplicates=, but found 100"
   "=2", "=2 length=3"        => "length is given twice"
   "=2", "=0"                 => "length must be from 1 to 4096"
   "=2", "=4096"              => "accepted"
@@ -57,6 +58,20 @@ test complaint {
   "=2", "=2 prefix="         => "accepted"
   "prevented", "yes"         => "duplicates must be possible or prevented"
   "duplicates=prevented", "" => "duplicates is missing"
+}
+
+fn with_pattern(settings: Str) -> Text { complaint("alphabet=digits length=2", settings) }
+
+test with_pattern {
+  `pattern=[0-9]{2}`            => "accepted"
+  `pattern=a=[0-9]#[0-9]`       => "accepted"
+  `pattern=[0-9]-[0-8]`         => "duplicates can't have been prevented, as only 90 identifiers exist"
+  "pattern=uuid4 pattern=uuid4" => "pattern is given twice"
+  "pattern=uuid4 prefix="       => "pattern can't be given with prefix"
+  "alphabet=hex pattern=uuid4"  => "pattern can't be given with alphabet"
+  "pattern=uuid4 length=32"     => "pattern can't be given with length"
+  "pattern="                    => "pattern {pattern.rule}"
+  `pattern=[0-9]{n}`            => "pattern {pattern.rule}"
 }
 
 test "a name is used once, and a mistake says which line it's on" {

@@ -1,0 +1,64 @@
+// Reads a pattern, which is fixed characters and listings, as in ord_[A-Z]{2}[0-9]{12}-eu. It means
+// what it would as a regular expression, or else is refused.
+import unicode
+import ./alphabet
+import ./space { Length, Piece, Space, max_length }
+
+const uuid4 = `[0-9a-f]{8}-[0-9a-f]{4}-4[0-9a-f]{3}-[89ab][0-9a-f]{3}-[0-9a-f]{12}`
+
+pub const rule = `must be uuid4, or fixed text and listings as in ord_[A-Z]{2}[0-9]{12}-eu, with 1 to 4096 random characters. Fixed text has what a prefix may, with a backslash before each of \[]{}()|?*+.^$`
+
+pub fn read(text: Str) -> Space? {
+  var rest = if text == "uuid4" { uuid4 } else { text }
+  var space = Space.empty(), random_characters = 0
+  while not rest.is_empty() {
+    (piece, after) = try first_piece(rest)
+    if piece is :random(_, length) { random_characters += length }
+    if random_characters > max_length { return none }
+    space.add(piece)
+    rest = after
+  }
+
+  if random_characters == 0 { none } else { space }
+}
+
+// Returns the piece that a pattern starts with, and the rest.
+fn first_piece(text: Str) -> (Piece, Str)? {
+  if not text.starts_with("[") {
+    (fixed, after) = try first_fixed(text)
+    return if is_prefix(fixed) { (:fixed(fixed), after) } else { none }
+  }
+
+  (listed, after) = try alphabet.first_listing(text)
+  braced = after.strip_prefix("\{") else return (:random(listed, 1), after)
+  (number, rest) = braced.cut('}')
+  (:random(listed, try Length.of(try number.parse_digits(10))), try rest)
+}
+
+// Returns one escaped character, or the text up to the next syntax, and then the rest.
+fn first_fixed(text: Str) -> (Str, Str)? {
+  if text.bytes is ['\\', escaped, ..] and alphabet.is_punctuation(escaped) {
+    return (text[1..2], text[2..])
+  }
+
+  end = text.find_in(space.syntax) else text.size
+  if end == 0 { none } else { (text[..end], text[end..]) }
+}
+
+// Quotes around a prefix would be taken for part of it, and would hide an overlap. So would a blank
+// that was pasted with it, or a dash that a word processor replaced. Unicode has too many of those
+// to list, so beyond ASCII a prefix can only have what words are made of. The same goes for a
+// pattern's fixed characters.
+pub fn is_prefix(text: Str) -> Bool {
+  text.chars.all(c => match c {
+    '"' | '\'' | '`' => false
+    '!'..='~' => true
+    '\u{2b0}'..='\u{2ff}' | '\u{2e2f}' => false  // These count as letters, but look like quotes.
+    else => is_part_of_a_word(c)
+  })
+}
+
+fn is_part_of_a_word(c: Char) -> Bool {
+  is_mark = unicode.category(c) is :nonspacing_mark | :spacing_mark
+  (unicode.is_letter(c) or unicode.is_digit(c) or is_mark) and not unicode.is_default_ignorable(c)
+}

@@ -1,0 +1,94 @@
+import ./helpers { TinyPieces, alphabet_of, space_from, space_of }
+
+fn reread(text: Str) -> Text { read(text).map(found => "{found}") else "refused" }
+
+test reread {
+  `ord_[A-Z]{2}[0-9]{12}-eu` => `ord_[A-Z]{2}[0-9]{12}-eu`
+  "uuid4"                    => `[0-9a-f]{8}-[0-9a-f]{4}-4[0-9a-f]{3}-[89ab]{1}[0-9a-f]{3}-[0-9a-f]{12}`
+  "uuid4[01]"                => `uuid4[01]{1}`
+  `[ab][ba]{2}[a-b]{03}`     => `[ab]{6}`
+  "[ab]a[ab]"                => `[ab]{1}a[ab]{1}`
+  `\-\_\.\\[01]\[\{`         => `-_\.\\[01]{1}\[\{`
+  `[\]\\][{}"]{2}`           => `[\\\]]{1}["{}]{2}`
+  "счёт[01]用"               => `счёт[01]{1}用`
+  `[ab]{4096}`               => `[ab]{4096}`
+  `[ab]{4095}x[cd]`          => `[ab]{4095}x[cd]{1}`
+}
+
+test "a pattern has 1 to 4096 random characters" {
+  text = each(
+    "",
+    "fixed",
+    "hex",
+    "UUID4",
+    `[ab]{0}`,
+    `[ab]{0}[ab]`,
+    `[ab]{4097}`,
+    `[ab]{4096}[ab]`,
+    `[ab]{4096}-[cd]`,
+    `[ab]{99999999999999999999}`,
+  )
+  expect read(text) is none
+}
+
+test "any other syntax is refused, wherever it is" {
+  mistake = each(
+    `[ab]{4,8}`,
+    `[ab]{}`,
+    `[ab]{+2}`,
+    `[ab]{2`,
+    `[ab]{2}{2}`,
+    `a{2}`,
+    `\.{2}`,
+    `hex{2}`,
+    `\d`,
+    `\1`,
+    `\é`,
+    ".",
+    "]",
+    "}",
+    "(a)",
+    "a|b",
+    "a?",
+    "[ab]*",
+    "[ab]+",
+    "^",
+    "$",
+    "[ab",
+    "[]",
+    "[a]",
+    "[^ab]",
+    "[aab]",
+    "[A-z]",
+    "[aé]",
+    `[\d]`,
+    `[a\é]`,
+  )
+  expect read(each("{mistake}[01]", "[01]x{mistake}")) is none
+}
+
+expect read(`[01]\`) is none and read(`[01\`) is none
+
+test "a fixed character has to be one that a prefix may have, even after a backslash" {
+  (odd, escape) = (each("\"", "'", "`", " ", "\t", "\u{a0}", "\u{200b}", "–", "」"), each("", `\`))
+  expect read("[01]{escape}{odd}") is none
+}
+
+type PrefixByte = u8 where '!' <= it <= '~' and it is not '"' | '\'' | '`'
+
+fn text_of(bytes: [PrefixByte]) -> Text { bytes.map(byte => "{Char(byte)}").join("") }
+
+test "a prefix and one run read back from their pattern" (
+  prefix: List<PrefixByte>,
+  length: Length,
+) {
+  space = space_of(text_of(prefix), "base64url", length)
+  expect read("{space}") == space
+}
+
+test "so does any other space" (pieces: TinyPieces, suffix: List<PrefixByte>) {
+  var space = space_from(pieces)
+  space.add(:random(alphabet_of(`[\[\]\\^{}-]`), 1))
+  space.add(:fixed(text_of(suffix)))
+  expect read("{space}") == space
+}
