@@ -206,12 +206,14 @@ fn layer_of(
 
 // Two spaces overlap only if their widths are equal and one's prefix starts the other's. In sorted
 // order, all such spaces come just after the one with the shorter prefix, so most pairs are
-// skipped.
+// skipped. Those that start alike are together too, so one conflict can rule out a whole run of
+// them, as when many differ only in a suffix.
 fn find_overlaps(spaces: [Space]) -> List<List<Overlap>> {
   claim result.size == spaces.size
   claim every at, found in result { lists_overlaps(found, spaces, at) }
 
   order = sorted_order(spaces)
+  alike = alike_with_next(spaces, order)
   var overlaps = List.filled(spaces.size, List<Overlap>())
   for at, index in order {
     invariant has_found(overlaps, spaces, order, at, at + 1)
@@ -220,15 +222,16 @@ fn find_overlaps(spaces: [Space]) -> List<List<Overlap>> {
     var next = at + 1
     while next < order.size and may_overlap(first, spaces[order[next]]) {
       other = order[next]
-      size = space.overlap(first, spaces[other])
       spec before = overlaps
-      if not size.is_zero() {
-        overlaps[index].push(Overlap { other, size })
-        overlaps[other].push(Overlap { other: index, size })
+      match take space.compare(first, spaces[other]) {
+        :shared(size) => {
+          overlaps[index].push(Overlap { other, size })
+          overlaps[other].push(Overlap { other: index, size })
+          proof pair_is_added(before, overlaps, spaces, order, at, next)
+          next += 1
+        }
+        :conflict(position) => next = end_of_alike(alike, next, position)
       }
-
-      proof pair_is_added(before, overlaps, spaces, order, at, next)
-      next += 1
     }
 
     proof rest_can_be_skipped(overlaps, spaces, order, at, next)
@@ -245,12 +248,27 @@ fn may_overlap(first: Space, later: Space) -> Bool {
   later.width == first.width and later.prefix().starts_with(first.prefix())
 }
 
-// Returns the spaces' positions, sorted by width and then by prefix.
+// Returns how far each space in the order is like the next.
+fn alike_with_next(spaces: [Space], order: [Int]) -> List<Size> {
+  List.filled_by(
+    max(order.size - 1, 0),
+    at => space.alike_width(spaces[order[at]], spaces[order[at + 1]]),
+  )
+}
+
+// Returns the end of the run of spaces, from `start`, that allow the same bytes at this position.
+fn end_of_alike(alike: [Size], start: Size, position: Size) -> Size {
+  last = alike[start..].find_where(width => width <= position) else alike.size - start
+  start + last + 1
+}
+
+// Returns the spaces' positions, sorted by width, then by prefix and then by the other pieces.
 fn sorted_order(spaces: [Space]) -> List<Int> {
   claim is_order(result, spaces.size) and is_sorted(result, spaces)
 
+  keys = spaces.map(space => space.sort_key())
   var order = List.filled_by(spaces.size, index => index)
-  order.sort_by(index => (spaces[index].width, spaces[index].prefix()))
+  order.sort_by(index => (spaces[index].width, spaces[index].prefix(), keys[index][..]))
   order
 }
 

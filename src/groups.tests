@@ -1,4 +1,4 @@
-import ./helpers { Tiny, every_identifier }
+import ./helpers { Tiny, TinyPiece, every_identifier, space_from }
 
 fn one_in_each(spaces: [Tiny]) -> List<Pool> {
   List.filled_by(spaces.size, at => Pool {
@@ -35,7 +35,45 @@ test outline {
 type Few = List<Tiny> where it.size <= 8
 
 test "every pool is in one layer, and every overlap is listed within a group" (spaces: Few) {
-  pools = one_in_each(spaces)
+  check_groups(one_in_each(spaces))
+}
+
+// Each of these is one byte wide, so that spaces of three all have the same width.
+table Place | piece: TinyPiece {
+  a         | :fixed(:a)
+  b         | :fixed(:b)
+  c         | :fixed(:c)
+  ab        | :random(:ab, 1)
+  cd        | :random(:cd, 1)
+}
+
+type Shapes = List<[Place; 3]> where it.size <= 40
+
+fn one_of_each_shape(shapes: [[Place; 3]]) -> List<Pool> {
+  List.filled_by(shapes.size, at => Pool {
+    name: at.zero_pad(3),
+    space: space_from(shapes[at].map(place => place.piece)),
+    count: 1,
+    duplicates: :possible,
+  })
+}
+
+test "the same, wherever the fixed characters fall" (shapes: Shapes) {
+  check_groups(one_of_each_shape(shapes))
+}
+
+test "the same, for every shape at once" {
+  var shapes = List<[Place; 3]>()
+  for first in Place.all {
+    for second in Place.all {
+      for third in Place.all { shapes.push([first, second, third]) }
+    }
+  }
+
+  check_groups(one_of_each_shape(shapes))
+}
+
+fn check_groups(pools: [Pool]) {
   groups = separate(pools)
   layers = groups.flat_map(group => group.layers)
   expect layers.flat_map(layer => layer.pools).sorted_by(pool => pool.name) == pools

@@ -250,29 +250,62 @@ fn common_members(a: Alphabet, b: Alphabet) -> Size {
   a.members.count(member => b.members.has(member))
 }
 
-// It's written as a pattern, as in usr_[0-9a-f]{16}.
-pub Space is Shown {
-  fn text(self) -> Text { @pieces.map(piece => "{piece}").join("") }
+// Returns a number of positions, from the start, at which both spaces allow just the same bytes.
+pub fn alike_width(a: Space, b: Space) -> Size {
+  claim are_alike(a, b, result)
+
+  same = a.pieces.common_prefix(b.pieces)
+  width = same.sum(piece => piece.width())
+  match (a.pieces[same.size..], b.pieces[same.size..]) {
+    ([:fixed(ours), ..], [:fixed(theirs), ..]) => width + ours.bytes.common_prefix(theirs).size
+    else => width
+  }
 }
 
-pub Piece is Shown {
-  fn text(self) -> Text {
-    match self {
-      :fixed(text) => escaped(text)
-      :random(alphabet, length) => "{alphabet}\{{length}}"
+pub spec fn are_alike(a: Space, b: Space, width: Int) -> Bool {
+  every at in 0..width {
+    every byte in 0..256 { a.allows(at, byte) == b.allows(at, byte) }
+  }
+}
+
+// Sorting by this brings together the spaces that start alike.
+pub fn Space.sort_key(self) -> List<u8> {
+  var key = List<u8>()
+  for piece in @pieces {
+    match piece {
+      :fixed(text) => key.extend(text)
+      :random(alphabet, length) => {
+        key.push(0)
+        key.extend(alphabet.members)
+        key.put_be16(u16(length))
+      }
     }
+  }
+
+  key
+}
+
+// It's written as a pattern, as in usr_[0-9a-f]{16}.
+pub Space is Shown {
+  fn text(self) -> Text {
+    var pattern = ""
+    for piece in @pieces {
+      match piece {
+        :fixed(text) => add_escaped(edit pattern, text)
+        :random(alphabet, length) => pattern.add("{alphabet}\{{length}}")
+      }
+    }
+
+    pattern
   }
 }
 
 // In a pattern, these only stand for themselves after a backslash.
 pub const syntax = ascii_set(`\[]{}()|?*+.^$`)
 
-fn escaped(text: Str) -> Text {
-  var written = "", rest = text
-  while rest.find_in(syntax) is some(at) {
-    written.add("{rest[..at]}\\{rest[at..at + 1]}")
-    rest = rest[at + 1..]
+fn add_escaped(edit pattern: Text, text: Str) {
+  for c in text.chars {
+    if u8.of(Int(c)) is some(byte) and syntax.has(byte) { pattern.push('\\') }
+    pattern.push_char(c)
   }
-
-  written + rest
 }

@@ -1,8 +1,15 @@
 #!/usr/bin/env python3
-"""Checks that huge pools cost the built program about what small ones do."""
+"""Checks that huge pools cost the built program about what small ones do, and suffixes what prefixes do."""
 import os
 import resource
 import subprocess
+
+
+def seconds_for(text, *options):
+    before = resource.getrusage(resource.RUSAGE_CHILDREN).ru_utime
+    command = [os.environ["PROGRAM"], *options]
+    subprocess.run(command, input=text, text=True, stdout=subprocess.DEVNULL, check=True, timeout=60)
+    return resource.getrusage(resource.RUSAGE_CHILDREN).ru_utime - before
 
 
 def cpu_seconds(count):
@@ -11,10 +18,12 @@ def cpu_seconds(count):
         f"p{index} count={count} prefix={index}- alphabet=hex length={16 + index % 8} duplicates=possible\n"
         for index in range(3000)
     )
-    command = [os.environ["PROGRAM"], "--growth", count, "--risk", "1e-9", "--alphabet", "hex"]
-    before = resource.getrusage(resource.RUSAGE_CHILDREN).ru_utime
-    subprocess.run(command, input=text, text=True, stdout=subprocess.DEVNULL, check=True, timeout=60)
-    return resource.getrusage(resource.RUSAGE_CHILDREN).ru_utime - before
+    return seconds_for(text, "--growth", count, "--risk", "1e-9", "--alphabet", "hex")
+
+
+def seconds_for_patterns(patterns):
+    lines = (f"p{index} count=4e9 pattern={each} duplicates=possible\n" for index, each in enumerate(patterns))
+    return seconds_for("".join(lines))
 
 
 # A fuller space takes a few more terms of each series. Any work that grew with the count, even as
@@ -23,3 +32,12 @@ hundreds = cpu_seconds("300")
 for count in ["4e9", "9e18"]:
     seconds = cpu_seconds(count)
     assert seconds <= 10 * hundreds + 0.5, (count, seconds, hundreds)
+
+# Comparing every two of 10,000 pools would take tens of times as long as the rest of the work.
+uuid = "[0-9a-f]{8}-[0-9a-f]{4}-4[0-9a-f]{3}-[89ab][0-9a-f]{3}-[0-9a-f]{12}"
+tags = [f"{index * 7919 % 10_000:04}" for index in range(10_000)]
+listings = ["".join(f"[{digit}{'abcdefghij'[int(digit)]}]" for digit in tag) for tag in tags]
+by_prefix = seconds_for_patterns(f"{tag}-{uuid}" for tag in tags)
+for suffixes in [tags, [f"{tag}-eu[0-9]" for tag in tags], listings]:
+    seconds = seconds_for_patterns(f"{uuid}-{suffix}" for suffix in suffixes)
+    assert seconds <= 5 * by_prefix + 0.5, (suffixes[0], seconds, by_prefix)
