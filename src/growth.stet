@@ -1,6 +1,5 @@
 // Finds how long future identifiers have to be.
 import big { Nat }
-import ./alphabet { Alphabet }
 import ./draws
 import ./figure { Figure }
 import ./fixed { Bounds }
@@ -8,22 +7,20 @@ import ./fraction { Fraction }
 import ./hazard { Hazard }
 import ./nat
 import ./pools { Pool }
-import ./space { Length, Space, in_both, max_length }
+import ./space { Length, Space, in_both }
+import ./template { Template }
 
 part growth_lemmas
 
 // `count` more identifiers will be drawn, with nothing to prevent duplicates. `risk` is the highest
 // acceptable chance that any of them equals another, whether that's new or old.
-pub data Plan { count: Int, prefix: Text, alphabet: Alphabet, risk: Figure } where count >= 0
+pub data Plan { count: Int, risk: Figure } where count >= 0
 
 pub data Advice { length: Length, upper_bound: Figure }
 
-pub fn Plan.space(self, length: Length) -> Space { Space.prefixed(@prefix, @alphabet, length) }
-
 // The chance of a new clash, by the plain product, if the average number is taken. The true chance
 // is no higher, as `upper_bound` explains.
-pub spec fn risk_by_product(pools: [Pool], plan: Plan, length: Length) -> Fraction {
-  future = plan.space(length)
+pub spec fn risk_by_product(pools: [Pool], plan: Plan, future: Space) -> Fraction {
   draws.no_clash(future.capacity(), average_taken(pools, future), plan.count, :possible)
     .complement()
 }
@@ -42,21 +39,21 @@ pub spec fn average_taken(pools: [Pool], future: Space) -> Fraction {
   }
 }
 
-pub spec fn is_safe(pools: [Pool], plan: Plan, length: Length) -> Bool {
-  risk_by_product(pools, plan, length).is_at_most(plan.risk.value())
+pub spec fn is_safe(pools: [Pool], plan: Plan, future: Space) -> Bool {
+  risk_by_product(pools, plan, future).is_at_most(plan.risk.value())
 }
 
 // Returns the shortest length that meets the plan's risk, or none if no length does.
-pub fn recommend(pools: [Pool], plan: Plan) -> Advice? {
+pub fn recommend(pools: [Pool], plan: Plan, template: Template) -> Advice? {
   claim if result is some(advice) {
-    advice.upper_bound == upper_bound(pools, plan, advice.length)
+    advice.upper_bound == upper_bound(pools, plan, template.space(advice.length))
       and figure.is_no_larger(advice.upper_bound, plan.risk)
   }
 
-  claim if result is some(advice) { is_safe(pools, plan, advice.length) } by {
+  claim if result is some(advice) { is_safe(pools, plan, template.space(advice.length)) } by {
     if result is some(advice) {
       fraction.order_chains(
-        risk_by_product(pools, plan, advice.length),
+        risk_by_product(pools, plan, template.space(advice.length)),
         advice.upper_bound.value(),
         plan.risk.value(),
       )
@@ -64,13 +61,14 @@ pub fn recommend(pools: [Pool], plan: Plan) -> Advice? {
   }
 
   // A length is only passed over if its bound misses the risk, or if it's too short even alone.
-  claim every length in shortest_alone(plan)..(result?.length else max_length + 1) {
-    not upper_bound(pools, plan, length).is_at_most(plan.risk)
+  claim every length in shortest_alone(plan, template)..(result?.length
+      else template.longest() + 1) {
+    not upper_bound(pools, plan, template.space(length)).is_at_most(plan.risk)
   }
 
   // Longer isn't always safer, since a length may be one that existing pools use.
-  for length in shortest_alone(plan)..=max_length {
-    bound = upper_bound(pools, plan, length)
+  for length in shortest_alone(plan, template)..=template.longest() {
+    bound = upper_bound(pools, plan, template.space(length))
     if bound.is_at_most(plan.risk) { return Advice { length, upper_bound: bound } }
   }
 
@@ -78,16 +76,17 @@ pub fn recommend(pools: [Pool], plan: Plan) -> Advice? {
 }
 
 // With no existing pools the risk only falls with the length, so this is a binary search. The
-// result is above `max_length` if no length will do.
-fn shortest_alone(plan: Plan) -> Int {
-  claim 1 <= result <= max_length + 1
-  claim result == 1 or not upper_bound([], plan, result - 1).is_at_most(plan.risk)
-  claim result > max_length or upper_bound([], plan, result).is_at_most(plan.risk)
+// result is above the template's longest if no length will do.
+fn shortest_alone(plan: Plan, template: Template) -> Int {
+  claim 1 <= result <= template.longest() + 1
+  claim result == 1 or not upper_bound([], plan, template.space(result - 1)).is_at_most(plan.risk)
+  claim result > template.longest()
+    or upper_bound([], plan, template.space(result)).is_at_most(plan.risk)
 
-  var low = 1, high = max_length + 1
+  var low = 1, high = template.longest() + 1
   while low < high {
     middle = (low + high) / 2
-    if upper_bound([], plan, middle).is_at_most(plan.risk) {
+    if upper_bound([], plan, template.space(middle)).is_at_most(plan.risk) {
       high = middle
     } else {
       low = middle + 1
@@ -99,52 +98,65 @@ fn shortest_alone(plan: Plan) -> Int {
 
 // Returns the longer lengths that miss the risk, so that nobody rounds the advice up to one of
 // them.
-pub fn lengths_to_avoid(pools: [Pool], plan: Plan, recommended: Length) -> List<Length> {
+pub fn lengths_to_avoid(
+  pools: [Pool],
+  plan: Plan,
+  template: Template,
+  recommended: Length,
+) -> List<Length> {
   claim every length in result {
-    length > recommended and not upper_bound(pools, plan, length).is_at_most(plan.risk)
+    length > recommended
+      and not upper_bound(pools, plan, template.space(length)).is_at_most(plan.risk)
   }
 
   // Whoever rounds the advice up to a length that isn't listed still meets the risk.
-  claim if is_safe(pools, plan, recommended) {
-    every length in recommended..=max_length { result.has(length) or is_safe(pools, plan, length) }
+  claim if is_safe(pools, plan, template.space(recommended)) {
+    every length in recommended..=template.longest() {
+      result.has(length) or is_safe(pools, plan, template.space(length))
+    }
   }
 
-  shared = shared_lengths(pools, plan, recommended)
+  shared = shared_lengths(pools, template, recommended)
   var avoided = List<Length>()
   for at, length in shared {
-    invariant every each in shared[..at] { avoided.has(each) or is_safe(pools, plan, each) }
+    invariant every each in shared[..at] {
+      avoided.has(each) or is_safe(pools, plan, template.space(each))
+    }
 
-    bound = upper_bound(pools, plan, length)
+    bound = upper_bound(pools, plan, template.space(length))
     if not bound.is_at_most(plan.risk) { avoided.push(length) }
   }
 
-  prove every length in recommended..=max_length {
-    if is_safe(pools, plan, recommended) and length > recommended and not shared.has(length) {
-      is_safe(pools, plan, length)
+  prove every length in recommended..=template.longest() {
+    if is_safe(pools, plan, template.space(recommended))
+        and length > recommended
+        and not shared.has(length) {
+      is_safe(pools, plan, template.space(length))
     }
   } by {
-    longer_and_unshared_is_safe(pools, plan, recommended, length)
+    longer_and_unshared_is_safe(pools, plan, template, recommended, length)
   }
 
   avoided
 }
 
 // Returns the lengths above `recommended` at which a new identifier could equal an old one.
-fn shared_lengths(pools: [Pool], plan: Plan, recommended: Length) -> List<Length> {
-  claim every length in result { length > recommended }
-  claim every length in recommended + 1..=max_length {
-    result.has(length) or every pool in pools { in_both(pool.space, plan.space(length)) == 0 }
+fn shared_lengths(pools: [Pool], template: Template, recommended: Length) -> List<Length> {
+  claim every length in result { recommended < length <= template.longest() }
+  claim every length in recommended + 1..=template.longest() {
+    result.has(length) or every pool in pools { in_both(pool.space, template.space(length)) == 0 }
   }
 
   var shared = Set<Length>()
   for at, pool in pools {
-    invariant every each in recommended + 1..=max_length {
+    invariant every each in recommended + 1..=template.longest() {
       shared.has(each)
-        or every earlier in pools[..at] { in_both(earlier.space, plan.space(each)) == 0 }
+        or every earlier in pools[..at] { in_both(earlier.space, template.space(each)) == 0 }
     }
 
-    length = Length.of(pool.space.width - plan.prefix.size) else continue
-    if length > recommended and not space.overlap(pool.space, plan.space(length)).is_zero() {
+    length = Length.of(pool.space.width - template.other_width()) else continue
+    if length > template.longest() { continue }
+    if length > recommended and not space.overlap(pool.space, template.space(length)).is_zero() {
       shared.add(length)
     }
   }
@@ -155,10 +167,9 @@ fn shared_lengths(pools: [Pool], plan: Plan, recommended: Length) -> List<Length
 // The chance that the new identifiers are all free is a convex function of how many are taken. So
 // putting the average for that number can only overstate the risk (Jensen's inequality), and so can
 // counting an old duplicate twice.
-pub fn upper_bound(pools: [Pool], plan: Plan, length: Length) -> Figure {
-  claim risk_by_product(pools, plan, length).is_at_most(result.value())
+pub fn upper_bound(pools: [Pool], plan: Plan, future: Space) -> Figure {
+  claim risk_by_product(pools, plan, future).is_at_most(result.value())
 
-  future = plan.space(length)
   size = future.size()
   bits = hazard.bits_for(size)
   var taken = fixed.exactly(Nat.zero(), bits)

@@ -2,13 +2,14 @@ import ./hazard { Duplicates }
 import ./helpers { Tiny, alphabet_of, every_identifier, holds_exactly, space_of }
 import ./model { TinyPool }
 
-fn plan_of(count: Int, alphabet: Str, risk: Figure) -> Plan {
-  Plan { count, prefix: "", alphabet: alphabet_of(alphabet), risk }
-}
+fn bare(alphabet: Str) -> Template { Template.prefixed("", alphabet_of(alphabet)) }
 
-fn advice_for(pools: [Pool], plan: Plan) -> Text {
-  advice = recommend(pools, plan) else return "none"
-  "{advice.length} at {advice.upper_bound}, not {lengths_to_avoid(pools, plan, advice.length)}"
+fn plan_of(count: Int, risk: Figure) -> Plan { Plan { count, risk } }
+
+fn advice_for(pools: [Pool], plan: Plan, template: Template = bare("hex")) -> Text {
+  advice = recommend(pools, plan, template) else return "none"
+  avoided = lengths_to_avoid(pools, plan, template, advice.length)
+  "{advice.length} at {advice.upper_bound}, not {avoided}"
 }
 
 fn hex_pool(length: Length) -> Pool {
@@ -22,22 +23,22 @@ fn hex_pool(length: Length) -> Pool {
 
 test "a length that existing pools have filled is passed over, or warned of" {
   // A million draws from 16^18 clash with a chance of 1.06e-10, and from 16^17 with 1.7e-9.
-  plan = plan_of(1_000_000, "hex", figure.one.shifted(-9))
+  plan = plan_of(1_000_000, figure.one.shifted(-9))
   expect advice_for([], plan) == "18 at 1.058790126e-10, not []"
   expect advice_for([hex_pool(18)], plan) == "19 at 6.617438283e-12, not []"
   expect advice_for([hex_pool(20), hex_pool(32)], plan) == "18 at 1.058790126e-10, not [20]"
 }
 
 test "a risk of 0 is met only where a clash is impossible" {
-  expect advice_for([], plan_of(2, "hex", :zero)) == "none"
-  expect advice_for([hex_pool(1)], plan_of(1, "hex", :zero)) == "2 at 0, not []"
-  expect advice_for([hex_pool(1)], plan_of(0, "hex", :zero)) == "1 at 0, not []"
+  expect advice_for([], plan_of(2, :zero)) == "none"
+  expect advice_for([hex_pool(1)], plan_of(1, :zero)) == "2 at 0, not []"
+  expect advice_for([hex_pool(1)], plan_of(0, :zero)) == "1 at 0, not []"
 }
 
 test "the longest length is tried, and no longer one" {
-  risk = upper_bound([], plan_of(2, "binary", :zero), max_length)
-  expect recommend([], plan_of(2, "binary", risk))?.length == max_length
-  expect recommend([], plan_of(3, "binary", risk)) is none
+  risk = upper_bound([], plan_of(2, :zero), space_of("", "binary", 4096))
+  expect recommend([], plan_of(2, risk), bare("binary"))?.length == 4096
+  expect recommend([], plan_of(3, risk), bare("binary")) is none
 }
 
 // Goes through every sequence of draws, and counts those in which no new identifier is a repeat.
@@ -72,14 +73,12 @@ test "the true risk is never above the upper bound" (first: Tiny, second: TinyPo
   choices = every_identifier(future.space())
   draws.grow_by(2, Draw { choices, pool: -1, duplicates: :possible, is_new: true })
   (safe, all) = count_safe(draws, [])
-  plan = Plan {
-    count: 2,
-    prefix: future.prefix,
-    alphabet: alphabet_of(future.alphabet),
-    risk: :zero,
+
+  range = figure.Range {
+    low: :zero,
+    high: upper_bound(existing, plan_of(2, :zero), future.space()),
   }
 
-  range = figure.Range { low: :zero, high: upper_bound(existing, plan, future.length) }
   expect holds_exactly(range, nat.of(all - safe), nat.of(all))
 }
 
@@ -89,12 +88,12 @@ type Lengths = List<ShortLength> where it.size <= 4
 
 test "the advice is what trying every length finds" (count: u16, places: Places, used: Lengths) {
   pools = used.map(length => hex_pool(length))
-  plan = plan_of(count, "hex", figure.one.shifted(-places))
+  plan = plan_of(count, figure.one.shifted(-places))
   meeting = List
     .filled_by(24, at => Length(at + 1))
-    .filter(length => upper_bound(pools, plan, length).is_at_most(plan.risk))
-  advice = recommend(pools, plan) else panic("24 characters are enough")
-  avoided = lengths_to_avoid(pools, plan, advice.length)
+    .filter(length => upper_bound(pools, plan, space_of("", "hex", length)).is_at_most(plan.risk))
+  advice = recommend(pools, plan, bare("hex")) else panic("24 characters are enough")
+  avoided = lengths_to_avoid(pools, plan, bare("hex"), advice.length)
   expect advice.length == meeting[0]
   for length in advice.length..=24 { expect meeting.has(length) != avoided.has(length) }
 }

@@ -36,15 +36,21 @@ proof fn most_floors_the_average(
   )
 }
 
-proof fn longer_and_unshared_is_safe(pools: [Pool], plan: Plan, short: Length, long: Length) {
-  require short <= long, is_safe(pools, plan, short)
-  require every pool in pools { in_both(pool.space, plan.space(long)) == 0 }
-  claim is_safe(pools, plan, long)
+proof fn longer_and_unshared_is_safe(
+  pools: [Pool],
+  plan: Plan,
+  template: Template,
+  short: Length,
+  long: Length,
+) {
+  require short <= long, is_safe(pools, plan, template.space(short))
+  require every pool in pools { in_both(pool.space, template.space(long)) == 0 }
+  claim is_safe(pools, plan, template.space(long))
 
-  (small, large) = (plan.space(short).capacity(), plan.space(long).capacity())
-  none_are_taken(pools, plan.space(long))
-  big.exponents_add(plan.alphabet.members.size, short, long - short)
-  (taken, unused) = (average_taken(pools, plan.space(short)), fraction.whole(0))
+  (small, large) = (template.space(short).capacity(), template.space(long).capacity())
+  none_are_taken(pools, template.space(long))
+  big.exponents_add(template.alphabet.members.size, short, long - short)
+  (taken, unused) = (average_taken(pools, template.space(short)), fraction.whole(0))
   draws.falls_with_taken(small, unused, taken, plan.count, :possible)
   draws.rises_with_size(small, large, plan.count)
   (before, after) = (

@@ -8,6 +8,7 @@ import ./numeral { Count, Risk }
 import ./pattern
 import ./pools { Pool }
 import ./report
+import ./template { Template }
 
 // Bounds the chance of duplicates among pools of random identifiers. FILE, or else standard input,
 // has a line for each pool, such as:
@@ -36,18 +37,20 @@ const no_length_will_do = 1
 const bad_input = 2
 const output_lost = 3
 
+data Request { plan: Plan, template: Template }
+
 type Refusal { message: Text }
 
 fn main() -> u8 {
   options = cli.read<Options>("odds", reject_repeats: true) catch e { return cli.report(e) }
-  (plan, existing) = (plan_of(options), read_pools(options)) catch refusal {
+  (request, existing) = (request_of(options), read_pools(options)) catch refusal {
     return stop(bad_input, refusal.message)
   }
 
   var output = report.of_pools(existing), exit_code: u8 = 0
-  if plan is some(wanted) {
-    advice = growth.recommend(existing, wanted)
-    output.add("\n{report.of_growth(existing, wanted, advice)}")
+  if request is some(Request { plan, template }) {
+    advice = growth.recommend(existing, plan, template)
+    output.add("\n{report.of_growth(existing, plan, template, advice)}")
     if advice is none { exit_code = no_length_will_do }
   }
 
@@ -56,13 +59,13 @@ fn main() -> u8 {
   exit_code
 }
 
-fn plan_of(options: Options) -> Plan? {
+fn request_of(options: Options) -> Request? {
   // The plan is just what was asked for, and a complete request always gets one.
-  claim if succeeds and result is some(plan) {
-    options.risk?.limit == plan.risk
-      and options.growth?.value == plan.count
-      and options.alphabet == plan.alphabet
-      and (options.prefix else "") == plan.prefix
+  claim if succeeds and result is some(request) {
+    options.risk?.limit == request.plan.risk
+      and options.growth?.value == request.plan.count
+      and options.alphabet is some(alphabet)
+      and request.template == Template.prefixed(options.prefix else "", alphabet)
   }
 
   claim (succeeds and result is not none)
@@ -70,11 +73,9 @@ fn plan_of(options: Options) -> Plan? {
 
   match (options.growth, options.risk, options.alphabet, options.prefix) {
     (none, none, none, none) => none
-    (some(count), some(risk), some(alphabet), prefix) => Plan {
-      count: count.value,
-      prefix: prefix else "",
-      alphabet,
-      risk: risk.limit,
+    (some(count), some(risk), some(alphabet), prefix) => Request {
+      plan: Plan { count: count.value, risk: risk.limit },
+      template: Template.prefixed(prefix else "", alphabet),
     }
     else => fail Refusal { message: "to plan growth, give --growth, --risk and --alphabet" }
   }

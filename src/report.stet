@@ -5,7 +5,7 @@ import ./groups { Group }
 import ./growth { Advice, Plan }
 import ./odds { Summary }
 import ./pools { Pool }
-import ./space { max_length }
+import ./template { Template }
 
 pub fn of_pools(pools: [Pool]) -> Text {
   survey = odds.survey(pools)
@@ -24,15 +24,15 @@ pub fn of_pools(pools: [Pool]) -> Text {
   text + odds_table("All pools", survey.total.summary())
 }
 
-pub fn of_growth(pools: [Pool], plan: Plan, advice: Advice?) -> Text {
+pub fn of_growth(pools: [Pool], plan: Plan, template: Template, advice: Advice?) -> Text {
   heading = "Growth by {plan.count.with_commas()}, at a risk of at most {plan.risk}\n"
-  found = advice else return heading + "  no length up to {max_length} meets that risk\n"
+  found = advice else return heading + "  no length up to {template.longest()} meets that risk\n"
   var rows: List<List<Text>> = [
-    ["  recommended length", "{found.length}, as in {plan.space(found.length)}"],
+    ["  recommended length", "{found.length}, as in {template.space(found.length)}"],
     ["  chance of a new clash", "at most {found.upper_bound}"],
   ]
 
-  avoided = growth.lengths_to_avoid(pools, plan, found.length).map(length => "{length}")
+  avoided = growth.lengths_to_avoid(pools, plan, template, found.length).map(length => "{length}")
   if not avoided.is_empty() {
     rows.push(["  longer lengths to avoid", "{avoided.join(", ")} (shared with existing pools)"])
   }

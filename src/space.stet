@@ -120,6 +120,7 @@ pub fn Space.prefixed(prefix: Str, take alphabet: Alphabet, length: Length) -> S
 pub fn Space.add(edit self, take piece: Piece) {
   // Joining it to its neighbour changes no identifier.
   claim @width == old @width + piece.width()
+  claim @capacity() == (old self).capacity() * piece.capacity()
   claim every at: Int, byte: Int {
     @allows(at, byte) == ((old self).allows(at, byte) or piece.allows(at - old @width, byte))
   }
@@ -141,6 +142,10 @@ pub fn Space.add(edit self, take piece: Piece) {
 // The fixed text that every identifier starts with.
 pub fn Space.prefix(self) -> Str {
   if @pieces is [:fixed(text), ..] { text } else { "" }
+}
+
+pub fn Space.random_characters(self) -> Int {
+  @pieces.sum(piece => if piece is :random(_, length) { length } else { 0 })
 }
 
 pub fn Space.size(self) -> Nat {

@@ -1,0 +1,36 @@
+// A format for future identifiers, in which the length of one listing is still to be chosen.
+import big { power }
+import ./alphabet { Alphabet }
+import ./space { Length, Space, max_length }
+
+// Each identifier is one of `before`, then n characters of the alphabet, and then one of `after`.
+pub data Template { before: Space, alphabet: Alphabet, after: Space }
+  where before.random_characters() + after.random_characters() < max_length
+
+pub fn Template.prefixed(prefix: Str, take alphabet: Alphabet) -> Template {
+  claim result.before.pieces == if prefix == "" { [] } else { [:fixed(prefix)] }
+  claim result.alphabet == alphabet and result.after.width == 0 and result.longest() == max_length
+
+  var before = Space.empty()
+  before.add(:fixed(prefix))
+  Template { before, alphabet, after: Space.empty() }
+}
+
+// The largest n, at which the space has as many random characters as any may.
+pub fn Template.longest(self) -> Length {
+  max_length - @before.random_characters() - @after.random_characters()
+}
+
+// The bytes in each identifier, besides the n.
+pub fn Template.other_width(self) -> Int { @before.width + @after.width }
+
+pub fn Template.space(self, n: Length) -> Space {
+  claim result.width == @other_width() + n
+  claim result.capacity()
+    == @before.capacity() * power(@alphabet.members.size, n) * @after.capacity()
+
+  var space = copy @before
+  space.add(:random(@alphabet, n))
+  for piece in @after.pieces { space.add(piece) }
+  space
+}
