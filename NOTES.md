@@ -37,6 +37,7 @@ None.
   `250.000` whose point may mark thousands, an alphabet that lists a character twice or has a range
   such as `A-z`, and a pool too large to have been free of duplicates.
 - A pattern is refused beside a prefix, an alphabet or a length, even if that prefix is empty.
+- Like a `--prefix`, a `--pattern` that starts with a dash has to be joined to its option by `=`.
 - A listed alphabet means what it would in a regular expression, and is printed that way. Any
   punctuation may be escaped. `[^…]`, a class such as `\d` and a bare bracket inside are refused.
 - `uuid4` is a name only when it's the whole pattern. In `uuid4[0-9]` it's five fixed characters, and

@@ -41,6 +41,17 @@ test "the longest length is tried, and no longer one" {
   expect recommend([], plan_of(3, risk), bare("binary")) is none
 }
 
+test "n stops where the pattern has 4096 random characters, for advice and for warnings" {
+  template = Template { ..bare("hex"), after: space_of("", "hex", 4000) }
+  risk = upper_bound([], plan_of(2, :zero), space_of("", "hex", 4096))
+  expect recommend([], plan_of(2, risk), template)?.length == 96
+  expect recommend([], plan_of(3, risk), template) is none
+
+  // The second pool is as wide as n = 97 would be.
+  pools = [hex_pool(4096), Pool { ..hex_pool(1), space: space_of("a", "hex", 4096) }]
+  expect advice_for(pools, plan_of(1, :zero), template) == "1 at 0, not [96]"
+}
+
 // Goes through every sequence of draws, and counts those in which no new identifier is a repeat.
 fn count_safe(draws: [Draw], earlier: [(Text, Int)]) -> (Int, Int) {
   draw = draws.first() else return (1, 1)

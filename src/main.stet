@@ -1,11 +1,12 @@
 // odds [FILE] [--growth COUNT --risk CHANCE --alphabet NAME [--prefix TEXT]]
+// odds [FILE] --growth COUNT --risk CHANCE --pattern TEXT
 import cli
 import io
 import system
 import ./alphabet { Alphabet }
 import ./growth { Plan }
 import ./numeral { Count, Risk }
-import ./pattern
+import ./pattern { Pattern }
 import ./pools { Pool }
 import ./report
 import ./template { Template }
@@ -13,12 +14,15 @@ import ./template { Template }
 // Bounds the chance of duplicates among pools of random identifiers. FILE, or else standard input,
 // has a line for each pool, such as:
 // users count=4e9 prefix=usr_ alphabet=hex length=16 duplicates=prevented
+// orders count=9e8 pattern=ord_[A-Z]{2}[0-9]{12}-eu duplicates=possible
+// files count=3e9 pattern=uuid4 duplicates=prevented
 data Options {
   file: cli.FileOrDash?,
   growth: Count?,       // recommend a length for this many more identifiers
   risk: Risk?,          // the highest acceptable chance that any of them clashes
   alphabet: Alphabet?,  // what they'll be drawn from, such as hex, base62 or [a-z0-9]
   prefix: Prefix?,      // what they'll start with
+  pattern: Pattern?,    // in place of those two, their format, such as usr_[0-9a-f]{n}-eu
 }
 
 type Prefix = Text
@@ -30,7 +34,8 @@ Options is cli.Cli {
   growth as "--growth COUNT",
   risk as "--risk CHANCE",
   alphabet as "--alphabet NAME",
-  prefix as "--prefix TEXT"
+  prefix as "--prefix TEXT",
+  pattern as "--pattern TEXT"
 }
 
 const no_length_will_do = 1
@@ -60,24 +65,41 @@ fn main() -> u8 {
 }
 
 fn request_of(options: Options) -> Request? {
-  // The plan is just what was asked for, and a complete request always gets one.
+  // The request is just what was asked for, and a complete one is never refused.
   claim if succeeds and result is some(request) {
     options.risk?.limit == request.plan.risk
       and options.growth?.value == request.plan.count
-      and options.alphabet is some(alphabet)
-      and request.template == Template.prefixed(options.prefix else "", alphabet)
+      and if options.alphabet is some(alphabet) {
+        request.template == Template.prefixed(options.prefix else "", alphabet)
+      } else {
+        options.pattern == :open(request.template)
+      }
   }
 
   claim (succeeds and result is not none)
-    == (options.growth is not none and options.risk is not none and options.alphabet is not none)
+    == (options.growth is not none and options.risk is not none and match options.pattern {
+      none => options.alphabet is not none
+      some(given) => given is :open(_) and options.alphabet is none and options.prefix is none
+    })
 
-  match (options.growth, options.risk, options.alphabet, options.prefix) {
-    (none, none, none, none) => none
-    (some(count), some(risk), some(alphabet), prefix) => Request {
+  if options.pattern is not none and (options.alphabet is not none or options.prefix is not none) {
+    fail Refusal { message: "--pattern can't be given with --alphabet or --prefix" }
+  }
+
+  format: Pattern? = match options.alphabet {
+    some(alphabet) => :open(Template.prefixed(options.prefix else "", alphabet))
+    none => options.pattern
+  }
+
+  match (options.growth, options.risk, format) {
+    (none, none, none) if options.prefix is none => none
+    (some(count), some(risk), some(:open(template))) => Request {
       plan: Plan { count: count.value, risk: risk.limit },
-      template: Template.prefixed(prefix else "", alphabet),
+      template,
     }
-    else => fail Refusal { message: "to plan growth, give --growth, --risk and --alphabet" }
+    else => fail Refusal {
+      message: "to plan growth, give --growth, --risk and --alphabet or --pattern",
+    }
   }
 }
 

@@ -135,7 +135,7 @@ test "no length is recommended for a risk that can't be met" with scenarios {
 }
 
 test "a plan that's incomplete or out of range is refused" with scenarios {
-  incomplete = refusal("to plan growth, give --growth, --risk and --alphabet")
+  incomplete = refusal("to plan growth, give --growth, --risk and --alphabet or --pattern")
   with_tool(() => {
     expect plan_growth("--growth 5 --risk 0.1") == incomplete
     expect plan_growth("--prefix a") == incomplete
@@ -310,5 +310,101 @@ test "a pattern with a range of lengths is refused" with scenarios {
   input = `codes count=1000 pattern=[A-Z]{2}[0-9]{4,8} duplicates=prevented`
   with_tool(() => {
     expect run_command("", input: input) == refusal("line 1: pattern {pattern.rule}")
+  })
+}
+
+test "a pattern's n is recommended, with a warning of larger ones that are in use" with scenarios {
+  input = """
+    europe count=4000000000 pattern=usr_[0-9a-f]\{16}-eu duplicates=prevented
+    america count=4000000000 pattern=usr_[0-9a-f]\{15}-us duplicates=prevented
+    early count=1000000000 pattern=usr_[0-9a-f]\{11}-eu duplicates=prevented
+    """
+  expected = """
+    Group 1
+      europe  4,000,000,000  usr_[0-9a-f]\{16}-eu  duplicates prevented
+
+    This group                 at least  at most
+      chance of a clash        0         0
+      chance of no clash       1         1
+      expected matching pairs  0         0
+      of those, between pools  0         0
+
+    Group 2
+      america  4,000,000,000  usr_[0-9a-f]\{15}-us  duplicates prevented
+
+    This group                 at least  at most
+      chance of a clash        0         0
+      chance of no clash       1         1
+      expected matching pairs  0         0
+      of those, between pools  0         0
+
+    Group 3
+      early  1,000,000,000  usr_[0-9a-f]\{11}-eu  duplicates prevented
+
+    This group                 at least  at most
+      chance of a clash        0         0
+      chance of no clash       1         1
+      expected matching pairs  0         0
+      of those, between pools  0         0
+
+    Pools in different groups can't clash with each other.
+
+    All pools                  at least  at most
+      chance of a clash        0         0
+      chance of no clash       1         1
+      expected matching pairs  0         0
+      of those, between pools  0         0
+
+    Growth by 7,000, at a risk of at most 1e-6
+      recommended length       10, as in usr_[0-9a-f]\{12}-eu
+      chance of a new clash    at most 8.702904685e-8
+      longer lengths to avoid  14 (shared with existing pools)
+
+    """
+  with_tool(() => {
+    expect run_command(
+      `--growth 7000 --risk 1e-6 --pattern 'usr_[0-9a-f]{2}[0-9a-f]{n}-eu'`,
+      input: input,
+    ) == CommandResult { stdout: expected }
+  })
+}
+
+test "a pattern with one listing gets the advice that its prefix and alphabet do" with scenarios {
+  (prefix, written) = each(("usr_", "usr_"), ("v1.", `v1\.`), ("-x", "-x"), ("", ""))
+  with_tool(() => {
+    expected = plan_growth("--growth 1e6 --risk 1e-9 --alphabet hex --prefix='{prefix}'")
+    expect expected.stdout.contains("18, as in {written}[0-9a-f]\{18}\n")
+    expect plan_growth("--growth 1e6 --risk 1e-9 --pattern='{written}[a-f0-9]\{n}'") == expected
+  })
+}
+
+test "if no n will do, the largest is named" with scenarios {
+  with_tool(() => {
+    expect plan_growth(`--growth 2 --risk 0 --pattern '[01]{90}-[01]{n}[ab]{6}'`) == CommandResult {
+      exit_code: 1,
+      stdout: "Growth by 2, at a risk of at most 0\n  no length up to 4000 meets that risk\n",
+    }
+  })
+}
+
+test "a pattern is refused if it's mistyped, has no plan, or has a rival" with scenarios {
+  (plan, open) = ("--growth 5 --risk 0.1", `--pattern '[01]{n}'`)
+  with_tool(() => {
+    for rival in ["--alphabet hex", "--prefix a", "--prefix ''", "--alphabet hex --prefix a"] {
+      expect plan_growth("{plan} {open} {rival}")
+        == refusal("--pattern can't be given with --alphabet or --prefix")
+    }
+
+    for half in ["", "--growth 5", "--risk 0.1"] {
+      expect plan_growth("{half} {open}")
+        == refusal("to plan growth, give --growth, --risk and --alphabet or --pattern")
+    }
+
+    for mistyped in ["", `[01]{n}[01]{n}`, `\d{n}`] {
+      expect plan_growth("{plan} --pattern '{mistyped}'")
+        == refusal("--pattern {Pattern.misfit} (see --help)")
+    }
+
+    expect plan_growth("{plan} {open} {open}") == refusal("--pattern was given twice (see --help)")
   })
 }

@@ -1,38 +1,71 @@
 // Reads a pattern, which is fixed characters and listings, as in ord_[A-Z]{2}[0-9]{12}-eu. It means
 // what it would as a regular expression, or else is refused.
 import unicode
-import ./alphabet
+import ./alphabet { Alphabet }
 import ./space { Length, Piece, Space, max_length }
+import ./template { Template }
 
 const uuid4 = `[0-9a-f]{8}-[0-9a-f]{4}-4[0-9a-f]{3}-[89ab][0-9a-f]{3}-[0-9a-f]{12}`
 
 pub const rule = `must be uuid4, or fixed text and listings as in ord_[A-Z]{2}[0-9]{12}-eu, with 1 to 4096 random characters. Fixed text has what a prefix may, with a backslash before each of \[]{}()|?*+.^$`
 
-pub fn read(text: Str) -> Space? {
-  var rest = if text == "uuid4" { uuid4 } else { text }
-  var space = Space.empty(), random_characters = 0
-  while not rest.is_empty() {
-    (piece, after) = try first_piece(rest)
-    if piece is :random(_, length) { random_characters += length }
-    if random_characters > max_length { return none }
-    space.add(piece)
-    rest = after
+// A pattern is open if one of its listings has {n} for its number.
+pub type Pattern = complete(Space) | open(Template)
+
+type Token = piece(Piece) | open(Alphabet)
+
+pub Pattern is Shown, FromText {
+  misfit = "{rule}, and one listing may have \{n}"
+
+  fn text(self) -> Text {
+    match self {
+      :complete(space) => "{space}"
+      :open(template) => "{template.before}{template.alphabet}\{n}{template.after}"
+    }
   }
 
-  if random_characters == 0 { none } else { space }
+  fn read(text: Str) -> Pattern? {
+    var rest = if text == "uuid4" { uuid4 } else { text }
+    var space = Space.empty(), opened: (Space, Alphabet)? = none, random_characters = 0
+    while not rest.is_empty() {
+      (token, after) = try first_token(rest)
+      random_characters += token.fewest_random_characters()
+      if random_characters > max_length { return none }
+      match token {
+        :piece(piece) => space.add(piece)
+        :open(_) if opened is not none => return none
+        :open(listed) => opened = (replace(edit space, Space.empty()), listed)
+      }
+
+      rest = after
+    }
+
+    if random_characters == 0 { return none }
+    (before, listed) = opened else return :complete(space)
+    :open(Template { before, alphabet: listed, after: space })
+  }
 }
 
-// Returns the piece that a pattern starts with, and the rest.
-fn first_piece(text: Str) -> (Piece, Str)? {
+fn Token.fewest_random_characters(self) -> Int {
+  match self {
+    :piece(:fixed(_)) => 0
+    :piece(:random(_, length)) => length
+    :open(_) => 1
+  }
+}
+
+// Returns the token that a pattern starts with, and the rest.
+fn first_token(text: Str) -> (Token, Str)? {
   if not text.starts_with("[") {
     (fixed, after) = try first_fixed(text)
-    return if is_prefix(fixed) { (:fixed(fixed), after) } else { none }
+    return if is_prefix(fixed) { (:piece(:fixed(fixed)), after) } else { none }
   }
 
   (listed, after) = try alphabet.first_listing(text)
-  braced = after.strip_prefix("\{") else return (:random(listed, 1), after)
-  (number, rest) = braced.cut('}')
-  (:random(listed, try Length.of(try number.parse_digits(10))), try rest)
+  braced = after.strip_prefix("\{") else return (:piece(:random(listed, 1)), after)
+  (number, some(rest)) = braced.cut('}') else return none
+  if number == "n" { return (:open(listed), rest) }
+  (:piece(:random(listed, try Length.of(try number.parse_digits(10)))), rest)
 }
 
 // Returns one escaped character, or the text up to the next syntax, and then the rest.

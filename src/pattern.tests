@@ -1,6 +1,6 @@
 import ./helpers { TinyPieces, alphabet_of, space_from, space_of }
 
-fn reread(text: Str) -> Text { read(text).map(found => "{found}") else "refused" }
+fn reread(text: Str) -> Text { Pattern.read(text).map(found => "{found}") else "refused" }
 
 test reread {
   `ord_[A-Z]{2}[0-9]{12}-eu` => `ord_[A-Z]{2}[0-9]{12}-eu`
@@ -15,6 +15,26 @@ test reread {
   `[ab]{4095}x[cd]`          => `[ab]{4095}x[cd]{1}`
 }
 
+fn largest_n(text: Str) -> Int? {
+  if Pattern.read(text) is some(:open(template)) { template.longest() } else { none }
+}
+
+test largest_n {
+  `[ab]{n}`                 => 4096
+  `usr_[ab]{2}[ab]{n}-[cd]` => 4093
+  `[ab]{n}[cd]{4095}`       => 1
+  `[ab]{n}[cd]{4096}`       => none
+  `[cd]{4096}[ab]{n}`       => none
+  `[ab]{n}[ab]{n}`          => none
+  `[ab]{n}-[cd]{n}`         => none
+  `[ab]{N}`                 => none
+  `[ab]{2}{n}`              => none
+  `[ab]{n}{2}`              => none
+  `[ab]x{n}`                => none
+}
+
+expect reread(`v1\.[ab][ba]{n}[ab]-eu`) == `v1\.[ab]{1}[ab]{n}[ab]{1}-eu`
+
 test "a pattern has 1 to 4096 random characters" {
   text = each(
     "",
@@ -28,7 +48,7 @@ test "a pattern has 1 to 4096 random characters" {
     `[ab]{4096}-[cd]`,
     `[ab]{99999999999999999999}`,
   )
-  expect read(text) is none
+  expect Pattern.read(text) is none
 }
 
 test "any other syntax is refused, wherever it is" {
@@ -64,14 +84,14 @@ test "any other syntax is refused, wherever it is" {
     `[\d]`,
     `[a\é]`,
   )
-  expect read(each("{mistake}[01]", "[01]x{mistake}")) is none
+  expect Pattern.read(each("{mistake}[01]", "[01]x{mistake}")) is none
 }
 
-expect read(`[01]\`) is none and read(`[01\`) is none
+expect Pattern.read(`[01]\`) is none and Pattern.read(`[01\`) is none
 
 test "a fixed character has to be one that a prefix may have, even after a backslash" {
   (odd, escape) = (each("\"", "'", "`", " ", "\t", "\u{a0}", "\u{200b}", "–", "」"), each("", `\`))
-  expect read("[01]{escape}{odd}") is none
+  expect Pattern.read("[01]{escape}{odd}") is none
 }
 
 type PrefixByte = u8 where '!' <= it <= '~' and it is not '"' | '\'' | '`'
@@ -83,12 +103,12 @@ test "a prefix and one run read back from their pattern" (
   length: Length,
 ) {
   space = space_of(text_of(prefix), "base64url", length)
-  expect read("{space}") == space
+  expect Pattern.read("{space}") == :complete(space)
 }
 
 test "so does any other space" (pieces: TinyPieces, suffix: List<PrefixByte>) {
   var space = space_from(pieces)
   space.add(:random(alphabet_of(`[\[\]\\^{}-]`), 1))
   space.add(:fixed(text_of(suffix)))
-  expect read("{space}") == space
+  expect Pattern.read("{space}") == :complete(space)
 }

@@ -7,7 +7,7 @@ import ./alphabet { Alphabet }
 import ./hazard { Duplicates }
 import ./nat
 import ./numeral { Count }
-import ./pattern { is_prefix }
+import ./pattern { Pattern, is_prefix }
 import ./space { Length, Space }
 
 pub data Pool { name: Text, space: Space, count: Int, duplicates: Duplicates } where count >= 0
@@ -21,6 +21,7 @@ pub type Problem =
   | unknown_setting(Text)
   | repeated_setting(Key)
   | beside_pattern(Key)
+  | open_pattern
   | missing(Key)
   | invalid(Key)
   | too_many(space_size: Nat)
@@ -38,6 +39,7 @@ pub Problem is Shown {
         "expected count=, pattern=, prefix=, alphabet=, length= or duplicates=, but found {word}"
       :repeated_setting(key) => "{key.name} is given twice"
       :beside_pattern(key) => "pattern can't be given with {key.name}"
+      :open_pattern => "a pool's pattern can't have \{n}, which is only for --pattern"
       :missing(key) => "{key.name} is missing"
       :invalid(key) => "{key.name} {rule_for(key)}"
       :too_many(size) => "duplicates can't have been prevented, as only {size} identifiers exist"
@@ -113,7 +115,9 @@ fn described_space(values: Map<Key, Text>) -> Space {
       if values.has(key) { fail Problem.beside_pattern(key) }
     }
 
-    return required(values, :pattern, text => pattern.read(text))
+    :complete(space) =
+      required(values, :pattern, text => Pattern.read(text)) else fail Problem.open_pattern
+    return space
   }
 
   Space.prefixed(

@@ -71,7 +71,7 @@ test with_pattern {
   "alphabet=hex pattern=uuid4"  => "pattern can't be given with alphabet"
   "pattern=uuid4 length=32"     => "pattern can't be given with length"
   "pattern="                    => "pattern {pattern.rule}"
-  `pattern=[0-9]{n}`            => "pattern {pattern.rule}"
+  `pattern=[0-9]{n}`            => `a pool's pattern can't have {n}, which is only for --pattern`
 }
 
 test "a name is used once, and a mistake says which line it's on" {
