@@ -1,4 +1,4 @@
-// Finds how long future identifiers have to be.
+// Finds how long future identifiers have to be, or checks a format that's been chosen for them.
 import big { Nat }
 import ./draws
 import ./figure { Figure }
@@ -17,6 +17,8 @@ part growth_lemmas
 pub data Plan { count: Int, risk: Figure } where count >= 0
 
 pub data Advice { length: Length, upper_bound: Figure }
+
+pub data Verdict { upper_bound: Figure, meets_risk: Bool }
 
 // The chance of a new clash, by the plain product, if the average number is taken. The true chance
 // is no higher, as `upper_bound` explains.
@@ -41,6 +43,17 @@ pub spec fn average_taken(pools: [Pool], future: Space) -> Fraction {
 
 pub spec fn is_safe(pools: [Pool], plan: Plan, future: Space) -> Bool {
   risk_by_product(pools, plan, future).is_at_most(plan.risk.value())
+}
+
+pub fn check(pools: [Pool], plan: Plan, future: Space) -> Verdict {
+  claim result.upper_bound == upper_bound(pools, plan, future)
+  claim result.meets_risk == figure.is_no_larger(result.upper_bound, plan.risk)
+
+  // Nobody is told that a format will do when its risk is too high.
+  claim if result.meets_risk { is_safe(pools, plan, future) }
+
+  bound = upper_bound(pools, plan, future)
+  Verdict { upper_bound: bound, meets_risk: bound.is_at_most(plan.risk) }
 }
 
 // Returns the shortest length that meets the plan's risk, or none if no length does.

@@ -41,6 +41,15 @@ test "the longest length is tried, and no longer one" {
   expect recommend([], plan_of(3, risk), bare("binary")) is none
 }
 
+test "a chosen format is checked at the extremes of risk" {
+  (full, apart) = (space_of("", "hex", 1), space_of("x", "hex", 1))
+  expect check([hex_pool(1)], plan_of(1, figure.one), full)
+    == Verdict { upper_bound: figure.one, meets_risk: true }
+  expect check([hex_pool(1)], plan_of(1, :zero), apart)
+    == Verdict { upper_bound: :zero, meets_risk: true }
+  expect not check([], plan_of(2, :zero), space_of("", "base64url", 4096)).meets_risk
+}
+
 test "n stops where the pattern has 4096 random characters, for advice and for warnings" {
   template = Template { ..bare("hex"), after: space_of("", "hex", 4000) }
   risk = upper_bound([], plan_of(2, :zero), space_of("", "hex", 4096))

@@ -22,7 +22,7 @@ data Options {
   risk: Risk?,          // the highest acceptable chance that any of them clashes
   alphabet: Alphabet?,  // what they'll be drawn from, such as hex, base62 or [a-z0-9]
   prefix: Prefix?,      // what they'll start with
-  pattern: Pattern?,    // in place of those two, their format, such as usr_[0-9a-f]{n}-eu
+  pattern: Pattern?,    // or their whole format: usr_[0-9a-f]{n}-eu finds n, and uuid4 is checked
 }
 
 type Prefix = Text
@@ -38,11 +38,11 @@ Options is cli.Cli {
   pattern as "--pattern TEXT"
 }
 
-const no_length_will_do = 1
+const risk_not_met = 1
 const bad_input = 2
 const output_lost = 3
 
-data Request { plan: Plan, template: Template }
+data Request { plan: Plan, format: Pattern }
 
 type Refusal { message: Text }
 
@@ -53,15 +53,29 @@ fn main() -> u8 {
   }
 
   var output = report.of_pools(existing), exit_code: u8 = 0
-  if request is some(Request { plan, template }) {
-    advice = growth.recommend(existing, plan, template)
-    output.add("\n{report.of_growth(existing, plan, template, advice)}")
-    if advice is none { exit_code = no_length_will_do }
+  if request is some(wanted) {
+    (answer, is_met) = answer_to(wanted, existing)
+    output.add("\n{answer}")
+    if not is_met { exit_code = risk_not_met }
   }
 
   io.write_stdout(output) catch e { return stop(output_lost, "the output is incomplete: {e}") }
 
   exit_code
+}
+
+// Returns what's said about growth, and whether its risk can be met.
+fn answer_to(request: Request, existing: [Pool]) -> (Text, Bool) {
+  match request.format {
+    :open(template) => {
+      advice = growth.recommend(existing, request.plan, template)
+      (report.of_growth(existing, request.plan, template, advice), advice is not none)
+    }
+    :complete(future) => {
+      verdict = growth.check(existing, request.plan, future)
+      (report.of_check(request.plan, future, verdict), verdict.meets_risk)
+    }
+  }
 }
 
 fn request_of(options: Options) -> Request? {
@@ -70,16 +84,16 @@ fn request_of(options: Options) -> Request? {
     options.risk?.limit == request.plan.risk
       and options.growth?.value == request.plan.count
       and if options.alphabet is some(alphabet) {
-        request.template == Template.prefixed(options.prefix else "", alphabet)
+        request.format == :open(Template.prefixed(options.prefix else "", alphabet))
       } else {
-        options.pattern == :open(request.template)
+        options.pattern == request.format
       }
   }
 
   claim (succeeds and result is not none)
     == (options.growth is not none and options.risk is not none and match options.pattern {
       none => options.alphabet is not none
-      some(given) => given is :open(_) and options.alphabet is none and options.prefix is none
+      some(_) => options.alphabet is none and options.prefix is none
     })
 
   if options.pattern is not none and (options.alphabet is not none or options.prefix is not none) {
@@ -93,9 +107,9 @@ fn request_of(options: Options) -> Request? {
 
   match (options.growth, options.risk, format) {
     (none, none, none) if options.prefix is none => none
-    (some(count), some(risk), some(:open(template))) => Request {
+    (some(count), some(risk), some(given)) => Request {
       plan: Plan { count: count.value, risk: risk.limit },
-      template,
+      format: given,
     }
     else => fail Refusal {
       message: "to plan growth, give --growth, --risk and --alphabet or --pattern",

@@ -408,3 +408,73 @@ test "a pattern is refused if it's mistyped, has no plan, or has a rival" with s
     expect plan_growth("{plan} {open} {open}") == refusal("--pattern was given twice (see --help)")
   })
 }
+
+test "a chosen format that meets the risk gets a yes" with scenarios {
+  input = """
+    users count=4000000000 pattern=uuid4 duplicates=prevented
+    """
+  expected = """
+    Group 1
+      users  4,000,000,000  [0-9a-f]\{8}-[0-9a-f]\{4}-4[0-9a-f]\{3}-[89ab]\{1}[0-9a-f]\{3}-[0-9a-f]\{12}  duplicates prevented
+
+    All pools                  at least  at most
+      chance of a clash        0         0
+      chance of no clash       1         1
+      expected matching pairs  0         0
+      of those, between pools  0         0
+
+    Growth by 10,000,000,000, at a risk of at most 1e-15
+      pattern                [0-9a-f]\{8}-[0-9a-f]\{4}-4[0-9a-f]\{3}-[89ab]\{1}[0-9a-f]\{3}-[0-9a-f]\{12}
+      chance of a new clash  at most 1.692711866e-17
+      meets that risk        yes
+
+    """
+  with_tool(() => {
+    expect run_command(`--growth 10000000000 --risk 1e-15 --pattern uuid4`, input: input)
+      == CommandResult { stdout: expected }
+  })
+}
+
+test "one that misses it gets a no" with scenarios {
+  input = """
+    bookings count=2000000 pattern=[A-Z]\{3}-[0-9]\{9} duplicates=prevented
+    """
+  expected = """
+    Group 1
+      bookings  2,000,000  [A-Z]\{3}-[0-9]\{9}  duplicates prevented
+
+    All pools                  at least  at most
+      chance of a clash        0         0
+      chance of no clash       1         1
+      expected matching pairs  0         0
+      of those, between pools  0         0
+
+    Growth by 50,000, at a risk of at most 0.001
+      pattern                [A-Z]\{3}-[0-9]\{9}
+      chance of a new clash  at most 0.005744134325
+      meets that risk        no
+
+    """
+  with_tool(() => {
+    expect run_command(`--growth 50000 --risk 0.001 --pattern '[A-Z]{3}-[0-9]{9}'`, input: input)
+      == CommandResult { exit_code: 1, stdout: expected }
+  })
+}
+
+test "a chosen format gets a yes just when its printed bound is at most the risk" with scenarios {
+  with_tool(() => {
+    options = `--growth 1e6 --pattern '[0-9a-f]{18}' --risk`
+    (met, missed) =
+      (plan_growth("{options} 1.058790126e-10"), plan_growth("{options} 1.05879012599e-10"))
+    expect met.exit_code == 0 and met.stdout.ends_with("126e-10\n  meets that risk        yes\n")
+    expect missed.exit_code == 1
+      and missed.stdout.ends_with("126e-10\n  meets that risk        no\n")
+  })
+}
+
+test "the help shows patterns" with scenarios {
+  with_tool(() => {
+    help = run_command("--help").stdout
+    expect help.contains("pattern=uuid4") and help.contains(`usr_[0-9a-f]{n}-eu`)
+  })
+}

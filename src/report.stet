@@ -2,9 +2,10 @@
 import unicode
 import ./figure { Range }
 import ./groups { Group }
-import ./growth { Advice, Plan }
+import ./growth { Advice, Plan, Verdict }
 import ./odds { Summary }
 import ./pools { Pool }
+import ./space { Space }
 import ./template { Template }
 
 pub fn of_pools(pools: [Pool]) -> Text {
@@ -25,8 +26,8 @@ pub fn of_pools(pools: [Pool]) -> Text {
 }
 
 pub fn of_growth(pools: [Pool], plan: Plan, template: Template, advice: Advice?) -> Text {
-  heading = "Growth by {plan.count.with_commas()}, at a risk of at most {plan.risk}\n"
-  found = advice else return heading + "  no length up to {template.longest()} meets that risk\n"
+  found = advice
+    else return "{growth_heading(plan)}  no length up to {template.longest()} meets that risk\n"
   var rows: List<List<Text>> = [
     ["  recommended length", "{found.length}, as in {template.space(found.length)}"],
     ["  chance of a new clash", "at most {found.upper_bound}"],
@@ -37,7 +38,21 @@ pub fn of_growth(pools: [Pool], plan: Plan, template: Template, advice: Advice?)
     rows.push(["  longer lengths to avoid", "{avoided.join(", ")} (shared with existing pools)"])
   }
 
-  heading + unicode.format_table(rows, [])
+  growth_heading(plan) + unicode.format_table(rows, [])
+}
+
+pub fn of_check(plan: Plan, future: Space, verdict: Verdict) -> Text {
+  rows: List<List<Text>> = [
+    ["  pattern", "{future}"],
+    ["  chance of a new clash", "at most {verdict.upper_bound}"],
+    ["  meets that risk", if verdict.meets_risk { "yes" } else { "no" }],
+  ]
+
+  growth_heading(plan) + unicode.format_table(rows, [])
+}
+
+fn growth_heading(plan: Plan) -> Text {
+  "Growth by {plan.count.with_commas()}, at a risk of at most {plan.risk}\n"
 }
 
 fn pool_table(group: Group) -> Text {
