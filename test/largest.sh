@@ -33,3 +33,22 @@ expect_line 'chance of no clash +2.350988701e-38 +2.350988702e-38$'
   echo 'old count=4e9 alphabet=hex length=32 duplicates=prevented'
 } | "$PROGRAM" > out
 expect_line 'expected matching pairs +9.403954806e-16 +9.403954807e-16$'
+
+# The most pieces that a pattern can have. Each place has two characters, of which the pools share
+# one, so most^2 / 4^4096 pairs are expected. With the longest n, two draws clash with 1 / 2^4096.
+repeated() { seq "$2" | sed "s/.*/$1/" | tr -d '\n'; }
+cat > pieces <<END
+a count=$most pattern=$(repeated '[ab]-[cd]é' 2048) duplicates=prevented
+b count=$most pattern=$(repeated '[ac]-[de]é' 2048) duplicates=prevented
+END
+"$PROGRAM" pieces --growth 2 --risk 1e-1233 --pattern "$(repeated '[01]x' 4000)[01]{n}" > out
+expect_line 'expected matching pairs +7.7992883e-2429 +7.799288301e-2429$'
+expect_line 'recommended length +96,'
+
+# Each of 10,000 regions has a suffix, and an old pool overlaps them all. 10,000 * 1.6e19 / 16^36
+# pairs are expected.
+{
+  seq -f '%04g' 0 9999 | sed 's/.*/r& count=4e9 pattern=[0-9a-f]{32}& duplicates=prevented/'
+  echo 'old count=4e9 alphabet=hex length=36 duplicates=prevented'
+} | "$PROGRAM" > out
+expect_line 'expected matching pairs +7.174648137e-21 +7.174648138e-21$'
