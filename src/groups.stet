@@ -221,6 +221,8 @@ fn find_overlaps(spaces: [Space]) -> List<List<Overlap>> {
     first = spaces[index]
     var next = at + 1
     while next < order.size and may_overlap(first, spaces[order[next]]) {
+      invariant at < next <= order.size and has_found(overlaps, spaces, order, at, next)
+
       other = order[next]
       spec before = overlaps
       match take space.compare(first, spaces[other]) {
@@ -230,7 +232,11 @@ fn find_overlaps(spaces: [Space]) -> List<List<Overlap>> {
           proof pair_is_added(before, overlaps, spaces, order, at, next)
           next += 1
         }
-        :conflict(position) => next = end_of_alike(alike, next, position)
+        :conflict(position) => {
+          end = end_of_alike(alike, next, position)
+          proof run_can_be_skipped(overlaps, spaces, order, alike, at, next, end, position)
+          next = end
+        }
       }
     }
 
@@ -250,6 +256,9 @@ fn may_overlap(first: Space, later: Space) -> Bool {
 
 // Returns how far each space in the order is like the next.
 fn alike_with_next(spaces: [Space], order: [Int]) -> List<Size> {
+  proved require is_order(order, spaces.size)
+  claim are_alike_widths(result, spaces, order)
+
   List.filled_by(
     max(order.size - 1, 0),
     at => space.alike_width(spaces[order[at]], spaces[order[at + 1]]),
@@ -258,6 +267,10 @@ fn alike_with_next(spaces: [Space], order: [Int]) -> List<Size> {
 
 // Returns the end of the run of spaces, from `start`, that allow the same bytes at this position.
 fn end_of_alike(alike: [Size], start: Size, position: Size) -> Size {
+  proved require start <= alike.size
+  claim start < result <= alike.size + 1
+  claim every at in start..result - 1 { alike[at] > position }
+
   last = alike[start..].find_where(width => width <= position) else alike.size - start
   start + last + 1
 }

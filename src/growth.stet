@@ -59,7 +59,8 @@ pub fn check(pools: [Pool], plan: Plan, future: Space) -> Verdict {
 // Returns the shortest length that meets the plan's risk, or none if no length does.
 pub fn recommend(pools: [Pool], plan: Plan, template: Template) -> Advice? {
   claim if result is some(advice) {
-    advice.upper_bound == upper_bound(pools, plan, template.space(advice.length))
+    advice.length <= template.longest()
+      and advice.upper_bound == upper_bound(pools, plan, template.space(advice.length))
       and figure.is_no_larger(advice.upper_bound, plan.risk)
   }
 
@@ -117,8 +118,9 @@ pub fn lengths_to_avoid(
   template: Template,
   recommended: Length,
 ) -> List<Length> {
+  require recommended <= template.longest()
   claim every length in result {
-    length > recommended
+    recommended < length <= template.longest()
       and not upper_bound(pools, plan, template.space(length)).is_at_most(plan.risk)
   }
 

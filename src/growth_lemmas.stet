@@ -43,7 +43,7 @@ proof fn longer_and_unshared_is_safe(
   short: Length,
   long: Length,
 ) {
-  require short <= long, is_safe(pools, plan, template.space(short))
+  require short <= long <= template.longest(), is_safe(pools, plan, template.space(short))
   require every pool in pools { in_both(pool.space, template.space(long)) == 0 }
   claim is_safe(pools, plan, template.space(long))
 

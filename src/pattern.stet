@@ -48,8 +48,7 @@ pub Pattern is Shown, FromText {
 
 fn Token.fewest_random_characters(self) -> Int {
   match self {
-    :piece(:fixed(_)) => 0
-    :piece(:random(_, length)) => length
+    :piece(piece) => piece.random_characters()
     :open(_) => 1
   }
 }

@@ -1,6 +1,7 @@
 // The set of identifiers that a pool could have issued.
 import big { Nat, power }
 import ./alphabet { Alphabet }
+import ./fraction
 import ./nat
 
 part space_lemmas
@@ -15,11 +16,18 @@ pub type Piece = fixed(Text) | random(Alphabet, Length)
 
 // Each identifier has the pieces in order, and is `width` bytes long. Neighbours are joined
 // wherever they can be, so a set of identifiers is the same value however it was written.
-pub type Space { pub readonly pieces: List<Piece> = [], pub readonly width: Size = 0 }
+pub type Space {
+  pub readonly pieces: List<Piece> = [],
+  pub readonly width: Size = 0,
+  pub readonly random_characters: Size = 0,
+}
   claim @width == width_of(@pieces)
+  claim @random_characters == random_in(@pieces) and @random_characters <= max_length
   claim are_joined(@pieces)
 
 pub spec fn width_of(pieces: [Piece]) -> Int { pieces.sum(piece => piece.width()) }
+
+pub spec fn random_in(pieces: [Piece]) -> Int { pieces.sum(piece => piece.random_characters()) }
 
 pub spec fn are_joined(pieces: [Piece]) -> Bool {
   (every piece in pieces { piece.width() > 0 })
@@ -106,6 +114,10 @@ pub fn Piece.width(self) -> Size {
   }
 }
 
+pub fn Piece.random_characters(self) -> Size {
+  if self is :random(_, length) { length } else { 0 }
+}
+
 pub fn Space.empty() -> Space { Space {} }
 
 // The prefix, and then `length` characters of the alphabet.
@@ -118,15 +130,26 @@ pub fn Space.prefixed(prefix: Str, take alphabet: Alphabet, length: Length) -> S
 
 // Puts the piece at the end of every identifier.
 pub fn Space.add(edit self, take piece: Piece) {
+  require @random_characters + piece.random_characters() <= max_length
+  require @width + piece.width() <= Size.max_items()
+  claim never panics
+  claim @random_characters == old @random_characters + piece.random_characters()
+
   // Joining it to its neighbour changes no identifier.
   claim @width == old @width + piece.width()
-  claim @capacity() == (old self).capacity() * piece.capacity()
+  claim @capacity() == (old self).capacity() * piece.capacity() by {
+    appending_is_kept(old @pieces, piece, @pieces)
+  }
+
   claim every at: Int, byte: Int {
     @allows(at, byte) == ((old self).allows(at, byte) or piece.allows(at - old @width, byte))
+  } by {
+    appending_is_kept(old @pieces, piece, @pieces)
   }
 
   if piece.width() == 0 { return }
   @width += piece.width()
+  @random_characters += piece.random_characters()
   match take (@pieces.pop(), piece) {
     (some(:fixed(text)), :fixed(more)) => @pieces.push(:fixed(text + more))
     (some(:random(alphabet, length)), :random(same, more)) if alphabet == same =>
@@ -142,10 +165,6 @@ pub fn Space.add(edit self, take piece: Piece) {
 // The fixed text that every identifier starts with.
 pub fn Space.prefix(self) -> Str {
   if @pieces is [:fixed(text), ..] { text } else { "" }
-}
-
-pub fn Space.random_characters(self) -> Int {
-  @pieces.sum(piece => if piece is :random(_, length) { length } else { 0 })
 }
 
 pub fn Space.size(self) -> Nat {
@@ -170,10 +189,14 @@ pub fn overlap(a: Space, b: Space) -> Nat {
   // It's 0 only if no identifier is in both.
   claim every identifier: [u8] {
     if a.has(identifier) and b.has(identifier) { result.value() > 0 }
+  } by {
+    if a.has(identifier) and b.has(identifier) { shared_identifier_is_counted(a, b, identifier) }
   }
 
   // And it's 0 whenever that's so.
-  claim if result.value() > 0 { a.has(example(a, b)) and b.has(example(a, b)) }
+  claim if result.value() > 0 { a.has(example(a, b)) and b.has(example(a, b)) } by {
+    example_is_shared(a, b)
+  }
 
   if a.width == b.width and compare(a, b) is :shared(size) { size } else { Nat.zero() }
 }
@@ -209,13 +232,19 @@ pub fn compare(a: Space, b: Space) -> Comparison {
   // Nothing is multiplied until the end, since a late conflict would waste that work.
   var stretches = List<Stretch>(), in_a = Cursor {}, in_b = Cursor {}, at: Size = 0
   while at < a.width {
+    invariant in_a.is_at(a, at) and in_b.is_at(b, at)
+    invariant product_of(stretches) == starts_in_both(a, b, at) and product_of(stretches) > 0
+
     (first, second) = (a.pieces[in_a.index], b.pieces[in_b.index])
     (first_end, second_end) = (in_a.start + first.width(), in_b.start + second.width())
     length = min(first_end, second_end) - at
     if first_conflict(first, at - in_a.start, second, at - in_b.start, length) is some(offset) {
+      proof pieces_decide(a, in_a.index, b, in_b.index, at + offset)
+      proof conflict_parts_them(a, b, at + offset)
       return :conflict(at + offset)
     }
 
+    proof pieces_are_counted(a, in_a, b, in_b, at, length)
     if first is :random(ours, _) and second is :random(theirs, _) {
       stretches.push(Stretch { choices: common_members(ours, theirs), length })
     }
@@ -226,12 +255,34 @@ pub fn compare(a: Space, b: Space) -> Comparison {
   }
 
   var size = nat.of(1)
-  for stretch in stretches { size = size.mul(nat.of(stretch.choices).pow(stretch.length)) }
+  for done, stretch in stretches {
+    invariant size.value() == product_of(stretches[..done])
+
+    size = size.mul(nat.of(stretch.choices).pow(stretch.length))
+  }
+
   :shared(size)
 }
 
 // Lays `length` positions of one piece over as many of another, and finds one that no byte fits.
 fn first_conflict(a: Piece, a_from: Size, b: Piece, b_from: Size, length: Size) -> Size? {
+  proved require length > 0, a_from + length <= a.width(), b_from + length <= b.width()
+  claim if result is some(offset) {
+    offset < length and bytes_in_pieces(a, a_from + offset, b, b_from + offset) == 0
+  } by {
+    if result is some(offset) { bytes_are_counted(a, a_from + offset, b, b_from + offset) }
+  }
+
+  claim if result is none {
+    every offset in 0..length {
+      bytes_in_pieces(a, a_from + offset, b, b_from + offset) == choices(a, b)
+    }
+  } by {
+    bytes_are_counted(a, a_from + offset, b, b_from + offset)
+  }
+
+  claim if result is none { choices(a, b) > 0 }
+
   match (a, b) {
     (:fixed(ours), :fixed(theirs)) => {
       same = ours.bytes[a_from..a_from + length].common_prefix(theirs.bytes[b_from..]).size
@@ -261,16 +312,30 @@ pub fn alike_width(a: Space, b: Space) -> Size {
 
   same = a.pieces.common_prefix(b.pieces)
   width = same.sum(piece => piece.width())
+  prove every at in 0..width { are_alike_at(a, b, at) } by {
+    same_pieces_are_alike(a, b, same.size, at)
+  }
+
   match (a.pieces[same.size..], b.pieces[same.size..]) {
-    ([:fixed(ours), ..], [:fixed(theirs), ..]) => width + ours.bytes.common_prefix(theirs).size
+    ([:fixed(ours), ..], [:fixed(theirs), ..]) => {
+      end = width + ours.bytes.common_prefix(theirs).size
+      prove every at in width..end { are_alike_at(a, b, at) } by {
+        piece_decides(a.pieces, same.size, at)
+        piece_decides(b.pieces, same.size, at)
+      }
+
+      end
+    }
     else => width
   }
 }
 
 pub spec fn are_alike(a: Space, b: Space, width: Int) -> Bool {
-  every at in 0..width {
-    every byte in 0..256 { a.allows(at, byte) == b.allows(at, byte) }
-  }
+  every at in 0..width { are_alike_at(a, b, at) }
+}
+
+pub spec fn are_alike_at(a: Space, b: Space, at: Int) -> Bool {
+  every byte in 0..256 { a.allows(at, byte) == b.allows(at, byte) }
 }
 
 // Sorting by this brings together the spaces that start alike.

@@ -13,7 +13,33 @@ proof fn starts_ignore_order(a: Space, b: Space, size: Int) {
   if size > 0 { starts_ignore_order(a, b, size - 1) }
 }
 
-pub proof fn overlaps_itself(space: Space) { claim in_both(space, space) == space.capacity() }
+pub proof fn overlaps_itself(space: Space) {
+  claim in_both(space, space) == space.capacity()
+
+  pieces_overlap_themselves(space, space.pieces.size)
+}
+
+proof fn pieces_overlap_themselves(space: Space, count: Int) {
+  require 0 <= count <= space.pieces.size
+  claim starts_in_both(space, space, width_of(space.pieces[..count]))
+    == capacity_of(space.pieces[..count])
+
+  if count > 0 {
+    pieces_overlap_themselves(space, count - 1)
+    piece = space.pieces[count - 1]
+    start = width_of(space.pieces[..count - 1])
+    prove every at in start..start + piece.width() {
+      bytes_in_both(space, space, at) == choices(piece, piece)
+    } by {
+      pieces_decide(space, count - 1, space, count - 1, at)
+      bytes_are_counted(piece, at - start, piece, at - start)
+    }
+
+    stretch_is_counted(space, space, start, piece.width(), choices(piece, piece))
+    fraction.power_of_one(piece.width())
+    prove power(choices(piece, piece), piece.width()) == piece.capacity()
+  }
+}
 
 // This ties the count to the identifiers themselves.
 pub proof fn shared_identifier_is_counted(a: Space, b: Space, identifier: [u8]) {
@@ -34,10 +60,221 @@ proof fn start_is_counted(a: Space, b: Space, identifier: [u8], size: Int) {
   }
 }
 
+proof fn example_is_shared(a: Space, b: Space) {
+  require in_both(a, b) > 0
+  claim a.has(example(a, b)) and b.has(example(a, b))
+
+  prove every at in 0..a.width {
+    a.allows(at, common_byte(a, b, at)) and b.allows(at, common_byte(a, b, at))
+  } by {
+    conflict_parts_them(a, b, at)
+  }
+}
+
+pub proof fn conflict_parts_them(a: Space, b: Space, at: Int) {
+  require 0 <= at < a.width
+  claim if bytes_in_both(a, b, at) == 0 { in_both(a, b) == 0 }
+
+  if bytes_in_both(a, b, at) == 0 { conflict_ends_every_start(a, b, at, a.width) }
+}
+
+proof fn conflict_ends_every_start(a: Space, b: Space, at: Int, size: Int) {
+  require 0 <= at < size, bytes_in_both(a, b, at) == 0
+  claim starts_in_both(a, b, size) == 0
+
+  if size - 1 > at { conflict_ends_every_start(a, b, at, size - 1) }
+}
+
 pub proof fn overlap_needs_a_shared_prefix(a: Space, b: Space) {
   require in_both(a, b) > 0
   claim a.width == b.width
   claim a.prefix().starts_with(b.prefix()) or b.prefix().starts_with(a.prefix())
+
+  prove every at in 0..min(a.prefix().size, b.prefix().size) {
+    a.prefix()[at] == b.prefix()[at]
+  } by {
+    pieces_decide(a, 0, b, 0, at)
+    bytes_are_counted(a.pieces[0], at, b.pieces[0], at)
+    conflict_parts_them(a, b, at)
+  }
+}
+
+// Whether the piece at `index` has this position.
+spec fn covers(pieces: [Piece], index: Int, at: Int) -> Bool {
+  0 <= index < pieces.size and 0 <= at - width_of(pieces[..index]) < pieces[index].width()
+}
+
+proof fn piece_decides(pieces: [Piece], index: Int, at: Int) {
+  require covers(pieces, index, at)
+  claim at < width_of(pieces)
+  claim every byte: Int {
+    allowed_by(pieces, at, byte) == pieces[index].allows(at - width_of(pieces[..index]), byte)
+  }
+
+  if index < pieces.size - 1 { piece_decides(pieces[..pieces.size - 1], index, at) }
+}
+
+spec fn bytes_in_pieces(a: Piece, a_at: Int, b: Piece, b_at: Int) -> Int {
+  range_list(0, 256).count(byte => a.allows(a_at, byte) and b.allows(b_at, byte))
+}
+
+proof fn pieces_decide(a: Space, i: Int, b: Space, j: Int, at: Int) {
+  require covers(a.pieces, i, at), covers(b.pieces, j, at)
+  claim at < a.width
+  claim bytes_in_both(a, b, at) == bytes_in_pieces(
+    a.pieces[i],
+    at - width_of(a.pieces[..i]),
+    b.pieces[j],
+    at - width_of(b.pieces[..j]),
+  )
+
+  piece_decides(a.pieces, i, at)
+  piece_decides(b.pieces, j, at)
+}
+
+// How many bytes fit both pieces at a position, unless there's a conflict.
+spec fn choices(a: Piece, b: Piece) -> Int {
+  if a is :random(ours, _) and b is :random(theirs, _) { common_members(ours, theirs) } else { 1 }
+}
+
+proof fn bytes_are_counted(a: Piece, a_at: Int, b: Piece, b_at: Int) {
+  require 0 <= a_at < a.width(), 0 <= b_at < b.width()
+  claim bytes_in_pieces(a, a_at, b, b_at) == match (a, b) {
+    (:fixed(text), _) => Int(b.allows(b_at, text[a_at]))
+    (_, :fixed(text)) => Int(a.allows(a_at, text[b_at]))
+    else => choices(a, b)
+  }
+
+  match (a, b) {
+    (:fixed(text), _) => counted_by_byte([text[a_at]], byte => b.allows(b_at, byte), 256)
+    (_, :fixed(text)) => counted_by_byte([text[b_at]], byte => a.allows(a_at, byte), 256)
+    (:random(ours, _), _) => counted_by_byte(ours.members, byte => b.allows(b_at, byte), 256)
+  }
+}
+
+proof fn stretch_is_counted(a: Space, b: Space, start: Int, length: Int, each: Int) {
+  require start >= 0, length >= 0
+  require every at in start..start + length { bytes_in_both(a, b, at) == each }
+  claim starts_in_both(a, b, start + length) == starts_in_both(a, b, start) * power(each, length)
+
+  if length > 0 { stretch_is_counted(a, b, start, length - 1, each) }
+}
+
+// Whether the cursor is at the piece that has this position, or else at the end.
+spec fn Cursor.is_at(self, space: Space, at: Int) -> Bool {
+  @index <= space.pieces.size
+    and @start == width_of(space.pieces[..@index])
+    and if @index == space.pieces.size {
+      at == space.width
+    } else {
+      covers(space.pieces, @index, at)
+    }
+}
+
+spec fn product_of(stretches: [Stretch]) -> Int {
+  last = stretches.last() else return 1
+  product_of(stretches[..stretches.size - 1]) * power(last.choices, last.length)
+}
+
+proof fn pieces_are_counted(a: Space, in_a: Cursor, b: Space, in_b: Cursor, at: Int, length: Int) {
+  require in_a.is_at(a, at), in_b.is_at(b, at), length > 0
+  require covers(a.pieces, in_a.index, at + length - 1),
+    covers(b.pieces, in_b.index, at + length - 1)
+  require have_no_conflict(
+    a.pieces[in_a.index],
+    at - in_a.start,
+    b.pieces[in_b.index],
+    at - in_b.start,
+    length,
+  )
+  claim starts_in_both(a, b, at + length)
+    == starts_in_both(a, b, at) * power(choices(a.pieces[in_a.index], b.pieces[in_b.index]), length)
+  claim power(1, length) == 1
+
+  (first, second) = (a.pieces[in_a.index], b.pieces[in_b.index])
+  prove every offset in 0..length {
+    bytes_in_both(a, b, at + offset) == choices(first, second)
+  } by {
+    pieces_decide(a, in_a.index, b, in_b.index, at + offset)
+  }
+
+  prove every position in at..at + length {
+    bytes_in_both(a, b, position) == choices(first, second)
+  } by {
+    prove bytes_in_both(a, b, at + (position - at)) == choices(first, second)
+  }
+
+  stretch_is_counted(a, b, at, length, choices(first, second))
+  fraction.power_of_one(length)
+}
+
+spec fn have_no_conflict(a: Piece, a_from: Int, b: Piece, b_from: Int, length: Int) -> Bool {
+  choices(a, b) > 0 and every offset in 0..length {
+    bytes_in_pieces(a, a_from + offset, b, b_from + offset) == choices(a, b)
+  }
+}
+
+proof fn same_pieces_are_alike(a: Space, b: Space, count: Int, at: Int) {
+  require 0 <= count <= a.pieces.size,
+    count <= b.pieces.size,
+    a.pieces[..count] == b.pieces[..count]
+  require at < width_of(a.pieces[..count])
+  claim every byte: Int { a.allows(at, byte) == b.allows(at, byte) }
+
+  start_decides(a.pieces, count, at)
+  start_decides(b.pieces, count, at)
+}
+
+proof fn start_decides(pieces: [Piece], count: Int, at: Int) {
+  require 0 <= count <= pieces.size, at < width_of(pieces[..count])
+  claim at < width_of(pieces)
+  claim every byte: Int {
+    allowed_by(pieces, at, byte) == allowed_by(pieces[..count], at, byte)
+  }
+
+  if count < pieces.size { start_decides(pieces[..pieces.size - 1], count, at) }
+}
+
+// Whether `whole` is the two pieces as one.
+spec fn is_join(whole: Piece, a: Piece, b: Piece) -> Bool {
+  match (whole, a, b) {
+    (:fixed(text), :fixed(first), :fixed(second)) => text.bytes == first.bytes + second.bytes
+    (:random(alphabet, length), :random(first, m), :random(second, n)) =>
+      alphabet == first and alphabet == second and length == m + n
+    else => false
+  }
+}
+
+proof fn appending_is_kept(before: [Piece], piece: Piece, after: [Piece]) {
+  require after == before + [piece]
+    or piece.width() == 0 and after == before
+    or before.size > 0
+      and after.size == before.size
+      and after[..after.size - 1] == before[..before.size - 1]
+      and is_join(after[after.size - 1], before[before.size - 1], piece)
+  claim capacity_of(after) == capacity_of(before) * piece.capacity()
+  claim every at: Int, byte: Int {
+    allowed_by(after, at, byte)
+      == (allowed_by(before, at, byte) or piece.allows(at - width_of(before), byte))
+  }
+
+  if after.size > before.size {
+    prove after[..after.size - 1] == before
+  } else if piece.width() > 0 {
+    joining_is_kept(after[after.size - 1], before[before.size - 1], piece)
+  }
+}
+
+proof fn joining_is_kept(whole: Piece, a: Piece, b: Piece) {
+  require is_join(whole, a, b)
+  claim whole.capacity() == a.capacity() * b.capacity()
+  claim every at: Int, byte: Int {
+    whole.allows(at, byte) == (a.allows(at, byte) or b.allows(at - a.width(), byte))
+  }
+
+  if a is :random(alphabet, m) and b is :random(_, n) {
+    big.exponents_add(alphabet.members.size, m, n)
+  }
 }
 
 // Going through the bytes finds each member once.

@@ -5,7 +5,8 @@ import ./space { Length, Space, max_length }
 
 // Each identifier is one of `before`, then n characters of the alphabet, and then one of `after`.
 pub data Template { before: Space, alphabet: Alphabet, after: Space }
-  where before.random_characters() + after.random_characters() < max_length
+  where before.random_characters + after.random_characters < max_length,
+    before.width + after.width + max_length <= Size.max_items()
 
 pub fn Template.prefixed(prefix: Str, take alphabet: Alphabet) -> Template {
   claim result.before.pieces == if prefix == "" { [] } else { [:fixed(prefix)] }
@@ -18,19 +19,31 @@ pub fn Template.prefixed(prefix: Str, take alphabet: Alphabet) -> Template {
 
 // The largest n, at which the space has as many random characters as any may.
 pub fn Template.longest(self) -> Length {
-  max_length - @before.random_characters() - @after.random_characters()
+  max_length - @before.random_characters - @after.random_characters
 }
 
 // The bytes in each identifier, besides the n.
 pub fn Template.other_width(self) -> Int { @before.width + @after.width }
 
 pub fn Template.space(self, n: Length) -> Space {
+  require n <= @longest()
+  claim never panics
   claim result.width == @other_width() + n
   claim result.capacity()
     == @before.capacity() * power(@alphabet.members.size, n) * @after.capacity()
 
-  var space = copy @before
-  space.add(:random(@alphabet, n))
-  for piece in @after.pieces { space.add(piece) }
-  space
+  var whole = copy @before
+  whole.add(:random(@alphabet, n))
+  for at, piece in @after.pieces {
+    invariant whole.width == @before.width + n + space.width_of(@after.pieces[..at])
+    invariant whole.random_characters
+      == @before.random_characters + n + space.random_in(@after.pieces[..at])
+    invariant whole.capacity()
+      == @before.capacity() * power(@alphabet.members.size, n)
+        * space.capacity_of(@after.pieces[..at])
+
+    whole.add(piece)
+  }
+
+  whole
 }

@@ -13,5 +13,5 @@ test "a template's space is the one that's written out with that n" (
   }
 
   expect template.space(n) == space_from(before + [TinyPiece.random(letters, n)] + after)
-  expect template.space(template.longest()).random_characters() == 4096
+  expect template.space(template.longest()).random_characters == 4096
 }
