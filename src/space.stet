@@ -4,7 +4,7 @@ import ./alphabet { Alphabet }
 import ./fraction
 import ./nat
 
-part space_lemmas
+part space_lemmas, space_spelling_lemmas
 
 // The work grows faster than the length, so there has to be a limit. No real identifier nears it.
 pub const max_length = 4096
@@ -21,7 +21,7 @@ pub type Space {
   pub readonly width: Size = 0,
   pub readonly random_characters: Size = 0,
 }
-  claim @width == width_of(@pieces)
+  claim @width == width_of(@pieces) and @width <= Size.max_items()
   claim @random_characters == random_in(@pieces) and @random_characters <= max_length
   claim are_joined(@pieces)
 
@@ -44,6 +44,22 @@ spec fn can_join(a: Piece, b: Piece) -> Bool {
 
 pub spec fn Space.has(self, identifier: [u8]) -> Bool {
   identifier.size == @width and every at, byte in identifier { @allows(at, byte) }
+}
+
+// Spaces that have the same identifiers are equal, so no answer depends on how one was written.
+pub proof fn spelling_is_ignored(a: Space, b: Space) {
+  require every identifier: [u8] { a.has(identifier) == b.has(identifier) }
+  claim a == b
+
+  identifiers_give_bytes(a, b, 0, 0)
+  prove every at: Int, byte: Int {
+    allowed_by(a.pieces, at, byte) == allowed_by(b.pieces, at, byte)
+  } by {
+    identifiers_give_bytes(a, b, at, byte)
+    identifiers_give_bytes(b, a, at, byte)
+  }
+
+  bytes_give_pieces(a.pieces, b.pieces)
 }
 
 // Whether an identifier can have this byte at this position.
@@ -122,6 +138,18 @@ pub fn Space.empty() -> Space { Space {} }
 
 // The prefix, and then `length` characters of the alphabet.
 pub fn Space.prefixed(prefix: Str, take alphabet: Alphabet, length: Length) -> Space {
+  claim result.width == prefix.size + length
+  claim every at in 0..result.width {
+    every byte: Int {
+      result.allows(at, byte)
+        == if at < prefix.size {
+          prefix[at] == byte
+        } else {
+          alphabet.members.any(member => member == byte)
+        }
+    }
+  }
+
   var space = Space.empty()
   space.add(:fixed(prefix))
   space.add(:random(alphabet, length))

@@ -1,7 +1,7 @@
 // A format for future identifiers, in which the length of one listing is still to be chosen.
 import big { power }
 import ./alphabet { Alphabet }
-import ./space { Length, Space, max_length }
+import ./space { Length, Piece, Space, max_length }
 
 // Each identifier is one of `before`, then n characters of the alphabet, and then one of `after`.
 pub data Template { before: Space, alphabet: Alphabet, after: Space }
@@ -32,6 +32,13 @@ pub fn Template.space(self, n: Length) -> Space {
   claim result.capacity()
     == @before.capacity() * power(@alphabet.members.size, n) * @after.capacity()
 
+  claim every at: Int, byte: Int {
+    result.allows(at, byte)
+      == (@before.allows(at, byte)
+        or Piece.random(@alphabet, n).allows(at - @before.width, byte)
+        or @after.allows(at - @before.width - n, byte))
+  }
+
   var whole = copy @before
   whole.add(:random(@alphabet, n))
   for at, piece in @after.pieces {
@@ -41,6 +48,12 @@ pub fn Template.space(self, n: Length) -> Space {
     invariant whole.capacity()
       == @before.capacity() * power(@alphabet.members.size, n)
         * space.capacity_of(@after.pieces[..at])
+    invariant every position: Int, byte: Int {
+      whole.allows(position, byte)
+        == (@before.allows(position, byte)
+          or Piece.random(@alphabet, n).allows(position - @before.width, byte)
+          or space.allowed_by(@after.pieces[..at], position - @before.width - n, byte))
+    }
 
     whole.add(piece)
   }
