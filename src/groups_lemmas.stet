@@ -124,7 +124,6 @@ proof fn conflict_is_shared(
 
   if later > next {
     conflict_is_shared(first, spaces, order, alike, next, later - 1, position)
-    prove space.are_alike(spaces[order[later - 1]], spaces[order[later]], alike[later - 1])
     prove space.are_alike_at(spaces[order[later - 1]], spaces[order[later]], position)
   }
 }
@@ -154,7 +153,6 @@ proof fn none_overlap_after(first: Space, stop: Space, later: Space) {
   require is_no_later(first, stop), is_no_later(stop, later), not may_overlap(first, stop)
   claim in_both(first, later) == 0 and in_both(later, first) == 0
 
-  space.order_is_ignored(first, later)
   if in_both(first, later) > 0 {
     space.overlap_needs_a_shared_prefix(first, later)
     prefixes_are_adjacent(first.prefix(), stop.prefix(), later.prefix())

@@ -64,15 +64,7 @@ pub fn recommend(pools: [Pool], plan: Plan, template: Template) -> Advice? {
       and figure.is_no_larger(advice.upper_bound, plan.risk)
   }
 
-  claim if result is some(advice) { is_safe(pools, plan, template.space(advice.length)) } by {
-    if result is some(advice) {
-      fraction.order_chains(
-        risk_by_product(pools, plan, template.space(advice.length)),
-        advice.upper_bound.value(),
-        plan.risk.value(),
-      )
-    }
-  }
+  claim if result is some(advice) { is_safe(pools, plan, template.space(advice.length)) }
 
   // A length is only passed over if its bound misses the risk, or if it's too short even alone.
   claim every length in shortest_alone(plan, template)..(result?.length

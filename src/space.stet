@@ -305,8 +305,6 @@ fn first_conflict(a: Piece, a_from: Size, b: Piece, b_from: Size, length: Size) 
     every offset in 0..length {
       bytes_in_pieces(a, a_from + offset, b, b_from + offset) == choices(a, b)
     }
-  } by {
-    bytes_are_counted(a, a_from + offset, b, b_from + offset)
   }
 
   claim if result is none { choices(a, b) > 0 }

@@ -197,15 +197,6 @@ proof fn pieces_are_counted(a: Space, in_a: Cursor, b: Space, in_b: Cursor, at: 
   } by {
     pieces_decide(a, in_a.index, b, in_b.index, at + offset)
   }
-
-  prove every position in at..at + length {
-    bytes_in_both(a, b, position) == choices(first, second)
-  } by {
-    prove bytes_in_both(a, b, at + (position - at)) == choices(first, second)
-  }
-
-  stretch_is_counted(a, b, at, length, choices(first, second))
-  fraction.power_of_one(length)
 }
 
 spec fn have_no_conflict(a: Piece, a_from: Int, b: Piece, b_from: Int, length: Int) -> Bool {
@@ -258,9 +249,7 @@ proof fn appending_is_kept(before: [Piece], piece: Piece, after: [Piece]) {
       == (allowed_by(before, at, byte) or piece.allows(at - width_of(before), byte))
   }
 
-  if after.size > before.size {
-    prove after[..after.size - 1] == before
-  } else if piece.width() > 0 {
+  if after.size == before.size and piece.width() > 0 {
     joining_is_kept(after[after.size - 1], before[before.size - 1], piece)
   }
 }

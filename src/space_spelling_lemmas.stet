@@ -8,11 +8,9 @@ proof fn identifiers_give_bytes(a: Space, b: Space, at: Int, byte: Int) {
 
   overlaps_itself(a)
   example_is_shared(a, a)
-  prove b.has(example(a, a))
   if a.allows(at, byte) {
     changed = example(a, a).with_item_at(at, u8(byte))
     prove a.has(changed)
-    prove b.has(changed) and changed[at] == byte
   }
 }
 
@@ -48,8 +46,6 @@ proof fn last_pieces_agree(a: [Piece], b: [Piece]) {
   require width_of(a[..a.size - 1]) == width_of(b[..b.size - 1]),
     a[a.size - 1].width() == b[b.size - 1].width()
   claim every at in 0..a[a.size - 1].width() { agree_at(a[a.size - 1], at, b[b.size - 1], at) } by {
-    prove covers(a, a.size - 1, width_of(a[..a.size - 1]) + at)
-    prove covers(b, b.size - 1, width_of(a[..a.size - 1]) + at)
     overlaid_pieces_agree(a, a.size - 1, b, b.size - 1, width_of(a[..a.size - 1]) + at)
   }
 }
@@ -58,14 +54,6 @@ proof fn rests_agree(a: [Piece], b: [Piece]) {
   require a.size > 0, b.size > 0, allow_the_same(a, b)
   require width_of(a[..a.size - 1]) == width_of(b[..b.size - 1])
   claim allow_the_same(a[..a.size - 1], b[..b.size - 1])
-
-  prove every at in 0..width_of(a[..a.size - 1]) {
-    every byte in 0..256 {
-      allowed_by(a[..a.size - 1], at, byte) == allowed_by(b[..b.size - 1], at, byte)
-    }
-  } by {
-    prove allowed_by(a, at, byte) == allowed_by(b, at, byte)
-  }
 }
 
 // If it were, the piece before it would lie under the other's last too, and so could be joined to
@@ -77,12 +65,12 @@ proof fn last_is_no_narrower(a: [Piece], b: [Piece]) {
 
   if a[a.size - 1].width() < b[b.size - 1].width() {
     start = width_of(a[..a.size - 1])
-    prove a.size >= 2
     prove covers(a, a.size - 1, start) and covers(a, a.size - 2, start - 1)
     prove covers(b, b.size - 1, start) and covers(b, b.size - 1, start - 1)
     overlaid_pieces_can_join(a, a.size - 1, b, b.size - 1, start)
+
+    // This is the piece before the last.
     overlaid_pieces_can_join(a, a.size - 2, b, b.size - 1, start - 1)
-    prove can_join(a[a.size - 2], a[a.size - 1])
   }
 }
 
@@ -122,19 +110,11 @@ proof fn bytes_give_kind(a: Piece, a_at: Int, b: Piece, b_at: Int) {
   claim can_join(a, b)
 
   if a is :random(ours, _) {
-    prove every member in ours.members { b.allows(b_at, member) } by {
-      prove a.allows(a_at, member)
-    }
-
-    prove ours.members[0] != ours.members[1]
+    prove every member in ours.members { b.allows(b_at, member) }
   }
 
   if b is :random(theirs, _) {
-    prove every member in theirs.members { a.allows(a_at, member) } by {
-      prove b.allows(b_at, member)
-    }
-
-    prove theirs.members[0] != theirs.members[1]
+    prove every member in theirs.members { a.allows(a_at, member) }
   }
 
   if a is :random(ours, _) and b is :random(theirs, _) {
