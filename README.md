@@ -1,12 +1,14 @@
 # odds
 Bounds the chance of duplicate random identifiers when systems merge, and recommends a length for
-future ones. It never loops over records, so billions take a few milliseconds.
+future ones or checks their format. It never loops over records, so billions take a few milliseconds.
 
-Build it with `stet build -o tmp/odds`. Describe each pool on a line, as examples/merger.txt does:
+Build it with `stet build -o tmp/odds`. Describe each pool on a line, in either of these ways:
 
     acme-users  count=4e9  prefix=usr_  alphabet=hex  length=20  duplicates=prevented
+    eu-orders   count=9e8  pattern=ord_[A-Z]{2}[0-9]{12}-eu      duplicates=prevented
 
-Then run it. It prints each group of overlapping pools, and ends with:
+Then run it, here on examples/merger.txt. It prints each group of overlapping pools, and ends
+with:
 
     $ tmp/odds examples/merger.txt --growth 1e10 --risk 1e-9 --alphabet hex --prefix usr_
     …
@@ -28,7 +30,8 @@ shows in the chance of no clash:
       chance of a clash        0.9999999999        1
       chance of no clash       7.745914895e-77148  7.745914896e-77148
 
-It exits with 1 if no length meets the risk, 2 for bad input, and 3 if its output was lost.
+It exits with 1 if no length meets the risk or a chosen format misses it, 2 for bad input, and 3 if
+its output was lost.
 
 ## Describing a pool
 | Setting | Meaning |
@@ -37,10 +40,44 @@ It exits with 1 if no length meets the risk, 2 for bad input, and 3 if its outpu
 | `prefix` | The fixed text that each starts with, without quotes. It may be left out. |
 | `alphabet` | `binary`, `digits`, `hex` (lower case), `base32` and `crockford` (upper case), `base36` (lower case), `base58`, `base62`, `base64url`, or ASCII characters and ranges such as `[0-9A-F_]`. As in a regular expression, write `\[`, `\]`, `\\` and, at the start, `\^` |
 | `length` | How many random characters follow the prefix, from 1 to 4096 |
+| `pattern` | The whole format, in place of `prefix`, `alphabet` and `length` |
 | `duplicates` | `prevented` if the pool never repeats itself, as under a unique index, or else `possible` |
 
-A word that starts with `#` begins a comment. Version 4 UUIDs have 122 random bits, so to compare
-pools of them with each other, write `alphabet=binary length=122`.
+A word that starts with `#` begins a comment.
+
+## Patterns
+A pattern is fixed characters and listings, in any order, as in `ord_[A-Z]{2}[0-9]{12}-eu`.
+
+- A listing is written as a listed alphabet is. It stands for one random character, or for as many as
+  the number in braces after it. A pattern has 1 to 4096 random characters in all.
+- Fixed characters are those that a prefix may have. Each of `\ [ ] { } ( ) | ? * + . ^ $` needs a
+  backslash before it, and other ASCII punctuation may have one.
+- `uuid4` means `[0-9a-f]{8}-[0-9a-f]{4}-4[0-9a-f]{3}-[89ab][0-9a-f]{3}-[0-9a-f]{12}`.
+- Anything else, such as `{4,8}`, `\d` or a bare dot, is refused.
+
+Every space is printed as a pattern that can be given back, so `prefix=v1.` prints as `v1\.`.
+
+**Look-alikes differ.** Prefixes and fixed characters may have letters of any script, and are compared
+byte for byte. A Cyrillic `а` isn't a Latin `a`, and `é` has two encodings. Pools that differ only in
+that way are reported as unable to clash, so copy fixed text from real identifiers.
+
+To plan growth, `--pattern` can replace `--alphabet` and `--prefix`. Put `{n}` after one listing, and
+the recommended length and those to avoid are values of n:
+
+    $ tmp/odds examples/merger.txt --growth 1e10 --risk 1e-9 --pattern 'usr_[0-9a-f]{n}-eu'
+    …
+    Growth by 10,000,000,000, at a risk of at most 1e-9
+      recommended length     24, as in usr_[0-9a-f]{24}-eu
+      chance of a new clash  at most 6.31088724e-10
+
+With no `{n}`, it checks a format that's already chosen:
+
+    $ tmp/odds examples/merger.txt --growth 1e10 --risk 1e-9 --pattern 'usr_[0-9a-f]{20}-eu'
+    …
+    Growth by 10,000,000,000, at a risk of at most 1e-9
+      pattern                usr_[0-9a-f]{20}-eu
+      chance of a new clash  at most 4.135817536e-5
+      meets that risk        no
 
 ## The model
 Each random character is drawn uniformly and independently. Where duplicates were prevented, a repeat
@@ -70,18 +107,23 @@ written as text. They cover every run that doesn't panic.
   the result. The estimates themselves, and their rounding, are only tested.
 - **Groups.** The size of a space and of an overlap is exact, and an overlap is zero exactly when no
   identifier is in both spaces. Every pool is in one group, pools in different groups share no
-  identifier, and every overlap within a group is counted once.
+  identifier, and every overlap within a group is counted once. That holds wherever the fixed and
+  random characters fall.
+- **Spelling.** Once they've been read, two spaces that have the same identifiers are the same value,
+  so nothing can tell them apart. Joining neighbours, or filling in an `{n}`, changes no identifier.
 - **Disjoint pools.** If no two pools share an identifier, the total of pairs between pools is
   exactly 0. If each also prevented its own duplicates, so is the chance of a clash.
 - **A recommended length.** Its upper bound is at most the risk, which is at most the number that
   was typed. That bound is at least the chance given by the plain product, with the average number
-  of old identifiers taken. By the same product, every longer length up to 4096 meets the risk or is
-  listed, and a length is listed only if its own bound misses.
+  of old identifiers taken. By the same product, every longer length, up to 4096 random characters
+  in all, meets the risk or is listed, and a length is listed only if its own bound misses.
+- **A chosen format.** It's judged to meet the risk exactly when its upper bound is at most the risk.
+  That bound is at least the chance given by the same product.
 - **No length is skipped once the search starts.** It starts at 1, or just after a length whose bound
   misses the risk even with no pools, and stops at the first whose bound meets it. So it gives up
-  only if the bound for 4096 misses, with the pools or without them.
+  only if the bound for the longest misses, with the pools or without them.
 - **Numbers and options.** A count that's accepted is read exactly. Once the options have been read,
-  growth is planned for just the count, risk, alphabet and prefix that they give.
+  growth is planned for just the count, the risk and the pattern, or alphabet and prefix, that they give.
 
 In the claims, e^x is defined by compound growth, in src/exponential.stet. The multiword integers
 come from the `big` library, whose claims are relied on.
@@ -101,12 +143,14 @@ come from the `big` library, whose claims are relied on.
   have a lower bound of 0, even if it's far from 0.
 - **That groups are as small as they can be.**
 - **Reading and printing.** That's the rest of a pool's description, what's refused, the text of a
-  figure, and which figure goes in which row. Alphabets and line breaks are compared with how Python
-  reads them.
+  figure, which figure or answer goes in which row, and the exit code. It's also how a pattern is read,
+  and that a printed one reads back as the same space. Patterns, alphabets and line breaks are compared
+  with how Python reads them.
 - **That the work doesn't grow with the counts,** and that the program finishes without a panic.
   Indexes, overflow and the preconditions of the arithmetic are checked at run time where the
   compiler hasn't ruled them out, and a failure there prints no odds.
 
 ## Speed
-100,000 pools take about 2 seconds. Time and memory grow with the number of pairs of different
+100,000 pools take about 2 seconds. If they differ only in a suffix they take about 4, and 10,000 take
+under 1. Time and memory grow with the number of pairs of different
 spaces that overlap: 1,000 spaces of 1,000 characters, all nested, take about 15 seconds and 650 MB.
