@@ -1,13 +1,18 @@
 # Notes
 
 ## Open questions about the spec
-None.
+- **Does `duplicates=prevented` rule out `aB` beside `Ab`?** Here it doesn't, since a pool is described
+  the same way with `--ignore-case` and without it. So with the option, a pool whose alphabet has both
+  cases of a letter, as base62 does, can clash with itself. If its old index ignored case too, that
+  overstates the risk, and saying so would take a new setting.
 
 ## Rules that must always hold
 1. The true chance of a clash lies between the printed bounds. So do the chance of no clash and the
    expected number of matching pairs.
 2. Two pools are treated as able to clash exactly when some identifier fits both, wherever their fixed
-   and random characters fall. Any other two have exactly zero chance of clashing with each other.
+   and random characters fall. With `--ignore-case`, it's exactly when an identifier of one can equal
+   one of the other, apart from the case of `A` to `Z`. Any other two have exactly zero chance of
+   clashing with each other.
 3. A length or a pattern is recommended, or gets a `yes`, only when its printed upper bound meets the
    requested risk.
 4. A tiny risk isn't rounded to 0, and a near certainty isn't rounded to a sure thing.
@@ -24,6 +29,13 @@ None.
 - Where spaces partly overlap, the bounds only have to hold, and may move apart as the spaces fill up.
   At length 8, three identifiers of `digits` beside a full `base58` pool have a true risk of 0.815,
   and the bounds are 0.725 and 1.
+- `--ignore-case` changes how identifiers are compared, and not how they're drawn. So in base62 a
+  letter is twice as likely as a digit. Where an alphabet has both cases of a letter, the bounds on
+  the chances only have to hold, and may move apart as the space fills up.
+- `--ignore-case` refuses no description that's accepted without it. If a pool has more identifiers
+  than can differ apart from case, a clash is certain.
+- A group's rows go from the smallest space to the largest, by their sizes as described. With
+  `--ignore-case`, pools whose spaces differ only in case stay together, in the order they were given.
 - A recommended length is the number of random characters after `--prefix`, or the value of a
   pattern's `{n}`, and is the shortest whose bound meets the risk. Longer lengths that miss it,
   because existing pools use them, are listed to be avoided.
@@ -49,6 +61,7 @@ None.
   dash or an emoji is refused. The same goes for a pattern's fixed characters, even after a backslash.
 - Prefixes and fixed characters may have letters of any script, and are compared byte for byte. So two
   that only look alike, as with a Cyrillic а or an é that's encoded another way, can't clash.
+  `--ignore-case` only changes that for `A` to `Z`.
 - Lines end with LF or CR LF. A CR alone between two lines is refused, and so is any other line
   break, such as a form feed or U+2028.
 - Counts stop below 2^63, and a space has 1 to 4096 random characters, which keeps each pool's
