@@ -1,9 +1,14 @@
 // The characters that an identifier's random part is drawn from. A listing of them, such as
 // [0-9a-f], means what it would in a regular expression, or else is refused.
 
-// The members are in order, so two alphabets are equal if they have the same characters.
+// The members are in order, so two alphabets are equal if they have the same characters. Each is as
+// likely to be drawn as any other. Only `folded` gives an alphabet twins, which are equal members.
 pub type Alphabet { pub readonly members: List<u8> } where members.size >= 2
-  claim @members.strictly_sorted((a, b) => a < b)
+  claim every j in 0..@members.size {
+    every i in 0..j { @members[i] <= @members[j] }
+  }
+
+  claim every member in @members { @members.count(other => other == member) <= 2 }
 
 Alphabet is Ordered
 
@@ -46,6 +51,19 @@ pub Alphabet is Shown, FromText {
   }
 }
 
+// How many ways there are to draw this byte.
+pub fn Alphabet.ways(self, byte: u8) -> Size { @members.count(member => member == byte) }
+
+pub fn Alphabet.has_twins(self) -> Bool { has_repeat(@members) }
+
+// What a database that ignores case sees. A capital counts as its small letter, so there are two
+// ways to draw a letter that's listed in both cases.
+pub fn Alphabet.folded(self) -> Alphabet {
+  require not @has_twins()
+
+  Alphabet { members: @members.lower_ascii().sorted() }
+}
+
 // Returns the alphabet of the listing that a pattern starts with, and what follows it.
 pub fn first_listing(pattern: Str) -> (Alphabet, Str)? {
   var end = 0
@@ -75,7 +93,8 @@ fn from_listing(listing: [u8]) -> Alphabet? {
     }
   }
 
-  // A character that's listed twice would be drawn twice as often, which the model doesn't cover.
+  // A character that's listed twice counts once in a regular expression, and would count twice
+  // here.
   members.sort()
   if members.size < 2 or has_repeat(members) { return none }
   Alphabet { members }

@@ -1,4 +1,8 @@
-// The set of identifiers that a pool could have issued.
+// The identifiers that a pool could have issued, and the ways to draw each.
+//
+// As it's described, a space has one way to draw each identifier. To ignore case, it's folded to
+// small letters. Identifiers that differed only in case, called twins, are then so many ways to
+// draw the same one. So sizes and overlaps count ways, and every way is as likely as any other.
 import big { Nat, power }
 import ./alphabet { Alphabet }
 import ./fraction
@@ -20,14 +24,20 @@ pub type Space {
   pub readonly pieces: List<Piece> = [],
   pub readonly width: Size = 0,
   pub readonly random_characters: Size = 0,
+
+  // How many of those have an alphabet with twins. No identifier has more than 2^doublings ways.
+  pub readonly doublings: Size = 0,
 }
   claim @width == width_of(@pieces) and @width <= Size.max_items()
   claim @random_characters == random_in(@pieces) and @random_characters <= max_length
+  claim @doublings == doublings_in(@pieces) and @doublings <= @random_characters
   claim are_joined(@pieces)
 
 pub spec fn width_of(pieces: [Piece]) -> Int { pieces.sum(piece => piece.width()) }
 
 pub spec fn random_in(pieces: [Piece]) -> Int { pieces.sum(piece => piece.random_characters()) }
+
+pub spec fn doublings_in(pieces: [Piece]) -> Int { pieces.sum(piece => piece.doublings()) }
 
 pub spec fn are_joined(pieces: [Piece]) -> Bool {
   (every piece in pieces { piece.width() > 0 })
@@ -46,8 +56,10 @@ pub spec fn Space.has(self, identifier: [u8]) -> Bool {
   identifier.size == @width and every at, byte in identifier { @allows(at, byte) }
 }
 
-// Spaces that have the same identifiers are equal, so no answer depends on how one was written.
+// Spaces that were described with the same identifiers are equal, so no answer depends on how one
+// was written.
 pub proof fn spelling_is_ignored(a: Space, b: Space) {
+  require not a.has_twins() and not b.has_twins()
   require every identifier: [u8] { a.has(identifier) == b.has(identifier) }
   claim a == b
 
@@ -66,21 +78,33 @@ pub proof fn spelling_is_ignored(a: Space, b: Space) {
 pub spec fn Space.allows(self, at: Int, byte: Int) -> Bool { allowed_by(@pieces, at, byte) }
 
 pub spec fn allowed_by(pieces: [Piece], at: Int, byte: Int) -> Bool {
-  claim if result { 0 <= at < width_of(pieces) and 0 <= byte < 256 }
-
-  last = pieces.last() else return false
-  earlier = pieces[..pieces.size - 1]
-  allowed_by(earlier, at, byte) or last.allows(at - width_of(earlier), byte)
+  ways_in(pieces, at, byte) > 0
 }
 
-pub spec fn Piece.allows(self, at: Int, byte: Int) -> Bool {
-  0 <= at < @width() and match self {
-    :fixed(text) => text[at] == byte
-    :random(alphabet, _) => alphabet.members.any(member => member == byte)
+pub spec fn Piece.allows(self, at: Int, byte: Int) -> Bool { @ways(at, byte) > 0 }
+
+// How many ways there are to draw this byte at this position.
+pub spec fn Space.ways(self, at: Int, byte: Int) -> Int { ways_in(@pieces, at, byte) }
+
+pub spec fn ways_in(pieces: [Piece], at: Int, byte: Int) -> Int {
+  claim result >= 0
+  claim if result > 0 { 0 <= at < width_of(pieces) and 0 <= byte < 256 }
+
+  last = pieces.last() else return 0
+  earlier = pieces[..pieces.size - 1]
+  ways_in(earlier, at, byte) + last.ways(at - width_of(earlier), byte)
+}
+
+pub spec fn Piece.ways(self, at: Int, byte: Int) -> Int {
+  if not 0 <= at < @width() { return 0 }
+  match self {
+    :fixed(text) => Int(text[at] == byte)
+    :random(alphabet, _) => alphabet.members.count(member => member == byte)
   }
 }
 
-// How many identifiers are in both spaces, counted a position at a time.
+// How many ways there are to draw the same identifier from both spaces, counted a position at a
+// time. With no twins, that's how many identifiers are in both.
 pub spec fn in_both(a: Space, b: Space) -> Int {
   opaque
 
@@ -100,10 +124,10 @@ spec fn starts_in_both(a: Space, b: Space, size: Int) -> Int {
 }
 
 pub spec fn bytes_in_both(a: Space, b: Space, at: Int) -> Int {
-  range_list(0, 256).count(byte => a.allows(at, byte) and b.allows(at, byte))
+  range_list(0, 256).sum(byte => a.ways(at, byte) * b.ways(at, byte))
 }
 
-// How many identifiers are in the space.
+// How many ways there are to draw an identifier.
 pub spec fn Space.capacity(self) -> Int {
   claim result > 0
 
@@ -134,6 +158,12 @@ pub fn Piece.random_characters(self) -> Size {
   if self is :random(_, length) { length } else { 0 }
 }
 
+pub fn Piece.doublings(self) -> Size {
+  if self is :random(alphabet, length) and alphabet.has_twins() { length } else { 0 }
+}
+
+pub fn Space.has_twins(self) -> Bool { @doublings > 0 }
+
 pub fn Space.empty() -> Space { Space {} }
 
 // The prefix, and then `length` characters of the alphabet.
@@ -162,6 +192,7 @@ pub fn Space.add(edit self, take piece: Piece) {
   require @width + piece.width() <= Size.max_items()
   claim never panics
   claim @random_characters == old @random_characters + piece.random_characters()
+  claim @doublings == old @doublings + piece.doublings()
 
   // Joining it to its neighbour changes no identifier.
   claim @width == old @width + piece.width()
@@ -170,7 +201,7 @@ pub fn Space.add(edit self, take piece: Piece) {
   }
 
   claim every at: Int, byte: Int {
-    @allows(at, byte) == ((old self).allows(at, byte) or piece.allows(at - old @width, byte))
+    @ways(at, byte) == (old self).ways(at, byte) + piece.ways(at - old @width, byte)
   } by {
     appending_is_kept(old @pieces, piece, @pieces)
   }
@@ -178,6 +209,7 @@ pub fn Space.add(edit self, take piece: Piece) {
   if piece.width() == 0 { return }
   @width += piece.width()
   @random_characters += piece.random_characters()
+  @doublings += piece.doublings()
   match take (@pieces.pop(), piece) {
     (some(:fixed(text)), :fixed(more)) => @pieces.push(:fixed(text + more))
     (some(:random(alphabet, length)), :random(same, more)) if alphabet == same =>
@@ -187,6 +219,22 @@ pub fn Space.add(edit self, take piece: Piece) {
       @pieces.push(next)
     }
     (none, first) => @pieces.push(first)
+  }
+}
+
+// What a database that ignores case sees, which is each identifier with A to Z made small.
+pub fn Space.folded(self) -> Space {
+  require not @has_twins()
+
+  var folded = Space.empty()
+  for piece in @pieces { folded.add(piece.folded()) }
+  folded
+}
+
+fn Piece.folded(self) -> Piece {
+  match self {
+    :fixed(text) => :fixed(text.lower_ascii())
+    :random(alphabet, length) => :random(alphabet.folded(), length)
   }
 }
 
@@ -210,7 +258,7 @@ pub fn Space.size(self) -> Nat {
   size
 }
 
-// Returns how many identifiers are in both spaces.
+// Returns how many ways there are to draw the same identifier from both spaces.
 pub fn overlap(a: Space, b: Space) -> Nat {
   claim result.value() == in_both(a, b)
 
@@ -246,10 +294,10 @@ pub type Comparison = shared(size: Nat) | conflict(at: Size)
 // The piece of a space that's being read, and the position at which it starts.
 data Cursor { index: Size = 0, start: Size = 0 }
 
-// Both spaces leave `choices` bytes open at each of `length` positions.
+// At each of `length` positions, there are `choices` ways to draw the same byte from both spaces.
 data Stretch { choices: Size, length: Size }
 
-// Goes through both spaces, a stretch at a time. A stretch ends wherever a piece of either does.
+// Goes through both spaces, a stretch at a time. A stretch never goes past the end of a piece.
 pub fn compare(a: Space, b: Space) -> Comparison {
   proved require a.width == b.width
   claim match result {
@@ -265,19 +313,17 @@ pub fn compare(a: Space, b: Space) -> Comparison {
 
     (first, second) = (a.pieces[in_a.index], b.pieces[in_b.index])
     (first_end, second_end) = (in_a.start + first.width(), in_b.start + second.width())
-    length = min(first_end, second_end) - at
-    if first_conflict(first, at - in_a.start, second, at - in_b.start, length) is some(offset) {
-      proof pieces_decide(a, in_a.index, b, in_b.index, at + offset)
-      proof conflict_parts_them(a, b, at + offset)
-      return :conflict(at + offset)
+    left = min(first_end, second_end) - at
+    stretch = first_stretch(first, at - in_a.start, second, at - in_b.start, left)
+    if stretch.choices == 0 {
+      proof pieces_decide(a, in_a.index, b, in_b.index, at)
+      proof conflict_parts_them(a, b, at)
+      return :conflict(at)
     }
 
-    proof pieces_are_counted(a, in_a, b, in_b, at, length)
-    if first is :random(ours, _) and second is :random(theirs, _) {
-      stretches.push(Stretch { choices: common_members(ours, theirs), length })
-    }
-
-    at += length
+    proof pieces_are_counted(a, in_a, b, in_b, at, stretch)
+    if stretch.choices > 1 { stretches.push(stretch) }
+    at += stretch.length
     if at == first_end { in_a = Cursor { index: in_a.index + 1, start: at } }
     if at == second_end { in_b = Cursor { index: in_b.index + 1, start: at } }
   }
@@ -292,45 +338,42 @@ pub fn compare(a: Space, b: Space) -> Comparison {
   :shared(size)
 }
 
-// Lays `length` positions of one piece over as many of another, and finds one that no byte fits.
-fn first_conflict(a: Piece, a_from: Size, b: Piece, b_from: Size, length: Size) -> Size? {
+// Lays `length` positions of one piece over as many of another, and returns the first stretch.
+fn first_stretch(a: Piece, a_from: Size, b: Piece, b_from: Size, length: Size) -> Stretch {
   proved require length > 0, a_from + length <= a.width(), b_from + length <= b.width()
-  claim if result is some(offset) {
-    offset < length and bytes_in_pieces(a, a_from + offset, b, b_from + offset) == 0
+  claim 0 < result.length <= length
+  claim every offset in 0..result.length {
+    bytes_in_pieces(a, a_from + offset, b, b_from + offset) == result.choices
   } by {
-    if result is some(offset) { bytes_are_counted(a, a_from + offset, b, b_from + offset) }
+    bytes_are_counted(a, a_from + offset, b, b_from + offset)
   }
-
-  claim if result is none {
-    every offset in 0..length {
-      bytes_in_pieces(a, a_from + offset, b, b_from + offset) == choices(a, b)
-    }
-  }
-
-  claim if result is none { choices(a, b) > 0 }
 
   match (a, b) {
     (:fixed(ours), :fixed(theirs)) => {
       same = ours.bytes[a_from..a_from + length].common_prefix(theirs.bytes[b_from..]).size
-      if same < length { same } else { none }
+      if same > 0 {
+        Stretch { choices: 1, length: same }
+      } else {
+        Stretch { choices: 0, length: 1 }
+      }
     }
-    (:fixed(text), :random(alphabet, _)) =>
-      text.bytes[a_from..a_from + length].find_where(byte => not alphabet.members.has(byte))
-    (:random(alphabet, _), :fixed(text)) =>
-      text.bytes[b_from..b_from + length].find_where(byte => not alphabet.members.has(byte))
-    (:random(ours, _), :random(theirs, _)) => if ours.members.any(
-      member => theirs.members.has(member)
-    ) {
-      none
-    } else {
-      0
+    (:fixed(text), :random(alphabet, _)) => run_in(alphabet, text.bytes[a_from..a_from + length])
+    (:random(alphabet, _), :fixed(text)) => run_in(alphabet, text.bytes[b_from..b_from + length])
+    (:random(ours, _), :random(theirs, _)) => Stretch {
+      choices: common_members(ours, theirs),
+      length,
     }
   }
 }
 
-fn common_members(a: Alphabet, b: Alphabet) -> Size {
-  a.members.count(member => b.members.has(member))
+// The bytes at the start of the text that the alphabet has equally many ways to draw.
+fn run_in(alphabet: Alphabet, text: [u8]) -> Stretch {
+  choices = alphabet.ways(text[0])
+  length = text.find_where(byte => alphabet.ways(byte) != choices) else text.size
+  Stretch { choices, length }
 }
+
+fn common_members(a: Alphabet, b: Alphabet) -> Size { a.members.sum(member => b.ways(member)) }
 
 // Returns a number of positions, from the start, at which both spaces allow just the same bytes.
 pub fn alike_width(a: Space, b: Space) -> Size {
@@ -361,7 +404,7 @@ pub spec fn are_alike(a: Space, b: Space, width: Int) -> Bool {
 }
 
 pub spec fn are_alike_at(a: Space, b: Space, at: Int) -> Bool {
-  every byte in 0..256 { a.allows(at, byte) == b.allows(at, byte) }
+  every byte in 0..256 { a.ways(at, byte) == b.ways(at, byte) }
 }
 
 // Sorting by this brings together the spaces that start alike.

@@ -108,14 +108,14 @@ proof fn piece_decides(pieces: [Piece], index: Int, at: Int) {
   require covers(pieces, index, at)
   claim at < width_of(pieces)
   claim every byte: Int {
-    allowed_by(pieces, at, byte) == pieces[index].allows(at - width_of(pieces[..index]), byte)
+    ways_in(pieces, at, byte) == pieces[index].ways(at - width_of(pieces[..index]), byte)
   }
 
   if index < pieces.size - 1 { piece_decides(pieces[..pieces.size - 1], index, at) }
 }
 
 spec fn bytes_in_pieces(a: Piece, a_at: Int, b: Piece, b_at: Int) -> Int {
-  range_list(0, 256).count(byte => a.allows(a_at, byte) and b.allows(b_at, byte))
+  range_list(0, 256).sum(byte => a.ways(a_at, byte) * b.ways(b_at, byte))
 }
 
 proof fn pieces_decide(a: Space, i: Int, b: Space, j: Int, at: Int) {
@@ -176,32 +176,34 @@ spec fn product_of(stretches: [Stretch]) -> Int {
   product_of(stretches[..stretches.size - 1]) * power(last.choices, last.length)
 }
 
-proof fn pieces_are_counted(a: Space, in_a: Cursor, b: Space, in_b: Cursor, at: Int, length: Int) {
-  require in_a.is_at(a, at), in_b.is_at(b, at), length > 0
-  require covers(a.pieces, in_a.index, at + length - 1),
-    covers(b.pieces, in_b.index, at + length - 1)
-  require have_no_conflict(
-    a.pieces[in_a.index],
-    at - in_a.start,
-    b.pieces[in_b.index],
-    at - in_b.start,
-    length,
-  )
-  claim starts_in_both(a, b, at + length)
-    == starts_in_both(a, b, at) * power(choices(a.pieces[in_a.index], b.pieces[in_b.index]), length)
-  claim power(1, length) == 1
+proof fn pieces_are_counted(
+  a: Space,
+  in_a: Cursor,
+  b: Space,
+  in_b: Cursor,
+  at: Int,
+  stretch: Stretch,
+) {
+  require in_a.is_at(a, at), in_b.is_at(b, at), stretch.length > 0
+  require covers(a.pieces, in_a.index, at + stretch.length - 1),
+    covers(b.pieces, in_b.index, at + stretch.length - 1)
+  require every offset in 0..stretch.length {
+    bytes_in_pieces(
+      a.pieces[in_a.index],
+      at - in_a.start + offset,
+      b.pieces[in_b.index],
+      at - in_b.start + offset,
+    ) == stretch.choices
+  }
 
-  (first, second) = (a.pieces[in_a.index], b.pieces[in_b.index])
-  prove every offset in 0..length {
-    bytes_in_both(a, b, at + offset) == choices(first, second)
+  claim starts_in_both(a, b, at + stretch.length)
+    == starts_in_both(a, b, at) * power(stretch.choices, stretch.length)
+  claim power(1, stretch.length) == 1
+
+  prove every offset in 0..stretch.length {
+    bytes_in_both(a, b, at + offset) == stretch.choices
   } by {
     pieces_decide(a, in_a.index, b, in_b.index, at + offset)
-  }
-}
-
-spec fn have_no_conflict(a: Piece, a_from: Int, b: Piece, b_from: Int, length: Int) -> Bool {
-  choices(a, b) > 0 and every offset in 0..length {
-    bytes_in_pieces(a, a_from + offset, b, b_from + offset) == choices(a, b)
   }
 }
 
