@@ -69,6 +69,31 @@ pub table Tiny | prefix: Str | alphabet: Str | length: Length {
 
 pub fn Tiny.space(self) -> Space { space_of(@prefix, @alphabet, @length) }
 
+// More of them, in capitals, in small letters and in both. The last five have twins once they're
+// folded, and `either` and `either_ab` have as many for every identifier.
+pub table Cased | pieces: List<Str> {
+  small         | ["[ab]", "[ab]"]
+  capital       | ["[AB]", "[AB]"]
+  unpaired      | ["[aB0]", "[Ab]"]
+  prefixed      | ["A", "[ab0]"]
+  digit         | ["0", "[0B]"]
+  apart         | ["C", "[ab]"]
+  either        | ["[aA]", "[aA]"]
+  either_ab     | ["a", "[abAB]"]
+  uneven        | ["[aA0]", "[aA0]"]
+  lopsided      | ["[aAb]", "[Bb0]"]
+  suffixed      | ["[aAbB0]", "B"]
+}
+
+pub fn Cased.space(self) -> Space {
+  var space = Space.empty()
+  for piece in @pieces {
+    space.add(if piece.size == 1 { :fixed(piece) } else { :random(alphabet_of(piece), 1) })
+  }
+
+  space
+}
+
 // Pieces whose characters often meet, to make spaces of every shape.
 pub type Letter = a | b | c | accented
 pub type TinyAlphabet = ab | bc | abc | cd

@@ -1,38 +1,49 @@
 // A plain version of the model, which lists every identifier and counts every outcome.
 import big { Nat }
 import ./hazard { Duplicates }
-import ./helpers { Tiny, every_identifier }
+import ./helpers { Cased, Tiny, every_identifier }
 import ./nat
 import ./pools { Pool }
+import ./space { Space }
 
 pub type TinyCount = Int where 0 <= it <= 3
 pub data TinyPool { space: Tiny, count: TinyCount, duplicates: Duplicates }
 pub type TinyPools = List<TinyPool> where it.size <= 4
+pub data CasedPool { space: Cased, count: TinyCount, duplicates: Duplicates }
+pub type CasedPools = List<CasedPool> where it.size <= 4
 
 pub data Exact { top: Nat, bottom: Nat }
 
-// A pool whose duplicates were prevented can't be larger than its space.
 pub fn pools_of(tiny: [TinyPool]) -> List<Pool> {
-  tiny.map(pool => {
-    space = pool.space.space()
-    most = if pool.duplicates == :prevented { every_identifier(space).size } else { pool.count }
-    Pool { name: pool.space.name, space, count: min(pool.count, most), duplicates: pool.duplicates }
-  })
+  tiny.map(pool => pool_of(pool.space.name, pool.space.space(), pool.count, pool.duplicates))
 }
 
-pub fn chance_of_no_clash(pools: [Pool]) -> Exact {
-  // For each sorted list of distinct identifiers, how many sequences of draws have led to it.
+pub fn cased_pools_of(cased: [CasedPool]) -> List<Pool> {
+  cased.map(pool => pool_of(pool.space.name, pool.space.space(), pool.count, pool.duplicates))
+}
+
+// A pool whose duplicates were prevented can't be larger than its space.
+fn pool_of(name: Str, take space: Space, count: Int, duplicates: Duplicates) -> Pool {
+  most = if duplicates == :prevented { every_identifier(space).size } else { count }
+  Pool { name, space, count: min(count, most), duplicates }
+}
+
+// Two identifiers clash if they have the same key. The model is given pools as they were described.
+pub fn key_of(identifier: Str, ignores_case: Bool) -> Text {
+  if ignores_case { identifier.lower_ascii() } else { identifier }
+}
+
+pub fn chance_of_no_clash(pools: [Pool], ignores_case: Bool = false) -> Exact {
+  // For each sorted list of distinct keys, how many sequences of draws have led to it.
   var ways = Map.of_pairs([(List<Text>(), 1)]), outcomes = 1
   for pool in pools {
-    identifiers = every_identifier(pool.space)
+    keys = keys_of(pool, ignores_case)
     for drawn in 0..pool.count {
-      outcomes *= identifiers.size - if pool.duplicates == :prevented { drawn } else { 0 }
+      outcomes *= keys.size - if pool.duplicates == :prevented { drawn } else { 0 }
       var next = Map<List<Text>, Int>()
       for used, count in ways {
-        for identifier in identifiers {
-          if not used.has(identifier) {
-            next.get_or_insert((used + [identifier]).sorted(), 0) += count
-          }
+        for key in keys {
+          if not used.has(key) { next.get_or_insert((used + [key]).sorted(), 0) += count }
         }
       }
 
@@ -44,17 +55,29 @@ pub fn chance_of_no_clash(pools: [Pool]) -> Exact {
 }
 
 // Adds up the chance of a match for every two identifiers that were issued.
-pub fn expected_pairs(pools: [Pool], counts_own_pool: Bool) -> Exact {
-  bottom = 36 * 36  // The size of each tiny space divides 36.
-  var top = 0
+pub fn expected_pairs(pools: [Pool], counts_own_pool: Bool, ignores_case: Bool = false) -> Exact {
+  var top = Nat.zero(), bottom = nat.of(1)
   for i, a in pools {
     for j, b in pools[..i + 1] {
-      if i == j and (a.duplicates == :prevented or not counts_own_pool) { continue }
+      if i == j and not counts_own_pool { continue }
+      var matching = 0, outcomes = 0
+      for x in every_identifier(a.space) {
+        for y in every_identifier(b.space) {
+          if i == j and a.duplicates == :prevented and x == y { continue }
+          outcomes += 1
+          if key_of(x, ignores_case) == key_of(y, ignores_case) { matching += 1 }
+        }
+      }
+
       pairs = if i == j { a.count * (a.count - 1) / 2 } else { a.count * b.count }
-      (in_a, in_b) = (every_identifier(a.space), every_identifier(b.space))
-      top += pairs * in_a.count(each => in_b.has(each)) * bottom / (in_a.size * in_b.size)
+      top = top.mul(nat.of(outcomes)).add(bottom.mul(nat.of(pairs * matching)))
+      bottom = bottom.mul(nat.of(outcomes))
     }
   }
 
-  Exact { top: nat.of(top), bottom: nat.of(bottom) }
+  Exact { top, bottom }
+}
+
+fn keys_of(pool: Pool, ignores_case: Bool) -> List<Text> {
+  every_identifier(pool.space).map(identifier => key_of(identifier, ignores_case))
 }

@@ -258,10 +258,8 @@ fn pairs_added_by(group: Group, at: Size, bits: Size) -> (Bounds, Bounds) {
   claim if are_alone(group) { result.1.is_zero() }
 
   layer = group.layers[at]
-  (within, between) = candidate_pairs(layer.pools)
-  within_pools = fixed.ratio(within, layer.size, bits)
-  var between_pools = fixed.ratio(between, layer.size, bits)
-  proof pairs_of_one_space(group, at, within_pools, between_pools)
+  (within_pools, in_layer) = pairs_inside(layer, bits)
+  var between_pools = in_layer
   for done, overlap in layer.overlaps {
     if overlap.other > at { continue }
     added = pairs_in(group, layer, overlap)
@@ -274,26 +272,53 @@ fn pairs_added_by(group: Group, at: Size, bits: Size) -> (Bounds, Bounds) {
   (within_pools, between_pools)
 }
 
-// Counts the pairs of identifiers that could match, inside these pools and between them.
-fn candidate_pairs(pools: [Pool]) -> (Nat, Nat) {
-  claim result.0.value() == pools.sum(pool => pairs.own_pairs(pool))
-  claim result.1.value() == pairs.candidates(pools)
+// Returns the pairs that match inside a layer's pools, and those between two of them.
+fn pairs_inside(layer: Layer, bits: Size) -> (Bounds, Bounds) {
+  proved require layer.is_right()
+  claim are_pairs_inside(layer, result.0, result.1)
+  claim if layer.pools.size == 1 { result.1.is_zero() }
 
-  var within = Nat.zero(), between = Nat.zero(), drawn = Nat.zero()
+  (possible, prevented, between) = candidate_pairs(layer.pools)
+  if not layer.space.has_twins() {
+    inside = (fixed.ratio(possible, layer.size, bits), fixed.ratio(between, layer.size, bits))
+    proof pairs_without_twins(layer, inside.0, inside.1)
+    return inside
+  }
+
+  // Two draws can go `all` ways, of which `matches` match. Preventing duplicates takes from both
+  // the `size` ways that repeat a draw, and leaves the twins.
+  (matches, all) = (space.overlap(layer.space, layer.space), layer.size.mul(layer.size))
+  repeats = fixed.ratio(possible.mul(matches), all, bits)
+  twins =
+    fixed.ratio(prevented.mul(nat.excess(matches, layer.size)), nat.excess(all, layer.size), bits)
+  (repeats.plus(twins), fixed.ratio(between.mul(matches), all, bits))
+}
+
+// Counts the pairs of identifiers inside the pools whose duplicates are possible, inside those
+// whose duplicates were prevented, and between pools.
+fn candidate_pairs(pools: [Pool]) -> (Nat, Nat, Nat) {
+  claim result.0.value() == pools.sum(pool => pairs.own_pairs(pool, :possible))
+  claim result.1.value() == pools.sum(pool => pairs.own_pairs(pool, :prevented))
+  claim result.2.value() == pairs.candidates(pools)
+
+  var possible = Nat.zero(), prevented = Nat.zero(), between = Nat.zero(), drawn = Nat.zero()
   for at, pool in pools {
-    invariant within.value() == pools[..at].sum(each => pairs.own_pairs(each))
+    invariant possible.value() == pools[..at].sum(each => pairs.own_pairs(each, :possible))
+    invariant prevented.value() == pools[..at].sum(each => pairs.own_pairs(each, :prevented))
     invariant drawn.value() == pools[..at].sum(each => each.count)
 
     count = nat.of(pool.count)
-    if pool.duplicates == :possible {
-      within = within.add(count.mul(nat.excess(count, nat.of(1))).shr(1))
+    own = count.mul(nat.excess(count, nat.of(1))).shr(1)
+    match pool.duplicates {
+      :possible => possible = possible.add(own)
+      :prevented => prevented = prevented.add(own)
     }
 
     between = between.add(count.mul(drawn))
     drawn = drawn.add(count)
   }
 
-  (within, between)
+  (possible, prevented, between)
 }
 
 // Returns the expected number of pairs that match in one of a layer's overlaps.

@@ -1,6 +1,6 @@
 import ./hazard { Duplicates }
-import ./helpers { Tiny, every_identifier, holds_exactly, holds_tightly, shown, space_of }
-import ./model { TinyPool, TinyPools }
+import ./helpers { Cased, Tiny, every_identifier, holds_exactly, holds_tightly, shown, space_of }
+import ./model { CasedPool, CasedPools, TinyPool, TinyPools }
 
 fn summary_of(pools: [Pool]) -> Summary { survey(pools).total.summary() }
 
@@ -123,4 +123,31 @@ test "a near certainty isn't a sure thing where three spaces partly overlap" {
 
   expect shown(found.chances.clash) == "0.9999999999 1"
   expect shown(found.chances.no_clash) == "1.185139027e-251 1.185209831e-251"
+}
+
+fn ignoring_case(pools: [Pool]) -> Summary { summary_of(pools.map(pool => pool.folded())) }
+
+fn check_ignoring_case(cased: [CasedPool]) {
+  pools = model.cased_pools_of(cased)
+  found = ignoring_case(pools)
+  all = model.expected_pairs(pools, true, ignores_case: true)
+  between = model.expected_pairs(pools, false, ignores_case: true)
+  expect holds_tightly(found.pairs, all.top, all.bottom)
+  expect holds_tightly(found.pairs_between_pools, between.top, between.bottom)
+}
+
+test "ignoring case, the bounds hold what's found by counting every outcome" (cased: CasedPools) {
+  check_ignoring_case(cased)
+}
+
+test "the same, for every two small spaces in either case" {
+  (first, second) = (each(Cased.all), each(Cased.all))
+  for duplicates in Duplicates.all {
+    for (a, b) in [(1, 1), (2, 0), (2, 1), (1, 3), (3, 2)] {
+      check_ignoring_case([
+        CasedPool { space: first, count: a, duplicates },
+        CasedPool { space: second, count: b, duplicates: :prevented },
+      ])
+    }
+  }
 }

@@ -93,9 +93,9 @@ proof fn pairs_are_added(
 
 // Whether the scale suits the layers up to and including this one.
 spec fn suits(group: Group, at: Int, scale: Int) -> Bool {
-  0 <= at < group.layers.size and scale > 0 and every i in 0..at + 1 {
-    pairs.chance_of_one(group.layers[i].space, scale) * group.layers[i].space.capacity() == scale
-  }
+  0 <= at < group.layers.size
+    and scale > 0
+    and every i in 0..at + 1 { pairs.divides(group.layers[i].space, scale) }
 }
 
 spec fn are_pairs_added_by(group: Group, at: Int, within: Bounds, between: Bounds) -> Bool {
@@ -159,23 +159,26 @@ spec fn so_far(group: Group, at: Int, done: Int, scale: Int) -> Int {
   pairs.between(layer.pools, scale) + in_overlaps(group, layer, layer.overlaps[..done], at, scale)
 }
 
-proof fn pairs_of_one_space(group: Group, at: Int, within: Bounds, between: Bounds) {
-  require 0 <= at < group.layers.size, group.layers[at].is_right()
-  require within.holds(
-    group.layers[at].pools.sum(pool => pairs.own_pairs(pool)),
-    group.layers[at].size.value(),
-  )
-  require between.holds(pairs.candidates(group.layers[at].pools), group.layers[at].size.value())
-  claim has_overlaps_so_far(between, group, at, 0)
-  claim every scale: Scale {
-    if suits(group, at, scale.value) {
-      within.holds(pairs.within(group.layers[at].pools, scale.value), scale.value * scale.value)
+spec fn are_pairs_inside(layer: Layer, within: Bounds, between: Bounds) -> Bool {
+  every scale: Scale {
+    if scale.value > 0 and pairs.divides(layer.space, scale.value) {
+      within.holds(pairs.within(layer.pools, scale.value), scale.value * scale.value)
+        and between.holds(pairs.between(layer.pools, scale.value), scale.value * scale.value)
     }
   }
+}
 
-  layer = group.layers[at]
+proof fn pairs_without_twins(layer: Layer, within: Bounds, between: Bounds) {
+  require layer.is_right(), not layer.space.has_twins()
+  require within.holds(
+    layer.pools.sum(pool => pairs.own_pairs(pool, :possible)),
+    layer.size.value(),
+  )
+  require between.holds(pairs.candidates(layer.pools), layer.size.value())
+  claim are_pairs_inside(layer, within, between)
+
   prove every scale: Scale {
-    if suits(group, at, scale.value) {
+    if scale.value > 0 and pairs.divides(layer.space, scale.value) {
       within.holds(pairs.within(layer.pools, scale.value), scale.value * scale.value)
         and between.holds(pairs.between(layer.pools, scale.value), scale.value * scale.value)
     }
@@ -184,7 +187,7 @@ proof fn pairs_of_one_space(group: Group, at: Int, within: Bounds, between: Boun
     pairs.between_one_space(layer.pools, layer.space, scale.value)
     one_space_is_scaled(
       within,
-      layer.pools.sum(pool => pairs.own_pairs(pool)),
+      layer.pools.sum(pool => pairs.own_pairs(pool, :possible)),
       layer.space,
       scale.value,
     )

@@ -2,7 +2,8 @@
 //
 // It's the sum, over every two identifiers that were issued, of the chance that they're equal. So
 // that those chances can be added as whole numbers, they're in units of 1 / scale^2, where `scale`
-// is any common multiple of the spaces' sizes.
+// is any common multiple of the spaces' sizes, and of their sizes less one.
+import ./hazard { Duplicates }
 import ./pools { Pool }
 import ./space { Space, in_both }
 
@@ -12,13 +13,21 @@ part pairs_lemmas
 pub spec data Scale { value: Int }
 
 pub spec fn is_scale(pools: [Pool], scale: Int) -> Bool {
-  scale > 0 and every pool in pools {
-    chance_of_one(pool.space, scale) * pool.space.capacity() == scale
-  }
+  scale > 0 and every pool in pools { divides(pool.space, scale) }
 }
 
-// The chance of drawing one given identifier, in units of 1 / scale.
+pub spec fn divides(space: Space, scale: Int) -> Bool {
+  chance_of_one(space, scale) * space.capacity() == scale
+    and chance_of_another(space, scale) * other_ways(space) == scale
+}
+
+// The chance of drawing in one given way, in units of 1 / scale.
 pub spec fn chance_of_one(space: Space, scale: Int) -> Int { scale / space.capacity() }
+
+// The same, once some other way has been ruled out.
+pub spec fn chance_of_another(space: Space, scale: Int) -> Int { scale / other_ways(space) }
+
+pub spec fn other_ways(space: Space) -> Int { max(space.capacity() - 1, 1) }
 
 pub spec fn chance_of_match(a: Space, b: Space, scale: Int) -> Int {
   opaque
@@ -26,13 +35,24 @@ pub spec fn chance_of_match(a: Space, b: Space, scale: Int) -> Int {
   in_both(a, b) * chance_of_one(a, scale) * chance_of_one(b, scale)
 }
 
-// The pairs whose identifiers are both from one pool.
-pub spec fn within(pools: [Pool], scale: Int) -> Int {
-  pools.sum(pool => own_pairs(pool) * chance_of_match(pool.space, pool.space, scale))
+// The chance that two identifiers match, if they were never drawn in just the same way.
+pub spec fn chance_of_twins(space: Space, scale: Int) -> Int {
+  opaque
+
+  (in_both(space, space) - space.capacity()) * chance_of_one(space, scale)
+    * chance_of_another(space, scale)
 }
 
-pub spec fn own_pairs(pool: Pool) -> Int {
-  if pool.duplicates == :possible { pool.count * (pool.count - 1) / 2 } else { 0 }
+// The pairs whose identifiers are both from one pool.
+pub spec fn within(pools: [Pool], scale: Int) -> Int {
+  pools.sum(
+    pool => own_pairs(pool, :possible) * chance_of_match(pool.space, pool.space, scale)
+      + own_pairs(pool, :prevented) * chance_of_twins(pool.space, scale)
+  )
+}
+
+pub spec fn own_pairs(pool: Pool, duplicates: Duplicates) -> Int {
+  if pool.duplicates == duplicates { pool.count * (pool.count - 1) / 2 } else { 0 }
 }
 
 // The pairs whose identifiers are from different pools.

@@ -72,7 +72,8 @@ pub proof fn across_two_spaces(first: [Pool], a: Space, second: [Pool], b: Space
 pub proof fn within_one_space(pools: [Pool], space: Space, scale: Int) {
   require every pool in pools { pool.space == space }
   claim within(pools, scale)
-    == pools.sum(pool => own_pairs(pool)) * chance_of_match(space, space, scale)
+    == pools.sum(pool => own_pairs(pool, :possible)) * chance_of_match(space, space, scale)
+      + pools.sum(pool => own_pairs(pool, :prevented)) * chance_of_twins(space, scale)
 
   if pools.size > 0 { within_one_space(pools[..pools.size - 1], space, scale) }
 }

@@ -10,7 +10,13 @@ import ./numeral { Count }
 import ./pattern { Pattern, is_prefix }
 import ./space { Length, Space }
 
-pub data Pool { name: Text, space: Space, count: Int, duplicates: Duplicates } where count >= 0
+pub data Pool {
+  name: Text,
+  space: Space,  // as its identifiers are compared
+  count: Int,
+  duplicates: Duplicates,  // as they were issued, so twins are never prevented
+  unfolded: Space? = none,
+} where count >= 0
 
 pub data Mistake { line_number: Int, problem: Problem }
 
@@ -54,6 +60,17 @@ table rule_for(key: Key) -> Text {
   :alphabet   => Alphabet.misfit
   :length     => "must be from 1 to {space.max_length}"
   :duplicates => "must be possible or prevented"
+}
+
+// The pool as a database that ignores case sees it.
+pub fn Pool.folded(self) -> Pool {
+  require not @space.has_twins()
+
+  Pool { ..self, space: @space.folded(), unfolded: @space }
+}
+
+pub fn Pool.described_space(self) -> read Space {
+  if @unfolded is some(space) { space } else { @space }
 }
 
 // Blank lines are skipped, and so is a word that starts with #, with the rest of its line.

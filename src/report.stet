@@ -61,7 +61,12 @@ fn pool_table(group: Group) -> Text {
 }
 
 fn pool_row(pool: Pool) -> List<Text> {
-  ["  {pool.name}", pool.count.with_commas(), "{pool.space}", "duplicates {pool.duplicates.name}"]
+  [
+    "  {pool.name}",
+    pool.count.with_commas(),
+    "{pool.described_space()}",
+    "duplicates {pool.duplicates.name}",
+  ]
 }
 
 fn odds_table(title: Str, summary: Summary) -> Text {
