@@ -40,7 +40,7 @@ fn check_averages(spaces: [Space], counts: [Int]) {
       }
 
       for overlap in layer.overlaps {
-        bounds = crowding.count_in(layer, overlap.size, 64)
+        bounds = crowding.taken_by(layer.count, layer, overlap.size, 0, 64)
         for index, ways in table {
           if ways.counts[at] < most[at] or ways.all.is_zero() { continue }
           used = if most[at] == 0 {

@@ -40,9 +40,10 @@ pub spec fn no_clash_in_pools(pools: [Pool], size: Int, taken: Fraction) -> Frac
     .times(no_clash(size, now_taken, last.count, last.duplicates))
 }
 
-// Whether every two of the group's spaces are disjoint, or else one is inside the other.
+// Whether the group has no twins, and every two of its spaces are disjoint or have one inside the
+// other.
 pub spec fn is_nested(group: Group) -> Bool {
-  every a in group.layers {
+  not group.has_twins() and every a in group.layers {
     every b in group.layers { nests(a.space, b.space) }
   }
 }

@@ -13,7 +13,7 @@ pub data Group { layers: List<Layer> }
 // All the pools that draw from one space. `size` is the space's, and `count` is the pools' total.
 pub data Layer { space: Space, pools: List<Pool>, size: Nat, count: Nat, overlaps: List<Overlap> }
 
-// `size` identifiers are also in the space of the layer at `other`.
+// There are `size` ways to draw the same identifier from this layer and from the one at `other`.
 pub data Overlap { other: Size, size: Nat }
 
 // Whether the layers are in order of size, and each has the right size, count and overlaps.
@@ -23,6 +23,10 @@ pub spec fn Group.is_right(self) -> Bool {
       and lists_overlaps(layer.overlaps, @layers.map(each => each.space), at)
       and every earlier in @layers[..at] { earlier.size.value() <= layer.size.value() }
   }
+}
+
+pub spec fn Group.has_twins(self) -> Bool {
+  any layer in @layers { layer.space.has_twins() }
 }
 
 pub spec fn Layer.is_right(self) -> Bool {
@@ -82,6 +86,9 @@ pub spec fn are_apart(a: Group, b: Group) -> Bool {
     every second in b.layers { in_both(first.space, second.space) == 0 }
   }
 }
+
+// How many others each of the layer's identifiers has beside it.
+pub fn Layer.all_but_one(self) -> Nat { nat.excess(@count, nat.of(1)) }
 
 // The groups are in the order of their first pools.
 pub fn separate(pools: [Pool]) -> List<Group> {

@@ -4,6 +4,7 @@
 // of no clash is the product of each draw's chance of being free, given that there's been no clash
 // so far, and that depends only on how many earlier identifiers are in its space. If spaces are
 // equal or nested, that number is known exactly. Otherwise its average is bounded.
+// src/twins.stet explains what changes when case is ignored.
 import big { Nat }
 import ./crowding { Crowding }
 import ./draws { is_nested }
@@ -17,6 +18,7 @@ import ./nat
 import ./pairs { Scale, is_scale }
 import ./pools { Pool }
 import ./space
+import ./twins
 
 part odds_chance_lemmas, odds_pair_lemmas
 
@@ -61,7 +63,9 @@ pub spec fn are_disjoint(pools: [Pool]) -> Bool {
 }
 
 pub spec fn never_repeats(pool: Pool) -> Bool {
-  pool.duplicates == :prevented and pool.count <= pool.space.capacity()
+  pool.duplicates == :prevented
+    and pool.count <= pool.space.capacity()
+    and not pool.space.has_twins()
 }
 
 // Separates the pools, and works out the odds of each group and of them all.
@@ -128,7 +132,12 @@ fn of_group(group: Group) -> Odds {
 
     bits = hazard.bits_for(layer.size)
     taken = taken_by_earlier(group, crowdings, at, bits)
-    (least, most) = hazards_of(layer, taken)
+    (least, most) = if layer.space.has_twins() {
+      twins.hazards_of(layer, crowdings[at], taken)
+    } else {
+      hazards_of(layer, taken)
+    }
+
     proof taken.low.equals_by_value(taken.high)
     (within_pools, between_pools) = pairs_added_by(group, at, bits)
     spec before = odds
@@ -197,11 +206,13 @@ fn hazards_of(layer: Layer, taken_before: Bounds) -> (Hazard, Hazard) {
 // Where a nearly full space partly overlaps another, the bounds above are far apart, and these
 // simpler ones can be closer.
 fn Odds.narrow_by_pairs(edit self, group: Group) {
+  proved require group.is_right()
   claim @within_pools == old @within_pools and @between_pools == old @between_pools
 
   // The two inequalities below aren't proved, but any chance that meets them is kept.
   claim every no_clash: Fraction {
     if (old self).holds(no_clash)
+        and not group.has_twins()
         and meets_markov(no_clash, self)
         and meets_hoeffding(no_clash, group) {
       @holds(no_clash)
@@ -220,13 +231,23 @@ fn Odds.narrow_by_pairs(edit self, group: Group) {
       if overlap.other > at { continue }
       expected = pairs_in(group, layer, overlap)
       proof hoeffding_caps(expected, group, layer, overlap)
-      floor: Hazard = :finite(expected)
-      if @least.is_below(floor) { @least = floor }
+      @raise_least(expected, layer, group.layers[overlap.other])
+    }
+
+    if layer.space.has_twins() {
+      (within, between) = pairs_inside(layer, hazard.bits_for(layer.size))
+      @raise_least(within.plus(between), layer, layer)
     }
   }
 }
 
-// Bounds how many identifiers of earlier layers are in this one's space.
+// Raises the least hazard to what's sure for two layers that expect this many matching pairs.
+fn Odds.raise_least(edit self, take expected: Bounds, a: Layer, b: Layer) {
+  floor: Hazard = :finite(twins.discounted(twins.discounted(expected, a), b))
+  if @least.is_below(floor) { @least = floor }
+}
+
+// Bounds how many of this layer's ways the identifiers of earlier layers take.
 fn taken_by_earlier(group: Group, crowdings: [Crowding], at: Size, bits: Size) -> Bounds {
   proved require group.is_right() and at < group.layers.size
   claim if group.layers[at].overlaps.is_empty() { result.is_zero() }
@@ -234,6 +255,7 @@ fn taken_by_earlier(group: Group, crowdings: [Crowding], at: Size, bits: Size) -
     is_exactly(result, draws.taken_inside(group, group.layers[at].overlaps, at))
   }
 
+  doublings = group.layers[at].space.doublings
   var taken = fixed.exactly(Nat.zero(), bits)
   for done, overlap in group.layers[at].overlaps {
     invariant taken.bits == bits
@@ -244,7 +266,9 @@ fn taken_by_earlier(group: Group, crowdings: [Crowding], at: Size, bits: Size) -
     proof earlier_layer_is_inside(group, at, overlap)
     if overlap.other > at { continue }
     earlier = group.layers[overlap.other]
-    taken = taken.plus(crowdings[overlap.other].count_in(earlier, overlap.size, bits))
+    taken = taken.plus(
+      crowdings[overlap.other].taken_by(earlier.count, earlier, overlap.size, doublings, bits)
+    )
   }
 
   taken

@@ -130,6 +130,13 @@ fn ignoring_case(pools: [Pool]) -> Summary { summary_of(pools.map(pool => pool.f
 fn check_ignoring_case(cased: [CasedPool]) {
   pools = model.cased_pools_of(cased)
   found = ignoring_case(pools)
+  safe = model.chance_of_no_clash(pools, ignores_case: true)
+  clashing = nat.excess(safe.bottom, safe.top)
+  expect holds_exactly(found.chances.no_clash, safe.top, safe.bottom)
+  expect holds_exactly(found.chances.clash, clashing, safe.bottom)
+  expect (found.chances.clash.low is :zero) == clashing.is_zero()
+  expect (found.chances.clash.high is :zero) == clashing.is_zero()
+
   all = model.expected_pairs(pools, true, ignores_case: true)
   between = model.expected_pairs(pools, false, ignores_case: true)
   expect holds_tightly(found.pairs, all.top, all.bottom)
@@ -150,4 +157,40 @@ test "the same, for every two small spaces in either case" {
       ])
     }
   }
+}
+
+test "letters in both cases are as good as letters in one" {
+  count = each(2, 1000, 4_000_000_000)
+  (both, one) = (billions("", "[A-Za-z]", 14, :possible), billions("", "[a-z]", 14, :possible))
+  inner = billions("Q", "[A-Z]", 13, :prevented)
+  expect ignoring_case([Pool { ..both, count }, inner])
+    == summary_of([Pool { ..one, count }, inner.folded()])
+}
+
+test "preventing duplicates doesn't prevent twins" {
+  // Two of base62 are twins with the chance (114^22 - 62^22) / (62^22 (62^22 - 1)).
+  found = ignoring_case([billions("", "base62", 22, :prevented)])
+  expect shown(found.pairs) == "1.948775091e-15 1.948775092e-15"
+  expect found.chances.clash == found.pairs and shown(found.pairs_between_pools) == "0 0"
+}
+
+fn base62_ignoring_case(count: Int, length: space.Length, duplicates: Duplicates) -> Chances {
+  ignoring_case([Pool { ..billions("", "base62", length, duplicates), count }]).chances
+}
+
+test "a clash is certain just when there are more identifiers than can differ apart from case" {
+  (length, duplicates) = (each(1, 2, 9), each(Duplicates.all))
+  fullest = base62_ignoring_case(Int(36).pow(length), length, duplicates)
+  expect fullest.no_clash.high is not :zero and fullest.clash.low != figure.one
+  expect figure.one.shifted(-1).is_at_most(fullest.clash.low)
+
+  overfull = base62_ignoring_case(Int(36).pow(length) + 1, length, duplicates)
+  expect shown(overfull.clash) == "1 1" and shown(overfull.no_clash) == "0 0"
+}
+
+test "a near certainty of twins isn't a sure thing" {
+  // 124.7 pairs are expected, and e^-pairs is 6.924724e-55.
+  chances = base62_ignoring_case(4_000_000_000, 11, :prevented)
+  expect shown(chances.clash) == "0.9999999999 1"
+  expect shown(chances.no_clash) == "6.924652154e-55 6.924842251e-55"
 }

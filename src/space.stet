@@ -258,6 +258,18 @@ pub fn Space.size(self) -> Nat {
   size
 }
 
+// With twins, that's fewer than the size.
+pub fn Space.distinct_identifiers(self) -> Nat {
+  var found = nat.of(1)
+  for piece in @pieces {
+    if piece is :random(alphabet, length) {
+      found = found.mul(nat.of(Set.of(alphabet.members).size).pow(length))
+    }
+  }
+
+  found
+}
+
 // Returns how many ways there are to draw the same identifier from both spaces.
 pub fn overlap(a: Space, b: Space) -> Nat {
   claim result.value() == in_both(a, b)

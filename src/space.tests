@@ -82,6 +82,7 @@ test "folded spaces overlap in as many ways as their identifiers are equal apart
   for i, a in folded {
     expect every_identifier(a).sorted() == listed[i].map(each => each.lower_ascii()).sorted()
     expect a.size() == spaces[i].size()
+    expect a.distinct_identifiers() == nat.of(Set.of(every_identifier(a)).size)
     expect listed[i].map(x => listed[i].count(y => x.equals_no_case_ascii(y))).max()
       == 1 << a.doublings
     for j, b in folded {
