@@ -1,5 +1,5 @@
 // Finds how long future identifiers have to be, or checks a format that's been chosen for them.
-import big { Nat }
+import big { Nat, power }
 import ./draws
 import ./figure { Figure }
 import ./fixed { Bounds }
@@ -9,6 +9,7 @@ import ./nat
 import ./pools { Pool }
 import ./space { Length, Space, in_both }
 import ./template { Template }
+import ./twins
 
 part growth_lemmas
 
@@ -23,11 +24,26 @@ pub data Verdict { upper_bound: Figure, meets_risk: Bool }
 // The chance of a new clash, by the plain product, if the average number is taken. The true chance
 // is no higher, as `upper_bound` explains.
 pub spec fn risk_by_product(pools: [Pool], plan: Plan, future: Space) -> Fraction {
-  draws.no_clash(future.capacity(), average_taken(pools, future), plan.count, :possible)
-    .complement()
+  no_new_clash(future, average_taken(pools, future), plan.count).complement()
 }
 
-// How many of the pools' identifiers are in this space, on average.
+pub spec fn no_new_clash(future: Space, taken: Fraction, count: Int) -> Fraction {
+  size = stand_in_size(future, taken)
+  share = fraction.of(taken.top * size, taken.bottom * future.capacity())
+  draws.no_clash(size, if future.has_twins() { share } else { taken }, count, :possible)
+}
+
+// The size of a space with no twins that's no safer than this one. It's N / m, rounded down, for
+// the m of src/twins.stet. That's at most 2^doublings, and at most the ways that two draws can
+// match over the ways that are free.
+pub spec fn stand_in_size(future: Space, taken: Fraction) -> Int {
+  size = future.capacity()
+  if not future.has_twins() { return size }
+  free = max(size * taken.bottom - taken.top, 0)
+  max(size / power(2, future.doublings), size * free / (future.own_matches() * taken.bottom))
+}
+
+// How many of this space's ways the pools' identifiers take, on average.
 pub spec fn average_taken(pools: [Pool], future: Space) -> Fraction {
   claim result.top >= 0
 
@@ -174,6 +190,12 @@ fn shared_lengths(pools: [Pool], template: Template, recommended: Length) -> Lis
 // The chance that the new identifiers are all free is a convex function of how many are taken. So
 // putting the average for that number can only overstate the risk (Jensen's inequality), and so can
 // counting an old duplicate twice.
+//
+// With twins, suppose that the old identifiers leave a share u of the ways free, and that two draws
+// match with the chance q. Two that are both free then match with a chance of at most q / u^2, and
+// knowing that earlier draws all differ only moves them to less likely identifiers (Chebyshev's sum
+// inequality). So draw j is free with a chance of at least u - j q / u, and that product is convex
+// too.
 pub fn upper_bound(pools: [Pool], plan: Plan, future: Space) -> Figure {
   claim risk_by_product(pools, plan, future).is_at_most(result.value())
 
@@ -191,7 +213,9 @@ pub fn upper_bound(pools: [Pool], plan: Plan, future: Space) -> Figure {
     proof pool_is_added(pools[..at + 1], future, before, added, taken)
   }
 
-  most = hazard.of_draws(size, taken.high, plan.count, :possible, bits)
+  stand_in = size_without_twins(future, size, taken)
+  share = twins.same_share(taken.high, size, stand_in, :up)
+  most = hazard.of_draws(stand_in, share, plan.count, :possible, bits)
   proof most_floors_the_average(
     most,
     size.value(),
@@ -200,4 +224,14 @@ pub fn upper_bound(pools: [Pool], plan: Plan, future: Space) -> Figure {
     plan.count,
   )
   most.chances().clash.high
+}
+
+fn size_without_twins(future: Space, size: Nat, taken: Bounds) -> Nat {
+  proved require size.value() == future.capacity()
+  claim result.value() == stand_in_size(future, taken.upper())
+
+  if not future.has_twins() { return size }
+  free = nat.excess(size.shl(taken.bits), taken.high)
+  matches = space.overlap(future, future).shl(taken.bits)
+  nat.larger(size.shr(future.doublings), nat.divide(size.mul(free), matches, :down))
 }

@@ -1,6 +1,6 @@
 import ./hazard { Duplicates }
-import ./helpers { Tiny, alphabet_of, every_identifier, holds_exactly, space_of }
-import ./model { TinyPool }
+import ./helpers { Cased, Tiny, alphabet_of, every_identifier, holds_exactly, space_of }
+import ./model { CasedPool, TinyPool }
 
 fn bare(alphabet: Str) -> Template { Template.prefixed("", alphabet_of(alphabet)) }
 
@@ -62,14 +62,17 @@ test "n stops where the pattern has 4096 random characters, for advice and for w
 }
 
 // Goes through every sequence of draws, and counts those in which no new identifier is a repeat.
-fn count_safe(draws: [Draw], earlier: [(Text, Int)]) -> (Int, Int) {
+fn count_safe(draws: [Draw], earlier: [(Text, Int)], ignores_case: Bool) -> (Int, Int) {
   draw = draws.first() else return (1, 1)
   var safe = 0, all = 0
   for identifier in draw.choices {
     if draw.duplicates == :prevented and earlier.has((identifier, draw.pool)) { continue }
-    (later_safe, later_all) = count_safe(draws[1..], earlier + [(identifier, draw.pool)])
+    (later_safe, later_all) =
+      count_safe(draws[1..], earlier + [(identifier, draw.pool)], ignores_case)
     all += later_all
-    if not (draw.is_new and earlier.any(used => used.0 == identifier)) { safe += later_safe }
+    key = model.key_of(identifier, ignores_case)
+    is_repeat = draw.is_new and earlier.any(used => model.key_of(used.0, ignores_case) == key)
+    if not is_repeat { safe += later_safe }
   }
 
   (safe, all)
@@ -77,8 +80,7 @@ fn count_safe(draws: [Draw], earlier: [(Text, Int)]) -> (Int, Int) {
 
 data Draw { choices: List<Text>, pool: Int, duplicates: Duplicates, is_new: Bool }
 
-test "the true risk is never above the upper bound" (first: Tiny, second: TinyPool, future: Tiny) {
-  existing = model.pools_of([TinyPool { space: first, count: 1, duplicates: :possible }, second])
+fn check_true_risk(existing: [Pool], count: Int, future: Space, ignores_case: Bool) {
   var draws = List<Draw>()
   for at, pool in existing {
     choices = every_identifier(pool.space)
@@ -90,16 +92,50 @@ test "the true risk is never above the upper bound" (first: Tiny, second: TinyPo
     })
   }
 
-  choices = every_identifier(future.space())
-  draws.grow_by(2, Draw { choices, pool: -1, duplicates: :possible, is_new: true })
-  (safe, all) = count_safe(draws, [])
+  choices = every_identifier(future)
+  draws.grow_by(count, Draw { choices, pool: -1, duplicates: :possible, is_new: true })
+  (safe, all) = count_safe(draws, [], ignores_case)
 
-  range = figure.Range {
-    low: :zero,
-    high: upper_bound(existing, plan_of(2, :zero), future.space()),
+  high = if ignores_case {
+    upper_bound(existing.map(pool => pool.folded()), plan_of(count, :zero), future.folded())
+  } else {
+    upper_bound(existing, plan_of(count, :zero), future)
   }
 
-  expect holds_exactly(range, nat.of(all - safe), nat.of(all))
+  expect holds_exactly(figure.Range { low: :zero, high }, nat.of(all - safe), nat.of(all))
+  expect (high is :zero) == (safe == all)
+}
+
+test "the true risk is never above the upper bound" (first: Tiny, second: TinyPool, future: Tiny) {
+  existing = model.pools_of([TinyPool { space: first, count: 1, duplicates: :possible }, second])
+  check_true_risk(existing, 2, future.space(), ignores_case: false)
+}
+
+test "the same when case is ignored, for every two small spaces" {
+  (old_space, future) = (each(Cased.all), each(Cased.all))
+  for (old_count, count) in [(0, 3), (1, 1), (1, 2), (1, 3), (2, 2)] {
+    existing = model.cased_pools_of([
+      CasedPool { space: old_space, count: old_count, duplicates: :prevented },
+    ])
+    check_true_risk(existing, count, future.space(), ignores_case: true)
+  }
+}
+
+test "base62 is worth fewer than 36 characters when case is ignored" {
+  // Two draws match with the chance (114 / 62^2)^n. At n = 16, 1.79e-9 pairs are expected, where
+  // base36 would have 6.3e-10.
+  plan = plan_of(100_000_000, figure.one.shifted(-9))
+  expect advice_for([], plan, bare("base36").folded()) == "16 at 6.282463696e-10, not []"
+  expect advice_for([], plan, bare("base62").folded()) == "17 at 5.309272666e-11, not []"
+
+  // A trillion hex identifiers of that length would add 7.6e-9, where heeding case they add
+  // 3.4e-11.
+  expect recommend([hex_pool(17).folded()], plan, bare("base62").folded())?.length == 18
+}
+
+test "no length helps if the alphabet is one letter in both cases" {
+  expect advice_for([], plan_of(2, figure.one.shifted(-1)), bare("[aA]").folded()) == "none"
+  expect advice_for([], plan_of(1, :zero), bare("[aA]").folded()) == "1 at 0, not []"
 }
 
 type Places = Int where 0 <= it <= 12

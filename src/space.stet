@@ -147,6 +147,30 @@ pub spec fn Piece.capacity(self) -> Int {
   if self is :random(alphabet, length) { power(alphabet.members.size, length) } else { 1 }
 }
 
+// How many ways there are to draw the same identifier twice.
+pub spec fn Space.own_matches(self) -> Int {
+  claim result > 0
+
+  own_matches_of(@pieces)
+}
+
+pub spec fn own_matches_of(pieces: [Piece]) -> Int {
+  claim result > 0
+
+  last = pieces.last() else return 1
+  own_matches_of(pieces[..pieces.size - 1]) * last.own_matches()
+}
+
+pub spec fn Piece.own_matches(self) -> Int {
+  claim result > 0
+
+  if self is :random(alphabet, length) {
+    power(common_members(alphabet, alphabet), length)
+  } else {
+    1
+  }
+}
+
 pub fn Piece.width(self) -> Size {
   match self {
     :fixed(text) => text.size

@@ -17,6 +17,11 @@ pub fn Template.prefixed(prefix: Str, take alphabet: Alphabet) -> Template {
   Template { before, alphabet, after: Space.empty() }
 }
 
+// What a database that ignores case sees.
+pub fn Template.folded(self) -> Template {
+  Template { before: @before.folded(), alphabet: @alphabet.folded(), after: @after.folded() }
+}
+
 // The largest n, at which the space has as many random characters as any may.
 pub fn Template.longest(self) -> Length {
   max_length - @before.random_characters - @after.random_characters
