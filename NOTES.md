@@ -45,9 +45,9 @@
   above that. A pattern with no `{n}` then gets a `no`.
 - A requested risk with more than ten significant digits is rounded down.
 - Input with no pools is refused. To plan a new system, describe a pool with `count=0`.
-- Also refused are a repeated pool name, setting or option, a comma in a number, a count such as
-  `250.000` whose point may mark thousands, an alphabet that lists a character twice or has a range
-  such as `A-z`, and a pool too large to have been free of duplicates.
+- Also refused are a repeated pool name, setting or option that takes a value, a comma in a number,
+  a count such as `250.000` whose point may mark thousands, an alphabet that lists a character twice
+  or has a range such as `A-z`, and a pool too large to have been free of duplicates.
 - A pattern is refused beside a prefix, an alphabet or a length, even if that prefix is empty.
 - Like a `--prefix`, a `--pattern` that starts with a dash has to be joined to its option by `=`.
 - A listed alphabet means what it would in a regular expression, and is printed that way. Any

@@ -1,5 +1,5 @@
-// odds [FILE] [--growth COUNT --risk CHANCE --alphabet NAME [--prefix TEXT]]
-// odds [FILE] --growth COUNT --risk CHANCE --pattern TEXT
+// odds [FILE] [--ignore-case] [--growth COUNT --risk CHANCE --alphabet NAME [--prefix TEXT]]
+// odds [FILE] [--ignore-case] --growth COUNT --risk CHANCE --pattern TEXT
 import cli
 import io
 import system
@@ -18,6 +18,7 @@ import ./template { Template }
 // files count=3e9 pattern=uuid4 duplicates=prevented
 data Options {
   file: cli.FileOrDash?,
+  ignore_case: Bool,    // count A to Z as the same as a to z, as many databases do
   growth: Count?,       // recommend a length for this many more identifiers
   risk: Risk?,          // the highest acceptable chance that any of them clashes
   alphabet: Alphabet?,  // what they'll be drawn from, such as hex, base62 or [a-z0-9]
@@ -31,6 +32,7 @@ type Prefix = Text
 
 Options is cli.Cli {
   file as "FILE",
+  ignore_case as "--ignore-case",
   growth as "--growth COUNT",
   risk as "--risk CHANCE",
   alphabet as "--alphabet NAME",
@@ -48,13 +50,18 @@ type Refusal { message: Text }
 
 fn main() -> u8 {
   options = cli.read<Options>("odds", reject_repeats: true) catch e { return cli.report(e) }
-  (request, existing) = (request_of(options), read_pools(options)) catch refusal {
+  (request, described) = (request_of(options), read_pools(options)) catch refusal {
     return stop(bad_input, refusal.message)
   }
 
+  existing = if options.ignore_case { described.map(pool => pool.folded()) } else { described }
   var output = report.of_pools(existing), exit_code: u8 = 0
+  if options.ignore_case {
+    output.insert(0, "Upper and lower case count as the same.\n\n")
+  }
+
   if request is some(wanted) {
-    (answer, is_met) = answer_to(wanted, existing)
+    (answer, is_met) = answer_to(wanted, existing, options.ignore_case)
     output.add("\n{answer}")
     if not is_met { exit_code = risk_not_met }
   }
@@ -65,15 +72,19 @@ fn main() -> u8 {
 }
 
 // Returns what's said about growth, and whether its risk can be met.
-fn answer_to(request: Request, existing: [Pool]) -> (Text, Bool) {
+fn answer_to(request: Request, existing: [Pool], ignores_case: Bool) -> (Text, Bool) {
   match request.format {
-    :open(template) => {
+    :open(described) => {
+      template = if ignores_case { described.folded() } else { described }
       advice = growth.recommend(existing, request.plan, template)
-      (report.of_growth(existing, request.plan, template, advice), advice is not none)
+        else return (report.of_no_length(request.plan, described), false)
+      avoided = growth.lengths_to_avoid(existing, request.plan, template, advice.length)
+      (report.of_growth(request.plan, described, advice, avoided), true)
     }
-    :complete(future) => {
+    :complete(described) => {
+      future = if ignores_case { described.folded() } else { described }
       verdict = growth.check(existing, request.plan, future)
-      (report.of_check(request.plan, future, verdict), verdict.meets_risk)
+      (report.of_check(request.plan, described, verdict), verdict.meets_risk)
     }
   }
 }

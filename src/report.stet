@@ -5,7 +5,7 @@ import ./groups { Group }
 import ./growth { Advice, Plan, Verdict }
 import ./odds { Summary }
 import ./pools { Pool }
-import ./space { Space }
+import ./space { Length, Space }
 import ./template { Template }
 
 pub fn of_pools(pools: [Pool]) -> Text {
@@ -25,20 +25,22 @@ pub fn of_pools(pools: [Pool]) -> Text {
   text + odds_table("All pools", survey.total.summary())
 }
 
-pub fn of_growth(pools: [Pool], plan: Plan, template: Template, advice: Advice?) -> Text {
-  found = advice
-    else return "{growth_heading(plan)}  no length up to {template.longest()} meets that risk\n"
+pub fn of_growth(plan: Plan, template: Template, advice: Advice, avoided: [Length]) -> Text {
   var rows: List<List<Text>> = [
-    ["  recommended length", "{found.length}, as in {template.space(found.length)}"],
-    ["  chance of a new clash", "at most {found.upper_bound}"],
+    ["  recommended length", "{advice.length}, as in {template.space(advice.length)}"],
+    ["  chance of a new clash", "at most {advice.upper_bound}"],
   ]
 
-  avoided = growth.lengths_to_avoid(pools, plan, template, found.length).map(length => "{length}")
   if not avoided.is_empty() {
-    rows.push(["  longer lengths to avoid", "{avoided.join(", ")} (shared with existing pools)"])
+    lengths = avoided.map(length => "{length}").join(", ")
+    rows.push(["  longer lengths to avoid", "{lengths} (shared with existing pools)"])
   }
 
   growth_heading(plan) + unicode.format_table(rows, [])
+}
+
+pub fn of_no_length(plan: Plan, template: Template) -> Text {
+  "{growth_heading(plan)}  no length up to {template.longest()} meets that risk\n"
 }
 
 pub fn of_check(plan: Plan, future: Space, verdict: Verdict) -> Text {
