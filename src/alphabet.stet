@@ -52,7 +52,12 @@ pub Alphabet is Shown, FromText {
 }
 
 // How many ways there are to draw this byte.
-pub fn Alphabet.ways(self, byte: u8) -> Size { @members.count(member => member == byte) }
+pub fn Alphabet.ways(self, byte: u8) -> Size {
+  claim result == @members.count(member => member == byte)
+
+  at = @members.find(byte) else return 0
+  if @members.get(at + 1) == byte { 2 } else { 1 }
+}
 
 pub fn Alphabet.has_twins(self) -> Bool { has_repeat(@members) }
 

@@ -165,7 +165,7 @@ pub spec fn Piece.own_matches(self) -> Int {
   claim result > 0
 
   if self is :random(alphabet, length) {
-    power(common_members(alphabet, alphabet), length)
+    power(equal_members(alphabet, alphabet), length)
   } else {
     1
   }
@@ -409,7 +409,22 @@ fn run_in(alphabet: Alphabet, text: [u8]) -> Stretch {
   Stretch { choices, length }
 }
 
-fn common_members(a: Alphabet, b: Alphabet) -> Size { a.members.sum(member => b.ways(member)) }
+spec fn equal_members(a: Alphabet, b: Alphabet) -> Int {
+  a.members.sum(member => b.members.count(other => other == member))
+}
+
+fn common_members(a: Alphabet, b: Alphabet) -> Size {
+  claim result == equal_members(a, b)
+
+  var ways: [u8; 256] = [0; 256]
+  for at, member in b.members {
+    invariant every byte in 0..256 { ways[byte] == b.members[..at].count(other => other == byte) }
+
+    ways[member] += 1
+  }
+
+  a.members.sum(member => Int(ways[member]))
+}
 
 // Returns a number of positions, from the start, at which both spaces allow just the same bytes.
 pub fn alike_width(a: Space, b: Space) -> Size {

@@ -134,7 +134,7 @@ proof fn pieces_decide(a: Space, i: Int, b: Space, j: Int, at: Int) {
 
 // How many bytes fit both pieces at a position, unless there's a conflict.
 spec fn choices(a: Piece, b: Piece) -> Int {
-  if a is :random(ours, _) and b is :random(theirs, _) { common_members(ours, theirs) } else { 1 }
+  if a is :random(ours, _) and b is :random(theirs, _) { equal_members(ours, theirs) } else { 1 }
 }
 
 proof fn bytes_are_counted(a: Piece, a_at: Int, b: Piece, b_at: Int) {
