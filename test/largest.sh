@@ -17,6 +17,12 @@ END
 expect_line 'chance of a clash +6.555502927e-7361 +6.555502928e-7361$'
 expect_line 'recommended length +3897,'
 
+# Ignoring case, two characters of base62 match in 114 ways. Nearly all of the risk is then from
+# twins in the second pool, and is most^2 / 2 * (114 / 62^2)^4096.
+"$PROGRAM" longest --ignore-case --growth $most --risk 1e-6000 --alphabet base64url > out
+expect_line 'chance of a clash +2.743469665e-6221 +2.743469666e-6221$'
+expect_line 'recommended length +3901,'
+
 # Two draws have to find the last two free identifiers of 2^63, which has the chance 2 / 2^126.
 cat > fullest <<END
 a count=$((most - 1)) alphabet=binary length=63 duplicates=prevented
@@ -44,6 +50,16 @@ END
 "$PROGRAM" pieces --growth 2 --risk 1e-1233 --pattern "$(repeated '[01]x' 4000)[01]{n}" > out
 expect_line 'expected matching pairs +7.7992883e-2429 +7.799288301e-2429$'
 expect_line 'recommended length +96,'
+
+# The same number of pieces, each with twins. A place has 9 outcomes, of which 5 match within a pool
+# and 4 between the two.
+cat > twins <<END
+a count=$most pattern=$(repeated '[aA0]X[bB0]É' 2048) duplicates=prevented
+b count=$most pattern=$(repeated '[aA1]x[bB1]É' 2048) duplicates=possible
+END
+"$PROGRAM" twins --ignore-case > out
+expect_line 'chance of a clash +2.155750773e-1008 +2.155750774e-1008$'
+expect_line 'between pools +2.455756315e-1405 +2.455756316e-1405$'
 
 # Each of 10,000 regions has a suffix, and an old pool overlaps them all. 10,000 * 1.6e19 / 16^36
 # pairs are expected.

@@ -12,13 +12,13 @@ def seconds_for(text, *options):
     return resource.getrusage(resource.RUSAGE_CHILDREN).ru_utime - before
 
 
-def cpu_seconds(count):
+def cpu_seconds(count, alphabet, lengths, *options):
     """Times 3,000 pools that have this count, in spaces from roomy to nearly full, and a plan for as many."""
     text = "".join(
-        f"p{index} count={count} prefix={index}- alphabet=hex length={16 + index % 8} duplicates=possible\n"
+        f"p{index} count={count} prefix={index}- alphabet={alphabet} length={lengths[index % 8]} duplicates=possible\n"
         for index in range(3000)
     )
-    return seconds_for(text, "--growth", count, "--risk", "1e-9", "--alphabet", "hex")
+    return seconds_for(text, "--growth", count, "--risk", "1e-9", "--alphabet", alphabet, *options)
 
 
 def seconds_for_patterns(patterns):
@@ -28,10 +28,11 @@ def seconds_for_patterns(patterns):
 
 # A fuller space takes a few more terms of each series. Any work that grew with the count, even as
 # its square root, would take thousands of times as long.
-hundreds = cpu_seconds("300")
-for count in ["4e9", "9e18"]:
-    seconds = cpu_seconds(count)
-    assert seconds <= 10 * hundreds + 0.5, (count, seconds, hundreds)
+for shape in [("hex", range(16, 24)), ("base62", range(13, 21), "--ignore-case")]:
+    hundreds = cpu_seconds("300", *shape)
+    for count in ["4e9", "9e18"]:
+        seconds = cpu_seconds(count, *shape)
+        assert seconds <= 10 * hundreds + 0.5, (shape, count, seconds, hundreds)
 
 # Comparing every two of 10,000 pools would take tens of times as long as the rest of the work.
 uuid = "[0-9a-f]{8}-[0-9a-f]{4}-4[0-9a-f]{3}-[89ab][0-9a-f]{3}-[0-9a-f]{12}"
