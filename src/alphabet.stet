@@ -59,14 +59,59 @@ pub fn Alphabet.ways(self, byte: u8) -> Size {
   if @members.get(at + 1) == byte { 2 } else { 1 }
 }
 
-pub fn Alphabet.has_twins(self) -> Bool { has_repeat(@members) }
+pub fn Alphabet.has_twins(self) -> Bool {
+  claim result == not @members.strictly_sorted((a, b) => a < b)
+
+  has_repeat(@members)
+}
 
 // What a database that ignores case sees. A capital counts as its small letter, so there are two
 // ways to draw a letter that's listed in both cases.
 pub fn Alphabet.folded(self) -> Alphabet {
   require not @has_twins()
+  claim result.members.size == @members.size
+  claim every byte: Int {
+    result.members.count(member => member == byte)
+      == folded_ways(byte, each => @members.count(member => member == each))
+  }
 
-  Alphabet { members: @members.lower_ascii().sorted() }
+  members = @members.lower_ascii().sorted()
+  prove every byte: Int {
+    members.count(member => member == byte)
+        == folded_ways(byte, each => @members.count(member => member == each))
+      and members.count(member => member == byte) <= 2
+  } by {
+    cases_add(@members, byte)
+    counted_once(@members, byte)
+    counted_once(@members, byte - 32)
+  }
+
+  Alphabet { members }
+}
+
+// How many ways there are to draw a byte once case is ignored, given the ways for each before.
+pub spec fn folded_ways(byte: Int, ways: fn(Int) -> Int) -> Int {
+  if 'A' <= byte <= 'Z' {
+    0
+  } else if 'a' <= byte <= 'z' {
+    ways(byte) + ways(byte - 'a' + 'A')
+  } else {
+    ways(byte)
+  }
+}
+
+proof fn cases_add(members: [u8], byte: Int) {
+  claim members.map(member => member.lower_ascii()).count(member => member == byte)
+    == folded_ways(byte, each => members.count(member => member == each))
+
+  if members.size > 0 { cases_add(members[..members.size - 1], byte) }
+}
+
+pub proof fn counted_once(members: [u8], byte: Int) {
+  require members.strictly_sorted((a, b) => a < b)
+  claim members.count(member => member == byte) <= 1
+
+  if members.size > 0 { counted_once(members[..members.size - 1], byte) }
 }
 
 // Returns the alphabet of the listing that a pattern starts with, and what follows it.

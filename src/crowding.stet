@@ -122,6 +122,8 @@ pub fn Crowding.taken_by(
     }
   }
 
+  proof part.equals_by_value(layer.size.shl(doublings))
+
   // Each then takes as many ways as any can.
   if part == layer.size.shl(doublings) { return fixed.exactly(count.shl(doublings), bits) }
 

@@ -95,15 +95,22 @@ pub proof fn falls_with_taken(
   prove no_clash(size, many, count, duplicates).is_at_most(no_clash(size, few, count, duplicates))
 }
 
-// In an unused space, a clash is no likelier if the space is larger.
-pub proof fn rises_with_size(size: Int, larger: Int, count: Int) {
-  require 0 < size <= larger
-  claim no_clash(size, fraction.whole(0), count, :possible)
-    .is_at_most(no_clash(larger, fraction.whole(0), count, :possible))
+// A clash is no likelier if the space is larger, and no larger a share of it is taken.
+pub proof fn rises_with_size(size: Int, taken: Fraction, larger: Int, less: Fraction, count: Int) {
+  require 0 < size <= larger, taken.top >= 0, less.top >= 0
+  require less.top * taken.bottom * size <= taken.top * less.bottom * larger
+  claim no_clash(size, taken, count, :possible).is_at_most(no_clash(larger, less, count, :possible))
 
-  falling_scales(size, 1, larger, count)
-  falling_scales(larger, 1, size, count)
-  falling_grows(size * larger, larger * size, larger, size, count)
+  (small, large) = (size * taken.bottom, larger * less.bottom)
+  falling_scales(small - taken.top, taken.bottom, large, count)
+  falling_scales(large - less.top, less.bottom, small, count)
+  falling_grows(
+    (small - taken.top) * large,
+    (large - less.top) * small,
+    taken.bottom * large,
+    less.bottom * small,
+    count,
+  )
 }
 
 proof fn unit_is_ignored(

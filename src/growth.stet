@@ -28,6 +28,8 @@ pub spec fn risk_by_product(pools: [Pool], plan: Plan, future: Space) -> Fractio
 }
 
 pub spec fn no_new_clash(future: Space, taken: Fraction, count: Int) -> Fraction {
+  opaque
+
   size = stand_in_size(future, taken)
   share = fraction.of(taken.top * size, taken.bottom * future.capacity())
   draws.no_clash(size, if future.has_twins() { share } else { taken }, count, :possible)
@@ -37,6 +39,8 @@ pub spec fn no_new_clash(future: Space, taken: Fraction, count: Int) -> Fraction
 // the m of src/twins.stet. That's at most 2^doublings, and at most the ways that two draws can
 // match over the ways that are free.
 pub spec fn stand_in_size(future: Space, taken: Fraction) -> Int {
+  opaque
+
   size = future.capacity()
   if not future.has_twins() { return size }
   free = max(size * taken.bottom - taken.top, 0)
@@ -218,9 +222,10 @@ pub fn upper_bound(pools: [Pool], plan: Plan, future: Space) -> Figure {
   most = hazard.of_draws(stand_in, share, plan.count, :possible, bits)
   proof most_floors_the_average(
     most,
-    size.value(),
+    future,
     average_taken(pools, future),
     taken.upper(),
+    fraction.of(share.value(), power(2, bits)),
     plan.count,
   )
   most.chances().clash.high
@@ -231,6 +236,7 @@ fn size_without_twins(future: Space, size: Nat, taken: Bounds) -> Nat {
   claim result.value() == stand_in_size(future, taken.upper())
 
   if not future.has_twins() { return size }
+  proof space.overlaps_itself(future)
   free = nat.excess(size.shl(taken.bits), taken.high)
   matches = space.overlap(future, future).shl(taken.bits)
   nat.larger(size.shr(future.doublings), nat.divide(size.mul(free), matches, :down))

@@ -312,10 +312,13 @@ fn pairs_inside(layer: Layer, bits: Size) -> (Bounds, Bounds) {
   // Two draws can go `all` ways, of which `matches` match. Preventing duplicates takes from both
   // the `size` ways that repeat a draw, and leaves the twins.
   (matches, all) = (space.overlap(layer.space, layer.space), layer.size.mul(layer.size))
+  proof space.overlaps_itself(layer.space)
   repeats = fixed.ratio(possible.mul(matches), all, bits)
   twins =
     fixed.ratio(prevented.mul(nat.excess(matches, layer.size)), nat.excess(all, layer.size), bits)
-  (repeats.plus(twins), fixed.ratio(between.mul(matches), all, bits))
+  inside = (repeats.plus(twins), fixed.ratio(between.mul(matches), all, bits))
+  proof pairs_with_twins(layer, repeats, twins, inside.0, inside.1)
+  inside
 }
 
 // Counts the pairs of identifiers inside the pools whose duplicates are possible, inside those
@@ -324,6 +327,7 @@ fn candidate_pairs(pools: [Pool]) -> (Nat, Nat, Nat) {
   claim result.0.value() == pools.sum(pool => pairs.own_pairs(pool, :possible))
   claim result.1.value() == pools.sum(pool => pairs.own_pairs(pool, :prevented))
   claim result.2.value() == pairs.candidates(pools)
+  claim if pools.size == 1 { result.2.is_zero() }
 
   var possible = Nat.zero(), prevented = Nat.zero(), between = Nat.zero(), drawn = Nat.zero()
   for at, pool in pools {

@@ -195,20 +195,104 @@ proof fn pairs_without_twins(layer: Layer, within: Bounds, between: Bounds) {
   }
 }
 
-proof fn one_space_is_scaled(x: Bounds, count: Int, own: space.Space, scale: Int) {
-  require x.holds(count, own.capacity()),
-    scale > 0,
-    pairs.chance_of_one(own, scale) * own.capacity() == scale
+proof fn pairs_with_twins(
+  layer: Layer,
+  repeats: Bounds,
+  twinned: Bounds,
+  within: Bounds,
+  between: Bounds,
+) {
+  require layer.is_right(), fixed.is_sum(within, repeats, twinned)
+  require holds_matches(
+    repeats,
+    layer.pools.sum(pool => pairs.own_pairs(pool, :possible)),
+    layer.space,
+  )
+  require holds_twins(
+    twinned,
+    layer.pools.sum(pool => pairs.own_pairs(pool, :prevented)),
+    layer.space,
+  )
+  require holds_matches(between, pairs.candidates(layer.pools), layer.space)
+  claim are_pairs_inside(layer, within, between)
+
+  possible = layer.pools.sum(pool => pairs.own_pairs(pool, :possible))
+  prevented = layer.pools.sum(pool => pairs.own_pairs(pool, :prevented))
+  prove every scale: Scale {
+    if scale.value > 0 and pairs.divides(layer.space, scale.value) {
+      within.holds(pairs.within(layer.pools, scale.value), scale.value * scale.value)
+        and between.holds(pairs.between(layer.pools, scale.value), scale.value * scale.value)
+    }
+  } by {
+    pairs.within_one_space(layer.pools, layer.space, scale.value)
+    pairs.between_one_space(layer.pools, layer.space, scale.value)
+    matches_are_scaled(repeats, possible, layer.space, scale.value)
+    twins_are_scaled(twinned, prevented, layer.space, scale.value)
+    matches_are_scaled(between, pairs.candidates(layer.pools), layer.space, scale.value)
+    fixed.sum_is_held(
+      within,
+      repeats,
+      twinned,
+      possible * pairs.chance_of_match(layer.space, layer.space, scale.value),
+      prevented * pairs.chance_of_twins(layer.space, scale.value),
+      scale.value * scale.value,
+    )
+  }
+}
+
+spec fn holds_matches(x: Bounds, count: Int, own: space.Space) -> Bool {
+  x.holds(count * space.in_both(own, own), own.capacity() * own.capacity())
+}
+
+spec fn holds_twins(x: Bounds, count: Int, own: space.Space) -> Bool {
+  x.holds(
+    count * (space.in_both(own, own) - own.capacity()),
+    own.capacity() * own.capacity() - own.capacity(),
+  )
+}
+
+proof fn matches_are_scaled(x: Bounds, count: Int, own: space.Space, scale: Int) {
+  require holds_matches(x, count, own), scale > 0, pairs.divides(own, scale)
   claim x.holds(count * pairs.chance_of_match(own, own, scale), scale * scale)
+
+  fixed.equal_is_held(
+    x,
+    count * space.in_both(own, own),
+    own.capacity() * own.capacity(),
+    count * pairs.chance_of_match(own, own, scale),
+    scale * scale,
+  )
+}
+
+proof fn twins_are_scaled(x: Bounds, count: Int, own: space.Space, scale: Int) {
+  require holds_twins(x, count, own), scale > 0, pairs.divides(own, scale)
+  claim x.holds(count * pairs.chance_of_twins(own, scale), scale * scale)
+
+  prove pairs.other_ways(own) == own.capacity() - 1
+
+  fixed.equal_is_held(
+    x,
+    count * (space.in_both(own, own) - own.capacity()),
+    own.capacity() * own.capacity() - own.capacity(),
+    count * pairs.chance_of_twins(own, scale),
+    scale * scale,
+  )
+}
+
+proof fn one_space_is_scaled(x: Bounds, count: Int, own: space.Space, scale: Int) {
+  require x.holds(count, own.capacity()), not own.has_twins(), scale > 0, pairs.divides(own, scale)
+  claim x.holds(count * pairs.chance_of_match(own, own, scale), scale * scale)
+  claim pairs.chance_of_twins(own, scale) == 0
 
   space.overlaps_itself(own)
   fixed.equal_is_held(
     x,
     count,
     own.capacity(),
-    count * pairs.chance_of_match(own, own, scale),
-    scale * scale,
+    count * space.in_both(own, own),
+    own.capacity() * own.capacity(),
   )
+  matches_are_scaled(x, count, own, scale)
 }
 
 proof fn overlap_is_added(

@@ -114,16 +114,25 @@ pub proof fn a_scale_exists(pools: [Pool]) {
     rest = pools[..pools.size - 1]
     a_scale_exists(rest)
     before = product_of_sizes(rest)
-    divides_exactly(last.space, before, before * last.space.capacity())
+    (size, others) = (last.space.capacity(), other_ways(last.space))
+    divides_exactly(last.space, before * others, before * size, before * (size * others))
+    prove every pool in rest { divides(pool.space, before * (size * others)) } by {
+      divides_exactly(
+        pool.space,
+        chance_of_one(pool.space, before) * (size * others),
+        chance_of_another(pool.space, before) * (size * others),
+        before * (size * others),
+      )
+    }
   }
 }
 
-proof fn divides_exactly(space: Space, times: Int, scale: Int) {
-  require scale == times * space.capacity()
-  claim chance_of_one(space, scale) == times
+proof fn divides_exactly(space: Space, one: Int, another: Int, scale: Int) {
+  require scale == one * space.capacity(), scale == another * other_ways(space)
+  claim divides(space, scale)
 }
 
 pub spec fn product_of_sizes(pools: [Pool]) -> Int {
   last = pools.last() else return 1
-  product_of_sizes(pools[..pools.size - 1]) * last.space.capacity()
+  product_of_sizes(pools[..pools.size - 1]) * (last.space.capacity() * other_ways(last.space))
 }

@@ -215,12 +215,14 @@ pub fn Space.add(edit self, take piece: Piece) {
   require @random_characters + piece.random_characters() <= max_length
   require @width + piece.width() <= Size.max_items()
   claim never panics
+  claim terminates
   claim @random_characters == old @random_characters + piece.random_characters()
   claim @doublings == old @doublings + piece.doublings()
 
   // Joining it to its neighbour changes no identifier.
   claim @width == old @width + piece.width()
-  claim @capacity() == (old self).capacity() * piece.capacity() by {
+  claim @capacity() == (old self).capacity() * piece.capacity()
+      and @own_matches() == (old self).own_matches() * piece.own_matches() by {
     appending_is_kept(old @pieces, piece, @pieces)
   }
 
@@ -404,12 +406,18 @@ fn first_stretch(a: Piece, a_from: Size, b: Piece, b_from: Size, length: Size) -
 
 // The bytes at the start of the text that the alphabet has equally many ways to draw.
 fn run_in(alphabet: Alphabet, text: [u8]) -> Stretch {
+  proved require text.size > 0
+  claim 0 < result.length <= text.size
+  claim every at in 0..result.length {
+    alphabet.members.count(member => member == text[at]) == result.choices
+  }
+
   choices = alphabet.ways(text[0])
   length = text.find_where(byte => alphabet.ways(byte) != choices) else text.size
   Stretch { choices, length }
 }
 
-spec fn equal_members(a: Alphabet, b: Alphabet) -> Int {
+pub spec fn equal_members(a: Alphabet, b: Alphabet) -> Int {
   a.members.sum(member => b.members.count(other => other == member))
 }
 

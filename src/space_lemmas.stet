@@ -14,15 +14,56 @@ proof fn starts_ignore_order(a: Space, b: Space, size: Int) {
 }
 
 pub proof fn overlaps_itself(space: Space) {
-  claim in_both(space, space) == space.capacity()
+  claim in_both(space, space) == space.own_matches()
+  claim space.capacity() <= space.own_matches()
+  claim if not space.has_twins() { in_both(space, space) == space.capacity() }
+  claim power(2, space.doublings) <= space.capacity()
 
   pieces_overlap_themselves(space, space.pieces.size)
+  pieces_match_themselves(space.pieces)
+}
+
+proof fn pieces_match_themselves(pieces: [Piece]) {
+  claim power(2, doublings_in(pieces)) <= capacity_of(pieces) <= own_matches_of(pieces)
+  claim if doublings_in(pieces) == 0 { own_matches_of(pieces) == capacity_of(pieces) }
+
+  if pieces.last() is some(last) {
+    rest = pieces[..pieces.size - 1]
+    pieces_match_themselves(rest)
+    piece_matches_itself(last)
+    big.exponents_add(2, doublings_in(rest), last.doublings())
+  }
+}
+
+pub proof fn piece_matches_itself(piece: Piece) {
+  claim power(2, piece.doublings()) <= piece.capacity() <= piece.own_matches()
+  claim piece.own_matches() <= piece.capacity() * piece.capacity()
+  claim if piece.doublings() == 0 { piece.own_matches() == piece.capacity() }
+
+  if piece is :random(letters, length) {
+    (size, matches) = (letters.members.size, equal_members(letters, letters))
+    sum_bounds(letters.members, member => letters.members.count(other => other == member), 1, 2)
+    if not letters.has_twins() {
+      prove every member in letters.members {
+        letters.members.count(other => other == member) == 1
+      } by {
+        alphabet.counted_once(letters.members, member)
+      }
+
+      sum_bounds(letters.members, member => letters.members.count(other => other == member), 1, 1)
+    }
+
+    fraction.power_grows(2, size, length)
+    fraction.power_grows(size, matches, length)
+    fraction.power_grows(matches, size * size, length)
+    fraction.power_of_factors(size, size, length)
+  }
 }
 
 proof fn pieces_overlap_themselves(space: Space, count: Int) {
   require 0 <= count <= space.pieces.size
   claim starts_in_both(space, space, width_of(space.pieces[..count]))
-    == capacity_of(space.pieces[..count])
+    == own_matches_of(space.pieces[..count])
 
   if count > 0 {
     pieces_overlap_themselves(space, count - 1)
@@ -37,7 +78,7 @@ proof fn pieces_overlap_themselves(space: Space, count: Int) {
 
     stretch_is_counted(space, space, start, piece.width(), choices(piece, piece))
     fraction.power_of_one(piece.width())
-    prove power(choices(piece, piece), piece.width()) == piece.capacity()
+    prove power(choices(piece, piece), piece.width()) == piece.own_matches()
   }
 }
 
@@ -132,7 +173,7 @@ proof fn pieces_decide(a: Space, i: Int, b: Space, j: Int, at: Int) {
   piece_decides(b.pieces, j, at)
 }
 
-// How many bytes fit both pieces at a position, unless there's a conflict.
+// How many ways two pieces of one kind can match at a position, unless there's a conflict.
 spec fn choices(a: Piece, b: Piece) -> Int {
   if a is :random(ours, _) and b is :random(theirs, _) { equal_members(ours, theirs) } else { 1 }
 }
@@ -140,15 +181,15 @@ spec fn choices(a: Piece, b: Piece) -> Int {
 proof fn bytes_are_counted(a: Piece, a_at: Int, b: Piece, b_at: Int) {
   require 0 <= a_at < a.width(), 0 <= b_at < b.width()
   claim bytes_in_pieces(a, a_at, b, b_at) == match (a, b) {
-    (:fixed(text), _) => Int(b.allows(b_at, text[a_at]))
-    (_, :fixed(text)) => Int(a.allows(a_at, text[b_at]))
+    (:fixed(text), _) => b.ways(b_at, text[a_at])
+    (_, :fixed(text)) => a.ways(a_at, text[b_at])
     else => choices(a, b)
   }
 
   match (a, b) {
-    (:fixed(text), _) => counted_by_byte([text[a_at]], byte => b.allows(b_at, byte), 256)
-    (_, :fixed(text)) => counted_by_byte([text[b_at]], byte => a.allows(a_at, byte), 256)
-    (:random(ours, _), _) => counted_by_byte(ours.members, byte => b.allows(b_at, byte), 256)
+    (:fixed(text), _) => counted_by_byte([text[a_at]], byte => b.ways(b_at, byte))
+    (_, :fixed(text)) => counted_by_byte([text[b_at]], byte => a.ways(a_at, byte))
+    (:random(ours, _), _) => counted_by_byte(ours.members, byte => b.ways(b_at, byte))
   }
 }
 
@@ -205,6 +246,9 @@ proof fn pieces_are_counted(
   } by {
     pieces_decide(a, in_a.index, b, in_b.index, at + offset)
   }
+
+  stretch_is_counted(a, b, at, stretch.length, stretch.choices)
+  fraction.power_of_one(stretch.length)
 }
 
 proof fn same_pieces_are_alike(a: Space, b: Space, count: Int, at: Int) {
@@ -212,7 +256,7 @@ proof fn same_pieces_are_alike(a: Space, b: Space, count: Int, at: Int) {
     count <= b.pieces.size,
     a.pieces[..count] == b.pieces[..count]
   require at < width_of(a.pieces[..count])
-  claim every byte: Int { a.allows(at, byte) == b.allows(at, byte) }
+  claim every byte: Int { a.ways(at, byte) == b.ways(at, byte) }
 
   start_decides(a.pieces, count, at)
   start_decides(b.pieces, count, at)
@@ -222,7 +266,7 @@ proof fn start_decides(pieces: [Piece], count: Int, at: Int) {
   require 0 <= count <= pieces.size, at < width_of(pieces[..count])
   claim at < width_of(pieces)
   claim every byte: Int {
-    allowed_by(pieces, at, byte) == allowed_by(pieces[..count], at, byte)
+    ways_in(pieces, at, byte) == ways_in(pieces[..count], at, byte)
   }
 
   if count < pieces.size { start_decides(pieces[..pieces.size - 1], count, at) }
@@ -246,9 +290,9 @@ proof fn appending_is_kept(before: [Piece], piece: Piece, after: [Piece]) {
       and after[..after.size - 1] == before[..before.size - 1]
       and is_join(after[after.size - 1], before[before.size - 1], piece)
   claim capacity_of(after) == capacity_of(before) * piece.capacity()
+  claim own_matches_of(after) == own_matches_of(before) * piece.own_matches()
   claim every at: Int, byte: Int {
-    allowed_by(after, at, byte)
-      == (allowed_by(before, at, byte) or piece.allows(at - width_of(before), byte))
+    ways_in(after, at, byte) == ways_in(before, at, byte) + piece.ways(at - width_of(before), byte)
   }
 
   if after.size == before.size and piece.width() > 0 {
@@ -259,30 +303,30 @@ proof fn appending_is_kept(before: [Piece], piece: Piece, after: [Piece]) {
 proof fn joining_is_kept(whole: Piece, a: Piece, b: Piece) {
   require is_join(whole, a, b)
   claim whole.capacity() == a.capacity() * b.capacity()
+  claim whole.own_matches() == a.own_matches() * b.own_matches()
   claim every at: Int, byte: Int {
-    whole.allows(at, byte) == (a.allows(at, byte) or b.allows(at - a.width(), byte))
+    whole.ways(at, byte) == a.ways(at, byte) + b.ways(at - a.width(), byte)
   }
 
   if a is :random(alphabet, m) and b is :random(_, n) {
     big.exponents_add(alphabet.members.size, m, n)
+    big.exponents_add(equal_members(alphabet, alphabet), m, n)
   }
 }
 
 // Going through the bytes finds each member once.
-proof fn counted_by_byte(members: [u8], is_wanted: fn(Int) -> Bool, end: Int) {
-  require members.strictly_sorted((a, b) => a < b), end >= 0
-  require every member in members { member < end }
-  claim range_list(0, end).count(byte => is_wanted(byte) and members.any(member => member == byte))
-    == members.count(member => is_wanted(member))
-  decreases end
+proof fn counted_by_byte(members: [u8], weight: fn(Int) -> Int) {
+  claim range_list(0, 256).sum(byte => members.count(member => member == byte) * weight(byte))
+    == members.sum(member => weight(member))
 
-  if end > 0 {
-    rest = if members.last() is some(last) and last == end - 1 {
-      members[..members.size - 1]
-    } else {
-      members
-    }
-
-    counted_by_byte(rest, is_wanted, end - 1)
+  if members.last() is some(last) {
+    rest = members[..members.size - 1]
+    counted_by_byte(rest, weight)
+    sum_differs_at(
+      range_list(0, 256),
+      last,
+      byte => members.count(member => member == byte) * weight(byte),
+      byte => rest.count(member => member == byte) * weight(byte),
+    )
   }
 }

@@ -26,8 +26,12 @@ spec fn agree_at(a: Piece, a_at: Int, b: Piece, b_at: Int) -> Bool {
   every byte in 0..256 { a.allows(a_at, byte) == b.allows(b_at, byte) }
 }
 
+spec fn are_described(pieces: [Piece]) -> Bool {
+  are_joined(pieces) and every piece in pieces { piece.doublings() == 0 }
+}
+
 proof fn bytes_give_pieces(a: [Piece], b: [Piece]) {
-  require are_joined(a), are_joined(b), width_of(a) == width_of(b), allow_the_same(a, b)
+  require are_described(a), are_described(b), width_of(a) == width_of(b), allow_the_same(a, b)
   claim a == b
 
   if a.last() is some(ours) and b.last() is some(theirs) {
@@ -60,7 +64,7 @@ proof fn rests_agree(a: [Piece], b: [Piece]) {
 // it.
 proof fn last_is_no_narrower(a: [Piece], b: [Piece]) {
   require a.size > 0, b.size > 0
-  require are_joined(a), are_joined(b), width_of(a) == width_of(b), allow_the_same(a, b)
+  require are_described(a), are_described(b), width_of(a) == width_of(b), allow_the_same(a, b)
   claim a[a.size - 1].width() >= b[b.size - 1].width()
 
   if a[a.size - 1].width() < b[b.size - 1].width() {
@@ -76,6 +80,7 @@ proof fn last_is_no_narrower(a: [Piece], b: [Piece]) {
 
 proof fn overlaid_pieces_can_join(a: [Piece], i: Int, b: [Piece], j: Int, at: Int) {
   require 0 <= i < a.size, 0 <= j < b.size, covers(a, i, at), covers(b, j, at), allow_the_same(a, b)
+  require a[i].doublings() == 0, b[j].doublings() == 0
   claim can_join(a[i], b[j])
 
   overlaid_pieces_agree(a, i, b, j, at)
@@ -91,7 +96,7 @@ proof fn overlaid_pieces_agree(a: [Piece], i: Int, b: [Piece], j: Int, at: Int) 
 }
 
 proof fn bytes_give_piece(a: Piece, b: Piece) {
-  require a.width() == b.width(), a.width() > 0
+  require a.width() == b.width(), a.width() > 0, a.doublings() == 0, b.doublings() == 0
   require every at in 0..a.width() { agree_at(a, at, b, at) }
   claim a == b
 
@@ -106,7 +111,7 @@ proof fn bytes_give_piece(a: Piece, b: Piece) {
 // An alphabet has at least two members, so it can't pass for a fixed character.
 proof fn bytes_give_kind(a: Piece, a_at: Int, b: Piece, b_at: Int) {
   require 0 <= a_at < a.width(), 0 <= b_at < b.width()
-  require agree_at(a, a_at, b, b_at)
+  require agree_at(a, a_at, b, b_at), a.doublings() == 0, b.doublings() == 0
   claim can_join(a, b)
 
   if a is :random(ours, _) {

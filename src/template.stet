@@ -33,15 +33,20 @@ pub fn Template.other_width(self) -> Int { @before.width + @after.width }
 pub fn Template.space(self, n: Length) -> Space {
   require n <= @longest()
   claim never panics
+  claim terminates
   claim result.width == @other_width() + n
   claim result.capacity()
     == @before.capacity() * power(@alphabet.members.size, n) * @after.capacity()
+  claim result.own_matches()
+    == @before.own_matches() * Piece.random(@alphabet, n).own_matches() * @after.own_matches()
+  claim result.doublings
+    == @before.doublings + Piece.random(@alphabet, n).doublings() + @after.doublings
 
   claim every at: Int, byte: Int {
-    result.allows(at, byte)
-      == (@before.allows(at, byte)
-        or Piece.random(@alphabet, n).allows(at - @before.width, byte)
-        or @after.allows(at - @before.width - n, byte))
+    result.ways(at, byte)
+      == @before.ways(at, byte)
+        + Piece.random(@alphabet, n).ways(at - @before.width, byte)
+        + @after.ways(at - @before.width - n, byte)
   }
 
   var whole = copy @before
@@ -53,11 +58,18 @@ pub fn Template.space(self, n: Length) -> Space {
     invariant whole.capacity()
       == @before.capacity() * power(@alphabet.members.size, n)
         * space.capacity_of(@after.pieces[..at])
+    invariant whole.own_matches()
+      == @before.own_matches() * Piece.random(@alphabet, n).own_matches()
+        * space.own_matches_of(@after.pieces[..at])
+    invariant whole.doublings
+      == @before.doublings
+        + Piece.random(@alphabet, n).doublings()
+        + space.doublings_in(@after.pieces[..at])
     invariant every position: Int, byte: Int {
-      whole.allows(position, byte)
-        == (@before.allows(position, byte)
-          or Piece.random(@alphabet, n).allows(position - @before.width, byte)
-          or space.allowed_by(@after.pieces[..at], position - @before.width - n, byte))
+      whole.ways(position, byte)
+        == @before.ways(position, byte)
+          + Piece.random(@alphabet, n).ways(position - @before.width, byte)
+          + space.ways_in(@after.pieces[..at], position - @before.width - n, byte)
     }
 
     whole.add(piece)

@@ -57,6 +57,7 @@ fn hazard_of(
 // Returns what's to `even_size` as `taken` is to `size`.
 pub fn same_share(taken: Nat, size: Nat, even_size: Nat, direction: Direction) -> Nat {
   require not size.is_zero()
+  claim nat.is_rounded(result.value(), taken.value() * even_size.value(), size.value(), direction)
 
   if even_size == size { taken } else { nat.divide(taken.mul(even_size), size, direction) }
 }
