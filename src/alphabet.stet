@@ -129,6 +129,8 @@ fn written(member: u8) -> Text {
 }
 
 fn from_listing(listing: [u8]) -> Alphabet? {
+  claim if result is some(listed) { not listed.has_twins() }
+
   if listing.starts_with("^") { return none }  // That would mean every character but these.
   var members = List<u8>(), rest = listing
   while not rest.is_empty() {

@@ -25,9 +25,13 @@ pub Pattern is Shown, FromText {
   }
 
   fn read(text: Str) -> Pattern? {
+    claim if result is some(:complete(space)) { not space.has_twins() }
+
     var rest = if text == "uuid4" { uuid4 } else { text }
     var space = Space.empty(), opened: (Space, Alphabet)? = none, random_characters = 0
     while not rest.is_empty() {
+      invariant not space.has_twins()
+
       (token, after) = try first_token(rest)
       random_characters += token.fewest_random_characters()
       if random_characters > max_length { return none }
@@ -55,6 +59,8 @@ fn Token.fewest_random_characters(self) -> Int {
 
 // Returns the token that a pattern starts with, and the rest.
 fn first_token(text: Str) -> (Token, Str)? {
+  claim if result is some((:piece(piece), _)) { piece.doublings() == 0 }
+
   if not text.starts_with("[") {
     (fixed, after) = try first_fixed(text)
     return if is_prefix(fixed) { (:piece(:fixed(fixed)), after) } else { none }

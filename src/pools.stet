@@ -65,6 +65,8 @@ table rule_for(key: Key) -> Text {
 // The pool as a database that ignores case sees it.
 pub fn Pool.folded(self) -> Pool {
   require not @space.has_twins()
+  claim result.space.is_fold_of(@space) and result.described_space() == @space
+  claim result.name == @name and result.count == @count and result.duplicates == @duplicates
 
   Pool { ..self, space: @space.folded(), unfolded: @space }
 }
@@ -75,6 +77,10 @@ pub fn Pool.described_space(self) -> read Space {
 
 // Blank lines are skipped, and so is a word that starts with #, with the rest of its line.
 pub fn parse(text: Str) -> List<Pool> {
+  claim if succeeds {
+    every pool in result { not pool.space.has_twins() }
+  }
+
   var pools = List<Pool>(), names = Set<Text>()
   for index, line in text.lines() {
     line_number = index + 1
@@ -106,6 +112,8 @@ fn has_line_break(text: Str) -> Bool {
 }
 
 fn parse_pool(name: Str, settings: [Str]) -> Pool {
+  claim if succeeds { not result.space.has_twins() }
+
   if name.has('=') { fail Problem.no_name }
   var values = Map<Key, Text>()
   for setting in settings {
@@ -127,6 +135,8 @@ fn parse_pool(name: Str, settings: [Str]) -> Pool {
 }
 
 fn described_space(values: Map<Key, Text>) -> Space {
+  claim if succeeds { not result.has_twins() }
+
   if values.has(:pattern) {
     for key in [Key.prefix, :alphabet, :length] {
       if values.has(key) { fail Problem.beside_pattern(key) }

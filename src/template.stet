@@ -19,7 +19,25 @@ pub fn Template.prefixed(prefix: Str, take alphabet: Alphabet) -> Template {
 
 // What a database that ignores case sees.
 pub fn Template.folded(self) -> Template {
+  claim result.longest() == @longest()
+  claim every n in 1..=@longest() { result.space(n).is_fold_of(@space(n)) } by {
+    spaces_are_folded(result, self, n)
+  }
+
   Template { before: @before.folded(), alphabet: @alphabet.folded(), after: @after.folded() }
+}
+
+proof fn spaces_are_folded(folded: Template, described: Template, n: Length) {
+  require n <= folded.longest(), n <= described.longest()
+  require folded.before.is_fold_of(described.before), folded.after.is_fold_of(described.after)
+  require Piece.random(folded.alphabet, n).is_fold_of(:random(described.alphabet, n))
+  require folded.alphabet.members.size == described.alphabet.members.size
+  claim folded.space(n).is_fold_of(described.space(n))
+
+  prove every at: Int, byte: Int {
+    folded.space(n).ways(at, byte)
+      == alphabet.folded_ways(byte, each => described.space(n).ways(at, each))
+  }
 }
 
 // The largest n, at which the space has as many random characters as any may.
