@@ -33,7 +33,6 @@ proof fn most_floors_the_average(
 
   size = stand_in_size(future, highest)
   shrinks_with_taken(future, average, highest)
-  prove average.top * share.bottom * size <= share.top * average.bottom * future.capacity()
   is_no_riskier(future, average, size, share, count)
   hazard.loosens(
     most,
@@ -50,7 +49,6 @@ proof fn shrinks_with_taken(future: Space, less: Fraction, more: Fraction) {
   (size, matches) = (future.capacity(), future.own_matches())
   (little, much) = (max(size * more.bottom - more.top, 0), max(size * less.bottom - less.top, 0))
   prove little * less.bottom <= much * more.bottom
-  floors_keep_order(1, 1, size, power(2, future.doublings))
   floors_keep_order(size * little, matches * more.bottom, size * much, matches * less.bottom)
 }
 

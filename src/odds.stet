@@ -258,7 +258,6 @@ fn taken_by_earlier(group: Group, crowdings: [Crowding], at: Size, bits: Size) -
   doublings = group.layers[at].space.doublings
   var taken = fixed.exactly(Nat.zero(), bits)
   for done, overlap in group.layers[at].overlaps {
-    invariant taken.bits == bits
     invariant if is_nested(group) {
       is_exactly(taken, draws.taken_inside(group, group.layers[at].overlaps[..done], at))
     }

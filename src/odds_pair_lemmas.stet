@@ -29,7 +29,6 @@ proof fn group_is_added(all: [Group], at: Int, before: Odds, added: Odds, after:
   claim after.has_pairs_of(all_pools(all[..at + 1]))
 
   (earlier, more) = (all_pools(all[..at]), pools_in(all[at].layers))
-  prove all_pools(all[..at + 1]) == earlier + more
   prove every scale: Scale {
     if is_scale(earlier + more, scale.value) { holds_pairs(after, earlier + more, scale.value) }
   } by {
@@ -228,7 +227,6 @@ proof fn pairs_with_twins(
     pairs.between_one_space(layer.pools, layer.space, scale.value)
     matches_are_scaled(repeats, possible, layer.space, scale.value)
     twins_are_scaled(twinned, prevented, layer.space, scale.value)
-    matches_are_scaled(between, pairs.candidates(layer.pools), layer.space, scale.value)
     fixed.sum_is_held(
       within,
       repeats,
@@ -292,7 +290,6 @@ proof fn one_space_is_scaled(x: Bounds, count: Int, own: space.Space, scale: Int
     count * space.in_both(own, own),
     own.capacity() * own.capacity(),
   )
-  matches_are_scaled(x, count, own, scale)
 }
 
 proof fn overlap_is_added(

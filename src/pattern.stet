@@ -30,8 +30,6 @@ pub Pattern is Shown, FromText {
     var rest = if text == "uuid4" { uuid4 } else { text }
     var space = Space.empty(), opened: (Space, Alphabet)? = none, random_characters = 0
     while not rest.is_empty() {
-      invariant not space.has_twins()
-
       (token, after) = try first_token(rest)
       random_characters += token.fewest_random_characters()
       if random_characters > max_length { return none }

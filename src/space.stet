@@ -333,9 +333,7 @@ pub fn Space.size(self) -> Nat {
   claim result.value() == @capacity()
 
   var size = nat.of(1)
-  for at, piece in @pieces {
-    invariant size.value() == capacity_of(@pieces[..at])
-
+  for piece in @pieces {
     if piece is :random(alphabet, length) {
       size = size.mul(nat.of(alphabet.members.size).pow(length))
     }

@@ -5,10 +5,6 @@ proof fn small_letters_are_in(folded: Space, described: Space, identifier: [u8],
   require folded.is_fold_of(described), described.has(identifier), small.size == identifier.size
   require every at, byte in identifier { small[at] == byte.lower_ascii() }
   claim folded.has(small)
-
-  prove every at, byte in small { folded.allows(at, byte) } by {
-    prove described.allows(at, identifier[at])
-  }
 }
 
 // An identifier of the space that folds to this one, if any does.
@@ -27,8 +23,6 @@ proof fn spelling_is_in(folded: Space, described: Space, small: [u8]) {
   prove every at, byte in small {
     described.allows(at, spelling_in(described, small)[at])
       and spelling_in(described, small)[at].lower_ascii() == byte
-  } by {
-    prove folded.allows(at, byte)
   }
 }
 

@@ -78,7 +78,6 @@ proof fn pieces_overlap_themselves(space: Space, count: Int) {
 
     stretch_is_counted(space, space, start, piece.width(), choices(piece, piece))
     fraction.power_of_one(piece.width())
-    prove power(choices(piece, piece), piece.width()) == piece.own_matches()
   }
 }
 
@@ -248,7 +247,6 @@ proof fn pieces_are_counted(
   }
 
   stretch_is_counted(a, b, at, stretch.length, stretch.choices)
-  fraction.power_of_one(stretch.length)
 }
 
 proof fn same_pieces_are_alike(a: Space, b: Space, count: Int, at: Int) {

@@ -69,8 +69,6 @@ proof fn last_is_no_narrower(a: [Piece], b: [Piece]) {
 
   if a[a.size - 1].width() < b[b.size - 1].width() {
     start = width_of(a[..a.size - 1])
-    prove covers(a, a.size - 1, start) and covers(a, a.size - 2, start - 1)
-    prove covers(b, b.size - 1, start) and covers(b, b.size - 1, start - 1)
     overlaid_pieces_can_join(a, a.size - 1, b, b.size - 1, start)
 
     // This is the piece before the last.
