@@ -22,7 +22,7 @@ with:
       recommended length     24, as in usr_[0-9a-f]{24}
       chance of a new clash  at most 6.31088724e-10
 
-The options are only needed to plan growth. With no file it reads standard input. A near certainty
+Those options are only needed to plan growth. With no file it reads standard input. A near certainty
 shows in the chance of no clash:
 
     $ echo 'tickets count=1e10 alphabet=hex length=12 duplicates=possible' | tmp/odds
@@ -79,32 +79,64 @@ With no `{n}`, it checks a format that's already chosen:
       chance of a new clash  at most 4.135817536e-5
       meets that risk        no
 
+## Ignoring case
+If the merged records go into an index that ignores case, as MySQL's and SQL Server's do by default,
+add `--ignore-case` to any other options. Each of `A` to `Z` then counts as its small letter, in fixed
+and random characters alike, for the groups, the chances, the pairs and growth. Other characters are
+still compared byte for byte, so `É` and `é` differ. The same file serves with the option and without
+it, and spaces are printed as they were described.
+
+    $ echo 'links count=1e6 alphabet=base62 length=8 duplicates=prevented' | tmp/odds --ignore-case
+    Upper and lower case count as the same.
+
+    Group 1
+      links  1,000,000  [0-9A-Za-z]{8}  duplicates prevented
+
+    All pools                  at least      at most
+      chance of a clash        0.25687853    0.2568789239
+    …
+
+An alphabet with both cases of a letter, such as `base58`, `base62` or `base64url`, has *twins*:
+identifiers like `aB3` and `Ab3` that differ only in case.
+
+- **`duplicates=prevented` doesn't prevent twins.** It still means that no two identifiers were equal
+  byte for byte, so the pool above can clash with itself.
+- **Some keys are likelier than others.** In `base62` a letter is drawn twice as often as a digit, so
+  it clashes more than `base36` does.
+- **The bounds on the chances hold, but move apart as the space fills up.** Above 31^n identifiers of
+  n `base62` characters, the chance of no clash has a lower bound of 0, though a clash is only certain
+  above 36^n.
+
 ## The model
 Each random character is drawn uniformly and independently. Where duplicates were prevented, a repeat
-was drawn again. A clash is any two identifiers that are equal byte for byte, whether in one pool or
-in two. If your system ignores case, describe every pool in one case.
+was drawn again. A clash is any two identifiers that are equal byte for byte, or with `--ignore-case`
+equal apart from case, whether in one pool or in two.
 
-If every two spaces are equal, nested or disjoint, the bounds differ by about one in the tenth digit.
-Spaces can also overlap in part, as hex and base58 do. The bounds then still hold, but move apart as
-those spaces fill up.
+If every two spaces are equal, nested or disjoint, and none has twins, the bounds differ by about one
+in the tenth digit. Spaces can also overlap in part, as hex and base58 do. The bounds then still hold,
+but move apart as those spaces fill up.
 
 Future identifiers are taken to be drawn with no check for duplicates. Their risk is the chance that
 any of them equals another, new or old.
 
 ## What's proved
 The proofs go from the list of pools, once it's been read, to the ten-digit figures, before they're
-written as text. They cover every run that doesn't panic.
+written as text. They cover every run that doesn't panic. With `--ignore-case`, they're about the spaces
+once those have been folded to small letters. Without it, no pool has twins.
 
-- **Expected pairs.** For any pools, the expected number of matching pairs is between its figures,
-  and so is the number between pools. That holds for each group and for the total.
-- **Chances, where spaces are equal, nested or disjoint.** The chances of a clash and of no clash
-  are between their figures, taking the chance of no clash to be the plain product, with a factor
-  for each identifier, in src/draws.stet. That covers the fixed-point arithmetic, the logarithm,
+- **Ignoring case.** Folding a pool or a future format gives each capital's chance to its small letter,
+  and changes nothing else. Two folded spaces overlap exactly when an identifier of one can equal an
+  identifier of the other, apart from case.
+- **Expected pairs.** For any pools, with twins or without, the expected number of matching pairs is
+  between its figures, and so is the number between pools. That holds for each group and for the total.
+- **Chances, where spaces are equal, nested or disjoint, and have no twins.** The chances of a clash and
+  of no clash are between their figures, taking the chance of no clash to be the plain product, with a
+  factor for each identifier, in src/draws.stet. That covers the fixed-point arithmetic, the logarithm,
   exponential and Stirling series with their remainders, and the decimal rounding.
-- **Chances, where spaces partly overlap.** Only some steps are proved. A pool's bounds hold the
-  plain product for any number of taken identifiers in the range that it's given. That range is rounded
-  outward from the estimates of how crowded each space is, and so are the two formulas that narrow
-  the result. The estimates themselves, and their rounding, are only tested.
+- **Chances, where spaces partly overlap, and have no twins.** Only some steps are proved. A pool's
+  bounds hold the plain product for any number of taken identifiers in the range that it's given. That
+  range is rounded outward from the estimates of how crowded each space is, and so are the two formulas
+  that narrow the result. The estimates themselves, and their rounding, are only tested.
 - **Groups.** The size of a space and of an overlap is exact, and an overlap is zero exactly when no
   identifier is in both spaces. Every pool is in one group, pools in different groups share no
   identifier, and every overlap within a group is counted once. That holds wherever the fixed and
@@ -112,11 +144,12 @@ written as text. They cover every run that doesn't panic.
 - **Spelling.** Once they've been read, two spaces that have the same identifiers are the same value,
   so nothing can tell them apart. Joining neighbours, or filling in an `{n}`, changes no identifier.
 - **Disjoint pools.** If no two pools share an identifier, the total of pairs between pools is
-  exactly 0. If each also prevented its own duplicates, so is the chance of a clash.
+  exactly 0. If each also prevented its own duplicates, and has no twins, so is the chance of a clash.
 - **A recommended length.** Its upper bound is at most the risk, which is at most the number that
   was typed. That bound is at least the chance given by the plain product, with the average number
   of old identifiers taken. By the same product, every longer length, up to 4096 random characters
-  in all, meets the risk or is listed, and a length is listed only if its own bound misses.
+  in all, meets the risk or is listed, and a length is listed only if its own bound misses. For a format
+  with twins, the product is that of a smaller space with none, which src/growth.stet defines.
 - **A chosen format.** It's judged to meet the risk exactly when its upper bound is at most the risk.
   That bound is at least the chance given by the same product.
 - **No length is skipped once the search starts.** It starts at 1, or just after a length whose bound
@@ -135,12 +168,17 @@ come from the `big` library, whose claims are relied on.
   src/crowding.stet, on Markov's and Hoeffding's inequalities, and on how the steps are joined. The
   tests count exactly for three to five spaces that all partly overlap, with up to 400 identifiers
   in a pool, and check the averages in that argument too. For two spaces, one pool may have billions.
+- **That the bounds on the chances hold where a group has twins.** That rests on the arguments in
+  src/twins.stet and src/crowding.stet, and their rounding isn't proved either. The tests count exactly
+  for one to four pools, with up to 300 identifiers in one.
 - **That the true risk of growth is no higher than the product with the average** (Jensen's
-  inequality), and that no length before the search's start would do.
+  inequality, and with twins Chebyshev's), and that no length before the search's start would do.
+- **That `--ignore-case` folds every pool and the future format,** and that nothing else does. Where
+  there are no twins, its answers are compared with those for the same pools retyped in one case.
 - **That the bounds are close.** The proofs would allow bounds of 0 and 1, and advice that's too
   cautious. So it's by tests that a tiny risk's lower bound stays above 0, and that a near certainty
-  keeps its digits. Where a nearly full space partly overlaps another, the chance of no clash may
-  have a lower bound of 0, even if it's far from 0.
+  keeps its digits. Where a nearly full space partly overlaps another, or a crowded one has twins,
+  the chance of no clash may have a lower bound of 0, even if it's far from 0.
 - **That groups are as small as they can be.**
 - **Reading and printing.** That's the rest of a pool's description, what's refused, the text of a
   figure, which figure or answer goes in which row, and the exit code. It's also how a pattern is read,
@@ -154,3 +192,5 @@ come from the `big` library, whose claims are relied on.
 100,000 pools take about 2 seconds. If they differ only in a suffix they take about 4, and 10,000 take
 under 1. Time and memory grow with the number of pairs of different
 spaces that overlap: 1,000 spaces of 1,000 characters, all nested, take about 15 seconds and 650 MB.
+`--ignore-case` costs little where there are no twins, and takes about four or five times as long where
+every pool has them. A pool of 4096 characters with twins takes about 12 ms.
