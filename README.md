@@ -120,43 +120,39 @@ Future identifiers are taken to be drawn with no check for duplicates. Their ris
 any of them equals another, new or old.
 
 ## What's proved
-The proofs go from the list of pools, once it's been read, to the ten-digit figures, before they're
-written as text. They cover every run that doesn't panic. With `--ignore-case`, they're about the spaces
-once those have been folded to small letters. Without it, no pool has twins.
+The proofs cover the calculation, from pools that have been read to ten-digit figures, in every run that
+doesn't panic. Reading the pools, handing them and the options to the calculation, and printing its
+answers are only tested.
 
-- **Ignoring case.** Folding a pool or a future format gives each capital's chance to its small letter,
-  and changes nothing else. Two folded spaces overlap exactly when an identifier of one can equal an
-  identifier of the other, apart from case.
-- **Expected pairs.** For any pools, with twins or without, the expected number of matching pairs is
-  between its figures, and so is the number between pools. That holds for each group and for the total.
-- **Chances, where spaces are equal, nested or disjoint, and have no twins.** The chances of a clash and
-  of no clash are between their figures, taking the chance of no clash to be the plain product, with a
-  factor for each identifier, in src/draws.stet. That covers the fixed-point arithmetic, the logarithm,
-  exponential and Stirling series with their remainders, and the decimal rounding.
-- **Chances, where spaces partly overlap, and have no twins.** Only some steps are proved. A pool's
-  bounds hold the plain product for any number of taken identifiers in the range that it's given. That
-  range is rounded outward from the estimates of how crowded each space is, and so are the two formulas
-  that narrow the result. The estimates themselves, and their rounding, are only tested.
-- **Groups.** The size of a space and of an overlap is exact, and an overlap is zero exactly when no
-  identifier is in both spaces. Every pool is in one group, pools in different groups share no
-  identifier, and every overlap within a group is counted once. That holds wherever the fixed and
-  random characters fall.
-- **Spelling.** Once they've been read, two spaces that have the same identifiers are the same value,
-  so nothing can tell them apart. Joining neighbours, or filling in an `{n}`, changes no identifier.
-- **Disjoint pools.** If no two pools share an identifier, the total of pairs between pools is
+The proofs about chances compare with the *plain product*: the chance that each identifier in turn misses
+those already taken, all multiplied together (src/draws.stet). That this gives the true chance is only
+tested.
+
+- **Groups.** Every pool is in one group, and pools in different groups share no identifier. The sizes of
+  spaces and overlaps are exact, and no overlap is missed, invented or counted twice.
+- **Disjoint pools.** If no two pools can share an identifier, the total of pairs between pools is
   exactly 0. If each also prevented its own duplicates, and has no twins, so is the chance of a clash.
-- **A recommended length.** Its upper bound is at most the risk, which is at most the number that
-  was typed. That bound is at least the chance given by the plain product, with the average number
-  of old identifiers taken. By the same product, every longer length, up to 4096 random characters
-  in all, meets the risk or is listed, and a length is listed only if its own bound misses. For a format
-  with twins, the product is that of a smaller space with none, which src/growth.stet defines.
-- **A chosen format.** It's judged to meet the risk exactly when its upper bound is at most the risk.
-  That bound is at least the chance given by the same product.
-- **No length is skipped once the search starts.** It starts at 1, or just after a length whose bound
-  misses the risk even with no pools, and stops at the first whose bound meets it. So it gives up
-  only if the bound for the longest misses, with the pools or without them.
-- **Numbers and options.** A count that's accepted is read exactly. Once the options have been read,
-  growth is planned for just the count, the risk and the pattern, or alphabet and prefix, that they give.
+- **Expected pairs.** The expected number of matching pairs is between its bounds, and so is the number
+  between pools. That holds for any pools, in each group and in total.
+- **Chances.** If every two spaces are equal, nested or disjoint, and none has twins, the chances by the
+  plain product are between their bounds. That covers all the series and the rounding. Where spaces
+  partly overlap or have twins, some steps are proved, but the final bounds are only tested.
+- **Growth's bound.** It's at least the risk by the plain product, with the old pools taking their average
+  number of identifiers. For a format with twins, the product is for a smaller space with none
+  (src/growth.stet). That the true risk is no higher is only tested.
+- **A recommended length** has a bound that meets the requested risk. Every longer length, up to 4096
+  random characters in all, meets the risk by the same product or is listed to be avoided. A length is
+  listed only if its bound misses.
+- **No length is skipped once the search starts.** It stops at the first whose bound meets the risk. It
+  starts at 1, or just after a length whose bound misses even with no old pools.
+- **A chosen format** is judged to meet the risk exactly when its bound does.
+- **Ignoring case.** Folding a space to small letters gives each capital's chance to its small letter, and
+  changes nothing else. Two folded spaces overlap exactly when an identifier of one can equal one of the
+  other, apart from case. A pool has no twins until it's folded.
+- **Spelling.** Once they've been read, two descriptions of the same identifiers can't be told apart.
+  Filling in an `{n}` gives just the identifiers that it should.
+- **Numbers and options.** The text of a count becomes exactly that number, and a risk is never rounded
+  up. The growth request has just the count, risk and format that the options were read as.
 
 In the claims, e^x is defined by compound growth, in src/exponential.stet. The multiword integers
 come from the `big` library, whose claims are relied on.
@@ -173,6 +169,8 @@ come from the `big` library, whose claims are relied on.
   for one to four pools, with up to 300 identifiers in one.
 - **That the true risk of growth is no higher than the product with the average** (Jensen's
   inequality, and with twins Chebyshev's), and that no length before the search's start would do.
+- **That the calculation is given what was asked for:** every pool, with its own count, and for growth
+  the request and all the old pools.
 - **That `--ignore-case` folds every pool and the future format,** and that nothing else does. Where
   there are no twins, its answers are compared with those for the same pools retyped in one case.
 - **That the bounds are close.** The proofs would allow bounds of 0 and 1, and advice that's too
@@ -180,7 +178,7 @@ come from the `big` library, whose claims are relied on.
   keeps its digits. Where a nearly full space partly overlaps another, or a crowded one has twins,
   the chance of no clash may have a lower bound of 0, even if it's far from 0.
 - **That groups are as small as they can be.**
-- **Reading and printing.** That's the rest of a pool's description, what's refused, the text of a
+- **Reading and printing.** That's a pool's description, what's accepted or refused, the text of a
   figure, which figure or answer goes in which row, and the exit code. It's also how a pattern is read,
   and that a printed one reads back as the same space. Patterns, alphabets and line breaks are compared
   with how Python reads them.
