@@ -62,3 +62,51 @@ These follow README.md and NOTES.md, but could hurt a user. The first three unde
 6. **Is growth too cautious beside a pool that's mostly repeats?** Beside `count=1e9 prefix=000000
    alphabet=digits length=6 duplicates=possible`, `--growth 10 --risk 1e-4 --pattern '[0-9]{12}'` gets a
    bound of 0.00996 and a `no`. Only a million identifiers can be taken, so the true risk is about 1e-5.
+
+## 2027-01-09, a second look at the same code
+One more bug was found, a small one that's akin to bug 1. The numbers go on from the review above, whose
+bugs and questions are still open. Again, no bound was wrong for the pools that the program read.
+
+### What was tried
+- 118,000 sets of one to four pools of ten million or more, in the usual alphabets and up to 90% full,
+  with twins and partial overlaps. Those are too large to count, so they were compared with a
+  saddle-point estimate, allowing 1 part in 10^13. The bounds held, as did 4,800 for growth.
+- 39,000 sets of equal, nested or disjoint spaces, from empty to full. The bounds were always as close as
+  README.md says, each group got the same figures alone, and the printed rows gave the same report back.
+- 34,000 runs without `--ignore-case`, against the build from before it. The output was the same, and six
+  large inputs took about as long.
+- 2,600 recommendations, against checking each length as a chosen format. They agreed.
+- 27 more large layouts, most of 100,000 pools, with suffixes, growth or twins. The slowest took 5 seconds.
+- Pipes that stall for two minutes or don't block, a terminal, closed streams, signals while reading,
+  300 MB of comments, odd blanks, extreme risks, and misspelt or misplaced options.
+
+### Bug 3: a pool that's commented out is counted if no-break spaces indent it
+Text that's pasted from a web page or a mail often has no-break spaces (U+00A0) for its indents.
+
+    L='count=1e9 alphabet=hex length=16 duplicates=prevented'
+    printf "acme $L\n\302\240\302\240#retired $L\n" | tmp/main
+
+- **Right answer:** a chance of 0, as plain spaces give, or else a refusal, as such a blank gets in a
+  prefix. README.md says that a word that starts with `#` begins a comment.
+- **What it did:** it listed a pool named `#retired`, gave a chance of a clash of 0.05276693624, and
+  exited with 0.
+
+An ideographic space (U+3000) or a zero-width one (U+200B) does the same. And `acme` with a no-break
+space after it isn't refused as a repeat of `acme`, though the two rows show the same name. Unlike bug 1,
+this needs no byte order mark and no second file.
+
+### For the owner to decide
+These follow README.md and NOTES.md, but could hurt a user. The first two understate a risk.
+
+7. **Should a last line with no line break get a warning?** It's the only sign that a file was cut
+   short. With `L` as above and beside `acme $L`, a line that ends in `count=1000000000` gets 0.0528,
+   and 5.4e-8 if it's cut to `count=1000`. Also, if one file ends in `acme $L # audited` with no break,
+   `cat` puts the next file's `globex $L` in that comment. The chance is then 0, and not 0.0528.
+8. **Should a pattern's syntax be refused in a prefix?** `prefix=ord_[A-Z]{2} alphabet=digits length=10`
+   is taken literally, so 1e6 of those can't clash with 1e7 of `pattern=ord_[A-Z]{2}[0-9]{10}`. As meant,
+   the chance is 0.77. Likewise, the report prints `prefix=v1.` as `v1\.`, and copying that into
+   `--prefix` plans for other identifiers, so the old pool's length is no longer listed to be avoided.
+9. **Is the memory acceptable when tenants overlap?** README.md says that it grows with the pairs of
+   spaces that overlap, and a short file can have many. 3,000 pools like `0001[0-9a-f]{28}` beside 3,000
+   like `[0-9a-f]{28}0001` take 15 seconds and 2 GB, and 1,000 of each take 1.6 seconds and 210 MB. At
+   that rate, 10,000 of each would need over 20 GB.
