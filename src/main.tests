@@ -821,3 +821,65 @@ test "--ignore-case takes no value, can be repeated, and prints nothing for bad 
     expect run_command("--help").stdout.contains("--ignore-case")
   })
 }
+
+test "a pool's prefix is refused if it has a pattern's syntax" with scenarios {
+  input = """
+    acme count=1000000 prefix=ord_[A-Z]\{2} alphabet=digits length=10 duplicates=prevented
+    globex count=10000000 pattern=ord_[A-Z]\{2}[0-9]\{10} duplicates=prevented
+    """
+  with_tool(() => {
+    expect run_command("", input: input) == refusal(
+      `line 1: prefix can't have any of \[]{}()?*^, so use pattern= instead, where a backslash makes one a fixed character`
+    )
+  })
+}
+
+test "so is a --prefix that was copied from a report with its backslash" with scenarios {
+  input = "old count=4000000000 prefix=v1. alphabet=hex length=16 duplicates=prevented\n"
+  with_tool(() => {
+    expect run_command(`--growth 1000 --risk 1e-9 --alphabet hex --prefix 'v1\.'`, input: input)
+      == refusal(
+        `--prefix: can't have any of \[]{}()?*^, so use --pattern instead, where a backslash makes one a fixed character (see --help)`
+      )
+  })
+}
+
+test "other punctuation can be in a prefix, and a pattern can have braces" with scenarios {
+  input = [
+    `logins count=3000000 prefix=$v1.a|+ alphabet=hex length=16 duplicates=prevented`,
+    `sign-ins count=7000000 pattern=\$v1\.a\|\+[0-9a-f]{16} duplicates=prevented`,
+    `guids count=9000000 pattern=\{[0-9a-f]{16}\} duplicates=possible`,
+  ].join("\n")
+  expected = """
+    Group 1
+      logins    3,000,000  \\$v1\\.a\\|\\+[0-9a-f]\{16}  duplicates prevented
+      sign-ins  7,000,000  \\$v1\\.a\\|\\+[0-9a-f]\{16}  duplicates prevented
+
+    This group                 at least        at most
+      chance of a clash        1.138411633e-6  1.138411634e-6
+      chance of no clash       0.9999988615    0.9999988616
+      expected matching pairs  1.138412281e-6  1.138412282e-6
+      of those, between pools  1.138412281e-6  1.138412282e-6
+
+    Group 2
+      guids  9,000,000  \\\{[0-9a-f]\{16}\\}  duplicates possible
+
+    This group                 at least        at most
+      chance of a clash        2.195506745e-6  2.195506746e-6
+      chance of no clash       0.9999978044    0.9999978045
+      expected matching pairs  2.195509155e-6  2.195509156e-6
+      of those, between pools  0               0
+
+    Pools in different groups can't clash with each other.
+
+    All pools                  at least        at most
+      chance of a clash        3.333915878e-6  3.333915879e-6
+      chance of no clash       0.999996666     0.9999966661
+      expected matching pairs  3.333921436e-6  3.333921437e-6
+      of those, between pools  1.138412281e-6  1.138412282e-6
+
+    """
+  with_tool(() => {
+    expect run_command("", input: input) == CommandResult { stdout: expected }
+  })
+}
