@@ -1,5 +1,6 @@
 // These tests run the real main on a simulated machine.
 import server/scenarios { CommandResult, run_command }
+import ./helpers { alphabet_of }
 
 const merger = """
   acme-users    count=4e9    prefix=usr_   alphabet=hex     length=20  duplicates=prevented
@@ -882,4 +883,39 @@ test "other punctuation can be in a prefix, and a pattern can have braces" with 
   with_tool(() => {
     expect run_command("", input: input) == CommandResult { stdout: expected }
   })
+}
+
+type Visible = u8 where '!' <= it <= '~'
+type Written = bare(Visible) | escaped(Visible) | listing | counted_listing | open_listing
+type Start = List<Written> where it.size <= 4
+
+// What text is taken for as a pool's prefix, and as --prefix, wherever it isn't refused.
+fn readings_as_prefix(text: Str) -> List<Pattern> {
+  line = "a count=1 prefix={text} alphabet=binary length=1 duplicates=possible"
+  var readings = (pools.parse(line) catch _ { [] }).map(pool => Pattern.complete(pool.space))
+  if Prefix.of(text) is some(prefix) {
+    readings.push(:complete(Template.prefixed(prefix, alphabet_of("binary")).space(1)))
+  }
+
+  readings
+}
+
+test "no text means one thing as a prefix and another at the start of a pattern" (start: Start) {
+  parts = start.map(written => match written {
+    :bare(byte) => "{Char(byte)}"
+    :escaped(byte) => "\\{Char(byte)}"
+    :listing => "[ab]"
+    :counted_listing => `[A-Z]{2}`
+    :open_listing => `[0-9]{n}`
+  })
+
+  text = parts.join("")
+  as_pattern = Pattern.read("{text}[01]") else return
+  for reading in readings_as_prefix(text) { expect reading == as_pattern }
+}
+
+test "a prefix can have any visible ASCII but quotes and the ten signs of a pattern" {
+  c = Char(u8(each(33..=126)))
+  is_refused = `\[]{}()?*^"'`.contains("{c}") or c == '`'
+  expect readings_as_prefix(each("{c}", "{c}é", "a{c}b")).size == if is_refused { 0 } else { 2 }
 }
