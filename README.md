@@ -37,7 +37,7 @@ its output was lost.
 | Setting | Meaning |
 |-|-|
 | `count` | How many were issued, such as `4_000_000` or `2.5e9`. It's below 2^63. |
-| `prefix` | The fixed text that each starts with, without quotes. It may be left out. |
+| `prefix` | The fixed text that each starts with, without quotes. It may be left out. Like `--prefix`, it can't have any of `\ [ ] { } ( ) ? * ^`, so use a pattern for those |
 | `alphabet` | `binary`, `digits`, `hex` (lower case), `base32` and `crockford` (upper case), `base36` (lower case), `base58`, `base62`, `base64url`, or ASCII characters and ranges such as `[0-9A-F_]`. As in a regular expression, write `\[`, `\]`, `\\` and, at the start, `\^` |
 | `length` | How many random characters follow the prefix, from 1 to 4096 |
 | `pattern` | The whole format, in place of `prefix`, `alphabet` and `length` |
@@ -50,12 +50,13 @@ A pattern is fixed characters and listings, in any order, as in `ord_[A-Z]{2}[0-
 
 - A listing is written as a listed alphabet is. It stands for one random character, or for as many as
   the number in braces after it. A pattern has 1 to 4096 random characters in all.
-- Fixed characters are those that a prefix may have. Each of `\ [ ] { } ( ) | ? * + . ^ $` needs a
-  backslash before it, and other ASCII punctuation may have one.
+- Fixed characters are those that a prefix may have, and `\ [ ] { } ( ) ? * ^`. Each of those ten, and
+  of `| + . $`, needs a backslash before it. Other ASCII punctuation may have one.
 - `uuid4` means `[0-9a-f]{8}-[0-9a-f]{4}-4[0-9a-f]{3}-[89ab][0-9a-f]{3}-[0-9a-f]{12}`.
 - Anything else, such as `{4,8}`, `\d` or a bare dot, is refused.
 
-Every space is printed as a pattern that can be given back, so `prefix=v1.` prints as `v1\.`.
+Every space is printed as a pattern that can be given back, so `prefix=v1.` prints as `v1\.`. Give it
+back as a pattern, since a prefix is taken literally, and one with a backslash is refused.
 
 **Look-alikes differ.** Prefixes and fixed characters may have letters of any script, and are compared
 byte for byte. A Cyrillic `а` isn't a Latin `a`, and `é` has two encodings. Pools that differ only in

@@ -27,8 +27,10 @@ data Options {
 }
 
 type Prefix = Text
-  where pattern.is_prefix(it),
-    "can't have spaces, quotes, invisible characters or non-ASCII symbols"
+  where pattern.is_fixed_text(it),
+    "can't have spaces, quotes, invisible characters or non-ASCII symbols",
+    not pattern.looks_like_a_pattern(it),
+    `can't have any of \[]{}()?*^, so use --pattern instead, where a backslash makes one a fixed character`
 
 Options is cli.Cli {
   file as "FILE",

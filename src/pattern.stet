@@ -61,7 +61,7 @@ fn first_token(text: Str) -> (Token, Str)? {
 
   if not text.starts_with("[") {
     (fixed, after) = try first_fixed(text)
-    return if is_prefix(fixed) { (:piece(:fixed(fixed)), after) } else { none }
+    return if is_fixed_text(fixed) { (:piece(:fixed(fixed)), after) } else { none }
   }
 
   (listed, after) = try alphabet.first_listing(text)
@@ -81,11 +81,17 @@ fn first_fixed(text: Str) -> (Str, Str)? {
   if end == 0 { none } else { (text[..end], text[end..]) }
 }
 
+// A prefix is taken literally, so one that was meant as a pattern would hide an overlap. The rest
+// of a pattern's syntax is common in real prefixes, such as v1. and auth0|.
+pub fn looks_like_a_pattern(prefix: Str) -> Bool {
+  prefix.find_in(ascii_set(`\[]{}()?*^`)) is not none
+}
+
 // Quotes around a prefix would be taken for part of it, and would hide an overlap. So would a blank
 // that was pasted with it, or a dash that a word processor replaced. Unicode has too many of those
 // to list, so beyond ASCII a prefix can only have what words are made of. The same goes for a
 // pattern's fixed characters.
-pub fn is_prefix(text: Str) -> Bool {
+pub fn is_fixed_text(text: Str) -> Bool {
   text.chars.all(c => match c {
     '"' | '\'' | '`' => false
     '!'..='~' => true

@@ -89,7 +89,7 @@ test "any other syntax is refused, wherever it is" {
 
 expect Pattern.read(`[01]\`) is none and Pattern.read(`[01\`) is none
 
-test "a fixed character has to be one that a prefix may have, even after a backslash" {
+test "a fixed character can't be a quote, a blank or an odd symbol, even after a backslash" {
   (odd, escape) = (each("\"", "'", "`", " ", "\t", "\u{a0}", "\u{200b}", "–", "」"), each("", `\`))
   expect Pattern.read("[01]{escape}{odd}") is none
 }

@@ -7,7 +7,7 @@ import ./alphabet { Alphabet }
 import ./hazard { Duplicates }
 import ./nat
 import ./numeral { Count }
-import ./pattern { Pattern, is_prefix }
+import ./pattern { Pattern, is_fixed_text }
 import ./space { Length, Space }
 
 pub data Pool {
@@ -28,6 +28,7 @@ pub type Problem =
   | repeated_setting(Key)
   | beside_pattern(Key)
   | open_pattern
+  | pattern_in_prefix
   | missing(Key)
   | invalid(Key)
   | too_many(space_size: Nat)
@@ -46,6 +47,7 @@ pub Problem is Shown {
       :repeated_setting(key) => "{key.name} is given twice"
       :beside_pattern(key) => "pattern can't be given with {key.name}"
       :open_pattern => "a pool's pattern can't have \{n}, which is only for --pattern"
+      :pattern_in_prefix => `prefix can't have any of \[]{}()?*^, so use pattern= instead, where a backslash makes one a fixed character`
       :missing(key) => "{key.name} is missing"
       :invalid(key) => "{key.name} {rule_for(key)}"
       :too_many(size) => "duplicates can't have been prevented, as only {size} identifiers exist"
@@ -126,7 +128,9 @@ fn parse_pool(name: Str, settings: [Str]) -> Pool {
   count = required(values, :count, text => Count.read(text)).value
   space = described_space(values)
   duplicates = required(values, :duplicates, text => Duplicates.from_name(text))
-  if not is_prefix(values.get(:prefix) else "") { fail Problem.invalid(:prefix) }
+  prefix = values.get(:prefix) else ""
+  if not is_fixed_text(prefix) { fail Problem.invalid(:prefix) }
+  if pattern.looks_like_a_pattern(prefix) { fail Problem.pattern_in_prefix }
   if duplicates == :prevented and nat.is_below(space.size(), nat.of(count)) {
     fail Problem.too_many(space.size())
   }

@@ -19,7 +19,9 @@ test "settings come in any order, among comments and blank lines" {
   ]
 }
 
-type PrefixByte = u8 where '!' <= it <= '~' and it is not '"' | '\'' | '`'
+type PrefixByte = u8
+  where '!' <= it <= '~' and it is not '"' | '\'' | '`' and not `\[]{}()?*^`.bytes.has(it)
+
 data Drawn { prefix: List<PrefixByte>, length: Length, count: Count }
 
 test "every pool reads back from its description" (drawn: List<Drawn>) {
@@ -117,14 +119,14 @@ test "a prefix has no character that Unicode calls a quote, a dash, a blank or s
   property =
     each("Quotation_Mark", "Dash", "White_Space", "Default_Ignorable_Code_Point", "Pattern_Syntax")
   for c in characters_with(property) {
-    if Int(c) > 127 { expect not is_prefix("usr{c}") }
+    if Int(c) > 127 { expect not is_fixed_text("usr{c}") }
   }
 }
 
-test "a prefix can have words in any script, and all that shows in ASCII but its quotes" {
-  expect is_prefix(each("café_", "cafe\u{301}_", "счёт-", "ユーザー_", "ग्राहक_", "عميل٣_"))
+test "fixed text can have words in any script, and all that shows in ASCII but its quotes" {
+  expect is_fixed_text(each("café_", "cafe\u{301}_", "счёт-", "ユーザー_", "ग्राहक_", "عميل٣_"))
   for c in characters_with("ASCII") {
-    expect is_prefix("usr{c}") == (c is '!'..='~' and c is not '"' | '\'' | '`')
+    expect is_fixed_text("usr{c}") == (c is '!'..='~' and c is not '"' | '\'' | '`')
   }
 }
 
