@@ -919,3 +919,38 @@ test "a prefix can have any visible ASCII but quotes and the ten signs of a patt
   is_refused = `\[]{}()?*^"'`.contains("{c}") or c == '`'
   expect readings_as_prefix(each("{c}", "{c}é", "a{c}b")).size == if is_refused { 0 } else { 2 }
 }
+
+const billion = "count=1000000000 alphabet=hex length=16 duplicates=prevented"
+
+test "in joined files, a comment or a pool can follow a byte order mark" with scenarios {
+  lines: List<Text> = [
+    "acme {billion}",
+    "#retired {billion}",
+    "# Globex\u{a0}Ltd",
+    "globex count=3000000 alphabet=hex length=16 duplicates=prevented",
+  ]
+
+  expected = """
+    Group 1
+      acme    1,000,000,000  [0-9a-f]\{16}  duplicates prevented
+      globex      3,000,000  [0-9a-f]\{16}  duplicates prevented
+
+    All pools                  at least         at most
+      chance of a clash        0.0001626171022  0.0001626171023
+      chance of no clash       0.9998373828     0.9998373829
+      expected matching pairs  0.0001626303258  0.0001626303259
+      of those, between pools  0.0001626303258  0.0001626303259
+
+    """
+  with_tool(() => {
+    scenarios.write_file("joined.txt", lines.map(line => "\u{feff}{line}\r\n").join(""))
+    expect run_command("joined.txt") == CommandResult { stdout: expected }
+  })
+}
+
+test "a byte order mark doesn't make a repeated name new" with scenarios {
+  with_tool(() => {
+    expect run_command("", input: "\u{feff}acme {billion}\n".repeat(2))
+      == refusal("line 2: there's already a pool named acme")
+  })
+}
