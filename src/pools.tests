@@ -146,3 +146,36 @@ test "nor can it hide those after any other kind of line break" {
     problem: :odd_line_break,
   }
 }
+
+const settings_of_one = "count=1 alphabet=hex length=2 duplicates=possible"
+
+table Line      | written: Text {
+  acme          | "acme {settings_of_one}"
+  globex        | "globex {settings_of_one} # audited"
+  indented      | " \tinitech {settings_of_one}"
+  commented_out | "#retired {settings_of_one}"
+  comment       | "# Globex"
+  blank         | ""
+  new_page      | "\u{c}"
+}
+
+type FewLines = List<Line> where it.size <= 3
+data File { has_mark: Bool, ends_lines_with_cr_lf: Bool, lines: FewLines }
+
+fn outcome_of(text: Str) -> Text {
+  pools = parse(text) catch mistake { return "line {mistake.line_number}: {mistake.problem}" }
+  pools.map(pool => pool.name).join(" ")
+}
+
+test "joined files read as their lines do, however each was saved" (files: List<File>) {
+  var joined = "", plain = ""
+  for file in files {
+    if file.has_mark { joined.add("\u{feff}") }
+    for line in file.lines {
+      joined.add(line.written + if file.ends_lines_with_cr_lf { "\r\n" } else { "\n" })
+      plain.add("{line.written}\n")
+    }
+  }
+
+  expect outcome_of(joined) == outcome_of(plain)
+}
