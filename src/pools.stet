@@ -3,6 +3,7 @@
 //     acme-users  count=4e9  prefix=usr_  alphabet=hex  length=16  duplicates=prevented
 //     eu-orders   count=9e8  pattern=ord_[0-9]{10}-eu  duplicates=prevented
 import big { Nat }
+import unicode
 import ./alphabet { Alphabet }
 import ./hazard { Duplicates }
 import ./nat
@@ -84,8 +85,11 @@ pub fn parse(text: Str) -> List<Pool> {
   }
 
   var pools = List<Pool>(), names = Set<Text>()
-  for index, line in text.lines() {
+  for index, saved in text.lines() {
     line_number = index + 1
+
+    // Each of the files that were joined may start with a byte order mark, even an empty one.
+    (_, line) = unicode.split_prefix_where(saved, c => c == '\u{feff}')
 
     // An editor may show this as two lines, and a comment on the first would hide the second.
     if has_line_break(line.trim()) { fail Mistake { line_number, problem: :odd_line_break } }

@@ -1,4 +1,3 @@
-import unicode
 import ./helpers { space_of }
 
 test "settings come in any order, among comments and blank lines" {
