@@ -954,3 +954,23 @@ test "a byte order mark doesn't make a repeated name new" with scenarios {
       == refusal("line 2: there's already a pool named acme")
   })
 }
+
+fn unseen_in_name(line_number: Int, code: Str) -> CommandResult {
+  refusal(
+    "line {line_number}: a name can't have a blank, a control character or an invisible one, but this has U+{code}"
+  )
+}
+
+test "a comment that's indented by no-break spaces isn't taken for a pool" with scenarios {
+  with_tool(() => {
+    expect run_command("", input: "acme {billion}\n\u{a0}\u{a0}#retired {billion}\n")
+      == unseen_in_name(2, "00A0")
+  })
+}
+
+test "a zero-width space doesn't make a repeated name new" with scenarios {
+  with_tool(() => {
+    expect run_command("", input: "acme {billion}\n\nacme\u{200b} {billion}\n")
+      == unseen_in_name(3, "200B")
+  })
+}
