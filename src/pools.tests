@@ -178,3 +178,35 @@ test "joined files read as their lines do, however each was saved" (files: List<
 
   expect outcome_of(joined) == outcome_of(plain)
 }
+
+// Unicode's blanks, controls and formatting, less the few signs that show above a number. The last
+// ones are filed as symbols, letters or marks, but are drawn as nothing.
+fn unseen_characters() -> List<Char> {
+  shown = characters_with("Prepended_Concatenation_Mark")
+  ["White_Space", "Cc", "Cf", "Default_Ignorable_Code_Point"]
+      .flat_map(property => characters_with(property))
+      .filter(c => not shown.has(c))
+    + "\u{2800}\u{fffc}\u{13440}\u{13441}\u{13442}\u{16fe4}\u{1d159}".char_list()
+}
+
+test "no unseen character turns a comment into a pool, or lets a repeated name through" {
+  // It goes where the % is. Without it, each of these lines is a comment or a repeat.
+  start = each("%#old", " %#old", "%%#old", "#%old", "%acme", "ac%me", "acme%", "acme %", "acme%#")
+  for c in unseen_characters() {
+    if c == '\n' { continue }
+    outcome = outcome_of("acme {settings_of_one}\n{start.replace("%", "{c}")} {settings_of_one}")
+    expect outcome == "acme" or outcome.starts_with("line 2: ")
+  }
+}
+
+test "a name can have any other character, and a comment any but a line break" {
+  unseen = unseen_characters()
+  refused = Set.of(unseen + ['='])
+  var name = ""
+  for code in 0..=0x10ffff {
+    if Char.of(u32(code)) is some(c) and not refused.has(c) { name.push_char(c) }
+  }
+
+  comment = unseen.map(c => "{c}").filter(c => not has_line_break(c)).join("")
+  expect outcome_of("#{comment}\n{name}\t{settings_of_one} #{comment}") == name
+}
