@@ -20,6 +20,7 @@
 6. A description that's mistyped or impossible is refused, and never guessed at.
 7. How a space is written never changes an answer, and a printed pattern, given back, describes the
    same space.
+8. A character that can't be seen never turns a comment into a pool, or lets a repeated name through.
 
 ## Other rules that a user would notice
 - A duplicate inside a pool is a clash, unless the pool's duplicates were prevented. So two disjoint
@@ -62,6 +63,8 @@
 - Prefixes and fixed characters may have letters of any script, and are compared byte for byte. So two
   that only look alike, as with a Cyrillic а or an é that's encoded another way, can't clash.
   `--ignore-case` only changes that for `A` to `Z`.
+- Joiners and variation selectors are invisible, so a name can't have an emoji or a word that's spelled
+  with one. Names are compared byte for byte, so two that only look alike are different.
 - Lines end with LF or CR LF. A CR alone between two lines is refused, and so is any other line
   break, such as a form feed or U+2028.
 - Counts stop below 2^63, and a space has 1 to 4096 random characters, which keeps each pool's

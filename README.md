@@ -43,8 +43,9 @@ its output was lost.
 | `pattern` | The whole format, in place of `prefix`, `alphabet` and `length` |
 | `duplicates` | `prevented` if the pool never repeats itself, as under a unique index, or else `possible` |
 
-A word that starts with `#` begins a comment. A byte order mark is skipped at the start of any line, so
-files that have one can be joined.
+Spaces and tabs separate words, and a word that starts with `#` begins a comment. A byte order mark is
+skipped at the start of any line, so files that have one can be joined. A pool's name is refused if it has
+any other blank, such as the no-break space of pasted text, or a control or invisible character.
 
 ## Patterns
 A pattern is fixed characters and listings, in any order, as in `ord_[A-Z]{2}[0-9]{12}-eu`.

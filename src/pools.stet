@@ -24,6 +24,7 @@ pub data Mistake { line_number: Int, problem: Problem }
 pub type Problem =
   | odd_line_break
   | no_name
+  | unseen_in_name(Char)
   | repeated_name(Text)
   | unknown_setting(Text)
   | repeated_setting(Key)
@@ -42,6 +43,7 @@ pub Problem is Shown {
       :odd_line_break =>
         "a line has to end with LF or CR LF, and not with CR alone or another break"
       :no_name => "a line starts with the pool's name"
+      :unseen_in_name(c) => "a name can't have a blank, a control character or an invisible one, but this has U+{Int(c).hex(4).upper_ascii()}"
       :repeated_name(name) => "there's already a pool named {name}"
       :unknown_setting(word) =>
         "expected count=, pattern=, prefix=, alphabet=, length= or duplicates=, but found {word}"
@@ -117,8 +119,24 @@ fn has_line_break(text: Str) -> Bool {
   text.chars.any(c => c is '\n'..='\r' | '\u{1c}'..='\u{1e}' | '\u{85}' | '\u{2028}' | '\u{2029}')
 }
 
+// In a name, one of these could hide that it's a repeat, or that the line is a comment.
+fn is_unseen(c: Char) -> Bool {
+  match c {
+    '!'..='~' => false
+
+    // These are drawn as nothing, though Unicode doesn't call them blank or ignorable.
+    '\u{2800}' | '\u{fff9}'..='\u{fffc}' | '\u{13430}'..='\u{13442}' | '\u{16fe4}' | '\u{1d159}' =>
+      true
+    else => c.is_space() or unicode.category(c) is :control or unicode.is_default_ignorable(c)
+  }
+}
+
 fn parse_pool(name: Str, settings: [Str]) -> Pool {
   claim if succeeds { not result.space.has_twins() }
+
+  for c in name.chars {
+    if is_unseen(c) { fail Problem.unseen_in_name(c) }
+  }
 
   if name.has('=') { fail Problem.no_name }
   var values = Map<Key, Text>()
