@@ -68,3 +68,12 @@ expect_line 'between pools +2.455756315e-1405 +2.455756316e-1405$'
   echo 'old count=4e9 alphabet=hex length=36 duplicates=prevented'
 } | "$PROGRAM" > out
 expect_line 'expected matching pairs +7.174648137e-21 +7.174648138e-21$'
+
+# Each of 50,000 tenants has a pool with its number first and one with it last, and none overlap.
+{
+  seq -f '%05g' 50000 | sed 's/.*/a& count=1e6 pattern=&-[0-9a-f]{20} duplicates=prevented/'
+  seq -f '%05g' 50000 | sed 's/.*/b& count=1e6 pattern=[0-9a-f]{20}-& duplicates=prevented/'
+} > tenants
+timeout 30 "$PROGRAM" tenants > out || { echo "100,000 pools failed, or took over 30 s"; exit 1; }
+expect_line '^Group 100000$'
+tail -n 4 out | grep -qE 'chance of a clash +0 +0$'
