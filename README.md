@@ -190,8 +190,13 @@ come from the `big` library, whose claims are relied on.
   compiler hasn't ruled them out, and a failure there prints no odds.
 
 ## Speed
-100,000 pools take about 2 seconds. If they differ only in a suffix they take about 4, and 10,000 take
-under 1. Time and memory grow with the number of pairs of different
-spaces that overlap: 1,000 spaces of 1,000 characters, all nested, take about 15 seconds and 650 MB.
+100,000 pools take about 2 seconds, whether a prefix, a suffix or something between keeps them apart.
+Spaces of one width that no prefix parts are ruled out 64 at a time, so that work still grows with the
+square of their number, even if none overlap. A million pools, half with a tag first and half with it
+last, take about 25 seconds. It shows sooner if thousands of alphabets are in use: 100,000 pools with
+50,000 different alphabets take about 8 seconds.
+
+Time and memory also grow with the number of pairs of different spaces that overlap: 1,000 spaces of
+1,000 characters, all nested, take about 15 seconds and 650 MB.
 `--ignore-case` costs little where there are no twins, and takes about four or five times as long where
 every pool has them. A pool of 4096 characters with twins takes about 12 ms.

@@ -3,7 +3,8 @@ import big { Nat }
 import graph { UnionFind }
 import ./nat
 import ./pools { Pool }
-import ./space { Space, in_both }
+import ./sieve { Sieve }
+import ./space { Indexed, Space, in_both }
 
 part groups_lemmas
 
@@ -213,41 +214,45 @@ fn layer_of(
 
 // Two spaces overlap only if their widths are equal and one's prefix starts the other's. In sorted
 // order, all such spaces come just after the one with the shorter prefix, so most pairs are
-// skipped. Those that start alike are together too, so one conflict can rule out a whole run of
-// them, as when many differ only in a suffix.
+// skipped. The spaces with one prefix share a sieve for the rest.
 fn find_overlaps(spaces: [Space]) -> List<List<Overlap>> {
   claim result.size == spaces.size
   claim every at, found in result { lists_overlaps(found, spaces, at) }
 
   order = sorted_order(spaces)
-  alike = alike_with_next(spaces, order)
+  sorted = order.map(index => spaces[index].indexed())
   var overlaps = List.filled(spaces.size, List<Overlap>())
+  var sieve = Sieve.new([]), start = 0
   for at, index in order {
     invariant has_found(overlaps, spaces, order, at, at + 1)
+    invariant at == 0
+      or start < at <= start + sieve.list.size and has_rivals(sieve.list, spaces, order, start)
 
     first = spaces[index]
-    var next = at + 1
-    while next < order.size and may_overlap(first, spaces[order[next]]) {
-      invariant at < next <= order.size and has_found(overlaps, spaces, order, at, next)
-
-      other = order[next]
-      spec before = overlaps
-      match take space.compare(first, spaces[other]) {
-        :shared(size) => {
-          overlaps[index].push(Overlap { other, size })
-          overlaps[other].push(Overlap { other: index, size })
-          proof pair_is_added(before, overlaps, spaces, order, at, next)
-          next += 1
-        }
-        :conflict(position) => {
-          end = end_of_alike(alike, next, position)
-          proof run_can_be_skipped(overlaps, spaces, order, alike, at, next, end, position)
-          next = end
-        }
-      }
+    if at == 0 or not start_alike(first, sorted[start].space) {
+      rest = sorted[at..]
+      count = rest.find_where(later => not may_overlap(first, later.space)) else rest.size
+      sieve = Sieve.new(rest[..count])
+      start = at
     }
 
-    proof rest_can_be_skipped(overlaps, spaces, order, at, next)
+    hits = sieve.later_hits(at - start)
+    spec var next = at + 1
+    for done, hit in hits {
+      invariant next == if done == 0 { at + 1 } else { start + hits[done - 1].place + 1 }
+      invariant has_found(overlaps, spaces, order, at, next)
+
+      other = order[start + hit.place]
+      proof gap_can_be_skipped(overlaps, spaces, order, at, next, start + hit.place)
+      spec before = overlaps
+      overlaps[index].push(Overlap { other, size: hit.size })
+      overlaps[other].push(Overlap { other: index, size: hit.size })
+      proof pair_is_added(before, overlaps, spaces, order, at, start + hit.place)
+      spec next = start + hit.place + 1
+    }
+
+    proof gap_can_be_skipped(overlaps, spaces, order, at, next, start + sieve.list.size)
+    proof rest_can_be_skipped(overlaps, spaces, order, at, start + sieve.list.size)
   }
 
   prove every at, found in overlaps { lists_overlaps(found, spaces, at) } by {
@@ -257,29 +262,10 @@ fn find_overlaps(spaces: [Space]) -> List<List<Overlap>> {
   overlaps
 }
 
+fn start_alike(a: Space, b: Space) -> Bool { a.width == b.width and a.prefix() == b.prefix() }
+
 fn may_overlap(first: Space, later: Space) -> Bool {
   later.width == first.width and later.prefix().starts_with(first.prefix())
-}
-
-// Returns how far each space in the order is like the next.
-fn alike_with_next(spaces: [Space], order: [Int]) -> List<Size> {
-  proved require is_order(order, spaces.size)
-  claim are_alike_widths(result, spaces, order)
-
-  List.filled_by(
-    max(order.size - 1, 0),
-    at => space.alike_width(spaces[order[at]], spaces[order[at + 1]]),
-  )
-}
-
-// Returns the end of the run of spaces, from `start`, that allow the same bytes at this position.
-fn end_of_alike(alike: [Size], start: Size, position: Size) -> Size {
-  proved require start <= alike.size
-  claim start < result <= alike.size + 1
-  claim every at in start..result - 1 { alike[at] > position }
-
-  last = alike[start..].find_where(width => width <= position) else alike.size - start
-  start + last + 1
 }
 
 // Returns the spaces' positions, sorted by width, then by prefix and then by the other pieces.

@@ -73,59 +73,30 @@ proof fn pair_is_added(
   space.order_is_ignored(spaces[order[at]], spaces[order[next]])
 }
 
-spec fn are_alike_widths(alike: [Size], spaces: [Space], order: [Int]) -> Bool {
-  is_order(order, spaces.size)
-    and alike.size == max(order.size - 1, 0)
-    and every at, width in alike {
-      space.are_alike(spaces[order[at]], spaces[order[at + 1]], width)
-    }
-}
-
-proof fn run_can_be_skipped(
+proof fn gap_can_be_skipped(
   overlaps: [List<Overlap>],
   spaces: [Space],
   order: [Int],
-  alike: [Size],
   at: Int,
   next: Int,
   end: Int,
-  position: Int,
 ) {
-  require 0 <= at < next < end <= order.size, has_found(overlaps, spaces, order, at, next)
-  require are_alike_widths(alike, spaces, order),
-    every each in next..end - 1 { alike[each] > position }
-  require 0 <= position < spaces[order[at]].width,
-    space.bytes_in_both(spaces[order[at]], spaces[order[next]], position) == 0
+  require 0 <= at < next <= end <= order.size, has_found(overlaps, spaces, order, at, next)
+  require every later in next..end { in_both(spaces[order[at]], spaces[order[later]]) == 0 }
   claim has_found(overlaps, spaces, order, at, end)
 
-  prove every later in next..end {
-    in_both(spaces[order[at]], spaces[order[later]]) == 0
-      and in_both(spaces[order[later]], spaces[order[at]]) == 0
-  } by {
-    conflict_is_shared(spaces[order[at]], spaces, order, alike, next, later, position)
-    space.conflict_parts_them(spaces[order[at]], spaces[order[later]], position)
+  prove every later in next..end { in_both(spaces[order[later]], spaces[order[at]]) == 0 } by {
     space.order_is_ignored(spaces[order[at]], spaces[order[later]])
   }
 }
 
-proof fn conflict_is_shared(
-  first: Space,
-  spaces: [Space],
-  order: [Int],
-  alike: [Size],
-  next: Int,
-  later: Int,
-  position: Int,
-) {
-  require 0 <= next <= later < order.size, position >= 0, are_alike_widths(alike, spaces, order)
-  require every each in next..later { alike[each] > position }
-  claim space.bytes_in_both(first, spaces[order[later]], position)
-    == space.bytes_in_both(first, spaces[order[next]], position)
-
-  if later > next {
-    conflict_is_shared(first, spaces, order, alike, next, later - 1, position)
-    prove space.are_alike_at(spaces[order[later - 1]], spaces[order[later]], position)
-  }
+// Whether the list has the spaces from `start` up to the first that its prefix or width rules out.
+spec fn has_rivals(list: [Indexed], spaces: [Space], order: [Int], start: Int) -> Bool {
+  is_order(order, spaces.size)
+    and 0 <= start < start + list.size <= order.size
+    and (every place, each in list { each.space == spaces[order[start + place]] })
+    and (start + list.size == order.size
+      or not may_overlap(spaces[order[start]], spaces[order[start + list.size]]))
 }
 
 proof fn rest_can_be_skipped(

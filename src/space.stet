@@ -492,36 +492,35 @@ fn common_members(a: Alphabet, b: Alphabet) -> Size {
   a.members.sum(member => Int(ways[member]))
 }
 
-// Returns a number of positions, from the start, at which both spaces allow just the same bytes.
-pub fn alike_width(a: Space, b: Space) -> Size {
-  claim are_alike(a, b, result)
+// A space, and where each of its pieces starts, so that any position is quick to look up.
+pub type Indexed { pub readonly space: read Space, starts: List<Size> }
+  claim @starts.size == @space.pieces.size
+  claim every index, start in @starts { start == width_of(@space.pieces[..index]) }
 
-  same = a.pieces.common_prefix(b.pieces)
-  width = same.sum(piece => piece.width())
-  prove every at in 0..width { are_alike_at(a, b, at) } by {
-    same_pieces_are_alike(a, b, same.size, at)
+pub fn Space.indexed(self) -> Indexed {
+  claim result.space == self
+
+  var starts = List<Size>(), start: Size = 0
+  for piece in @pieces {
+    starts.push(start)
+    start += piece.width()
   }
 
-  match (a.pieces[same.size..], b.pieces[same.size..]) {
-    ([:fixed(ours), ..], [:fixed(theirs), ..]) => {
-      end = width + ours.bytes.common_prefix(theirs).size
-      prove every at in width..end { are_alike_at(a, b, at) } by {
-        piece_decides(a.pieces, same.size, at)
-        piece_decides(b.pieces, same.size, at)
-      }
+  Indexed { space: self, starts }
+}
 
-      end
-    }
-    else => width
+// The bytes that an identifier can have at this position.
+pub fn Indexed.bytes_at(self, at: Size) -> [u8] {
+  require at < @space.width
+  claim every byte: u8 { result.has(byte) == @space.allows(at, byte) }
+
+  index = @starts.partition_point(start => start <= at) - 1
+  offset = at - @starts[index]
+  proof piece_decides(@space.pieces, index, at)
+  match @space.pieces[index] {
+    :fixed(text) => text.bytes[offset..offset + 1]
+    :random(alphabet, _) => alphabet.members[..]
   }
-}
-
-pub spec fn are_alike(a: Space, b: Space, width: Int) -> Bool {
-  every at in 0..width { are_alike_at(a, b, at) }
-}
-
-pub spec fn are_alike_at(a: Space, b: Space, at: Int) -> Bool {
-  every byte in 0..256 { a.ways(at, byte) == b.ways(at, byte) }
 }
 
 // Sorting by this brings together the spaces that start alike.

@@ -125,6 +125,18 @@ proof fn conflict_ends_every_start(a: Space, b: Space, at: Int, size: Int) {
   if size - 1 > at { conflict_ends_every_start(a, b, at, size - 1) }
 }
 
+pub proof fn overlap_needs_a_shared_byte(a: Space, b: Space, at: Int) {
+  require 0 <= at < a.width
+  claim if in_both(a, b) > 0 {
+    any byte in 0..256 { a.allows(at, byte) and b.allows(at, byte) }
+  }
+
+  conflict_parts_them(a, b, at)
+  prove if in_both(a, b) > 0 {
+    a.allows(at, common_byte(a, b, at)) and b.allows(at, common_byte(a, b, at))
+  }
+}
+
 pub proof fn overlap_needs_a_shared_prefix(a: Space, b: Space) {
   require in_both(a, b) > 0
   claim a.width == b.width
@@ -247,27 +259,6 @@ proof fn pieces_are_counted(
   }
 
   stretch_is_counted(a, b, at, stretch.length, stretch.choices)
-}
-
-proof fn same_pieces_are_alike(a: Space, b: Space, count: Int, at: Int) {
-  require 0 <= count <= a.pieces.size,
-    count <= b.pieces.size,
-    a.pieces[..count] == b.pieces[..count]
-  require at < width_of(a.pieces[..count])
-  claim every byte: Int { a.ways(at, byte) == b.ways(at, byte) }
-
-  start_decides(a.pieces, count, at)
-  start_decides(b.pieces, count, at)
-}
-
-proof fn start_decides(pieces: [Piece], count: Int, at: Int) {
-  require 0 <= count <= pieces.size, at < width_of(pieces[..count])
-  claim at < width_of(pieces)
-  claim every byte: Int {
-    ways_in(pieces, at, byte) == ways_in(pieces[..count], at, byte)
-  }
-
-  if count < pieces.size { start_decides(pieces[..pieces.size - 1], count, at) }
 }
 
 // Whether `whole` is the two pieces as one.
