@@ -974,3 +974,40 @@ test "a zero-width space doesn't make a repeated name new" with scenarios {
       == unseen_in_name(3, "200B")
   })
 }
+
+test "a pool that's mostly repeats takes no more identifiers than it can have" with scenarios {
+  input = "codes count=1000000000 prefix=000000 alphabet=digits length=6 duplicates=possible\n"
+  expected = """
+    Group 1
+      codes  1,000,000,000  000000[0-9]\{6}  duplicates possible
+
+    All pools                  at least        at most
+      chance of a clash        1               1
+      chance of no clash       0               0
+      expected matching pairs  4.999999995e11  4.999999995e11
+      of those, between pools  0               0
+
+    Growth by 10, at a risk of at most 1e-6
+      pattern                [0-9a-f]\{12}
+      chance of a new clash  at most 3.55272961e-8
+      meets that risk        yes
+
+    """
+  with_tool(() => {
+    expect run_command(`--growth 10 --risk 1e-6 --pattern '[0-9a-f]{12}'`, input: input)
+      == CommandResult { stdout: expected }
+  })
+}
+
+test "nor does it have a safe length avoided, or passed over" with scenarios {
+  input = "codes count=1e9 prefix=000000 alphabet=digits length=6 duplicates=possible\n"
+  with_tool(() => {
+    short = run_command("--growth 10 --risk 1e-6 --alphabet hex", input: input)
+    expect short.stdout.contains("7, as in") and not short.stdout.contains("to avoid")
+
+    // A million more have a risk of 0.028 with 11 digits. With 12 it's 0.0053, the old ones
+    // included.
+    shared = run_command("--growth 1e6 --risk 0.01 --alphabet hex", input: input)
+    expect shared.stdout.contains("12, as in")
+  })
+}
