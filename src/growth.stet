@@ -211,7 +211,7 @@ pub fn upper_bound(pools: [Pool], plan: Plan, future: Space) -> Figure {
 
     shared = space.overlap(pool.space, future)
     if shared.is_zero() { continue }
-    added = fixed.ratio(nat.of(pool.count).mul(shared), pool.space.size(), bits)
+    added = taken_by(pool, future, shared, bits)
     spec before = taken
     taken = taken.plus(added)
     proof pool_is_added(pools[..at + 1], future, before, added, taken)
@@ -229,6 +229,18 @@ pub fn upper_bound(pools: [Pool], plan: Plan, future: Space) -> Figure {
     plan.count,
   )
   most.chances().clash.high
+}
+
+// Bounds how many of the future space's ways one pool takes, on average.
+fn taken_by(pool: Pool, future: Space, shared: Nat, bits: Size) -> Bounds {
+  proved require shared.value() == in_both(pool.space, future)
+
+  // However many it issued, it can't have more different identifiers than the two spaces share.
+  claim if not pool.space.has_twins() and not future.has_twins() {
+    result.upper().is_at_most(fraction.whole(in_both(pool.space, future)))
+  }
+
+  fixed.ratio(nat.of(pool.count).mul(shared), pool.space.size(), bits)
 }
 
 fn size_without_twins(future: Space, size: Nat, taken: Bounds) -> Nat {

@@ -111,6 +111,13 @@ test "the true risk is never above the upper bound" (first: Tiny, second: TinyPo
   check_true_risk(existing, 2, future.space(), ignores_case: false)
 }
 
+test "the same where a pool has more identifiers than its space" {
+  (old_space, future) = (each(Tiny.a_then_ab, :b_then_bcd, :bc).space(), each(Tiny.all).space())
+  count = every_identifier(old_space).size + 1
+  existing: List<Pool> = [Pool { name: "", space: old_space, count, duplicates: :possible }]
+  check_true_risk(existing, each(1, 2), future, ignores_case: false)
+}
+
 test "the same when case is ignored, for every two small spaces" {
   (old_space, future) = (each(Cased.all), each(Cased.all))
   for (old_count, count) in [(0, 3), (1, 1), (1, 2), (1, 3), (2, 2)] {
@@ -119,6 +126,35 @@ test "the same when case is ignored, for every two small spaces" {
     ])
     check_true_risk(existing, count, future.space(), ignores_case: true)
   }
+}
+
+type AnyCount = Int where it >= 0
+type Issued = List<(Tiny, AnyCount)> where it.size <= 3
+
+test "the bound is no higher than if each pool had every identifier that it could" (
+  issued: Issued,
+  future: Tiny,
+  count: model.TinyCount,
+) {
+  existing = issued.map(((tiny, many)) => Pool {
+    name: "",
+    space: tiny.space(),
+    count: many,
+    duplicates: :possible,
+  })
+
+  choices = every_identifier(future.space())
+  taken = existing.sum(pool => every_identifier(pool.space).count(each => choices.has(each)))
+  var safe = 1, all = 1
+  for drawn in 0..count {
+    safe *= max(choices.size - taken - drawn, 0)
+    all *= choices.size
+  }
+
+  // The last digit may be rounded up.
+  bound = upper_bound(existing, plan_of(count, :zero), future.space())
+  (top, bottom) = (nat.of((all - safe) * 1_000_000_002), nat.of(all * 1_000_000_000))
+  expect holds_exactly(figure.Range { low: bound, high: figure.one.shifted(1) }, top, bottom)
 }
 
 test "base62 is worth fewer than 36 characters when case is ignored" {

@@ -165,6 +165,29 @@ def growth_beside_existing_pools():
     assert [*range(1, length), *map(int, listed[1].split(",") if listed else [])] == missing, (text, output)
 
 
+def growth_beside_a_pool_of_repeats():
+    """The bound is never below the true risk, nor above that of a pool that has all the identifiers it could."""
+    length, count = rng.randint(1, 2), rng.randint(1, 20)
+    letters, shared_letters = rng.choice([("[0-3]", 4), ("[d-h]", 3), ("[f-k]", 1)])
+    old_size, shared = (ord(letters[3]) - ord(letters[1]) + 1) ** length, shared_letters**length
+    prefix, issued = "0" * rng.randint(0, 8), rng.choice([old_size - 1, old_size, old_size + 1, rng.randint(1, 8 * old_size)])
+    size = 16 ** (len(prefix) + length)
+
+    # ways[k] counts the runs of old draws that have k different identifiers of the future format.
+    ways = [1] + [0] * shared
+    for _ in range(issued):
+        ways = [ways[k] * (old_size - shared + k) + (k and ways[k - 1] * (shared - k + 1)) for k in range(shared + 1)]
+
+    def risk(taken):
+        return 1 - prod(Fraction(max(size - taken - drawn, 0), size) for drawn in range(count))
+
+    truth = sum(many * risk(k) for k, many in enumerate(ways)) / old_size**issued
+    future = f"--pattern=[0-9a-f]{{{len(prefix) + length}}}"
+    text, output = run([pool(issued, prefix, letters, length, False)], f"--growth={count}", "--risk=1", future)
+    bound = Fraction(re.search(r"new clash +at most (\S+)", output)[1])
+    assert truth <= bound <= risk(shared) * Fraction("1.000000002"), (text, output, float(truth))
+
+
 for _ in range(40):
     growth_beside_existing_pools()
 for _ in range(200):
@@ -173,3 +196,5 @@ for _ in range(200):
     spaces_that_all_partly_overlap()
 for _ in range(100):
     a_few_beside_billions_that_partly_overlap()
+for _ in range(200):
+    growth_beside_a_pool_of_repeats()
