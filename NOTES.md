@@ -21,12 +21,15 @@
 7. How a space is written never changes an answer, and a printed pattern, given back, describes the
    same space.
 8. A character that can't be seen never turns a comment into a pool, or lets a repeated name through.
+9. The true risk of growth is never above its printed bound.
 
 ## Other rules that a user would notice
 - A duplicate inside a pool is a clash, unless the pool's duplicates were prevented. So two disjoint
   pools never clash with each other, but each may still clash with itself.
 - Growth's risk covers only clashes with a new identifier. Clashes among the existing ones are left
   out, since no format can undo them.
+- Growth's bound limits each old pool to its space separately, so two overfull pools in one space count
+  as twice that space. Where the pool or the future format has twins, all of the pool's repeats count.
 - Where spaces partly overlap, the bounds only have to hold, and may move apart as the spaces fill up.
   At length 8, three identifiers of `digits` beside a full `base58` pool have a true risk of 0.815,
   and the bounds are 0.725 and 1.

@@ -120,7 +120,8 @@ in the tenth digit. Spaces can also overlap in part, as hex and base58 do. The b
 but move apart as those spaces fill up.
 
 Future identifiers are taken to be drawn with no check for duplicates. Their risk is the chance that
-any of them equals another, new or old.
+any of them equals another, new or old. Where there are no twins, an old pool that's mostly repeats is
+never taken to hold more different identifiers than its space shares with the future format.
 
 ## What's proved
 The proofs cover the calculation, from pools that have been read to ten-digit figures, in every run that
@@ -141,8 +142,9 @@ tested.
   plain product are between their bounds. That covers all the series and the rounding. Where spaces
   partly overlap or have twins, some steps are proved, but the final bounds are only tested.
 - **Growth's bound.** It's at least the risk by the plain product, with the old pools taking their average
-  number of identifiers. For a format with twins, the product is for a smaller space with none
-  (src/growth.stet). That the true risk is no higher is only tested.
+  number of identifiers. Where neither a pool nor the format has twins, that number is at most how many
+  identifiers their spaces share. For a format with twins, the product is for a smaller space with none
+  (src/growth.stet). That the true risk is no higher is only tested, and so is that the bound is close.
 - **A recommended length** has a bound that meets the requested risk. Every longer length, up to 4096
   random characters in all, meets the risk by the same product or is listed to be avoided. A length is
   listed only if its bound misses.

@@ -72,6 +72,7 @@ pub fn ratio(top: Nat, bottom: Nat, bits: Size) -> Bounds {
   }
 
   claim result.high.value() <= result.low.value() + 1
+  claim nat.is_rounded(result.high.value(), top.value() * power(2, bits), bottom.value(), :up)
   claim if top.is_zero() { result.is_zero() }
 
   exactly(top, bits).over(bottom)

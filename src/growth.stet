@@ -57,7 +57,16 @@ pub spec fn average_taken(pools: [Pool], future: Space) -> Fraction {
   if shared == 0 {
     earlier
   } else {
-    earlier.plus(fraction.of(last.count * shared, last.space.capacity()))
+    earlier.plus(fraction.of(counted(last, future) * shared, last.space.capacity()))
+  }
+}
+
+// How many of a pool's identifiers count toward that. Any beyond its space's size are repeats.
+pub spec fn counted(pool: Pool, future: Space) -> Int {
+  if pool.space.has_twins() or future.has_twins() {
+    pool.count
+  } else {
+    min(pool.count, pool.space.capacity())
   }
 }
 
@@ -193,7 +202,7 @@ fn shared_lengths(pools: [Pool], template: Template, recommended: Length) -> Lis
 
 // The chance that the new identifiers are all free is a convex function of how many are taken. So
 // putting the average for that number can only overstate the risk (Jensen's inequality), and so can
-// counting an old duplicate twice.
+// counting an old duplicate twice. A pool that counts as its whole space takes all that it could.
 //
 // With twins, suppose that the old identifiers leave a share u of the ways free, and that two draws
 // match with the chance q. Two that are both free then match with a chance of at most q / u^2, and
@@ -234,13 +243,18 @@ pub fn upper_bound(pools: [Pool], plan: Plan, future: Space) -> Figure {
 // Bounds how many of the future space's ways one pool takes, on average.
 fn taken_by(pool: Pool, future: Space, shared: Nat, bits: Size) -> Bounds {
   proved require shared.value() == in_both(pool.space, future)
+  claim result.bits == bits
+    and result.holds(counted(pool, future) * in_both(pool.space, future), pool.space.capacity())
 
   // However many it issued, it can't have more different identifiers than the two spaces share.
   claim if not pool.space.has_twins() and not future.has_twins() {
     result.upper().is_at_most(fraction.whole(in_both(pool.space, future)))
   }
 
-  fixed.ratio(nat.of(pool.count).mul(shared), pool.space.size(), bits)
+  (issued, size) = (nat.of(pool.count), pool.space.size())
+  has_twins = pool.space.has_twins() or future.has_twins()
+  count = if has_twins { issued } else { nat.smaller(issued, size) }
+  fixed.ratio(count.mul(shared), size, bits)
 }
 
 fn size_without_twins(future: Space, size: Nat, taken: Bounds) -> Nat {

@@ -11,7 +11,7 @@ proof fn pool_is_added(pools: [Pool], future: Space, before: Bounds, added: Boun
     fixed.is_sum(after, before, added)
   require in_both(pools[pools.size - 1].space, future) > 0
   require added.holds(
-    pools[pools.size - 1].count * in_both(pools[pools.size - 1].space, future),
+    counted(pools[pools.size - 1], future) * in_both(pools[pools.size - 1].space, future),
     pools[pools.size - 1].space.capacity(),
   )
   claim holds_average(after, pools, future)
