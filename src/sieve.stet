@@ -76,10 +76,6 @@ pub fn Sieve.later_hits(edit self, at: Size) -> List<Hit> {
   _ = left.add_range(next, @list.size)
   while left.first_from(next) is some(place) {
     invariant @list == old @list and are_hits(hits, @list, at, next)
-    invariant every each: Int {
-      if left.has(each) { each < @list.size }
-    }
-
     invariant every each in next..@list.size {
       left.has(each) or in_both(@list[at].space, @list[each].space) == 0
     }
@@ -117,8 +113,6 @@ fn column_of(list: [Indexed], position: Size) -> Column {
 
   var by_byte = List.filled(256, BitSet.new())
   for place, each in list {
-    invariant has_all_allowed(by_byte, list[..place], position)
-
     bytes = each.bytes_at(position)
     for done, byte in bytes {
       invariant has_all_allowed(by_byte, list[..place], position)

@@ -132,9 +132,6 @@ pub proof fn overlap_needs_a_shared_byte(a: Space, b: Space, at: Int) {
   }
 
   conflict_parts_them(a, b, at)
-  prove if in_both(a, b) > 0 {
-    a.allows(at, common_byte(a, b, at)) and b.allows(at, common_byte(a, b, at))
-  }
 }
 
 pub proof fn overlap_needs_a_shared_prefix(a: Space, b: Space) {
