@@ -66,8 +66,8 @@
 - Prefixes and fixed characters may have letters of any script, and are compared byte for byte. So two
   that only look alike, as with a Cyrillic а or an é that's encoded another way, can't clash.
   `--ignore-case` only changes that for `A` to `Z`.
-- Joiners and variation selectors are invisible, so a name can't have an emoji or a word that's spelled
-  with one. Names are compared byte for byte, so two that only look alike are different.
+- Joiners and variation selectors are invisible, so a name can't have one, even as part of an emoji or
+  a word. Names are compared byte for byte, so two that only look alike are different.
 - Lines end with LF or CR LF. A CR alone between two lines is refused, and so is any other line
   break, such as a form feed or U+2028.
 - Counts stop below 2^63, and a space has 1 to 4096 random characters, which keeps each pool's

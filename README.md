@@ -142,9 +142,10 @@ tested.
   plain product are between their bounds. That covers all the series and the rounding. Where spaces
   partly overlap or have twins, some steps are proved, but the final bounds are only tested.
 - **Growth's bound.** It's at least the risk by the plain product, with the old pools taking their average
-  number of identifiers. Where neither a pool nor the format has twins, that number is at most how many
-  identifiers their spaces share. For a format with twins, the product is for a smaller space with none
-  (src/growth.stet). That the true risk is no higher is only tested, and so is that the bound is close.
+  number of identifiers. Where neither a pool nor the format has twins, the pool counts as no larger than
+  its space, and takes no more identifiers than the two share. For a format with twins, the product is
+  for a smaller space with none (src/growth.stet). That the true risk is no higher is only tested, and so
+  is that the bound is close.
 - **A recommended length** has a bound that meets the requested risk. Every longer length, up to 4096
   random characters in all, meets the risk by the same product or is listed to be avoided. A length is
   listed only if its bound misses.
@@ -160,7 +161,7 @@ tested.
   up. The growth request has just the count, risk and format that the options were read as.
 
 In the claims, e^x is defined by compound growth, in src/exponential.stet. The multiword integers
-come from the `big` library, whose claims are relied on.
+come from the `big` library, and the bit sets from `bitset`. Their claims are relied on.
 
 ## What's only tested
 - **That the plain product is the true chance.** The tests count every outcome in small spaces, and
@@ -182,7 +183,7 @@ come from the `big` library, whose claims are relied on.
   cautious. So it's by tests that a tiny risk's lower bound stays above 0, and that a near certainty
   keeps its digits. Where a nearly full space partly overlaps another, or a crowded one has twins,
   the chance of no clash may have a lower bound of 0, even if it's far from 0.
-- **That groups are as small as they can be.**
+- **That groups are as small as they can be,** and are found quickly.
 - **Reading and printing.** That's a pool's description, what's accepted or refused, the text of a
   figure, which figure or answer goes in which row, and the exit code. It's also how a pattern is read,
   and that a printed one reads back as the same space. Patterns, alphabets and line breaks are compared
@@ -193,10 +194,10 @@ come from the `big` library, whose claims are relied on.
 
 ## Speed
 100,000 pools take about 2 seconds, whether a prefix, a suffix or something between keeps them apart.
-Spaces of one width that no prefix parts are ruled out 64 at a time, so that work still grows with the
-square of their number, even if none overlap. A million pools, half with a tag first and half with it
-last, take about 25 seconds. It shows sooner if thousands of alphabets are in use: 100,000 pools with
-50,000 different alphabets take about 8 seconds.
+But where their widths and prefixes don't, a part of the work grows with the square of their number, even
+if none overlap. A million pools, half with a tag first and half with it last, take about 25 seconds. That
+part is larger if thousands of alphabets are in use: 100,000 pools with 50,000 different alphabets take
+about 8 seconds.
 
 Time and memory also grow with the number of pairs of different spaces that overlap: 1,000 spaces of
 1,000 characters, all nested, take about 15 seconds and 650 MB.

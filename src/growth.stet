@@ -47,7 +47,7 @@ pub spec fn stand_in_size(future: Space, taken: Fraction) -> Int {
   max(size / power(2, future.doublings), size * free / (future.own_matches() * taken.bottom))
 }
 
-// How many of this space's ways the pools' identifiers take, on average.
+// How many of this space's ways the pools' counted identifiers take, on average.
 pub spec fn average_taken(pools: [Pool], future: Space) -> Fraction {
   claim result.top >= 0
 

@@ -523,7 +523,7 @@ pub fn Indexed.bytes_at(self, at: Size) -> [u8] {
   }
 }
 
-// Sorting by this brings together the spaces that start alike.
+// Sorting by this brings together the spaces that start alike, which ask a sieve the same things.
 pub fn Space.sort_key(self) -> List<u8> {
   var key = List<u8>()
   for piece in @pieces {
