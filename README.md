@@ -1,39 +1,99 @@
 # odds
-Bounds the chance of duplicate random identifiers when systems merge, and recommends a length for
-future ones or checks their format. It never loops over records, so billions take a few milliseconds.
+When two systems merge, a random identifier that one issued may equal one that the other did. This
+command works out how likely that is. You describe each *pool* of identifiers by how many there are and
+what they look like, and it prints a lower and an upper bound on the chance of a duplicate. It can also
+recommend a length for future identifiers, or check a format that you've chosen for them. It never
+reads the identifiers themselves, so pools of billions take a few milliseconds.
 
-Build it with `stet build -o tmp/odds`. Describe each pool on a line, in either of these ways:
+Most of the calculation is proved. Reading your description, printing the answer and some of the
+mathematics behind the bounds are only tested. [What's proved](#whats-proved) and
+[What's only tested](#whats-only-tested) say which parts are which.
 
-    acme-users  count=4e9  prefix=usr_  alphabet=hex  length=20  duplicates=prevented
-    eu-orders   count=9e8  pattern=ord_[A-Z]{2}[0-9]{12}-eu      duplicates=prevented
+## A first run
+Build the program, describe each pool on a line of a file, and run the program on that file. If you name
+no file, it reads standard input. These commands run from the top of the project:
 
-Then run it, here on examples/merger.txt. It prints each group of overlapping pools, and ends
-with:
+    $ stet build -o tmp/odds
+    $ cat examples/merger.txt
+    # Acme
+    acme-users     count=4e9    prefix=usr_  alphabet=hex     length=20  duplicates=prevented
+    acme-orders    count=9e9    prefix=ord_  alphabet=base62  length=22  duplicates=possible
 
-    $ tmp/odds examples/merger.txt --growth 1e10 --risk 1e-9 --alphabet hex --prefix usr_
-    …
+    # Globex
+    globex-users   count=1.5e9  prefix=usr_e alphabet=hex     length=19  duplicates=prevented
+
+    $ tmp/odds examples/merger.txt
+    Group 1
+      globex-users  1,500,000,000  usr_e[0-9a-f]{19}  duplicates prevented
+      acme-users    4,000,000,000  usr_[0-9a-f]{20}   duplicates prevented
+
+    This group                 at least        at most
+      chance of a clash        4.963071359e-6  4.96307136e-6
+      chance of no clash       0.9999950369    0.999995037
+      expected matching pairs  4.963083675e-6  4.963083676e-6
+      of those, between pools  4.963083675e-6  4.963083676e-6
+
+    Group 2
+      acme-orders  9,000,000,000  ord_[0-9A-Za-z]{22}  duplicates possible
+
+    This group                 at least         at most
+      chance of a clash        1.495677134e-20  1.495677135e-20
+      chance of no clash       0.9999999999     1
+      expected matching pairs  1.495677134e-20  1.495677135e-20
+      of those, between pools  0                0
+
+    Pools in different groups can't clash with each other.
+
     All pools                  at least        at most
       chance of a clash        4.963071359e-6  4.96307136e-6
       chance of no clash       0.9999950369    0.999995037
       expected matching pairs  4.963083675e-6  4.963083676e-6
       of those, between pools  4.963083675e-6  4.963083676e-6
 
+### Reading the report
+A pool's *space* is all the identifiers that it could have issued. A *group* has the pools whose spaces
+overlap, either directly or through other pools. Each of its rows gives a pool's name, its count, its
+space as a pattern, and whether it was kept from repeating itself. Here the two pools of users are in one
+group, because an Acme identifier can start with `usr_e` too. No order can equal a user, so the orders
+are in a group of their own.
+
+Each group has a table, and the last table is for all the pools together. If there's just one group, only
+the last is printed. In every row, the true value is between *at least* and *at most*.
+
+- **The chance of a clash** is the chance that any two of the identifiers are equal. Here it's about
+  4.96e-6, or 1 in 200,000.
+- **The chance of no clash** is 1 minus that. It has its own row because it keeps its digits when a clash
+  is nearly certain. Ten billion unchecked identifiers of 12 hex digits have a chance of a clash from
+  0.9999999999 to 1, and this row shows that they avoid one with a chance of about 7.7e-77148.
+- **Expected matching pairs** is how many matching pairs there would be on average. A *matching pair* is two
+  issued identifiers that are equal, so three equal identifiers make three pairs. While a clash is unlikely,
+  this is close to its chance. Once a clash is likely, this says about how many there are to repair.
+- **Of those, between pools** counts only the pairs whose two identifiers come from different pools. The
+  rest are repeats inside one pool, which is all that the orders risk here.
+
+The program exits with 0 however likely a clash among the pools is. It exits with 1 if a plan for growth
+can't meet its risk, with 2 for bad input, and with 3 if its output was lost.
+
+## Planning growth
+To choose a length for future identifiers, say how many more there will be, the highest risk that you
+accept, their alphabet and any prefix. The program then adds its advice to the end of the report:
+
+    $ tmp/odds examples/merger.txt --growth 1e10 --risk 1e-9 --alphabet hex --prefix usr_ | tail -n 3
     Growth by 10,000,000,000, at a risk of at most 1e-9
       recommended length     24, as in usr_[0-9a-f]{24}
       chance of a new clash  at most 6.31088724e-10
 
-Those options are only needed to plan growth. With no file it reads standard input. A near certainty
-shows in the chance of no clash:
-
-    $ echo 'tickets count=1e10 alphabet=hex length=12 duplicates=possible' | tmp/odds
-    …
-      chance of a clash        0.9999999999        1
-      chance of no clash       7.745914895e-77148  7.745914896e-77148
-
-It exits with 1 if no length meets the risk or a chosen format misses it, 2 for bad input, and 3 if
-its output was lost.
+A *new clash* is one that involves a future identifier. Clashes among the existing ones are left out, since
+no format can undo them. The recommended length is the fewest random characters, after the prefix, whose
+bound meets the risk. If a longer length misses the risk because existing pools use it, another row lists
+it as one to avoid.
 
 ## Describing a pool
+A line has the pool's name and then its settings, in either of these ways:
+
+    acme-users  count=4e9  prefix=usr_  alphabet=hex  length=20  duplicates=prevented
+    eu-orders   count=9e8  pattern=ord_[A-Z]{2}[0-9]{12}-eu      duplicates=prevented
+
 | Setting | Meaning |
 |-|-|
 | `count` | How many were issued, such as `4_000_000` or `2.5e9`. It's below 2^63. |
@@ -43,9 +103,12 @@ its output was lost.
 | `pattern` | The whole format, in place of `prefix`, `alphabet` and `length` |
 | `duplicates` | `prevented` if the pool never repeats itself, as under a unique index, or else `possible` |
 
-Spaces and tabs separate words, and a word that starts with `#` begins a comment. A byte order mark is
-skipped at the start of any line, so files that have one can be joined. A pool's name is refused if it has
-any other blank, such as the no-break space of pasted text, or a control or invisible character.
+Spaces and tabs separate words, and a word that starts with `#` begins a comment. A pool's name is refused
+if it has any other blank, such as the no-break space of pasted text, or a control or invisible character.
+
+The program reads one file, so join several as in `cat acme.txt globex.txt | tmp/odds`. **Each file must end
+with a line break,** or a comment at the end of one hides the next one's first pool. A byte order mark is
+skipped at the start of any line, so files that have one can be joined too.
 
 ## Patterns
 A pattern is fixed characters and listings, in any order, as in `ord_[A-Z]{2}[0-9]{12}-eu`.
@@ -67,16 +130,14 @@ that way are reported as unable to clash, so copy fixed text from real identifie
 To plan growth, `--pattern` can replace `--alphabet` and `--prefix`. Put `{n}` after one listing, and
 the recommended length and those to avoid are values of n:
 
-    $ tmp/odds examples/merger.txt --growth 1e10 --risk 1e-9 --pattern 'usr_[0-9a-f]{n}-eu'
-    …
+    $ tmp/odds examples/merger.txt --growth 1e10 --risk 1e-9 --pattern 'usr_[0-9a-f]{n}-eu' | tail -n 3
     Growth by 10,000,000,000, at a risk of at most 1e-9
       recommended length     24, as in usr_[0-9a-f]{24}-eu
       chance of a new clash  at most 6.31088724e-10
 
 With no `{n}`, it checks a format that's already chosen:
 
-    $ tmp/odds examples/merger.txt --growth 1e10 --risk 1e-9 --pattern 'usr_[0-9a-f]{20}-eu'
-    …
+    $ tmp/odds examples/merger.txt --growth 1e10 --risk 1e-9 --pattern 'usr_[0-9a-f]{20}-eu' | tail -n 4
     Growth by 10,000,000,000, at a risk of at most 1e-9
       pattern                usr_[0-9a-f]{20}-eu
       chance of a new clash  at most 4.135817536e-5
@@ -97,7 +158,9 @@ it, and spaces are printed as they were described.
 
     All pools                  at least      at most
       chance of a clash        0.25687853    0.2568789239
-    …
+      chance of no clash       0.7431210761  0.74312147
+      expected matching pairs  0.2968960529  0.296896053
+      of those, between pools  0             0
 
 An alphabet with both cases of a letter, such as `base58`, `base62` or `base64url`, has *twins*:
 identifiers like `aB3` and `Ab3` that differ only in case.
