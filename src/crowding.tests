@@ -1,3 +1,4 @@
+import ./format { Format }
 import ./helpers { Tiny, space_of }
 import ./model
 import ./pools { Pool }
@@ -7,7 +8,7 @@ import ./space { Space }
 fn pools_in(spaces: [Space], counts: [Int]) -> List<Pool> {
   List.filled_by(spaces.size, at => Pool {
     name: "",
-    space: spaces[at],
+    format: Format(spaces[at]),
     count: counts[at],
     duplicates: :possible,
   })

@@ -11,7 +11,8 @@ part groups_lemmas
 // Spaces that are joined by overlaps. The layers go from the smallest space to the largest.
 pub data Group { layers: List<Layer> }
 
-// All the pools that draw from one space. `size` is the space's, and `count` is the pools' total.
+// All the pools that are compared as one space. `size` is the space's, and `count` is the pools'
+// total.
 pub data Layer { space: Space, pools: List<Pool>, size: Nat, count: Nat, overlaps: List<Overlap> }
 
 // There are `size` ways to draw the same identifier from this layer and from the one at `other`.
@@ -34,7 +35,7 @@ pub spec fn Layer.is_right(self) -> Bool {
   @size.value() == @space.capacity()
     and @pools.size > 0
     and @count.value() == @pools.sum(pool => pool.count)
-    and every pool in @pools { pool.space == @space }
+    and every pool in @pools { pool.format.compared == @space }
 }
 
 // Whether the list has each other space that overlaps the one at `at`, just once, and nothing else.
@@ -72,7 +73,7 @@ pub spec fn all_pools(groups: [Group]) -> [Pool] {
 // Whether the layers' spaces differ, and each has all of that space's pools.
 pub spec fn gathers(layers: [Layer], pools: [Pool]) -> Bool {
   layers.all_distinct(layer => layer.space) and every layer in layers {
-    layer.pools == pools.filter(pool => pool.space == layer.space)
+    layer.pools == pools.filter(pool => pool.format.compared == layer.space)
   }
 }
 
@@ -102,7 +103,7 @@ pub fn separate(pools: [Pool]) -> List<Group> {
   claim is_permutation(all_pools(result), pools) by { each_pool_is_kept(result, pools) }
   claim every group in result { gathers(group.layers, pools) }
 
-  by_space = pools.group_by(pool => pool.space)
+  by_space = pools.group_by(pool => pool.format.compared)
   spaces = by_space.keys()
   overlaps = find_overlaps(spaces)
   sizes = spaces.map(space => space.size())
@@ -142,7 +143,7 @@ pub fn separate(pools: [Pool]) -> List<Group> {
     }
 
     prove every layer in group.layers {
-      layer.is_right() and layer.pools == pools.filter(pool => pool.space == layer.space)
+      layer.is_right() and layer.pools == pools.filter(pool => pool.format.compared == layer.space)
     }
 
     prove group.is_right()

@@ -1,9 +1,10 @@
+import ./format { Format }
 import ./helpers { Tiny, TinyPiece, every_identifier, space_from }
 
 fn one_in_each(spaces: [Tiny]) -> List<Pool> {
   List.filled_by(spaces.size, at => Pool {
     name: "{at}",
-    space: spaces[at].space(),
+    format: Format(spaces[at].space()),
     count: 1,
     duplicates: :possible,
   })
@@ -52,7 +53,7 @@ type Shapes = List<[Place; 3]> where it.size <= 40
 fn one_of_each_shape(shapes: [[Place; 3]]) -> List<Pool> {
   List.filled_by(shapes.size, at => Pool {
     name: at.zero_pad(3),
-    space: space_from(shapes[at].map(place => place.piece)),
+    format: Format(space_from(shapes[at].map(place => place.piece))),
     count: 1,
     duplicates: :possible,
   })
@@ -81,7 +82,8 @@ fn check_groups(pools: [Pool]) {
   for group in groups {
     for layer in group.layers {
       own = layer.space
-      expect layer.pools.all(pool => pool.space == own) and layer.count == nat.of(layer.pools.size)
+      expect layer.pools.all(pool => pool.format.compared == own)
+        and layer.count == nat.of(layer.pools.size)
 
       // The count includes the layer itself.
       expect layers.count(other => shared_identifiers(own, other.space) > 0)

@@ -165,7 +165,7 @@ spec fn is_made_of(group: Group, part: [Int], spaces: [Space], pools: [Pool]) ->
       0 <= index < spaces.size and any layer in group.layers { layer.space == spaces[index] }
     })
     and every layer in group.layers {
-      layer.pools == pools.filter(pool => pool.space == layer.space)
+      layer.pools == pools.filter(pool => pool.format.compared == layer.space)
         and any index in part { 0 <= index < spaces.size and layer.space == spaces[index] }
     }
 }
@@ -223,7 +223,7 @@ spec fn has_space(groups: [Group], space: Space) -> Bool {
 
 proof fn each_pool_is_kept(groups: [Group], pools: [Pool]) {
   require are_all_apart(groups), every group in groups { gathers(group.layers, pools) }
-  require every pool in pools { has_space(groups, pool.space) }
+  require every pool in pools { has_space(groups, pool.format.compared) }
   claim is_permutation(all_pools(groups), pools)
 
   prove every pool in all_pools(groups) + pools {
@@ -236,20 +236,24 @@ proof fn each_pool_is_kept(groups: [Group], pools: [Pool]) {
 proof fn copies_in_groups(groups: [Group], pools: [Pool], pool: Pool) {
   require are_all_apart(groups), every group in groups { gathers(group.layers, pools) }
   claim all_pools(groups).count_of(pool)
-    == if has_space(groups, pool.space) { pools.count_of(pool) } else { 0 }
+    == if has_space(groups, pool.format.compared) { pools.count_of(pool) } else { 0 }
 
   if groups.last() is some(last) {
     rest = groups[..groups.size - 1]
     copies_in_groups(rest, pools, pool)
     copies_in_layers(last.layers, pools, pool)
-    space.overlaps_itself(pool.space)
+    space.overlaps_itself(pool.format.compared)
   }
 }
 
 proof fn copies_in_layers(layers: [Layer], pools: [Pool], pool: Pool) {
   require gathers(layers, pools)
   claim pools_in(layers).count_of(pool)
-    == if layers.any(layer => layer.space == pool.space) { pools.count_of(pool) } else { 0 }
+    == if layers.any(layer => layer.space == pool.format.compared) {
+      pools.count_of(pool)
+    } else {
+      0
+    }
 
   if layers.last() is some(last) {
     rest = layers[..layers.size - 1]

@@ -53,20 +53,20 @@ pub spec fn average_taken(pools: [Pool], future: Space) -> Fraction {
 
   last = pools.last() else return fraction.whole(0)
   earlier = average_taken(pools[..pools.size - 1], future)
-  shared = in_both(last.space, future)
+  shared = in_both(last.format.compared, future)
   if shared == 0 {
     earlier
   } else {
-    earlier.plus(fraction.of(counted(last, future) * shared, last.space.capacity()))
+    earlier.plus(fraction.of(counted(last, future) * shared, last.format.compared.capacity()))
   }
 }
 
 // How many of a pool's identifiers count toward that. Any beyond its space's size are repeats.
 pub spec fn counted(pool: Pool, future: Space) -> Int {
-  if pool.space.has_twins() or future.has_twins() {
+  if pool.format.compared.has_twins() or future.has_twins() {
     pool.count
   } else {
-    min(pool.count, pool.space.capacity())
+    min(pool.count, pool.format.compared.capacity())
   }
 }
 
@@ -180,19 +180,22 @@ pub fn lengths_to_avoid(
 fn shared_lengths(pools: [Pool], template: Template, recommended: Length) -> List<Length> {
   claim every length in result { recommended < length <= template.longest() }
   claim every length in recommended + 1..=template.longest() {
-    result.has(length) or every pool in pools { in_both(pool.space, template.space(length)) == 0 }
+    result.has(length)
+      or every pool in pools { in_both(pool.format.compared, template.space(length)) == 0 }
   }
 
   var shared = Set<Length>()
   for at, pool in pools {
     invariant every each in recommended + 1..=template.longest() {
-      shared.has(each)
-        or every earlier in pools[..at] { in_both(earlier.space, template.space(each)) == 0 }
+      shared.has(each) or every earlier in pools[..at] {
+        in_both(earlier.format.compared, template.space(each)) == 0
+      }
     }
 
-    length = Length.of(pool.space.width - template.other_width()) else continue
+    length = Length.of(pool.format.compared.width - template.other_width()) else continue
     if length > template.longest() { continue }
-    if length > recommended and not space.overlap(pool.space, template.space(length)).is_zero() {
+    if length > recommended
+        and not space.overlap(pool.format.compared, template.space(length)).is_zero() {
       shared.add(length)
     }
   }
@@ -218,7 +221,7 @@ pub fn upper_bound(pools: [Pool], plan: Plan, future: Space) -> Figure {
   for at, pool in pools {
     invariant taken.bits == bits and holds_average(taken, pools[..at], future)
 
-    shared = space.overlap(pool.space, future)
+    shared = space.overlap(pool.format.compared, future)
     if shared.is_zero() { continue }
     added = taken_by(pool, future, shared, bits)
     spec before = taken
@@ -242,17 +245,20 @@ pub fn upper_bound(pools: [Pool], plan: Plan, future: Space) -> Figure {
 
 // Bounds how many of the future space's ways one pool takes, on average.
 fn taken_by(pool: Pool, future: Space, shared: Nat, bits: Size) -> Bounds {
-  proved require shared.value() == in_both(pool.space, future)
+  proved require shared.value() == in_both(pool.format.compared, future)
   claim result.bits == bits
-    and result.holds(counted(pool, future) * in_both(pool.space, future), pool.space.capacity())
+    and result.holds(
+      counted(pool, future) * in_both(pool.format.compared, future),
+      pool.format.compared.capacity(),
+    )
 
   // However many it issued, it can't have more different identifiers than the two spaces share.
-  claim if not pool.space.has_twins() and not future.has_twins() {
-    result.upper().is_at_most(fraction.whole(in_both(pool.space, future)))
+  claim if not pool.format.compared.has_twins() and not future.has_twins() {
+    result.upper().is_at_most(fraction.whole(in_both(pool.format.compared, future)))
   }
 
-  (issued, size) = (nat.of(pool.count), pool.space.size())
-  has_twins = pool.space.has_twins() or future.has_twins()
+  (issued, size) = (nat.of(pool.count), pool.format.compared.size())
+  has_twins = pool.format.compared.has_twins() or future.has_twins()
   count = if has_twins { issued } else { nat.smaller(issued, size) }
   fixed.ratio(count.mul(shared), size, bits)
 }

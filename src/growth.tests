@@ -1,3 +1,4 @@
+import ./format { Format }
 import ./hazard { Duplicates }
 import ./helpers { Cased, Tiny, alphabet_of, every_identifier, holds_exactly, space_of }
 import ./model { CasedPool, TinyPool }
@@ -15,7 +16,7 @@ fn advice_for(pools: [Pool], plan: Plan, template: Template = bare("hex")) -> Te
 fn hex_pool(length: Length) -> Pool {
   Pool {
     name: "",
-    space: space_of("", "hex", length),
+    format: Format(space_of("", "hex", length)),
     count: 1_000_000_000_000,
     duplicates: :possible,
   }
@@ -57,7 +58,7 @@ test "n stops where the pattern has 4096 random characters, for advice and for w
   expect recommend([], plan_of(3, risk), template) is none
 
   // The second pool is as wide as n = 97 would be.
-  pools = [hex_pool(4096), Pool { ..hex_pool(1), space: space_of("a", "hex", 4096) }]
+  pools = [hex_pool(4096), Pool { ..hex_pool(1), format: Format(space_of("a", "hex", 4096)) }]
   expect advice_for(pools, plan_of(1, :zero), template) == "1 at 0, not [96]"
 }
 
@@ -83,7 +84,7 @@ data Draw { choices: List<Text>, pool: Int, duplicates: Duplicates, is_new: Bool
 fn check_true_risk(existing: [Pool], count: Int, future: Space, ignores_case: Bool) {
   var draws = List<Draw>()
   for at, pool in existing {
-    choices = every_identifier(pool.space)
+    choices = every_identifier(pool.format.described())
     draws.grow_by(pool.count, Draw {
       choices,
       pool: at,
@@ -114,7 +115,9 @@ test "the true risk is never above the upper bound" (first: Tiny, second: TinyPo
 test "the same where a pool has more identifiers than its space" {
   (old_space, future) = (each(Tiny.a_then_ab, :b_then_bcd, :bc).space(), each(Tiny.all).space())
   count = every_identifier(old_space).size + 1
-  existing: List<Pool> = [Pool { name: "", space: old_space, count, duplicates: :possible }]
+  existing: List<Pool> = [
+    Pool { name: "", format: Format(old_space), count, duplicates: :possible },
+  ]
   check_true_risk(existing, each(1, 2), future, ignores_case: false)
 }
 
@@ -138,13 +141,14 @@ test "the bound is no higher than if each pool had every identifier that it coul
 ) {
   existing = issued.map(((tiny, many)) => Pool {
     name: "",
-    space: tiny.space(),
+    format: Format(tiny.space()),
     count: many,
     duplicates: :possible,
   })
 
   choices = every_identifier(future.space())
-  taken = existing.sum(pool => every_identifier(pool.space).count(each => choices.has(each)))
+  taken =
+    existing.sum(pool => every_identifier(pool.format.described()).count(each => choices.has(each)))
   var safe = 1, all = 1
   for drawn in 0..count {
     safe *= max(choices.size - taken - drawn, 0)

@@ -9,10 +9,10 @@ proof fn pool_is_added(pools: [Pool], future: Space, before: Bounds, added: Boun
   require pools.size > 0,
     holds_average(before, pools[..pools.size - 1], future),
     fixed.is_sum(after, before, added)
-  require in_both(pools[pools.size - 1].space, future) > 0
+  require in_both(pools[pools.size - 1].format.compared, future) > 0
   require added.holds(
-    counted(pools[pools.size - 1], future) * in_both(pools[pools.size - 1].space, future),
-    pools[pools.size - 1].space.capacity(),
+    counted(pools[pools.size - 1], future) * in_both(pools[pools.size - 1].format.compared, future),
+    pools[pools.size - 1].format.compared.capacity(),
   )
   claim holds_average(after, pools, future)
 }
@@ -85,7 +85,7 @@ proof fn longer_and_unshared_is_safe(
   long: Length,
 ) {
   require short < long <= template.longest(), is_safe(pools, plan, template.space(short))
-  require every pool in pools { in_both(pool.space, template.space(long)) == 0 }
+  require every pool in pools { in_both(pool.format.compared, template.space(long)) == 0 }
   claim is_safe(pools, plan, template.space(long))
 
   (small, large) = (template.space(short), template.space(long))
@@ -160,7 +160,7 @@ proof fn grows_when_extended(small: Space, large: Space, piece: space.Piece) {
 }
 
 proof fn none_are_taken(pools: [Pool], future: Space) {
-  require every pool in pools { in_both(pool.space, future) == 0 }
+  require every pool in pools { in_both(pool.format.compared, future) == 0 }
   claim average_taken(pools, future) == fraction.whole(0)
 
   if pools.size > 0 { none_are_taken(pools[..pools.size - 1], future) }

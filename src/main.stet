@@ -4,11 +4,13 @@ import cli
 import io
 import system
 import ./alphabet { Alphabet }
+import ./format { Format }
 import ./growth { Plan }
 import ./numeral { Count, Risk }
 import ./pattern { Pattern }
 import ./pools { Pool }
 import ./report
+import ./space { Space }
 import ./template { Template }
 
 // Bounds the chance of duplicates among pools of random identifiers. FILE, or else standard input,
@@ -46,24 +48,27 @@ const risk_not_met = 1
 const bad_input = 2
 const output_lost = 3
 
-data Request { plan: Plan, format: Pattern }
+// All that's asked about. There's a request if growth is to be planned.
+data Question { existing: List<Pool>, request: Request? }
+
+data Request { plan: Plan, future: Future }
+
+type Future = complete(Format<Space>) | open(Format<Template>)
 
 type Refusal { message: Text }
 
 fn main() -> u8 {
   options = cli.read<Options>("odds", reject_repeats: true) catch e { return cli.report(e) }
-  (request, described) = (request_of(options), read_pools(options)) catch refusal {
-    return stop(bad_input, refusal.message)
-  }
-
-  existing = if options.ignore_case { described.map(pool => pool.folded()) } else { described }
-  var output = report.of_pools(existing), exit_code: u8 = 0
+  var question = read_question(options) catch refusal { return stop(bad_input, refusal.message) }
+  var output = "", exit_code: u8 = 0
   if options.ignore_case {
-    output.insert(0, "Upper and lower case count as the same.\n\n")
+    question.fold()
+    output.add("Upper and lower case count as the same.\n\n")
   }
 
-  if request is some(wanted) {
-    (answer, is_met) = answer_to(wanted, existing, options.ignore_case)
+  output += report.of_pools(question.existing)
+  if question.request is some(request) {
+    (answer, is_met) = answer_to(request, question.existing)
     output.add("\n{answer}")
     if not is_met { exit_code = risk_not_met }
   }
@@ -73,22 +78,58 @@ fn main() -> u8 {
   exit_code
 }
 
+// Has every format compared as a database that ignores case would see it.
+fn Question.fold(edit self) {
+  for edit pool in @existing { pool = pool.folded() }
+  if edit @request is some(request) { request.future = request.future.folded() }
+}
+
+fn Future.of(take described: Pattern) -> Future {
+  match take described {
+    :complete(space) => :complete(Format(space))
+    :open(template) => :open(Format(template))
+  }
+}
+
+// Whether it's both printed and compared as this pattern.
+spec fn Future.is_just(self, given: Pattern) -> Bool {
+  match (self, given) {
+    (:complete(future), :complete(space)) =>
+      future.compared == space and future.described() == space
+    (:open(future), :open(template)) =>
+      future.compared == template and future.described() == template
+    else => false
+  }
+}
+
+fn Future.folded(self) -> Future {
+  match self {
+    :complete(future) => :complete(future.compared_as(future.compared.folded()))
+    :open(future) => :open(future.compared_as(future.compared.folded()))
+  }
+}
+
 // Returns what's said about growth, and whether its risk can be met.
-fn answer_to(request: Request, existing: [Pool], ignores_case: Bool) -> (Text, Bool) {
-  match request.format {
-    :open(described) => {
-      template = if ignores_case { described.folded() } else { described }
-      advice = growth.recommend(existing, request.plan, template)
-        else return (report.of_no_length(request.plan, described), false)
-      avoided = growth.lengths_to_avoid(existing, request.plan, template, advice.length)
-      (report.of_growth(request.plan, described, advice, avoided), true)
+fn answer_to(request: Request, existing: [Pool]) -> (Text, Bool) {
+  plan = request.plan
+  match request.future {
+    :open(future) => {
+      advice = growth.recommend(existing, plan, future.compared)
+        else return (report.of_no_length(plan, future), false)
+      avoided = growth.lengths_to_avoid(existing, plan, future.compared, advice.length)
+      (report.of_growth(plan, future, advice, avoided), true)
     }
-    :complete(described) => {
-      future = if ignores_case { described.folded() } else { described }
-      verdict = growth.check(existing, request.plan, future)
-      (report.of_check(request.plan, described, verdict), verdict.meets_risk)
+    :complete(future) => {
+      verdict = growth.check(existing, plan, future.compared)
+      (report.of_check(plan, future, verdict), verdict.meets_risk)
     }
   }
+}
+
+// A mistake in the options is reported before any input is read.
+fn read_question(options: Options) -> Question {
+  request = request_of(options)
+  Question { existing: read_pools(options), request }
 }
 
 fn request_of(options: Options) -> Request? {
@@ -97,9 +138,9 @@ fn request_of(options: Options) -> Request? {
     options.risk?.limit == request.plan.risk
       and options.growth?.value == request.plan.count
       and if options.alphabet is some(alphabet) {
-        request.format == :open(Template.prefixed(options.prefix else "", alphabet))
+        request.future.is_just(:open(Template.prefixed(options.prefix else "", alphabet)))
       } else {
-        options.pattern == request.format
+        options.pattern is some(given) and request.future.is_just(given)
       }
   }
 
@@ -113,16 +154,16 @@ fn request_of(options: Options) -> Request? {
     fail Refusal { message: "--pattern can't be given with --alphabet or --prefix" }
   }
 
-  format: Pattern? = match options.alphabet {
+  described: Pattern? = match options.alphabet {
     some(alphabet) => :open(Template.prefixed(options.prefix else "", alphabet))
     none => options.pattern
   }
 
-  match (options.growth, options.risk, format) {
+  match (options.growth, options.risk, described) {
     (none, none, none) if options.prefix is none => none
     (some(count), some(risk), some(given)) => Request {
       plan: Plan { count: count.value, risk: risk.limit },
-      format: given,
+      future: Future.of(given),
     }
     else => fail Refusal {
       message: "to plan growth, give --growth, --risk and --alphabet or --pattern",

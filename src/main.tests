@@ -892,7 +892,8 @@ type Start = List<Written> where it.size <= 4
 // What text is taken for as a pool's prefix, and as --prefix, wherever it isn't refused.
 fn readings_as_prefix(text: Str) -> List<Pattern> {
   line = "a count=1 prefix={text} alphabet=binary length=1 duplicates=possible"
-  var readings = (pools.parse(line) catch _ { [] }).map(pool => Pattern.complete(pool.space))
+  var readings =
+    (pools.parse(line) catch _ { [] }).map(pool => Pattern.complete(pool.format.described()))
   if Prefix.of(text) is some(prefix) {
     readings.push(:complete(Template.prefixed(prefix, alphabet_of("binary")).space(1)))
   }

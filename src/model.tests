@@ -1,5 +1,6 @@
 // A plain version of the model, which lists every identifier and counts every outcome.
 import big { Nat }
+import ./format { Format }
 import ./hazard { Duplicates }
 import ./helpers { Cased, Tiny, every_identifier }
 import ./nat
@@ -25,7 +26,7 @@ pub fn cased_pools_of(cased: [CasedPool]) -> List<Pool> {
 // A pool whose duplicates were prevented can't be larger than its space.
 fn pool_of(name: Str, take space: Space, count: Int, duplicates: Duplicates) -> Pool {
   most = if duplicates == :prevented { every_identifier(space).size } else { count }
-  Pool { name, space, count: min(count, most), duplicates }
+  Pool { name, format: Format(space), count: min(count, most), duplicates }
 }
 
 // Two identifiers clash if they have the same key. The model is given pools as they were described.
@@ -61,8 +62,8 @@ pub fn expected_pairs(pools: [Pool], counts_own_pool: Bool, ignores_case: Bool =
     for j, b in pools[..i + 1] {
       if i == j and not counts_own_pool { continue }
       var matching = 0, outcomes = 0
-      for x in every_identifier(a.space) {
-        for y in every_identifier(b.space) {
+      for x in every_identifier(a.format.described()) {
+        for y in every_identifier(b.format.described()) {
           if i == j and a.duplicates == :prevented and x == y { continue }
           outcomes += 1
           if key_of(x, ignores_case) == key_of(y, ignores_case) { matching += 1 }
@@ -79,5 +80,5 @@ pub fn expected_pairs(pools: [Pool], counts_own_pool: Bool, ignores_case: Bool =
 }
 
 fn keys_of(pool: Pool, ignores_case: Bool) -> List<Text> {
-  every_identifier(pool.space).map(identifier => key_of(identifier, ignores_case))
+  every_identifier(pool.format.described()).map(identifier => key_of(identifier, ignores_case))
 }

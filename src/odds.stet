@@ -58,14 +58,16 @@ pub spec fn Odds.has_chance_of(self, group: Group) -> Bool {
 
 pub spec fn are_disjoint(pools: [Pool]) -> Bool {
   every j in 0..pools.size {
-    every i in 0..j { space.in_both(pools[i].space, pools[j].space) == 0 }
+    every i in 0..j {
+      space.in_both(pools[i].format.compared, pools[j].format.compared) == 0
+    }
   }
 }
 
 pub spec fn never_repeats(pool: Pool) -> Bool {
   pool.duplicates == :prevented
-    and pool.count <= pool.space.capacity()
-    and not pool.space.has_twins()
+    and pool.count <= pool.format.compared.capacity()
+    and not pool.format.compared.has_twins()
 }
 
 // Separates the pools, and works out the odds of each group and of them all.

@@ -1,3 +1,4 @@
+import ./format { Format }
 import ./hazard { Duplicates }
 import ./helpers { Cased, Tiny, every_identifier, holds_exactly, holds_tightly, shown, space_of }
 import ./model { CasedPool, CasedPools, TinyPool, TinyPools }
@@ -5,7 +6,7 @@ import ./model { CasedPool, CasedPools, TinyPool, TinyPools }
 fn summary_of(pools: [Pool]) -> Summary { survey(pools).total.summary() }
 
 fn is_nested_or_disjoint(a: Pool, b: Pool) -> Bool {
-  (in_a, in_b) = (every_identifier(a.space), every_identifier(b.space))
+  (in_a, in_b) = (every_identifier(a.format.compared), every_identifier(b.format.compared))
   both = in_a.count(identifier => in_b.has(identifier))
   both == 0 or both == in_a.size or both == in_b.size
 }
@@ -43,7 +44,12 @@ test "the same, for every two small spaces" {
 }
 
 fn billions(prefix: Str, alphabet: Str, length: space.Length, duplicates: Duplicates) -> Pool {
-  Pool { name: "", space: space_of(prefix, alphabet, length), count: 4_000_000_000, duplicates }
+  Pool {
+    name: "",
+    format: Format(space_of(prefix, alphabet, length)),
+    count: 4_000_000_000,
+    duplicates,
+  }
 }
 
 test "disjoint pools have exactly zero chance of clashing with each other" {
@@ -89,8 +95,13 @@ test "the bounds hold for every three spaces that meet, from sparse to crowded" 
 fn beside_a_full_space(hex_count: Int) -> Chances {
   full = space_of("a", "base36", 7)
   summary_of([
-    Pool { name: "", space: space_of("", "hex", 8), count: hex_count, duplicates: :prevented },
-    Pool { name: "", space: full, count: Int(36).pow(7), duplicates: :prevented },
+    Pool {
+      name: "",
+      format: Format(space_of("", "hex", 8)),
+      count: hex_count,
+      duplicates: :prevented,
+    },
+    Pool { name: "", format: Format(full), count: Int(36).pow(7), duplicates: :prevented },
   ]).chances
 }
 

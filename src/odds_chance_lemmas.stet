@@ -124,7 +124,7 @@ proof fn disjoint_pools_are_alone(group: Group, pools: [Pool]) {
 
 proof fn one_pool_has_the_space(pools: [Pool], own: space.Space) {
   require are_disjoint(pools)
-  claim pools.filter(pool => pool.space == own).size <= 1
+  claim pools.filter(pool => pool.format.compared == own).size <= 1
 
   space.overlaps_itself(own)
   if pools.size > 0 { one_pool_has_the_space(pools[..pools.size - 1], own) }

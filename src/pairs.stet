@@ -13,7 +13,7 @@ part pairs_lemmas
 pub spec data Scale { value: Int }
 
 pub spec fn is_scale(pools: [Pool], scale: Int) -> Bool {
-  scale > 0 and every pool in pools { divides(pool.space, scale) }
+  scale > 0 and every pool in pools { divides(pool.format.compared, scale) }
 }
 
 pub spec fn divides(space: Space, scale: Int) -> Bool {
@@ -46,8 +46,9 @@ pub spec fn chance_of_twins(space: Space, scale: Int) -> Int {
 // The pairs whose identifiers are both from one pool.
 pub spec fn within(pools: [Pool], scale: Int) -> Int {
   pools.sum(
-    pool => own_pairs(pool, :possible) * chance_of_match(pool.space, pool.space, scale)
-      + own_pairs(pool, :prevented) * chance_of_twins(pool.space, scale)
+    pool => own_pairs(pool, :possible) * chance_of_match(
+      pool.format.compared, pool.format.compared, scale,
+    ) + own_pairs(pool, :prevented) * chance_of_twins(pool.format.compared, scale)
   )
 }
 
@@ -67,5 +68,5 @@ pub spec fn with_pool(pools: [Pool], other: Pool, scale: Int) -> Int {
 }
 
 pub spec fn of_two(a: Pool, b: Pool, scale: Int) -> Int {
-  a.count * b.count * chance_of_match(a.space, b.space, scale)
+  a.count * b.count * chance_of_match(a.format.compared, b.format.compared, scale)
 }

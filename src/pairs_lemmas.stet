@@ -43,7 +43,7 @@ proof fn each_pair_twice(pools: [Pool], scale: Int) {
     across_splits(rest, [last], rest, scale)
     prove pools == rest + [last]
     prove every pool in rest { with_pool([last], pool, scale) == of_two(pool, last, scale) } by {
-      space.order_is_ignored(pool.space, last.space)
+      space.order_is_ignored(pool.format.compared, last.format.compared)
     }
 
     prove across([last], rest, scale) == with_pool(rest, last, scale)
@@ -51,15 +51,17 @@ proof fn each_pair_twice(pools: [Pool], scale: Int) {
 }
 
 pub proof fn with_one_space(pools: [Pool], space: Space, other: Pool, scale: Int) {
-  require every pool in pools { pool.space == space }
+  require every pool in pools { pool.format.compared == space }
   claim with_pool(pools, other, scale)
-    == pools.sum(pool => pool.count) * other.count * chance_of_match(space, other.space, scale)
+    == pools.sum(pool => pool.count) * other.count
+      * chance_of_match(space, other.format.compared, scale)
 
   if pools.size > 0 { with_one_space(pools[..pools.size - 1], space, other, scale) }
 }
 
 pub proof fn across_two_spaces(first: [Pool], a: Space, second: [Pool], b: Space, scale: Int) {
-  require every pool in first { pool.space == a }, every pool in second { pool.space == b }
+  require every pool in first { pool.format.compared == a },
+    every pool in second { pool.format.compared == b }
   claim across(first, second, scale)
     == first.sum(pool => pool.count) * second.sum(pool => pool.count) * chance_of_match(a, b, scale)
 
@@ -70,7 +72,7 @@ pub proof fn across_two_spaces(first: [Pool], a: Space, second: [Pool], b: Space
 }
 
 pub proof fn within_one_space(pools: [Pool], space: Space, scale: Int) {
-  require every pool in pools { pool.space == space }
+  require every pool in pools { pool.format.compared == space }
   claim within(pools, scale)
     == pools.sum(pool => own_pairs(pool, :possible)) * chance_of_match(space, space, scale)
       + pools.sum(pool => own_pairs(pool, :prevented)) * chance_of_twins(space, scale)
@@ -86,7 +88,7 @@ pub spec fn candidates(pools: [Pool]) -> Int {
 }
 
 pub proof fn between_one_space(pools: [Pool], space: Space, scale: Int) {
-  require every pool in pools { pool.space == space }
+  require every pool in pools { pool.format.compared == space }
   claim between(pools, scale) == candidates(pools) * chance_of_match(space, space, scale)
 
   if pools.last() is some(last) {
@@ -98,7 +100,7 @@ pub proof fn between_one_space(pools: [Pool], space: Space, scale: Int) {
 // Pools that share no identifier expect exactly no matches with each other.
 pub proof fn none_across(first: [Pool], second: [Pool], scale: Int) {
   require every a in first {
-    every b in second { in_both(a.space, b.space) == 0 }
+    every b in second { in_both(a.format.compared, b.format.compared) == 0 }
   }
 
   claim across(first, second, scale) == 0
@@ -114,13 +116,13 @@ pub proof fn a_scale_exists(pools: [Pool]) {
     rest = pools[..pools.size - 1]
     a_scale_exists(rest)
     before = product_of_sizes(rest)
-    (size, others) = (last.space.capacity(), other_ways(last.space))
-    divides_exactly(last.space, before * others, before * size, before * (size * others))
-    prove every pool in rest { divides(pool.space, before * (size * others)) } by {
+    (size, others) = (last.format.compared.capacity(), other_ways(last.format.compared))
+    divides_exactly(last.format.compared, before * others, before * size, before * (size * others))
+    prove every pool in rest { divides(pool.format.compared, before * (size * others)) } by {
       divides_exactly(
-        pool.space,
-        chance_of_one(pool.space, before) * (size * others),
-        chance_of_another(pool.space, before) * (size * others),
+        pool.format.compared,
+        chance_of_one(pool.format.compared, before) * (size * others),
+        chance_of_another(pool.format.compared, before) * (size * others),
         before * (size * others),
       )
     }
@@ -134,5 +136,6 @@ proof fn divides_exactly(space: Space, one: Int, another: Int, scale: Int) {
 
 pub spec fn product_of_sizes(pools: [Pool]) -> Int {
   last = pools.last() else return 1
-  product_of_sizes(pools[..pools.size - 1]) * (last.space.capacity() * other_ways(last.space))
+  product_of_sizes(pools[..pools.size - 1])
+    * (last.format.compared.capacity() * other_ways(last.format.compared))
 }

@@ -5,6 +5,7 @@
 import big { Nat }
 import unicode
 import ./alphabet { Alphabet }
+import ./format { Format }
 import ./hazard { Duplicates }
 import ./nat
 import ./numeral { Count }
@@ -13,10 +14,9 @@ import ./space { Length, Space }
 
 pub data Pool {
   name: Text,
-  space: Space,  // as its identifiers are compared
+  format: Format<Space>,
   count: Int,
   duplicates: Duplicates,  // as they were issued, so twins are never prevented
-  unfolded: Space? = none,
 } where count >= 0
 
 pub data Mistake { line_number: Int, problem: Problem }
@@ -67,23 +67,25 @@ table rule_for(key: Key) -> Text {
   :duplicates => "must be possible or prevented"
 }
 
-// The pool as a database that ignores case sees it.
-pub fn Pool.folded(self) -> Pool {
-  require not @space.has_twins()
-  claim result.space.is_fold_of(@space) and result.described_space() == @space
-  claim result.name == @name and result.count == @count and result.duplicates == @duplicates
-
-  Pool { ..self, space: @space.folded(), unfolded: @space }
+// Until it's folded, a pool is compared just as it's printed, and has no twins.
+pub spec fn Pool.is_as_described(self) -> Bool {
+  @format.compared == @format.described() and not @format.compared.has_twins()
 }
 
-pub fn Pool.described_space(self) -> read Space {
-  if @unfolded is some(space) { space } else { @space }
+// The pool as a database that ignores case sees it.
+pub fn Pool.folded(self) -> Pool {
+  require not @format.compared.has_twins()
+  claim result.format.compared.is_fold_of(@format.compared)
+  claim result.format.described() == @format.described()
+  claim result.name == @name and result.count == @count and result.duplicates == @duplicates
+
+  Pool { ..self, format: @format.compared_as(@format.compared.folded()) }
 }
 
 // Blank lines are skipped, and so is a word that starts with #, with the rest of its line.
 pub fn parse(text: Str) -> List<Pool> {
   claim if succeeds {
-    every pool in result { not pool.space.has_twins() }
+    every pool in result { pool.is_as_described() }
   }
 
   var pools = List<Pool>(), names = Set<Text>()
@@ -132,7 +134,7 @@ fn is_unseen(c: Char) -> Bool {
 }
 
 fn parse_pool(name: Str, settings: [Str]) -> Pool {
-  claim if succeeds { not result.space.has_twins() }
+  claim if succeeds { result.is_as_described() }
 
   for c in name.chars {
     if is_unseen(c) { fail Problem.unseen_in_name(c) }
@@ -148,7 +150,7 @@ fn parse_pool(name: Str, settings: [Str]) -> Pool {
   }
 
   count = required(values, :count, text => Count.read(text)).value
-  space = described_space(values)
+  space = parse_space(values)
   duplicates = required(values, :duplicates, text => Duplicates.from_name(text))
   prefix = values.get(:prefix) else ""
   if not is_fixed_text(prefix) { fail Problem.invalid(:prefix) }
@@ -157,10 +159,10 @@ fn parse_pool(name: Str, settings: [Str]) -> Pool {
     fail Problem.too_many(space.size())
   }
 
-  Pool { name, space, count, duplicates }
+  Pool { name, format: Format(space), count, duplicates }
 }
 
-fn described_space(values: Map<Key, Text>) -> Space {
+fn parse_space(values: Map<Key, Text>) -> Space {
   claim if succeeds { not result.has_twins() }
 
   if values.has(:pattern) {

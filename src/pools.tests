@@ -10,11 +10,16 @@ test "settings come in any order, among comments and blank lines" {
   expect parse(text) == [
     Pool {
       name: "users",
-      space: space_of("usr_", "hex", 16),
+      format: Format(space_of("usr_", "hex", 16)),
       count: 4_000_000_000,
       duplicates: :prevented,
     },
-    Pool { name: "orders", space: space_of("", "[#a-z]", 8), count: 0, duplicates: :possible },
+    Pool {
+      name: "orders",
+      format: Format(space_of("", "[#a-z]", 8)),
+      count: 0,
+      duplicates: :possible,
+    },
   ]
 }
 
@@ -30,7 +35,7 @@ test "every pool reads back from its description" (drawn: List<Drawn>) {
     text.add("P{at} count={count} prefix={prefix} alphabet=hex length={pool.length}")
     text.add(" duplicates=possible\n")
     space = space_of(prefix, "hex", pool.length)
-    described.push(Pool { name: "P{at}", space, count, duplicates: :possible })
+    described.push(Pool { name: "P{at}", format: Format(space), count, duplicates: :possible })
   }
 
   expect parse(text) == described

@@ -1,6 +1,7 @@
 // What the command prints.
 import unicode
 import ./figure { Range }
+import ./format { Format }
 import ./groups { Group }
 import ./growth { Advice, Plan, Verdict }
 import ./odds { Summary }
@@ -25,9 +26,9 @@ pub fn of_pools(pools: [Pool]) -> Text {
   text + odds_table("All pools", survey.total.summary())
 }
 
-pub fn of_growth(plan: Plan, template: Template, advice: Advice, avoided: [Length]) -> Text {
+pub fn of_growth(plan: Plan, future: Format<Template>, advice: Advice, avoided: [Length]) -> Text {
   var rows: List<List<Text>> = [
-    ["  recommended length", "{advice.length}, as in {template.space(advice.length)}"],
+    ["  recommended length", "{advice.length}, as in {future.described().space(advice.length)}"],
     ["  chance of a new clash", "at most {advice.upper_bound}"],
   ]
 
@@ -39,13 +40,13 @@ pub fn of_growth(plan: Plan, template: Template, advice: Advice, avoided: [Lengt
   growth_heading(plan) + unicode.format_table(rows, [])
 }
 
-pub fn of_no_length(plan: Plan, template: Template) -> Text {
-  "{growth_heading(plan)}  no length up to {template.longest()} meets that risk\n"
+pub fn of_no_length(plan: Plan, future: Format<Template>) -> Text {
+  "{growth_heading(plan)}  no length up to {future.described().longest()} meets that risk\n"
 }
 
-pub fn of_check(plan: Plan, future: Space, verdict: Verdict) -> Text {
+pub fn of_check(plan: Plan, future: Format<Space>, verdict: Verdict) -> Text {
   rows: List<List<Text>> = [
-    ["  pattern", "{future}"],
+    ["  pattern", "{future.described()}"],
     ["  chance of a new clash", "at most {verdict.upper_bound}"],
     ["  meets that risk", if verdict.meets_risk { "yes" } else { "no" }],
   ]
@@ -66,7 +67,7 @@ fn pool_row(pool: Pool) -> List<Text> {
   [
     "  {pool.name}",
     pool.count.with_commas(),
-    "{pool.described_space()}",
+    "{pool.format.described()}",
     "duplicates {pool.duplicates.name}",
   ]
 }
