@@ -1,5 +1,5 @@
-// Reads a pattern, which is fixed characters and listings, as in ord_[A-Z]{2}[0-9]{12}-eu. It means
-// what it would as a regular expression, or else is refused.
+// Reads and writes a pattern, which is fixed characters and listings, as in
+// ord_[A-Z]{2}[0-9]{12}-eu. It means what it would as a regular expression, or else is refused.
 import unicode
 import ./alphabet { Alphabet }
 import ./space { Length, Piece, Space, max_length }
@@ -7,7 +7,12 @@ import ./template { Template }
 
 const uuid4 = `[0-9a-f]{8}-[0-9a-f]{4}-4[0-9a-f]{3}-[89ab][0-9a-f]{3}-[0-9a-f]{12}`
 
-pub const rule = `must be uuid4, or fixed text and listings as in ord_[A-Z]{2}[0-9]{12}-eu, with 1 to 4096 random characters. Fixed text has what a prefix may, with a backslash before each of \[]{}()|?*+.^$`
+// These only stand for themselves after a backslash.
+pub const syntax = `\[]{}()|?*+.^$`
+
+const syntax_set = ascii_set(syntax)
+
+pub const rule: Text = "must be uuid4, or fixed text and listings as in ord_[A-Z]\{2}[0-9]\{12}-eu, with 1 to 4096 random characters. Fixed text has what a prefix may, with a backslash before each of {syntax}"
 
 // A pattern is open if one of its listings has {n} for its number.
 pub type Pattern = complete(Space) | open(Template)
@@ -19,8 +24,9 @@ pub Pattern is Shown, FromText {
 
   fn text(self) -> Text {
     match self {
-      :complete(space) => "{space}"
-      :open(template) => "{template.before}{template.alphabet}\{n}{template.after}"
+      :complete(space) => of_space(space)
+      :open(template) =>
+        "{of_space(template.before)}{template.alphabet}\{n}{of_space(template.after)}"
     }
   }
 
@@ -77,8 +83,28 @@ fn first_fixed(text: Str) -> (Str, Str)? {
     return (text[1..2], text[2..])
   }
 
-  end = text.find_in(space.syntax) else text.size
+  end = text.find_in(syntax_set) else text.size
   if end == 0 { none } else { (text[..end], text[end..]) }
+}
+
+// Writes a space as a pattern that reads back, as in usr_[0-9a-f]{16}.
+pub fn of_space(space: Space) -> Text {
+  var written = ""
+  for piece in space.pieces {
+    match piece {
+      :fixed(text) => add_escaped(edit written, text)
+      :random(listed, length) => written.add("{listed}\{{length}}")
+    }
+  }
+
+  written
+}
+
+fn add_escaped(edit written: Text, text: Str) {
+  for c in text.chars {
+    if u8.of(Int(c)) is some(byte) and syntax_set.has(byte) { written.push('\\') }
+    written.push_char(c)
+  }
 }
 
 // A prefix is taken literally, so one that was meant as a pattern would hide an overlap. The rest

@@ -94,6 +94,15 @@ test "a fixed character can't be a quote, a blank or an odd symbol, even after a
   expect Pattern.read("[01]{escape}{odd}") is none
 }
 
+fn printed(prefix: Str, length: Length) -> Text { of_space(space_of(prefix, "hex", length)) }
+
+test printed {
+  "usr_", 16            => `usr_[0-9a-f]{16}`
+  "v1.", 1              => `v1\.[0-9a-f]{1}`
+  `\[]{}()|?*+.^$`, 2   => `\\\[\]\{\}\(\)\|\?\*\+\.\^\$[0-9a-f]{2}`
+  "é!#%&,-/:;<=>@_~", 2 => `é!#%&,-/:;<=>@_~[0-9a-f]{2}`
+}
+
 type PrefixByte = u8 where '!' <= it <= '~' and it is not '"' | '\'' | '`'
 
 fn text_of(bytes: [PrefixByte]) -> Text { bytes.map(byte => "{Char(byte)}").join("") }
@@ -103,12 +112,12 @@ test "a prefix and one run read back from their pattern" (
   length: Length,
 ) {
   space = space_of(text_of(prefix), "base64url", length)
-  expect Pattern.read("{space}") == :complete(space)
+  expect Pattern.read(of_space(space)) == :complete(space)
 }
 
 test "so does any other space" (pieces: TinyPieces, suffix: List<PrefixByte>) {
   var space = space_from(pieces)
   space.add(:random(alphabet_of(`[\[\]\\^{}-]`), 1))
   space.add(:fixed(text_of(suffix)))
-  expect Pattern.read("{space}") == :complete(space)
+  expect Pattern.read(of_space(space)) == :complete(space)
 }

@@ -5,6 +5,7 @@ import ./format { Format }
 import ./groups { Group }
 import ./growth { Advice, Plan, Verdict }
 import ./odds { Summary }
+import ./pattern
 import ./pools { Pool }
 import ./space { Length, Space }
 import ./template { Template }
@@ -27,8 +28,9 @@ pub fn of_pools(pools: [Pool]) -> Text {
 }
 
 pub fn of_growth(plan: Plan, future: Format<Template>, advice: Advice, avoided: [Length]) -> Text {
+  example = pattern.of_space(future.described().space(advice.length))
   var rows: List<List<Text>> = [
-    ["  recommended length", "{advice.length}, as in {future.described().space(advice.length)}"],
+    ["  recommended length", "{advice.length}, as in {example}"],
     ["  chance of a new clash", "at most {advice.upper_bound}"],
   ]
 
@@ -46,7 +48,7 @@ pub fn of_no_length(plan: Plan, future: Format<Template>) -> Text {
 
 pub fn of_check(plan: Plan, future: Format<Space>, verdict: Verdict) -> Text {
   rows: List<List<Text>> = [
-    ["  pattern", "{future.described()}"],
+    ["  pattern", pattern.of_space(future.described())],
     ["  chance of a new clash", "at most {verdict.upper_bound}"],
     ["  meets that risk", if verdict.meets_risk { "yes" } else { "no" }],
   ]
@@ -67,7 +69,7 @@ fn pool_row(pool: Pool) -> List<Text> {
   [
     "  {pool.name}",
     pool.count.with_commas(),
-    "{pool.format.described()}",
+    pattern.of_space(pool.format.described()),
     "duplicates {pool.duplicates.name}",
   ]
 }

@@ -539,28 +539,3 @@ pub fn Space.sort_key(self) -> List<u8> {
 
   key
 }
-
-// It's written as a pattern, as in usr_[0-9a-f]{16}.
-pub Space is Shown {
-  fn text(self) -> Text {
-    var pattern = ""
-    for piece in @pieces {
-      match piece {
-        :fixed(text) => add_escaped(edit pattern, text)
-        :random(alphabet, length) => pattern.add("{alphabet}\{{length}}")
-      }
-    }
-
-    pattern
-  }
-}
-
-// In a pattern, these only stand for themselves after a backslash.
-pub const syntax = ascii_set(`\[]{}()|?*+.^$`)
-
-fn add_escaped(edit pattern: Text, text: Str) {
-  for c in text.chars {
-    if u8.of(Int(c)) is some(byte) and syntax.has(byte) { pattern.push('\\') }
-    pattern.push_char(c)
-  }
-}

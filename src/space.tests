@@ -52,15 +52,6 @@ test "a prefix can be another space's random characters" {
   expect overlap(bare, space_of("é", "hex", 30)).is_zero()
 }
 
-fn printed(prefix: Str, length: Length) -> Text { "{space_of(prefix, "hex", length)}" }
-
-test printed {
-  "usr_", 16            => `usr_[0-9a-f]{16}`
-  "v1.", 1              => `v1\.[0-9a-f]{1}`
-  `\[]{}()|?*+.^$`, 2   => `\\\[\]\{\}\(\)\|\?\*\+\.\^\$[0-9a-f]{2}`
-  "é!#%&,-/:;<=>@_~", 2 => `é!#%&,-/:;<=>@_~[0-9a-f]{2}`
-}
-
 // Capitals and small letters, alone and together, and a pair of bytes that differ as a case does.
 fn in_either_case() -> List<Space> {
   fixed: List<Text> = ["a", "A", "B", "0", "^", "~"]
