@@ -1,3 +1,5 @@
+import ./helpers { Printable }
+
 fn reread(text: Str) -> Text { Alphabet.read(text).map(found => "{found}") else "refused" }
 
 test reread {
@@ -48,8 +50,6 @@ test spelled_out {
   "base62"    => "0123456789ABCDEFGHIJKLMNOPQRSTUVWXYZabcdefghijklmnopqrstuvwxyz"
   "base64url" => "-0123456789ABCDEFGHIJKLMNOPQRSTUVWXYZ_abcdefghijklmnopqrstuvwxyz"
 }
-
-type Printable = u8 where '!' <= it <= '~'
 
 test "an alphabet reads back from its text" (characters: List<Printable>) {
   var members: List<u8> = ['a', 'b']

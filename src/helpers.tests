@@ -1,4 +1,5 @@
 import big { Nat }
+import unicode
 import ./alphabet { Alphabet }
 import ./figure { Figure, Range }
 import ./fixed { Bounds }
@@ -44,6 +45,21 @@ pub fn holds_tightly(range: Range, top: Nat, bottom: Nat) -> Bool {
   holds_exactly(range, top, bottom)
     and compare(range.low, top.mul(Nat.from_u64(999_999_998)), scaled) >= 0
     and compare(range.high, top.mul(Nat.from_u64(1_000_000_002)), scaled) <= 0
+}
+
+// A character of ASCII that shows.
+pub type Printable = u8 where '!' <= it <= '~'
+
+pub fn text_of(bytes: [u8]) -> Text { bytes.map(byte => "{Char(byte)}").join("") }
+
+pub fn characters_with(property: Str) -> List<Char> {
+  ranges = unicode.property_ranges(property) else panic("not a Unicode property")
+  var found = List<Char>()
+  for range in ranges.chunks(2) {
+    for code in range[0]..=range[1] { found.push(Char.of(u32(code)) else panic("not a character")) }
+  }
+
+  found
 }
 
 pub fn alphabet_of(text: Str) -> Alphabet { Alphabet.read(text) else panic("not an alphabet") }

@@ -9,6 +9,7 @@ import ./growth { Plan }
 import ./numeral { Count, Risk }
 import ./pattern { Pattern }
 import ./pools { Pool }
+import ./prefix { Prefix }
 import ./report
 import ./space { Space }
 import ./template { Template }
@@ -27,12 +28,6 @@ data Options {
   prefix: Prefix?,      // what they'll start with
   pattern: Pattern?,    // or their whole format: usr_[0-9a-f]{n}-eu finds n, and uuid4 is checked
 }
-
-type Prefix = Text
-  where pattern.is_fixed_text(it),
-    "can't have spaces, quotes, invisible characters or non-ASCII symbols",
-    not pattern.looks_like_a_pattern(it),
-    `can't have any of \[]{}()?*^, so use --pattern instead, where a backslash makes one a fixed character`
 
 Options is cli.Cli {
   file as "FILE",
@@ -58,7 +53,10 @@ type Future = complete(Format<Space>) | open(Format<Template>)
 type Refusal { message: Text }
 
 fn main() -> u8 {
-  options = cli.read<Options>("odds", reject_repeats: true) catch e { return cli.report(e) }
+  options = cli.read<Options>("odds", reject_repeats: true) catch e {
+    return cli.report(explained(e))
+  }
+
   var question = read_question(options) catch refusal { return stop(bad_input, refusal.message) }
   var output = "", exit_code: u8 = 0
   if options.ignore_case {
@@ -76,6 +74,15 @@ fn main() -> u8 {
   io.write_stdout(output) catch e { return stop(output_lost, "the output is incomplete: {e}") }
 
   exit_code
+}
+
+// A type's `where` can only have a fixed message, so a refused prefix gets its reason here. The
+// argument may start with --prefix=, which has nothing that's refused.
+fn explained(error: cli.Error) -> cli.Error {
+  if error.reason is not :invalid or error.name != "--prefix" { return error }
+  at = error.position else return error
+  fault = prefix.fault_in(Env.args()[at]) else return error
+  cli.invalid("odds", "--prefix: {system.unquoted_line(fault.message("--pattern"))}")
 }
 
 // Has every format compared as a database that ignores case would see it.

@@ -1,6 +1,5 @@
 // These tests run the real main on a simulated machine.
 import server/scenarios { CommandResult, run_command }
-import ./helpers { alphabet_of }
 
 const merger = """
   acme-users    count=4e9    prefix=usr_   alphabet=hex     length=20  duplicates=prevented
@@ -10,7 +9,7 @@ const merger = """
 
 const birthdays = "people count=23 alphabet=[a-s] length=2 duplicates=possible"
 
-fn with_tool(scene: fn()) {
+pub fn with_tool(scene: fn()) {
   scenarios.run(
     main,
     autostart: false,
@@ -19,7 +18,7 @@ fn with_tool(scene: fn()) {
   )
 }
 
-fn refusal(message: Str) -> CommandResult {
+pub fn refusal(message: Str) -> CommandResult {
   CommandResult { exit_code: 2, stderr: "odds: {message}\n" }
 }
 
@@ -142,9 +141,6 @@ test "a plan that's incomplete or out of range is refused" with scenarios {
     expect plan_growth("--prefix a") == incomplete
     expect plan_growth("--growth 5 --risk 2 --alphabet hex")
       == refusal("--risk must be a chance from 0 to 1, such as 0.001 or 1e-9 (see --help)")
-    expect plan_growth("--growth 5 --risk 0.1 --alphabet hex --prefix usr_\u{a0}") == refusal(
-      "--prefix: can't have spaces, quotes, invisible characters or non-ASCII symbols (see --help)"
-    )
   })
 }
 
@@ -823,28 +819,6 @@ test "--ignore-case takes no value, can be repeated, and prints nothing for bad 
   })
 }
 
-test "a pool's prefix is refused if it has a pattern's syntax" with scenarios {
-  input = """
-    acme count=1000000 prefix=ord_[A-Z]\{2} alphabet=digits length=10 duplicates=prevented
-    globex count=10000000 pattern=ord_[A-Z]\{2}[0-9]\{10} duplicates=prevented
-    """
-  with_tool(() => {
-    expect run_command("", input: input) == refusal(
-      `line 1: prefix can't have any of \[]{}()?*^, so use pattern= instead, where a backslash makes one a fixed character`
-    )
-  })
-}
-
-test "so is a --prefix that was copied from a report with its backslash" with scenarios {
-  input = "old count=4000000000 prefix=v1. alphabet=hex length=16 duplicates=prevented\n"
-  with_tool(() => {
-    expect run_command(`--growth 1000 --risk 1e-9 --alphabet hex --prefix 'v1\.'`, input: input)
-      == refusal(
-        `--prefix: can't have any of \[]{}()?*^, so use --pattern instead, where a backslash makes one a fixed character (see --help)`
-      )
-  })
-}
-
 test "other punctuation can be in a prefix, and a pattern can have braces" with scenarios {
   input = [
     `logins count=3000000 prefix=$v1.a|+ alphabet=hex length=16 duplicates=prevented`,
@@ -883,42 +857,6 @@ test "other punctuation can be in a prefix, and a pattern can have braces" with 
   with_tool(() => {
     expect run_command("", input: input) == CommandResult { stdout: expected }
   })
-}
-
-type Visible = u8 where '!' <= it <= '~'
-type Written = bare(Visible) | escaped(Visible) | listing | counted_listing | open_listing
-type Start = List<Written> where it.size <= 4
-
-// What text is taken for as a pool's prefix, and as --prefix, wherever it isn't refused.
-fn readings_as_prefix(text: Str) -> List<Pattern> {
-  line = "a count=1 prefix={text} alphabet=binary length=1 duplicates=possible"
-  var readings =
-    (pools.parse(line) catch _ { [] }).map(pool => Pattern.complete(pool.format.described()))
-  if Prefix.of(text) is some(prefix) {
-    readings.push(:complete(Template.prefixed(prefix, alphabet_of("binary")).space(1)))
-  }
-
-  readings
-}
-
-test "no text means one thing as a prefix and another at the start of a pattern" (start: Start) {
-  parts = start.map(written => match written {
-    :bare(byte) => "{Char(byte)}"
-    :escaped(byte) => "\\{Char(byte)}"
-    :listing => "[ab]"
-    :counted_listing => `[A-Z]{2}`
-    :open_listing => `[0-9]{n}`
-  })
-
-  text = parts.join("")
-  as_pattern = Pattern.read("{text}[01]") else return
-  for reading in readings_as_prefix(text) { expect reading == as_pattern }
-}
-
-test "a prefix can have any visible ASCII but quotes and the ten signs of a pattern" {
-  c = Char(u8(each(33..=126)))
-  is_refused = `\[]{}()?*^"'`.contains("{c}") or c == '`'
-  expect readings_as_prefix(each("{c}", "{c}é", "a{c}b")).size == if is_refused { 0 } else { 2 }
 }
 
 const billion = "count=1000000000 alphabet=hex length=16 duplicates=prevented"

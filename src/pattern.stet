@@ -107,16 +107,11 @@ fn add_escaped(edit written: Text, text: Str) {
   }
 }
 
-// A prefix is taken literally, so one that was meant as a pattern would hide an overlap. The rest
-// of a pattern's syntax is common in real prefixes, such as v1. and auth0|.
-pub fn looks_like_a_pattern(prefix: Str) -> Bool {
-  prefix.find_in(ascii_set(`\[]{}()?*^`)) is not none
-}
-
-// Quotes around a prefix would be taken for part of it, and would hide an overlap. So would a blank
+// Whether identifiers can have this as fixed text. A prefix has one more rule, in src/prefix.stet.
+//
+// Quotes around the text would be taken for part of it, and would hide an overlap. So would a blank
 // that was pasted with it, or a dash that a word processor replaced. Unicode has too many of those
-// to list, so beyond ASCII a prefix can only have what words are made of. The same goes for a
-// pattern's fixed characters.
+// to list, so beyond ASCII it can only have what words are made of.
 pub fn is_fixed_text(text: Str) -> Bool {
   text.chars.all(c => match c {
     '"' | '\'' | '`' => false

@@ -1,4 +1,6 @@
-import ./helpers { TinyPieces, alphabet_of, space_from, space_of }
+import ./helpers {
+  Printable, TinyPieces, alphabet_of, characters_with, space_from, space_of, text_of,
+}
 
 fn reread(text: Str) -> Text { Pattern.read(text).map(found => "{found}") else "refused" }
 
@@ -103,19 +105,35 @@ test printed {
   "é!#%&,-/:;<=>@_~", 2 => `é!#%&,-/:;<=>@_~[0-9a-f]{2}`
 }
 
-type PrefixByte = u8 where '!' <= it <= '~' and it is not '"' | '\'' | '`'
+test "fixed text has no character that Unicode calls a quote, a dash, a blank or syntax" {
+  property =
+    each("Quotation_Mark", "Dash", "White_Space", "Default_Ignorable_Code_Point", "Pattern_Syntax")
+  for c in characters_with(property) {
+    if Int(c) > 127 { expect not is_fixed_text("usr{c}") }
+  }
+}
 
-fn text_of(bytes: [PrefixByte]) -> Text { bytes.map(byte => "{Char(byte)}").join("") }
+test "fixed text can have words in any script, and all that shows in ASCII but its quotes" {
+  expect is_fixed_text(each("café_", "cafe\u{301}_", "счёт-", "ユーザー_", "ग्राहक_", "عميل٣_"))
+  for c in characters_with("ASCII") {
+    expect is_fixed_text("usr{c}") == (c is '!'..='~' and c is not '"' | '\'' | '`')
+  }
+}
 
-test "a prefix and one run read back from their pattern" (
-  prefix: List<PrefixByte>,
+type FixedByte = Printable where it is not '"' | '\'' | '`'
+
+test "fixed text and one listing read back from their pattern" (
+  prefix: List<FixedByte>,
   length: Length,
 ) {
   space = space_of(text_of(prefix), "base64url", length)
   expect Pattern.read(of_space(space)) == :complete(space)
 }
 
-test "so does any other space" (pieces: TinyPieces, suffix: List<PrefixByte>) {
+test "a space of any shape reads back from its pattern" (
+  pieces: TinyPieces,
+  suffix: List<FixedByte>,
+) {
   var space = space_from(pieces)
   space.add(:random(alphabet_of(`[\[\]\\^{}-]`), 1))
   space.add(:fixed(text_of(suffix)))

@@ -9,7 +9,8 @@ import ./format { Format }
 import ./hazard { Duplicates }
 import ./nat
 import ./numeral { Count }
-import ./pattern { Pattern, is_fixed_text }
+import ./pattern { Pattern }
+import ./prefix
 import ./space { Length, Space }
 
 pub data Pool {
@@ -30,9 +31,8 @@ pub type Problem =
   | repeated_setting(Key)
   | beside_pattern(Key)
   | open_pattern
-  | pattern_in_prefix
   | missing(Key)
-  | invalid(Key)
+  | invalid(Key, rule: Text)
   | too_many(space_size: Nat)
 
 pub type Key = count | pattern | prefix | alphabet | length | duplicates
@@ -50,22 +50,15 @@ pub Problem is Shown {
       :repeated_setting(key) => "{key.name} is given twice"
       :beside_pattern(key) => "pattern can't be given with {key.name}"
       :open_pattern => "a pool's pattern can't have \{n}, which is only for --pattern"
-      :pattern_in_prefix => `prefix can't have any of \[]{}()?*^, so use pattern= instead, where a backslash makes one a fixed character`
       :missing(key) => "{key.name} is missing"
-      :invalid(key) => "{key.name} {rule_for(key)}"
+      :invalid(key, rule) => "{key.name} {rule}"
       :too_many(size) => "duplicates can't have been prevented, as only {size} identifiers exist"
     }
   }
 }
 
-table rule_for(key: Key) -> Text {
-  :count      => Count.misfit
-  :pattern    => pattern.rule
-  :prefix     => "can't have spaces, quotes, invisible characters or non-ASCII symbols"
-  :alphabet   => Alphabet.misfit
-  :length     => "must be from 1 to {space.max_length}"
-  :duplicates => "must be possible or prevented"
-}
+const length_rule: Text = "must be from 1 to {space.max_length}"
+const duplicates_rule = "must be possible or prevented"
 
 // Until it's folded, a pool is compared just as it's printed, and has no twins.
 pub spec fn Pool.is_as_described(self) -> Bool {
@@ -149,12 +142,16 @@ fn parse_pool(name: Str, settings: [Str]) -> Pool {
     values[key] = value
   }
 
-  count = required(values, :count, text => Count.read(text)).value
+  count = required(values, :count, Count.misfit, text => Count.read(text)).value
   space = parse_space(values)
-  duplicates = required(values, :duplicates, text => Duplicates.from_name(text))
-  prefix = values.get(:prefix) else ""
-  if not is_fixed_text(prefix) { fail Problem.invalid(:prefix) }
-  if pattern.looks_like_a_pattern(prefix) { fail Problem.pattern_in_prefix }
+  duplicates = required(values, :duplicates, duplicates_rule, text => Duplicates.from_name(text))
+
+  // A line gets the message for its first mistake, and the prefix comes after the other settings.
+  // Any text can start a space, so building that first did no harm.
+  if prefix.fault_in(values.get(:prefix) else "") is some(fault) {
+    fail Problem.invalid(:prefix, fault.message("pattern="))
+  }
+
   if duplicates == :prevented and nat.is_below(space.size(), nat.of(count)) {
     fail Problem.too_many(space.size())
   }
@@ -170,19 +167,19 @@ fn parse_space(values: Map<Key, Text>) -> Space {
       if values.has(key) { fail Problem.beside_pattern(key) }
     }
 
-    :complete(space) =
-      required(values, :pattern, text => Pattern.read(text)) else fail Problem.open_pattern
+    :complete(space) = required(values, :pattern, pattern.rule, text => Pattern.read(text))
+      else fail Problem.open_pattern
     return space
   }
 
   Space.prefixed(
     values.get(:prefix) else "",
-    required(values, :alphabet, text => Alphabet.read(text)),
-    required(values, :length, text => Length.of(try text.parse_digits(10))),
+    required(values, :alphabet, Alphabet.misfit, text => Alphabet.read(text)),
+    required(values, :length, length_rule, text => Length.of(try text.parse_digits(10))),
   )
 }
 
-fn required<T>(values: Map<Key, Text>, key: Key, read: fn(Str) -> T?) -> T {
+fn required<T>(values: Map<Key, Text>, key: Key, rule: Str, read: fn(Str) -> T?) -> T {
   text = values.get(key) else fail Problem.missing(key)
-  read(text) else fail Problem.invalid(key)
+  read(text) else fail Problem.invalid(key, rule)
 }

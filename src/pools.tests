@@ -1,4 +1,5 @@
-import ./helpers { space_of }
+import ./helpers { characters_with, space_of, text_of }
+import ./prefix { PrefixByte }
 
 test "settings come in any order, among comments and blank lines" {
   text = """
@@ -23,15 +24,12 @@ test "settings come in any order, among comments and blank lines" {
   ]
 }
 
-type PrefixByte = u8
-  where '!' <= it <= '~' and it is not '"' | '\'' | '`' and not `\[]{}()?*^`.bytes.has(it)
-
 data Drawn { prefix: List<PrefixByte>, length: Length, count: Count }
 
 test "every pool reads back from its description" (drawn: List<Drawn>) {
   var text = "", described = List<Pool>()
   for at, pool in drawn {
-    (prefix, count) = (pool.prefix.map(byte => "{Char(byte)}").join(""), pool.count.value)
+    (prefix, count) = (text_of(pool.prefix), pool.count.value)
     text.add("P{at} count={count} prefix={prefix} alphabet=hex length={pool.length}")
     text.add(" duplicates=possible\n")
     space = space_of(prefix, "hex", pool.length)
@@ -59,9 +57,6 @@ test complaint {
   "=2", "=0"                 => "length must be from 1 to 4096"
   "=2", "=4096"              => "accepted"
   "=2", "=4097"              => "length must be from 1 to 4096"
-  "=2", `=2 prefix=""`       => "prefix can't have spaces, quotes, invisible characters or non-ASCII symbols"
-  "=2", "=2 prefix=é/用_"    => "accepted"
-  "=2", "=2 prefix="         => "accepted"
   "prevented", "yes"         => "duplicates must be possible or prevented"
   "duplicates=prevented", "" => "duplicates is missing"
 }
@@ -83,55 +78,6 @@ test with_pattern {
 test "a name is used once, and a mistake says which line it's on" {
   line = "a count=1 alphabet=hex length=2 duplicates=possible"
   expect parse("{line}\n\n{line}") fails Mistake { line_number: 3, problem: :repeated_name("a") }
-}
-
-// Each of these was once accepted, and its pool then seemed unable to clash with one under usr_.
-test "a prefix that was pasted with quotes or an unseen character is refused" {
-  prefix =
-    each("“usr_”", "‘usr_’", "„usr_“", "`usr_`", "usr_\u{a0}", "usr_\u{200b}", "\u{feff}usr_")
-  expect parse(
-    "a count=1 prefix={prefix} alphabet=hex length=2 duplicates=possible"
-  ) fails Mistake { line_number: 1, problem: :invalid(:prefix) }
-}
-
-test "a prefix with other quotes, a blank symbol or a word processor's dash is refused" {
-  prefix = each(
-    "\u{ff02}usr_\u{ff02}",
-    "「usr_」",
-    "´usr_´",
-    "ʼusr_ʼ",
-    "\u{275d}usr_\u{275e}",
-    "usr_\u{2800}",
-    "usr–",
-  )
-  expect parse(
-    "a count=1 prefix={prefix} alphabet=hex length=2 duplicates=possible"
-  ) fails Mistake { line_number: 1, problem: :invalid(:prefix) }
-}
-
-fn characters_with(property: Str) -> List<Char> {
-  ranges = unicode.property_ranges(property) else panic("not a Unicode property")
-  var found = List<Char>()
-  for range in ranges.chunks(2) {
-    for code in range[0]..=range[1] { found.push(Char.of(u32(code)) else panic("not a character")) }
-  }
-
-  found
-}
-
-test "a prefix has no character that Unicode calls a quote, a dash, a blank or syntax" {
-  property =
-    each("Quotation_Mark", "Dash", "White_Space", "Default_Ignorable_Code_Point", "Pattern_Syntax")
-  for c in characters_with(property) {
-    if Int(c) > 127 { expect not is_fixed_text("usr{c}") }
-  }
-}
-
-test "fixed text can have words in any script, and all that shows in ASCII but its quotes" {
-  expect is_fixed_text(each("café_", "cafe\u{301}_", "счёт-", "ユーザー_", "ग्राहक_", "عميل٣_"))
-  for c in characters_with("ASCII") {
-    expect is_fixed_text("usr{c}") == (c is '!'..='~' and c is not '"' | '\'' | '`')
-  }
 }
 
 test "a comment can't hide the pools after a lone carriage return" {
