@@ -1,10 +1,11 @@
 // Separates pools into groups that have no identifier in common, and so can't affect each other.
 import big { Nat }
 import graph { UnionFind }
+import ./indexed { Indexed }
 import ./nat
 import ./pools { Pool }
 import ./sieve { Sieve }
-import ./space { Indexed, Space, in_both }
+import ./space { Space, in_both }
 
 part groups_lemmas
 
@@ -221,7 +222,7 @@ fn find_overlaps(spaces: [Space]) -> List<List<Overlap>> {
   claim every at, found in result { lists_overlaps(found, spaces, at) }
 
   order = sorted_order(spaces)
-  sorted = order.map(index => spaces[index].indexed())
+  sorted = order.map(index => Indexed(spaces[index]))
   var overlaps = List.filled(spaces.size, List<Overlap>())
   var sieve = Sieve.new([]), start = 0
   for at, index in order {
@@ -273,10 +274,27 @@ fn may_overlap(first: Space, later: Space) -> Bool {
 fn sorted_order(spaces: [Space]) -> List<Int> {
   claim is_order(result, spaces.size) and is_sorted(result, spaces)
 
-  keys = spaces.map(space => space.sort_key())
+  keys = spaces.map(space => sort_key(space))
   var order = List.filled_by(spaces.size, index => index)
   order.sort_by(index => (spaces[index].width, spaces[index].prefix(), keys[index][..]))
   order
+}
+
+// Sorting by this brings together the spaces that start alike, which ask a sieve the same things.
+fn sort_key(space: Space) -> List<u8> {
+  var key = List<u8>()
+  for piece in space.pieces {
+    match piece {
+      :fixed(text) => key.extend(text)
+      :random(alphabet, length) => {
+        key.push(0)
+        key.extend(alphabet.members)
+        key.put_be16(u16(length))
+      }
+    }
+  }
+
+  key
 }
 
 // Splits the spaces into parts that no overlap leads out of.

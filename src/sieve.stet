@@ -4,7 +4,8 @@
 // would conflict there. So only a few comparisons fail for each space, however long the list is.
 import big { Nat }
 import bitset { BitSet }
-import ./space { Indexed, in_both }
+import ./indexed { Indexed }
+import ./space { in_both }
 
 // It's quicker to compare with this many spaces than to make a column for them.
 const few = 16

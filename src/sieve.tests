@@ -2,7 +2,7 @@ import ./helpers { alphabet_of }
 import ./space { Space }
 
 fn check_hits(spaces: [Space]) {
-  list = spaces.map(each => each.indexed())
+  list = spaces.map(each => Indexed(each))
   var sieve = Sieve.new(list)
   for at, first in spaces {
     every_later =

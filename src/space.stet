@@ -491,51 +491,3 @@ fn common_members(a: Alphabet, b: Alphabet) -> Size {
 
   a.members.sum(member => Int(ways[member]))
 }
-
-// A space, and where each of its pieces starts, so that any position is quick to look up.
-pub type Indexed { pub readonly space: read Space, starts: List<Size> }
-  claim @starts.size == @space.pieces.size
-  claim every index, start in @starts { start == width_of(@space.pieces[..index]) }
-
-pub fn Space.indexed(self) -> Indexed {
-  claim result.space == self
-
-  var starts = List<Size>(), start: Size = 0
-  for piece in @pieces {
-    starts.push(start)
-    start += piece.width()
-  }
-
-  Indexed { space: self, starts }
-}
-
-// The bytes that an identifier can have at this position.
-pub fn Indexed.bytes_at(self, at: Size) -> [u8] {
-  require at < @space.width
-  claim every byte: u8 { result.has(byte) == @space.allows(at, byte) }
-
-  index = @starts.partition_point(start => start <= at) - 1
-  offset = at - @starts[index]
-  proof piece_decides(@space.pieces, index, at)
-  match @space.pieces[index] {
-    :fixed(text) => text.bytes[offset..offset + 1]
-    :random(alphabet, _) => alphabet.members[..]
-  }
-}
-
-// Sorting by this brings together the spaces that start alike, which ask a sieve the same things.
-pub fn Space.sort_key(self) -> List<u8> {
-  var key = List<u8>()
-  for piece in @pieces {
-    match piece {
-      :fixed(text) => key.extend(text)
-      :random(alphabet, length) => {
-        key.push(0)
-        key.extend(alphabet.members)
-        key.put_be16(u16(length))
-      }
-    }
-  }
-
-  key
-}

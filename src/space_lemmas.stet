@@ -149,11 +149,11 @@ pub proof fn overlap_needs_a_shared_prefix(a: Space, b: Space) {
 }
 
 // Whether the piece at `index` has this position.
-spec fn covers(pieces: [Piece], index: Int, at: Int) -> Bool {
+pub spec fn covers(pieces: [Piece], index: Int, at: Int) -> Bool {
   0 <= index < pieces.size and 0 <= at - width_of(pieces[..index]) < pieces[index].width()
 }
 
-proof fn piece_decides(pieces: [Piece], index: Int, at: Int) {
+pub proof fn piece_decides(pieces: [Piece], index: Int, at: Int) {
   require covers(pieces, index, at)
   claim at < width_of(pieces)
   claim every byte: Int {
