@@ -1,4 +1,4 @@
-// Why counting a position at a time gives the powers that space.stet works out.
+// Why counting a position at a time gives the powers that the code works out.
 part of space
 
 pub proof fn order_is_ignored(a: Space, b: Space) {
