@@ -30,6 +30,9 @@ const ln_ten: LnTen = LnTen.new()
 // The hazard is infinite if a clash is certain.
 pub type Hazard = finite(Bounds) | infinite
 
+// The true hazard is between these two.
+pub data Hazards { least: Hazard, most: Hazard }
+
 // Whether a pool's identifiers were kept from repeating each other.
 pub type Duplicates = possible | prevented
 
@@ -166,6 +169,10 @@ pub fn Hazard.plus(self, other: Hazard) -> Hazard {
 
   (:finite(a), :finite(b)) = (self, other) else return :infinite
   :finite(a.plus_at_finest(b))
+}
+
+pub fn Hazards.plus(self, other: Hazards) -> Hazards {
+  Hazards { least: @least.plus(other.least), most: @most.plus(other.most) }
 }
 
 pub fn Hazard.chances(self) -> Chances {

@@ -13,7 +13,7 @@ import ./figure { Range }
 import ./fixed { Bounds }
 import ./fraction { Fraction }
 import ./groups { Group, Layer, Overlap, all_pools, pools_in }
-import ./hazard { Chances, Hazard }
+import ./hazard { Chances, Hazard, Hazards }
 import ./nat
 import ./pairs { Scale, is_scale }
 import ./pools { Pool }
@@ -23,14 +23,19 @@ import ./twins
 part odds_chance_lemmas, odds_pair_lemmas
 
 pub type Odds {
-  // The true hazard is between these two.
-  least: Hazard = hazard.zero(),
-  most: Hazard = hazard.zero(),
+  hazards: Hazards = Hazards { least: hazard.zero(), most: hazard.zero() },
+  pairs: Pairs = Pairs {},
+}
 
-  // The expected numbers of matching pairs.
+// The expected numbers of matching pairs.
+data Pairs {
   within_pools: Bounds = fixed.exactly(Nat.zero(), 0),
   between_pools: Bounds = fixed.exactly(Nat.zero(), 0),
 }
+
+// How many pairs of identifiers there are that could match: inside the pools whose duplicates are
+// possible, inside those whose duplicates were prevented, and between pools.
+data Candidates { possible: Nat, prevented: Nat, between_pools: Nat }
 
 pub data Summary { chances: Chances, pairs: Range, pairs_between_pools: Range }
 
@@ -41,15 +46,15 @@ pub data Survey { groups: List<Group>, by_group: List<Odds>, total: Odds }
 pub spec fn Odds.has_pairs_of(self, pools: [Pool]) -> Bool {
   every scale: Scale {
     if is_scale(pools, scale.value) {
-      @within_pools.holds(pairs.within(pools, scale.value), scale.value * scale.value)
-        and @between_pools.holds(pairs.between(pools, scale.value), scale.value * scale.value)
+      @pairs.within_pools.holds(pairs.within(pools, scale.value), scale.value * scale.value)
+        and @pairs.between_pools.holds(pairs.between(pools, scale.value), scale.value * scale.value)
     }
   }
 }
 
 // Whether this chance of no clash goes with a hazard from the least to the most.
 pub spec fn Odds.holds(self, no_clash: Fraction) -> Bool {
-  @least.caps(no_clash) and @most.floors(no_clash)
+  @hazards.least.caps(no_clash) and @hazards.most.floors(no_clash)
 }
 
 pub spec fn Odds.has_chance_of(self, group: Group) -> Bool {
@@ -74,8 +79,8 @@ pub spec fn never_repeats(pool: Pool) -> Bool {
 pub fn survey(pools: [Pool]) -> Survey {
   // Disjoint pools have exactly zero chance of clashing with each other, and not just a tiny one.
   claim if are_disjoint(pools) {
-    result.total.between_pools.is_zero()
-      and (result.total.most.is_zero() or not pools.all(pool => never_repeats(pool)))
+    result.total.pairs.between_pools.is_zero()
+      and (result.total.hazards.most.is_zero() or not pools.all(pool => never_repeats(pool)))
   }
 
   // The groups have just these pools, and no overlap is missed.
@@ -117,67 +122,68 @@ fn of_group(group: Group) -> Odds {
   proved require group.is_right()
   claim result.has_pairs_of(pools_in(group.layers))
   claim result.has_chance_of(group)
-  claim if are_alone(group) { result.between_pools.is_zero() }
-  claim if are_alone(group) and never_repeat(group) { result.most.is_zero() }
+  claim if are_alone(group) { result.pairs.between_pools.is_zero() }
+  claim if are_alone(group) and never_repeat(group) { result.hazards.most.is_zero() }
 
   crowdings = crowding.of_group(group)
   var odds = Odds {}
   for at, layer in group.layers {
     invariant odds.has_pairs_of(pools_in(group.layers[..at]))
     invariant if are_alone(group) and never_repeat(group) {
-      odds.least == odds.most and odds.most.is_zero()
+      odds.hazards.least == odds.hazards.most and odds.hazards.most.is_zero()
     }
 
     invariant if is_nested(group) {
-      odds.least == odds.most and odds.holds(draws.no_clash_in_layers(group, at))
+      odds.hazards.least == odds.hazards.most and odds.holds(draws.no_clash_in_layers(group, at))
     }
 
     bits = hazard.bits_for(layer.size)
     taken = taken_by_earlier(group, crowdings, at, bits)
-    (least, most) = if layer.space.has_twins() {
+    hazards = if layer.space.has_twins() {
       twins.hazards_of(layer, crowdings[at], taken)
     } else {
-      hazards_of(layer, taken)
+      hazards_without_twins(layer, taken)
     }
 
     proof taken.low.equals_by_value(taken.high)
-    (within_pools, between_pools) = pairs_added_by(group, at, bits)
     spec before = odds
-    added = Odds { least, most, within_pools, between_pools }
+    added = Odds { hazards, pairs: pairs_added_by(group, at, bits) }
     odds = odds.plus(added)
     proof layer_is_added(group, at, before, added, odds)
   }
 
-  if odds.least != odds.most { odds.narrow_by_pairs(group) }
+  if odds.hazards.least != odds.hazards.most { odds.narrow_by_pairs(group) }
   odds
 }
 
-// Returns the least and the most hazard of drawing a layer's pools, after the earlier layers.
-fn hazards_of(layer: Layer, taken_before: Bounds) -> (Hazard, Hazard) {
+// Bounds the hazard of drawing a layer's pools, after the earlier layers.
+fn hazards_without_twins(layer: Layer, taken_before: Bounds) -> Hazards {
   proved require layer.size.value() > 0
-  claim are_hazards_of(result.0, result.1, layer.pools, layer.size.value(), taken_before)
-  claim if taken_before.low == taken_before.high { result.0 == result.1 }
+  claim are_hazards_of(result, layer.pools, layer.size.value(), taken_before)
+  claim if taken_before.low == taken_before.high { result.least == result.most }
   claim if taken_before.is_zero()
       and layer.is_right()
       and layer.pools is [only]
       and never_repeats(only) {
-    result.1.is_zero()
+    result.most.is_zero()
   }
 
   bits = taken_before.bits
-  var taken = copy taken_before, least = hazard.zero(), most = hazard.zero()
+  var taken = copy taken_before, total = Hazards { least: hazard.zero(), most: hazard.zero() }
   for at, pool in layer.pools {
     invariant is_moved(taken, taken_before, layer.pools[..at].sum(each => each.count))
-    invariant are_hazards_of(least, most, layer.pools[..at], layer.size.value(), taken_before)
-    invariant if taken_before.low == taken_before.high { taken.low == taken.high and least == most }
+    invariant are_hazards_of(total, layer.pools[..at], layer.size.value(), taken_before)
+    invariant if taken_before.low == taken_before.high {
+      taken.low == taken.high and total.least == total.most
+    }
+
     invariant if taken_before.is_zero()
         and layer.is_right()
         and layer.pools is [only]
         and never_repeats(only) {
-      most.is_zero()
+      total.most.is_zero()
     }
 
-    spec (least_before, most_before) = (least, most)
     low = hazard.of_draws(layer.size, taken.low, pool.count, pool.duplicates, bits)
     high = if taken.high == taken.low {
       copy low
@@ -185,31 +191,29 @@ fn hazards_of(layer: Layer, taken_before: Bounds) -> (Hazard, Hazard) {
       hazard.of_draws(layer.size, taken.high, pool.count, pool.duplicates, bits)
     }
 
-    least = least.plus(low)
-    most = most.plus(high)
+    spec before = total
+    added = Hazards { least: low, most: high }
+    total = total.plus(added)
     proof pool_is_added(
       layer.pools[..at + 1],
       layer.size.value(),
       taken_before,
       taken,
-      least_before,
-      most_before,
-      low,
-      high,
-      least,
-      most,
+      before,
+      added,
+      total,
     )
     taken = taken.plus(fixed.exactly(nat.of(pool.count), bits))
   }
 
-  (least, most)
+  total
 }
 
 // Where a nearly full space partly overlaps another, the bounds above are far apart, and these
 // simpler ones can be closer.
 fn Odds.narrow_by_pairs(edit self, group: Group) {
   proved require group.is_right()
-  claim @within_pools == old @within_pools and @between_pools == old @between_pools
+  claim @pairs == old @pairs
 
   // The two inequalities below aren't proved, but any chance that meets them is kept.
   claim every no_clash: Fraction {
@@ -222,9 +226,9 @@ fn Odds.narrow_by_pairs(edit self, group: Group) {
   }
 
   // A clash is no likelier than its expected number of pairs (Markov's inequality).
-  ceiling = hazard.of_chance(@pairs())
-  proof markov_is_rounded_up(self, @pairs())
-  if ceiling.is_below(@most) { @most = ceiling }
+  ceiling = hazard.of_chance(@pairs.total())
+  proof markov_is_rounded_up(self, @pairs.total())
+  if ceiling.is_below(@hazards.most) { @hazards.most = ceiling }
 
   // Two layers that expect p matching pairs avoid each other with a chance of at most e^-p, since
   // drawing without replacement is the more concentrated (Hoeffding 1963, theorem 4).
@@ -233,20 +237,19 @@ fn Odds.narrow_by_pairs(edit self, group: Group) {
       if overlap.other > at { continue }
       expected = pairs_in(group, layer, overlap)
       proof hoeffding_caps(expected, group, layer, overlap)
-      @raise_least(expected, layer, group.layers[overlap.other])
+      @raise_least(twins.sure_hazard_between(expected, layer, group.layers[overlap.other]))
     }
 
+    // With no twins, the least hazard already has all of a layer's clashes with itself.
     if layer.space.has_twins() {
-      (within, between) = pairs_inside(layer, hazard.bits_for(layer.size))
-      @raise_least(within.plus(between), layer, layer)
+      inside = pairs_inside(layer, hazard.bits_for(layer.size))
+      @raise_least(twins.sure_hazard_inside(inside.within_pools.plus(inside.between_pools), layer))
     }
   }
 }
 
-// Raises the least hazard to what's sure for two layers that expect this many matching pairs.
-fn Odds.raise_least(edit self, take expected: Bounds, a: Layer, b: Layer) {
-  floor: Hazard = :finite(twins.discounted(twins.discounted(expected, a), b))
-  if @least.is_below(floor) { @least = floor }
+fn Odds.raise_least(edit self, take floor: Hazard) {
+  if @hazards.least.is_below(floor) { @hazards.least = floor }
 }
 
 // Bounds how many of this layer's ways the identifiers of earlier layers take.
@@ -277,13 +280,13 @@ fn taken_by_earlier(group: Group, crowdings: [Crowding], at: Size, bits: Size) -
 
 // Returns the pairs that match inside a layer's pools, and those between one of its pools and
 // another, in it or in an earlier layer.
-fn pairs_added_by(group: Group, at: Size, bits: Size) -> (Bounds, Bounds) {
+fn pairs_added_by(group: Group, at: Size, bits: Size) -> Pairs {
   proved require group.is_right() and at < group.layers.size
-  claim are_pairs_added_by(group, at, result.0, result.1)
-  claim if are_alone(group) { result.1.is_zero() }
+  claim are_pairs_added_by(group, at, result)
+  claim if are_alone(group) { result.between_pools.is_zero() }
 
   layer = group.layers[at]
-  (within_pools, in_layer) = pairs_inside(layer, bits)
+  Pairs { within_pools, between_pools: in_layer } = pairs_inside(layer, bits)
   var between_pools = in_layer
   for done, overlap in layer.overlaps {
     if overlap.other > at { continue }
@@ -294,41 +297,68 @@ fn pairs_added_by(group: Group, at: Size, bits: Size) -> (Bounds, Bounds) {
   }
 
   proof overlaps_are_all(group, at)
-  (within_pools, between_pools)
+  Pairs { within_pools, between_pools }
 }
 
 // Returns the pairs that match inside a layer's pools, and those between two of them.
-fn pairs_inside(layer: Layer, bits: Size) -> (Bounds, Bounds) {
+fn pairs_inside(layer: Layer, bits: Size) -> Pairs {
   proved require layer.is_right()
-  claim are_pairs_inside(layer, result.0, result.1)
-  claim if layer.pools.size == 1 { result.1.is_zero() }
+  claim are_pairs_inside(layer, result)
+  claim if layer.pools.size == 1 { result.between_pools.is_zero() }
 
-  (possible, prevented, between) = candidate_pairs(layer.pools)
-  if not layer.space.has_twins() {
-    inside = (fixed.ratio(possible, layer.size, bits), fixed.ratio(between, layer.size, bits))
-    proof pairs_without_twins(layer, inside.0, inside.1)
-    return inside
+  if layer.space.has_twins() {
+    pairs_with_twins(layer, bits)
+  } else {
+    pairs_without_twins(layer, bits)
+  }
+}
+
+// Two draws match in one case out of `size`, and never if their pool prevented it.
+fn pairs_without_twins(layer: Layer, bits: Size) -> Pairs {
+  proved require layer.is_right() and not layer.space.has_twins()
+  claim are_pairs_inside(layer, result)
+  claim if layer.pools.size == 1 { result.between_pools.is_zero() }
+
+  candidates = candidate_pairs(layer.pools)
+  inside = Pairs {
+    within_pools: fixed.ratio(candidates.possible, layer.size, bits),
+    between_pools: fixed.ratio(candidates.between_pools, layer.size, bits),
   }
 
-  // Two draws can go `all` ways, of which `matches` match. Preventing duplicates takes from both
-  // the `size` ways that repeat a draw, and leaves the twins.
-  (matches, all) = (space.overlap(layer.space, layer.space), layer.size.mul(layer.size))
-  proof space.overlaps_itself(layer.space)
-  repeats = fixed.ratio(possible.mul(matches), all, bits)
-  twins =
-    fixed.ratio(prevented.mul(nat.excess(matches, layer.size)), nat.excess(all, layer.size), bits)
-  inside = (repeats.plus(twins), fixed.ratio(between.mul(matches), all, bits))
-  proof pairs_with_twins(layer, repeats, twins, inside.0, inside.1)
+  proof repeats_are_counted(layer, inside)
   inside
 }
 
-// Counts the pairs of identifiers inside the pools whose duplicates are possible, inside those
-// whose duplicates were prevented, and between pools.
-fn candidate_pairs(pools: [Pool]) -> (Nat, Nat, Nat) {
-  claim result.0.value() == pools.sum(pool => pairs.own_pairs(pool, :possible))
-  claim result.1.value() == pools.sum(pool => pairs.own_pairs(pool, :prevented))
-  claim result.2.value() == pairs.candidates(pools)
-  claim if pools.size == 1 { result.2.is_zero() }
+// Two draws can go `all` ways, of which `matches` match. Preventing duplicates takes from both the
+// `size` ways that repeat a draw, and leaves the twins.
+fn pairs_with_twins(layer: Layer, bits: Size) -> Pairs {
+  proved require layer.is_right()
+  claim are_pairs_inside(layer, result)
+  claim if layer.pools.size == 1 { result.between_pools.is_zero() }
+
+  candidates = candidate_pairs(layer.pools)
+  (matches, all) = (space.overlap(layer.space, layer.space), layer.size.mul(layer.size))
+  proof space.overlaps_itself(layer.space)
+  repeats = fixed.ratio(candidates.possible.mul(matches), all, bits)
+  twinned = fixed.ratio(
+    candidates.prevented.mul(nat.excess(matches, layer.size)),
+    nat.excess(all, layer.size),
+    bits,
+  )
+  inside = Pairs {
+    within_pools: repeats.plus(twinned),
+    between_pools: fixed.ratio(candidates.between_pools.mul(matches), all, bits),
+  }
+
+  proof twins_are_counted(layer, repeats, twinned, inside)
+  inside
+}
+
+fn candidate_pairs(pools: [Pool]) -> Candidates {
+  claim result.possible.value() == pools.sum(pool => pairs.own_pairs(pool, :possible))
+  claim result.prevented.value() == pools.sum(pool => pairs.own_pairs(pool, :prevented))
+  claim result.between_pools.value() == pairs.candidates(pools)
+  claim if pools.size == 1 { result.between_pools.is_zero() }
 
   var possible = Nat.zero(), prevented = Nat.zero(), between = Nat.zero(), drawn = Nat.zero()
   for at, pool in pools {
@@ -347,7 +377,7 @@ fn candidate_pairs(pools: [Pool]) -> (Nat, Nat, Nat) {
     drawn = drawn.add(count)
   }
 
-  (possible, prevented, between)
+  Candidates { possible, prevented, between_pools: between }
 }
 
 // Returns the expected number of pairs that match in one of a layer's overlaps.
@@ -359,28 +389,35 @@ fn pairs_in(group: Group, layer: Layer, overlap: Overlap) -> Bounds {
   fixed.ratio(matches, layer.size.mul(other.size), hazard.bits_for(layer.size))
 }
 
-fn Odds.pairs(self) -> Bounds { @within_pools.plus_at_finest(@between_pools) }
+fn Pairs.total(self) -> Bounds { @within_pools.plus_at_finest(@between_pools) }
 
 // Combines the odds of separate groups, or of one draw after another.
 fn Odds.plus(self, other: Odds) -> Odds {
-  claim adds_pairs(self, other, result) and adds_hazards(self, other, result)
-  claim if @least == @most and other.least == other.most { result.least == result.most }
-  claim if @most.is_zero() and other.most.is_zero() { result.most.is_zero() }
-  claim if @between_pools.is_zero() and other.between_pools.is_zero() {
-    result.between_pools.is_zero()
+  claim adds_pairs(self, other, result) and adds_hazards(@hazards, other.hazards, result.hazards)
+  claim if @hazards.least == @hazards.most and other.hazards.least == other.hazards.most {
+    result.hazards.least == result.hazards.most
+  }
+
+  claim if @hazards.most.is_zero() and other.hazards.most.is_zero() {
+    result.hazards.most.is_zero()
+  }
+
+  claim if @pairs.between_pools.is_zero() and other.pairs.between_pools.is_zero() {
+    result.pairs.between_pools.is_zero()
   }
 
   Odds {
-    least: @least.plus(other.least),
-    most: @most.plus(other.most),
-    within_pools: @within_pools.plus_at_finest(other.within_pools),
-    between_pools: @between_pools.plus_at_finest(other.between_pools),
+    hazards: @hazards.plus(other.hazards),
+    pairs: Pairs {
+      within_pools: @pairs.within_pools.plus_at_finest(other.pairs.within_pools),
+      between_pools: @pairs.between_pools.plus_at_finest(other.pairs.between_pools),
+    },
   }
 }
 
 pub fn Odds.summary(self) -> Summary {
-  claim if @between_pools.is_zero() { result.pairs_between_pools.high is :zero }
-  claim if @most.is_zero() { result.chances.clash.high is :zero }
+  claim if @pairs.between_pools.is_zero() { result.pairs_between_pools.high is :zero }
+  claim if @hazards.most.is_zero() { result.chances.clash.high is :zero }
   claim every no_clash: Fraction {
     if @holds(no_clash) {
       result.chances.caps(no_clash) and result.chances.floors(no_clash)
@@ -388,33 +425,33 @@ pub fn Odds.summary(self) -> Summary {
   }
 
   claim every within: Fraction, between: Fraction {
-    if @within_pools.holds(within.top, between.bottom)
-        and @between_pools.holds(between.top, between.bottom) {
+    if @pairs.within_pools.holds(within.top, between.bottom)
+        and @pairs.between_pools.holds(between.top, between.bottom) {
       result.pairs.holds(within.top + between.top, between.bottom)
         and result.pairs_between_pools.holds(between.top, between.bottom)
     }
   }
 
-  all_pairs = @pairs()
+  all_pairs = @pairs.total()
   prove every within: Fraction, between: Fraction {
-    if @within_pools.holds(within.top, between.bottom)
-        and @between_pools.holds(between.top, between.bottom) {
+    if @pairs.within_pools.holds(within.top, between.bottom)
+        and @pairs.between_pools.holds(between.top, between.bottom) {
       all_pairs.holds(within.top + between.top, between.bottom)
     }
   } by {
     fixed.sum_is_held(
-      all_pairs, @within_pools, @between_pools, within.top, between.top, between.bottom,
+      all_pairs, @pairs.within_pools, @pairs.between_pools, within.top, between.top, between.bottom,
     )
   }
 
-  best = @least.chances()
-  worst = if @most == @least { best } else { @most.chances() }
+  best = @hazards.least.chances()
+  worst = if @hazards.most == @hazards.least { best } else { @hazards.most.chances() }
   Summary {
     chances: Chances {
       clash: Range { low: best.clash.low, high: worst.clash.high },
       no_clash: Range { low: worst.no_clash.low, high: best.no_clash.high },
     },
     pairs: figure.range_of(all_pairs),
-    pairs_between_pools: figure.range_of(@between_pools),
+    pairs_between_pools: figure.range_of(@pairs.between_pools),
   }
 }

@@ -1,22 +1,16 @@
 // Why adding hazards by pool, by layer and by group multiplies the exact chances.
 part of odds
 
-spec fn adds_hazards(a: Odds, b: Odds, sum: Odds) -> Bool {
+spec fn adds_hazards(a: Hazards, b: Hazards, sum: Hazards) -> Bool {
   hazard.is_sum(sum.least, a.least, b.least) and hazard.is_sum(sum.most, a.most, b.most)
 }
 
 // Whether the two hazards are on either side of the exact one, for any number taken in the bounds.
-spec fn are_hazards_of(
-  least: Hazard,
-  most: Hazard,
-  pools: [Pool],
-  size: Int,
-  taken: Bounds,
-) -> Bool {
+spec fn are_hazards_of(hazards: Hazards, pools: [Pool], size: Int, taken: Bounds) -> Bool {
   every exact: Fraction {
     if taken.holds(exact.top, exact.bottom) {
-      least.caps(draws.no_clash_in_pools(pools, size, exact))
-        and most.floors(draws.no_clash_in_pools(pools, size, exact))
+      hazards.least.caps(draws.no_clash_in_pools(pools, size, exact))
+        and hazards.most.floors(draws.no_clash_in_pools(pools, size, exact))
     }
   }
 }
@@ -36,18 +30,15 @@ proof fn pool_is_added(
   size: Int,
   first_taken: Bounds,
   taken: Bounds,
-  least_before: Hazard,
-  most_before: Hazard,
-  low: Hazard,
-  high: Hazard,
-  least: Hazard,
-  most: Hazard,
+  before: Hazards,
+  added: Hazards,
+  after: Hazards,
 ) {
   require size > 0,
     pools.size > 0,
     is_moved(taken, first_taken, pools[..pools.size - 1].sum(pool => pool.count))
-  require are_hazards_of(least_before, most_before, pools[..pools.size - 1], size, first_taken)
-  require low.caps(
+  require are_hazards_of(before, pools[..pools.size - 1], size, first_taken)
+  require added.least.caps(
     draws.no_clash(
       size,
       taken.lower(),
@@ -55,7 +46,7 @@ proof fn pool_is_added(
       pools[pools.size - 1].duplicates,
     )
   )
-  require high.floors(
+  require added.most.floors(
     draws.no_clash(
       size,
       taken.upper(),
@@ -63,14 +54,14 @@ proof fn pool_is_added(
       pools[pools.size - 1].duplicates,
     )
   )
-  require hazard.is_sum(least, least_before, low), hazard.is_sum(most, most_before, high)
-  claim are_hazards_of(least, most, pools, size, first_taken)
+  require adds_hazards(before, added, after)
+  claim are_hazards_of(after, pools, size, first_taken)
 
   (earlier, last) = (pools[..pools.size - 1], pools[pools.size - 1])
   prove every exact: Fraction {
     if first_taken.holds(exact.top, exact.bottom) {
-      least.caps(draws.no_clash_in_pools(pools, size, exact))
-        and most.floors(draws.no_clash_in_pools(pools, size, exact))
+      after.least.caps(draws.no_clash_in_pools(pools, size, exact))
+        and after.most.floors(draws.no_clash_in_pools(pools, size, exact))
     }
   } by {
     now = exact.plus(fraction.whole(earlier.sum(pool => pool.count)))
@@ -78,8 +69,16 @@ proof fn pool_is_added(
     chance = draws.no_clash(size, now, last.count, last.duplicates)
     draws.falls_with_taken(size, taken.lower(), now, last.count, last.duplicates)
     draws.falls_with_taken(size, now, taken.upper(), last.count, last.duplicates)
-    hazard.loosens(low, chance, draws.no_clash(size, taken.lower(), last.count, last.duplicates))
-    hazard.loosens(high, draws.no_clash(size, taken.upper(), last.count, last.duplicates), chance)
+    hazard.loosens(
+      added.least,
+      chance,
+      draws.no_clash(size, taken.lower(), last.count, last.duplicates),
+    )
+    hazard.loosens(
+      added.most,
+      draws.no_clash(size, taken.upper(), last.count, last.duplicates),
+      chance,
+    )
   }
 }
 
@@ -131,7 +130,8 @@ proof fn one_pool_has_the_space(pools: [Pool], own: space.Space) {
 }
 
 spec fn meets_markov(no_clash: Fraction, odds: Odds) -> Bool {
-  no_clash.complement().is_at_most(odds.within_pools.upper().plus(odds.between_pools.upper()))
+  no_clash.complement()
+    .is_at_most(odds.pairs.within_pools.upper().plus(odds.pairs.between_pools.upper()))
 }
 
 spec fn meets_hoeffding(no_clash: Fraction, group: Group) -> Bool {
@@ -171,7 +171,9 @@ proof fn hoeffding_caps(expected: Bounds, group: Group, layer: Layer, overlap: O
 }
 
 proof fn markov_is_rounded_up(odds: Odds, all_pairs: Bounds) {
-  require odds.within_pools.upper().plus(odds.between_pools.upper()).is_at_most(all_pairs.upper())
+  require odds.pairs.within_pools.upper()
+    .plus(odds.pairs.between_pools.upper())
+    .is_at_most(all_pairs.upper())
   claim every no_clash: Fraction {
     if meets_markov(no_clash, odds) { no_clash.complement().is_at_most(all_pairs.upper()) }
   }

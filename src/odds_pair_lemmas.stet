@@ -2,8 +2,8 @@
 part of odds
 
 spec fn adds_pairs(a: Odds, b: Odds, sum: Odds) -> Bool {
-  fixed.is_sum(sum.within_pools, a.within_pools, b.within_pools)
-    and fixed.is_sum(sum.between_pools, a.between_pools, b.between_pools)
+  fixed.is_sum(sum.pairs.within_pools, a.pairs.within_pools, b.pairs.within_pools)
+    and fixed.is_sum(sum.pairs.between_pools, a.pairs.between_pools, b.pairs.between_pools)
 }
 
 proof fn order_is_ignored(odds: Odds, a: [Pool], b: [Pool]) {
@@ -51,8 +51,8 @@ proof fn groups_expect_none(earlier: [Group], group: Group, scale: Int) {
 }
 
 spec fn holds_pairs(odds: Odds, pools: [Pool], scale: Int) -> Bool {
-  odds.within_pools.holds(pairs.within(pools, scale), scale * scale)
-    and odds.between_pools.holds(pairs.between(pools, scale), scale * scale)
+  odds.pairs.within_pools.holds(pairs.within(pools, scale), scale * scale)
+    and odds.pairs.between_pools.holds(pairs.between(pools, scale), scale * scale)
 }
 
 proof fn pairs_are_added(
@@ -64,8 +64,8 @@ proof fn pairs_are_added(
   scale: Int,
 ) {
   require adds_pairs(before, added, after), holds_pairs(before, earlier, scale)
-  require added.within_pools.holds(pairs.within(more, scale), scale * scale)
-  require added.between_pools.holds(
+  require added.pairs.within_pools.holds(pairs.within(more, scale), scale * scale)
+  require added.pairs.between_pools.holds(
     pairs.between(more, scale) + pairs.across(earlier, more, scale),
     scale * scale,
   )
@@ -73,17 +73,17 @@ proof fn pairs_are_added(
 
   pairs.lists_join(earlier, more, scale)
   fixed.sum_is_held(
-    after.within_pools,
-    before.within_pools,
-    added.within_pools,
+    after.pairs.within_pools,
+    before.pairs.within_pools,
+    added.pairs.within_pools,
     pairs.within(earlier, scale),
     pairs.within(more, scale),
     scale * scale,
   )
   fixed.sum_is_held(
-    after.between_pools,
-    before.between_pools,
-    added.between_pools,
+    after.pairs.between_pools,
+    before.pairs.between_pools,
+    added.pairs.between_pools,
     pairs.between(earlier, scale),
     pairs.between(more, scale) + pairs.across(earlier, more, scale),
     scale * scale,
@@ -97,11 +97,14 @@ spec fn suits(group: Group, at: Int, scale: Int) -> Bool {
     and every i in 0..at + 1 { pairs.divides(group.layers[i].space, scale) }
 }
 
-spec fn are_pairs_added_by(group: Group, at: Int, within: Bounds, between: Bounds) -> Bool {
+spec fn are_pairs_added_by(group: Group, at: Int, found: Pairs) -> Bool {
   every scale: Scale {
     if suits(group, at, scale.value) {
-      within.holds(pairs.within(group.layers[at].pools, scale.value), scale.value * scale.value)
-        and between.holds(
+      found.within_pools.holds(
+        pairs.within(group.layers[at].pools, scale.value),
+        scale.value * scale.value,
+      )
+        and found.between_pools.holds(
           pairs.between(group.layers[at].pools, scale.value)
             + pairs.across(pools_in(group.layers[..at]), group.layers[at].pools, scale.value),
           scale.value * scale.value,
@@ -113,7 +116,7 @@ spec fn are_pairs_added_by(group: Group, at: Int, within: Bounds, between: Bound
 proof fn layer_is_added(group: Group, at: Int, before: Odds, added: Odds, after: Odds) {
   require 0 <= at < group.layers.size, group.is_right(), adds_pairs(before, added, after)
   require before.has_pairs_of(pools_in(group.layers[..at]))
-  require are_pairs_added_by(group, at, added.within_pools, added.between_pools)
+  require are_pairs_added_by(group, at, added.pairs)
   claim after.has_pairs_of(pools_in(group.layers[..at + 1]))
 
   (earlier, more) = (pools_in(group.layers[..at]), group.layers[at].pools)
@@ -158,50 +161,55 @@ spec fn so_far(group: Group, at: Int, done: Int, scale: Int) -> Int {
   pairs.between(layer.pools, scale) + in_overlaps(group, layer, layer.overlaps[..done], at, scale)
 }
 
-spec fn are_pairs_inside(layer: Layer, within: Bounds, between: Bounds) -> Bool {
+spec fn are_pairs_inside(layer: Layer, found: Pairs) -> Bool {
   every scale: Scale {
     if scale.value > 0 and pairs.divides(layer.space, scale.value) {
-      within.holds(pairs.within(layer.pools, scale.value), scale.value * scale.value)
-        and between.holds(pairs.between(layer.pools, scale.value), scale.value * scale.value)
+      found.within_pools.holds(pairs.within(layer.pools, scale.value), scale.value * scale.value)
+        and found.between_pools.holds(
+          pairs.between(layer.pools, scale.value),
+          scale.value * scale.value,
+        )
     }
   }
 }
 
-proof fn pairs_without_twins(layer: Layer, within: Bounds, between: Bounds) {
+proof fn repeats_are_counted(layer: Layer, found: Pairs) {
   require layer.is_right(), not layer.space.has_twins()
-  require within.holds(
+  require found.within_pools.holds(
     layer.pools.sum(pool => pairs.own_pairs(pool, :possible)),
     layer.size.value(),
   )
-  require between.holds(pairs.candidates(layer.pools), layer.size.value())
-  claim are_pairs_inside(layer, within, between)
+  require found.between_pools.holds(pairs.candidates(layer.pools), layer.size.value())
+  claim are_pairs_inside(layer, found)
 
   prove every scale: Scale {
     if scale.value > 0 and pairs.divides(layer.space, scale.value) {
-      within.holds(pairs.within(layer.pools, scale.value), scale.value * scale.value)
-        and between.holds(pairs.between(layer.pools, scale.value), scale.value * scale.value)
+      found.within_pools.holds(pairs.within(layer.pools, scale.value), scale.value * scale.value)
+        and found.between_pools.holds(
+          pairs.between(layer.pools, scale.value),
+          scale.value * scale.value,
+        )
     }
   } by {
     pairs.within_one_space(layer.pools, layer.space, scale.value)
     pairs.between_one_space(layer.pools, layer.space, scale.value)
     one_space_is_scaled(
-      within,
+      found.within_pools,
       layer.pools.sum(pool => pairs.own_pairs(pool, :possible)),
       layer.space,
       scale.value,
     )
-    one_space_is_scaled(between, pairs.candidates(layer.pools), layer.space, scale.value)
+    one_space_is_scaled(
+      found.between_pools,
+      pairs.candidates(layer.pools),
+      layer.space,
+      scale.value,
+    )
   }
 }
 
-proof fn pairs_with_twins(
-  layer: Layer,
-  repeats: Bounds,
-  twinned: Bounds,
-  within: Bounds,
-  between: Bounds,
-) {
-  require layer.is_right(), fixed.is_sum(within, repeats, twinned)
+proof fn twins_are_counted(layer: Layer, repeats: Bounds, twinned: Bounds, found: Pairs) {
+  require layer.is_right(), fixed.is_sum(found.within_pools, repeats, twinned)
   require holds_matches(
     repeats,
     layer.pools.sum(pool => pairs.own_pairs(pool, :possible)),
@@ -212,15 +220,18 @@ proof fn pairs_with_twins(
     layer.pools.sum(pool => pairs.own_pairs(pool, :prevented)),
     layer.space,
   )
-  require holds_matches(between, pairs.candidates(layer.pools), layer.space)
-  claim are_pairs_inside(layer, within, between)
+  require holds_matches(found.between_pools, pairs.candidates(layer.pools), layer.space)
+  claim are_pairs_inside(layer, found)
 
   possible = layer.pools.sum(pool => pairs.own_pairs(pool, :possible))
   prevented = layer.pools.sum(pool => pairs.own_pairs(pool, :prevented))
   prove every scale: Scale {
     if scale.value > 0 and pairs.divides(layer.space, scale.value) {
-      within.holds(pairs.within(layer.pools, scale.value), scale.value * scale.value)
-        and between.holds(pairs.between(layer.pools, scale.value), scale.value * scale.value)
+      found.within_pools.holds(pairs.within(layer.pools, scale.value), scale.value * scale.value)
+        and found.between_pools.holds(
+          pairs.between(layer.pools, scale.value),
+          scale.value * scale.value,
+        )
     }
   } by {
     pairs.within_one_space(layer.pools, layer.space, scale.value)
@@ -228,7 +239,7 @@ proof fn pairs_with_twins(
     matches_are_scaled(repeats, possible, layer.space, scale.value)
     twins_are_scaled(twinned, prevented, layer.space, scale.value)
     fixed.sum_is_held(
-      within,
+      found.within_pools,
       repeats,
       twinned,
       possible * pairs.chance_of_match(layer.space, layer.space, scale.value),

@@ -8,22 +8,24 @@ import big { Nat }
 import ./crowding { Crowding }
 import ./fixed { Bounds }
 import ./groups { Layer }
-import ./hazard { Hazard }
+import ./hazard { Hazard, Hazards }
 import ./nat { Direction }
 import ./space
 
-// Returns the least and the most hazard of drawing a layer's pools, after the earlier layers.
-pub fn hazards_of(layer: Layer, crowding: Crowding, taken: Bounds) -> (Hazard, Hazard) {
-  if nat.is_below(layer.space.distinct_identifiers(), layer.count) { return (:infinite, :infinite) }
+// Bounds the hazard of drawing a layer's pools, after the earlier layers.
+pub fn hazards_of(layer: Layer, crowding: Crowding, taken: Bounds) -> Hazards {
+  if nat.is_below(layer.space.distinct_identifiers(), layer.count) {
+    return Hazards { least: :infinite, most: :infinite }
+  }
 
   bits = taken.bits
   matches = space.overlap(layer.space, layer.space)
   each = crowding.taken_by(nat.of(1), layer, matches, layer.space.doublings, bits)
   fewest = nat.larger(each.low, nat.of(1).shl(bits))
-  (
-    hazard_of(layer, taken.low, fewest, :down, bits),
-    hazard_of(layer, taken.high, each.high, :up, bits),
-  )
+  Hazards {
+    least: hazard_of(layer, taken.low, fewest, :down, bits),
+    most: hazard_of(layer, taken.high, each.high, :up, bits),
+  }
 }
 
 // `each` is m. Like `taken_before`, it's in units of 2^-bits.
@@ -67,15 +69,28 @@ fn without(whole: Hazard, part: Hazard, bits: Size) -> Hazard {
   :finite(a.with_bits(bits).minus(b.with_bits(bits)))
 }
 
-// Turns a number of expected pairs into a hazard that's sure to be reached. It's applied once for
-// each side of a pair, and changes nothing where there are no twins.
+// Returns a hazard that's sure to be reached, if this many pairs are expected to match between two
+// layers. With no twins, it's just that number.
+pub fn sure_hazard_between(take pairs: Bounds, a: Layer, b: Layer) -> Hazard {
+  claim if not a.space.has_twins() and not b.space.has_twins() { result == :finite(pairs) }
+
+  :finite(discounted(discounted(pairs, a), b))
+}
+
+// The same, for the pairs inside one layer. Either identifier of a pair can bunch with others, and
+// here both are this layer's, so its discount applies twice.
+pub fn sure_hazard_inside(take pairs: Bounds, layer: Layer) -> Hazard {
+  :finite(discounted(discounted(pairs, layer), layer))
+}
+
+// Discounts expected pairs for the twins on one side of them.
 //
 // Pairs can bunch on a likely identifier, and then make only one clash between them. But a draw
 // expects to share its identifier with at most (count - 1) 2^doublings / N others of its layer, so
 // dividing by one more than that allows for it (Jensen's inequality). Clashes on different
 // identifiers are negatively associated (Joag-Dev and Proschan 1983), so the chance of avoiding
 // them all is at most e to the minus the sum of their chances.
-pub fn discounted(take pairs: Bounds, layer: Layer) -> Bounds {
+fn discounted(take pairs: Bounds, layer: Layer) -> Bounds {
   claim if not layer.space.has_twins() { result == pairs }
 
   if not layer.space.has_twins() { return pairs }
