@@ -112,8 +112,8 @@ pub fn Figure.is_at_most(self, other: Figure) -> Bool {
   (exponent, digits) <= (other_exponent, other_digits)
 }
 
-// Compares the numbers that two figures stand for.
-pub spec fn is_no_larger(a: Figure, b: Figure) -> Bool {
+// Compares two figures by the gap between their exponents, as a step toward comparing their values.
+spec fn is_no_larger(a: Figure, b: Figure) -> Bool {
   :positive(a_digits, a_exponent) = a else return true
   :positive(b_digits, b_exponent) = b else return false
   a_digits * power(10, a_exponent - b_exponent) <= b_digits * power(10, b_exponent - a_exponent)

@@ -62,6 +62,7 @@ pub spec fn average_taken(pools: [Pool], future: Space) -> Fraction {
 }
 
 // How many of a pool's identifiers count toward that. Any beyond its space's size are repeats.
+// Those are only left out where there are no twins, as `taken_by` explains.
 pub spec fn counted(pool: Pool, future: Space) -> Int {
   if pool.format.compared.has_twins() or future.has_twins() {
     pool.count
@@ -74,9 +75,12 @@ pub spec fn is_safe(pools: [Pool], plan: Plan, future: Space) -> Bool {
   risk_by_product(pools, plan, future).is_at_most(plan.risk.value())
 }
 
+// Whether a bound meets the plan's risk, going by the numbers that the two figures stand for.
+pub spec fn Plan.is_met_by(self, bound: Figure) -> Bool { bound.value().is_at_most(@risk.value()) }
+
 pub fn check(pools: [Pool], plan: Plan, future: Space) -> Verdict {
   claim result.upper_bound == upper_bound(pools, plan, future)
-  claim result.meets_risk == figure.is_no_larger(result.upper_bound, plan.risk)
+  claim result.meets_risk == plan.is_met_by(result.upper_bound)
 
   // Nobody is told that a format will do when its risk is too high.
   claim if result.meets_risk { is_safe(pools, plan, future) }
@@ -90,7 +94,7 @@ pub fn recommend(pools: [Pool], plan: Plan, template: Template) -> Advice? {
   claim if result is some(advice) {
     advice.length <= template.longest()
       and advice.upper_bound == upper_bound(pools, plan, template.space(advice.length))
-      and figure.is_no_larger(advice.upper_bound, plan.risk)
+      and plan.is_met_by(advice.upper_bound)
   }
 
   claim if result is some(advice) { is_safe(pools, plan, template.space(advice.length)) }
@@ -98,7 +102,7 @@ pub fn recommend(pools: [Pool], plan: Plan, template: Template) -> Advice? {
   // A length is only passed over if its bound misses the risk, or if it's too short even alone.
   claim every length in shortest_alone(plan, template)..(result?.length
       else template.longest() + 1) {
-    not upper_bound(pools, plan, template.space(length)).is_at_most(plan.risk)
+    not plan.is_met_by(upper_bound(pools, plan, template.space(length)))
   }
 
   // Longer isn't always safer, since a length may be one that existing pools use.
@@ -114,9 +118,8 @@ pub fn recommend(pools: [Pool], plan: Plan, template: Template) -> Advice? {
 // result is above the template's longest if no length will do.
 fn shortest_alone(plan: Plan, template: Template) -> Int {
   claim 1 <= result <= template.longest() + 1
-  claim result == 1 or not upper_bound([], plan, template.space(result - 1)).is_at_most(plan.risk)
-  claim result > template.longest()
-    or upper_bound([], plan, template.space(result)).is_at_most(plan.risk)
+  claim result == 1 or not plan.is_met_by(upper_bound([], plan, template.space(result - 1)))
+  claim result > template.longest() or plan.is_met_by(upper_bound([], plan, template.space(result)))
 
   var low = 1, high = template.longest() + 1
   while low < high {
@@ -142,7 +145,7 @@ pub fn lengths_to_avoid(
   require recommended <= template.longest()
   claim every length in result {
     recommended < length <= template.longest()
-      and not upper_bound(pools, plan, template.space(length)).is_at_most(plan.risk)
+      and not plan.is_met_by(upper_bound(pools, plan, template.space(length)))
   }
 
   // Whoever rounds the advice up to a length that isn't listed still meets the risk.
@@ -257,6 +260,8 @@ fn taken_by(pool: Pool, future: Space, shared: Nat, bits: Size) -> Bounds {
     result.upper().is_at_most(fraction.whole(in_both(pool.format.compared, future)))
   }
 
+  // That limit rests on `size` and `shared` being numbers of different identifiers. With twins they
+  // count ways, so every repeat is counted instead, which can only overstate the risk.
   (issued, size) = (nat.of(pool.count), pool.format.compared.size())
   has_twins = pool.format.compared.has_twins() or future.has_twins()
   count = if has_twins { issued } else { nat.smaller(issued, size) }
