@@ -58,13 +58,13 @@ fn main() -> u8 {
   }
 
   var question = read_question(options) catch refusal { return stop(bad_input, refusal.message) }
-  var output = "", exit_code: u8 = 0
+  if options.ignore_case { question.fold() }
+
+  var output = report.of_pools(question.existing), exit_code: u8 = 0
   if options.ignore_case {
-    question.fold()
-    output.add("Upper and lower case count as the same.\n\n")
+    output.insert(0, "Upper and lower case count as the same.\n\n")
   }
 
-  output += report.of_pools(question.existing)
   if question.request is some(request) {
     (answer, is_met) = answer_to(request, question.existing)
     output.add("\n{answer}")

@@ -8,10 +8,11 @@ pub type Fault = not_fixed_text | looks_like_a_pattern
 
 // The signs that are left out are common in real prefixes, such as v1. and auth0|.
 const refused_signs: Text = without(pattern.syntax, "|+.$")
+const refused_set = ascii_set_where(byte => refused_signs.has(byte))
 
 pub fn fault_in(text: Str) -> Fault? {
   if not pattern.is_fixed_text(text) { return :not_fixed_text }
-  if text.bytes.any(byte => refused_signs.has(byte)) { return :looks_like_a_pattern }
+  if text.find_in(refused_set) is not none { return :looks_like_a_pattern }
   none
 }
 
