@@ -59,11 +59,11 @@ fn one_of_each_shape(shapes: [[Place; 3]]) -> List<Pool> {
   })
 }
 
-test "the same, wherever the fixed characters fall" (shapes: Shapes) {
+test "the groups are right wherever the fixed characters fall" (shapes: Shapes) {
   check_groups(one_of_each_shape(shapes))
 }
 
-test "the same, for every shape at once" {
+test "the groups are right for every shape at once" {
   var shapes = List<[Place; 3]>()
   for first in Place.all {
     for second in Place.all {

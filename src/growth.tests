@@ -112,7 +112,7 @@ test "the true risk is never above the upper bound" (first: Tiny, second: TinyPo
   check_true_risk(existing, 2, future.space(), ignores_case: false)
 }
 
-test "the same where a pool has more identifiers than its space" {
+test "the upper bound holds where a pool has more identifiers than its space" {
   (old_space, future) = (each(Tiny.a_then_ab, :b_then_bcd, :bc).space(), each(Tiny.all).space())
   count = every_identifier(old_space).size + 1
   existing: List<Pool> = [
@@ -121,7 +121,7 @@ test "the same where a pool has more identifiers than its space" {
   check_true_risk(existing, each(1, 2), future, ignores_case: false)
 }
 
-test "the same when case is ignored, for every two small spaces" {
+test "ignoring case, the upper bound holds for every two small spaces" {
   (old_space, future) = (each(Cased.all), each(Cased.all))
   for (old_count, count) in [(0, 3), (1, 1), (1, 2), (1, 3), (2, 2)] {
     existing = model.cased_pools_of([

@@ -33,7 +33,7 @@ test "the bounds hold what's found by counting every outcome" (tiny: TinyPools) 
   check_against_model(tiny)
 }
 
-test "the same, for every two small spaces" {
+test "the bounds hold for every two small spaces" {
   (first, second) = (each(Tiny.all), each(Tiny.all))
   for duplicates in Duplicates.all {
     check_against_model([
@@ -158,7 +158,7 @@ test "ignoring case, the bounds hold what's found by counting every outcome" (ca
   check_ignoring_case(cased)
 }
 
-test "the same, for every two small spaces in either case" {
+test "ignoring case, the bounds hold for every two small spaces" {
   (first, second) = (each(Cased.all), each(Cased.all))
   for duplicates in Duplicates.all {
     for (a, b) in [(1, 1), (2, 0), (2, 1), (1, 3), (3, 2)] {

@@ -88,7 +88,7 @@ test "a comment can't hide the pools after a lone carriage return" {
   }
 }
 
-test "nor can it hide those after any other kind of line break" {
+test "a comment can't hide the pools after any other kind of line break" {
   settings = "count=1 alphabet=hex length=2 duplicates=possible"
   line_break = each("\u{b}", "\u{c}", "\u{85}", "\u{2028}", "\u{2029}")
   expect parse("a {settings} # old{line_break}b {settings}") fails Mistake {
