@@ -139,6 +139,18 @@ test "if no n will do, the largest is named" {
   })
 }
 
+test "a system with no identifiers yet can be planned for, though no n meets a risk of 0" {
+  input = "planned count=0 alphabet=hex length=8 duplicates=possible\n"
+  report = no_risk([`planned  0  [0-9a-f]{8}  duplicates possible`])
+  growth = """
+    Growth by 2, at a risk of at most 0
+      no length up to 4090 meets that risk
+
+    """
+  expect run_once(`--growth 2 --risk 0 --pattern '[A-Z]{6}-[0-9]{n}'`, input)
+    == CommandResult { exit_code: 1, stdout: "{report}\n{growth}" }
+}
+
 // A format that's already chosen
 
 test "a chosen format that meets the risk gets a yes" {
@@ -218,4 +230,33 @@ test "a pool that's mostly repeats doesn't have a safe length avoided, or passed
     shared = run_command("--growth 1e6 --risk 0.01 --alphabet hex", input: input)
     expect shared.stdout.contains("12, as in")
   })
+}
+
+test "two pools that are mostly repeats each count as the space that they share" {
+  input = """
+    east count=3001 prefix=000000000 alphabet=[0123456] length=3 duplicates=possible
+    west count=7001 prefix=000000000 alphabet=[0123456] length=3 duplicates=possible
+
+    """
+  report = one_group(
+    [
+      `east  3,001  000000000[0-6]{3}  duplicates possible`,
+      `west  7,001  000000000[0-6]{3}  duplicates possible`,
+    ],
+    Figures {
+      clash: "1 1",
+      no_clash: "0 0",
+      pairs: "145816.3294 145816.3295",
+      between: "61253.64723 61253.64724",
+    },
+  )
+  growth = """
+    Growth by 7, at a risk of at most 1e-10
+      pattern                [0-9a-f]\{12}
+      chance of a new clash  at most 1.713473808e-11
+      meets that risk        yes
+
+    """
+  expect run_once(`--growth 7 --risk 1e-10 --pattern '[0-9a-f]{12}'`, input)
+    == CommandResult { stdout: "{report}\n{growth}" }
 }

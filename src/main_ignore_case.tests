@@ -199,3 +199,21 @@ test "ignoring case, a recommended pattern keeps its capitals" {
     input,
   ) == CommandResult { stdout: "{ignoring_case}{report}\n{growth}" }
 }
+
+test "ignoring case, a length is recommended where the pool and the format have twins" {
+  input = "links count=7e8 prefix=Lk_ alphabet=base62 length=20 duplicates=prevented\n"
+  report = one_group([`links  700,000,000  Lk_[0-9A-Za-z]{20}  duplicates prevented`], Figures {
+    clash: "6.785678895e-14 6.785678896e-14",
+    no_clash: "0.9999999999 1",
+    pairs: "6.785678895e-14 6.785678896e-14",
+  })
+
+  growth = """
+    Growth by 3,000,000,000, at a risk of at most 1.5e-12
+      recommended length     21, as in LK_[0-9A-Za-z]\{21}
+      chance of a new clash  at most 3.696267833e-14
+
+    """
+  expect run_once("--ignore-case --growth 3e9 --risk 1.5e-12 --alphabet base62 --prefix LK_", input)
+    == CommandResult { stdout: "{ignoring_case}{report}\n{growth}" }
+}

@@ -69,3 +69,21 @@ test "a comment that's indented by no-break spaces isn't taken for a pool" {
 test "a zero-width space doesn't make a repeated name new" {
   expect run_once("", "acme {billion}\n\nacme\u{200b} {billion}\n") == unseen_in_name(3, "200B")
 }
+
+test "a pool that's too large to be free of duplicates is refused" {
+  expect run_once("", "pins count=1000001 alphabet=digits length=6 duplicates=prevented\n")
+    == refusal("line 1: duplicates can't have been prevented, as only 1000000 identifiers exist")
+}
+
+test "a line with a bad prefix and a bad duplicates setting is refused for the setting" {
+  expect run_once("", "orders count=5000 prefix=ord_* alphabet=hex length=8 duplicates=maybe\n")
+    == refusal("line 1: duplicates must be possible or prevented")
+}
+
+test "a file whose pools are all commented out is refused" {
+  text = "# Acme\n\n#retired count=5000 alphabet=hex length=8 duplicates=possible\n"
+  with_tool(() => {
+    scenarios.write_file("pools.txt", text)
+    expect run_command("pools.txt") == refusal("no pools are described")
+  })
+}

@@ -143,3 +143,45 @@ test "a prefix with a dot, a bar, a plus or a dollar sign overlaps a pattern tha
 
   expect run_once("", input) == CommandResult { stdout: report }
 }
+
+test "a near certainty between two pools keeps its digits" {
+  input = """
+    acme count=3000001 prefix=T- alphabet=base32 length=6 duplicates=prevented
+    globex count=700001 prefix=T- alphabet=base32 length=6 duplicates=prevented
+
+    """
+  report = one_group(
+    [
+      `acme    3,000,001  T-[2-7A-Z]{6}  duplicates prevented`,
+      `globex    700,001  T-[2-7A-Z]{6}  duplicates prevented`,
+    ],
+    Figures {
+      clash: "0.9999999999 1",
+      no_clash: "1.408027792e-851 1.408027793e-851",
+      pairs: "1955.780852 1955.780853",
+      between: "1955.780852 1955.780853",
+    },
+  )
+  expect run_once("", input) == CommandResult { stdout: report }
+}
+
+test "a tiny risk keeps its digits where hex partly overlaps base58" {
+  input = """
+    wallets count=7000000 alphabet=base58 length=24 duplicates=prevented
+    objects count=3000000000 alphabet=hex length=24 duplicates=prevented
+
+    """
+  report = one_group(
+    [
+      `objects  3,000,000,000  [0-9a-f]{24}              duplicates prevented`,
+      `wallets      7,000,000  [1-9A-HJ-NP-Za-km-z]{24}  duplicates prevented`,
+    ],
+    Figures {
+      clash: "2.124506591e-27 2.124506592e-27",
+      no_clash: "0.9999999999 1",
+      pairs: "2.124506591e-27 2.124506592e-27",
+      between: "2.124506591e-27 2.124506592e-27",
+    },
+  )
+  expect run_once("-", input) == CommandResult { stdout: report }
+}
