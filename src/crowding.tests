@@ -71,9 +71,9 @@ test "three spaces that all partly overlap, from sparse to full" {
 
 // Its alphabet has the letters whose bits are set, and it's one character wide.
 type Letters = u8 where it.count_ones() >= 2
-type Few = Int where 0 <= it <= 4
+type SmallCount = Int where 0 <= it <= 4
 
-test "any four alphabets of up to eight letters" (drawn: [(Letters, Few); 4]) {
+test "any four alphabets of up to eight letters" (drawn: [(Letters, SmallCount); 4]) {
   spaces = drawn.map(((letters, _)) => {
     listed = List.filled_by(8, bit => if (letters >> bit) & 1 == 1 { "{bit}" } else { "" })
     space_of("", "[{listed.join("")}]", 1)

@@ -33,9 +33,9 @@ test outline {
   [:wide, :narrow, :a_then_two] => "0, 2; 1"
 }
 
-type Few = List<Tiny> where it.size <= 8
+type FewSpaces = List<Tiny> where it.size <= 8
 
-test "every pool is in one layer, and every overlap is listed within a group" (spaces: Few) {
+test "every pool is in one layer, and every overlap is listed within a group" (spaces: FewSpaces) {
   check_groups(one_in_each(spaces))
 }
 

@@ -1,7 +1,7 @@
 import ./format { Format }
 import ./hazard { Duplicates }
 import ./helpers { Cased, Tiny, alphabet_of, every_identifier, holds_exactly, space_of }
-import ./model { CasedPool, TinyPool }
+import ./model { TinyPool }
 
 fn bare(alphabet: Str) -> Template { Template.prefixed("", alphabet_of(alphabet)) }
 
@@ -107,7 +107,11 @@ fn check_true_risk(existing: [Pool], count: Int, future: Space, ignores_case: Bo
   expect (high is :zero) == (safe == all)
 }
 
-test "the true risk is never above the upper bound" (first: Tiny, second: TinyPool, future: Tiny) {
+test "the true risk is never above the upper bound" (
+  first: Tiny,
+  second: TinyPool<Tiny>,
+  future: Tiny,
+) {
   existing = model.pools_of([TinyPool { space: first, count: 1, duplicates: :possible }, second])
   check_true_risk(existing, 2, future.space(), ignores_case: false)
 }
@@ -124,9 +128,8 @@ test "the upper bound holds where a pool has more identifiers than its space" {
 test "ignoring case, the upper bound holds for every two small spaces" {
   (old_space, future) = (each(Cased.all), each(Cased.all))
   for (old_count, count) in [(0, 3), (1, 1), (1, 2), (1, 3), (2, 2)] {
-    existing = model.cased_pools_of([
-      CasedPool { space: old_space, count: old_count, duplicates: :prevented },
-    ])
+    existing =
+      model.pools_of([TinyPool { space: old_space, count: old_count, duplicates: :prevented }])
     check_true_risk(existing, count, future.space(), ignores_case: true)
   }
 }

@@ -68,8 +68,11 @@ pub fn space_of(prefix: Str, alphabet: Str, length: Length) -> Space {
   Space.prefixed(prefix, alphabet_of(alphabet), length)
 }
 
-// Spaces that are small enough to list. Between them they're equal, nested, partly overlapping and
-// disjoint, by prefix, by alphabet and by width.
+// A table of spaces that are small enough to list.
+pub trait Listed: Copy { space(self) -> Space }
+
+// Between them these are equal, nested, partly overlapping and disjoint, by prefix, by alphabet and
+// by width.
 pub table Tiny | prefix: Str | alphabet: Str | length: Length {
   ab           | ""          | "[ab]"        | 2
   abc          | ""          | "[abc]"       | 2
@@ -83,7 +86,9 @@ pub table Tiny | prefix: Str | alphabet: Str | length: Length {
   a_then_two   | "a"         | "[ab]"        | 2
 }
 
-pub fn Tiny.space(self) -> Space { space_of(@prefix, @alphabet, @length) }
+pub Tiny is Listed {
+  fn space(self) -> Space { space_of(@prefix, @alphabet, @length) }
+}
 
 // More of them, in capitals, in small letters and in both. The last five have twins once they're
 // folded, and `either` and `either_ab` have as many for every identifier.
@@ -101,13 +106,15 @@ pub table Cased | pieces: List<Str> {
   suffixed      | ["[aAbB0]", "B"]
 }
 
-pub fn Cased.space(self) -> Space {
-  var space = Space.empty()
-  for piece in @pieces {
-    space.add(if piece.size == 1 { :fixed(piece) } else { :random(alphabet_of(piece), 1) })
-  }
+pub Cased is Listed {
+  fn space(self) -> Space {
+    var space = Space.empty()
+    for piece in @pieces {
+      space.add(if piece.size == 1 { :fixed(piece) } else { :random(alphabet_of(piece), 1) })
+    }
 
-  space
+    space
+  }
 }
 
 // Pieces whose characters often meet, to make spaces of every shape.

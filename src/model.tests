@@ -2,31 +2,28 @@
 import big { Nat }
 import ./format { Format }
 import ./hazard { Duplicates }
-import ./helpers { Cased, Tiny, every_identifier }
+import ./helpers { Listed, every_identifier }
 import ./nat
 import ./pools { Pool }
-import ./space { Space }
 
 pub type TinyCount = Int where 0 <= it <= 3
-pub data TinyPool { space: Tiny, count: TinyCount, duplicates: Duplicates }
-pub type TinyPools = List<TinyPool> where it.size <= 4
-pub data CasedPool { space: Cased, count: TinyCount, duplicates: Duplicates }
-pub type CasedPools = List<CasedPool> where it.size <= 4
+pub data TinyPool<S: Listed> { space: S, count: TinyCount, duplicates: Duplicates }
+pub type TinyPools<S: Listed> = List<TinyPool<S>> where it.size <= 4
 
 pub data Exact { top: Nat, bottom: Nat }
 
-pub fn pools_of(tiny: [TinyPool]) -> List<Pool> {
-  tiny.map(pool => pool_of(pool.space.name, pool.space.space(), pool.count, pool.duplicates))
-}
-
-pub fn cased_pools_of(cased: [CasedPool]) -> List<Pool> {
-  cased.map(pool => pool_of(pool.space.name, pool.space.space(), pool.count, pool.duplicates))
-}
-
 // A pool whose duplicates were prevented can't be larger than its space.
-fn pool_of(name: Str, take space: Space, count: Int, duplicates: Duplicates) -> Pool {
-  most = if duplicates == :prevented { every_identifier(space).size } else { count }
-  Pool { name, format: Format(space), count: min(count, most), duplicates }
+pub fn pools_of<S: Listed>(tiny: [TinyPool<S>]) -> List<Pool> {
+  tiny.map(pool => {
+    space = pool.space.space()
+    most = if pool.duplicates == :prevented { every_identifier(space).size } else { pool.count }
+    Pool {
+      name: "",
+      format: Format(space),
+      count: min(pool.count, most),
+      duplicates: pool.duplicates,
+    }
+  })
 }
 
 // Two identifiers clash if they have the same key. The model is given pools as they were described.

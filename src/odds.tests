@@ -1,7 +1,9 @@
 import ./format { Format }
 import ./hazard { Duplicates }
-import ./helpers { Cased, Tiny, every_identifier, holds_exactly, holds_tightly, shown, space_of }
-import ./model { CasedPool, CasedPools, TinyPool, TinyPools }
+import ./helpers {
+  Cased, Listed, Tiny, every_identifier, holds_exactly, holds_tightly, shown, space_of,
+}
+import ./model { TinyPool, TinyPools }
 
 fn summary_of(pools: [Pool]) -> Summary { survey(pools).total.summary() }
 
@@ -11,25 +13,30 @@ fn is_nested_or_disjoint(a: Pool, b: Pool) -> Bool {
   both == 0 or both == in_a.size or both == in_b.size
 }
 
-fn check_against_model(tiny: [TinyPool]) {
-  pools = model.pools_of(tiny)
+fn check_against_model<S: Listed>(tiny: [TinyPool<S>], ignores_case: Bool = false) {
+  described = model.pools_of(tiny)
+  pools = if ignores_case { described.map(pool => pool.folded()) } else { described }
   found = summary_of(pools)
-  safe = model.chance_of_no_clash(pools)
+  safe = model.chance_of_no_clash(described, ignores_case)
   clashing = nat.excess(safe.bottom, safe.top)
   expect holds_exactly(found.chances.no_clash, safe.top, safe.bottom)
   expect holds_exactly(found.chances.clash, clashing, safe.bottom)
   expect (found.chances.clash.low is :zero) == clashing.is_zero()
-  if pools.all(a => pools.all(b => is_nested_or_disjoint(a, b))) {
+  expect (found.chances.clash.high is :zero) == clashing.is_zero()
+
+  has_twins = pools.any(pool => pool.format.compared.has_twins())
+  if not has_twins and pools.all(a => pools.all(b => is_nested_or_disjoint(a, b))) {
     expect holds_tightly(found.chances.no_clash, safe.top, safe.bottom)
     expect holds_tightly(found.chances.clash, clashing, safe.bottom)
   }
 
-  (all, between) = (model.expected_pairs(pools, true), model.expected_pairs(pools, false))
+  all = model.expected_pairs(described, true, ignores_case)
+  between = model.expected_pairs(described, false, ignores_case)
   expect holds_tightly(found.pairs, all.top, all.bottom)
   expect holds_tightly(found.pairs_between_pools, between.top, between.bottom)
 }
 
-test "the bounds hold what's found by counting every outcome" (tiny: TinyPools) {
+test "the bounds hold what's found by counting every outcome" (tiny: TinyPools<Tiny>) {
   check_against_model(tiny)
 }
 
@@ -138,34 +145,21 @@ test "a near certainty isn't a sure thing where three spaces partly overlap" {
 
 fn ignoring_case(pools: [Pool]) -> Summary { summary_of(pools.map(pool => pool.folded())) }
 
-fn check_ignoring_case(cased: [CasedPool]) {
-  pools = model.cased_pools_of(cased)
-  found = ignoring_case(pools)
-  safe = model.chance_of_no_clash(pools, ignores_case: true)
-  clashing = nat.excess(safe.bottom, safe.top)
-  expect holds_exactly(found.chances.no_clash, safe.top, safe.bottom)
-  expect holds_exactly(found.chances.clash, clashing, safe.bottom)
-  expect (found.chances.clash.low is :zero) == clashing.is_zero()
-  expect (found.chances.clash.high is :zero) == clashing.is_zero()
-
-  all = model.expected_pairs(pools, true, ignores_case: true)
-  between = model.expected_pairs(pools, false, ignores_case: true)
-  expect holds_tightly(found.pairs, all.top, all.bottom)
-  expect holds_tightly(found.pairs_between_pools, between.top, between.bottom)
-}
-
-test "ignoring case, the bounds hold what's found by counting every outcome" (cased: CasedPools) {
-  check_ignoring_case(cased)
+test "ignoring case, the bounds hold what's found by counting every outcome" (
+  cased: TinyPools<Cased>,
+) {
+  check_against_model(cased, ignores_case: true)
 }
 
 test "ignoring case, the bounds hold for every two small spaces" {
   (first, second) = (each(Cased.all), each(Cased.all))
   for duplicates in Duplicates.all {
     for (a, b) in [(1, 1), (2, 0), (2, 1), (1, 3), (3, 2)] {
-      check_ignoring_case([
-        CasedPool { space: first, count: a, duplicates },
-        CasedPool { space: second, count: b, duplicates: :prevented },
-      ])
+      drawn = [
+        TinyPool { space: first, count: a, duplicates },
+        TinyPool { space: second, count: b, duplicates: :prevented },
+      ]
+      check_against_model(drawn, ignores_case: true)
     }
   }
 }
