@@ -1,22 +1,15 @@
 #!/usr/bin/env python3
 """Checks that the built program reads a description as other software would, or else refuses it."""
 import itertools
-import os
 import random
 import re
-import subprocess
 import warnings
+
+from harness import pool, run, run_on_text, total_bounds
 
 warnings.simplefilter("ignore", FutureWarning)  # Python may give [[ and -- other meanings one day.
 rng = random.Random(1)
 printable = [chr(code) for code in range(ord("!"), ord("~") + 1)]
-
-
-def report_of(text):
-    """Returns what's printed, or None if the description is refused."""
-    done = subprocess.run([os.environ["PROGRAM"]], input=text.encode(), capture_output=True)
-    assert done.returncode in (0, 2), (text, done)
-    return done.stdout.decode() if done.returncode == 0 else None
 
 
 def matched_by(pattern):
@@ -28,26 +21,26 @@ def matched_by(pattern):
 
 def check_alphabet(alphabet, may_be_refused):
     """An alphabet has just the characters that it matches as a regular expression, and is printed as one."""
-    output = report_of(f"a count=2 alphabet={alphabet} length=1 duplicates=possible")
-    if output is None:
+    done = run([pool(2, alphabet=alphabet, length=1)], exit_codes=(0, 2))
+    if done.exit_code == 2:
         assert may_be_refused, alphabet
         return
 
-    printed = re.search(r"(\S+)\{1\}", output)[1]
-    size = round(1 / float(re.search(r"matching pairs +(\S+)", output)[1]))
+    printed = re.search(r"(\S+)\{1\}", done.output)[1]
+    size = round(1 / float(total_bounds(done, "matching pairs")[0]))
     assert matched_by(alphabet) == matched_by(printed), (alphabet, printed)
     assert len(matched_by(alphabet)) == size, (alphabet, size)
 
 
 def check_lines(between):
     """Each line that Python sees is a pool in the report. Only odd line breaks may be refused."""
-    settings = "count=1 alphabet=hex length=2 duplicates=possible"
+    settings = pool(1, alphabet="hex", length=2)
     text = f"a {settings} # old{between}b {settings}\n"
-    output = report_of(text)
-    if output is None:
+    done = run_on_text(text, exit_codes=(0, 2))
+    if done.exit_code == 2:
         assert len(text.splitlines()) > 1 and between not in ("\n", "\r\n"), repr(between)
     else:
-        assert output.count("duplicates possible") == len(text.splitlines()), repr(between)
+        assert done.output.count("duplicates possible") == len(text.splitlines()), repr(between)
 
 
 line_breaks = [chr(code) for code in range(0x110000) if len(f"a{chr(code)}b".splitlines()) > 1]

@@ -1,14 +1,14 @@
 #!/usr/bin/env python3
 """Compares the built program's --ignore-case with exact counts, and with pools retyped in one case."""
 import itertools
-import os
 import random
 import re
 import string
-import subprocess
 from collections import Counter, namedtuple
 from fractions import Fraction
 from math import comb, factorial, prod
+
+from harness import growth_bound, pool, run, total_bounds
 
 rng = random.Random(1)
 base62 = string.digits + string.ascii_letters
@@ -26,20 +26,14 @@ def size(places):
     return prod(map(len, places))
 
 
-def run(pools, *options):
-    text = "".join(
-        f"p{index} count={pool.count} pattern={pattern(pool.places)} duplicates={'prevented' if pool.prevented else 'possible'}\n"
-        for index, pool in enumerate(pools)
-    )
-    done = subprocess.run([os.environ["PROGRAM"], *options], input=text, text=True, capture_output=True)
-    assert done.returncode in (0, 1), (text, done)
-    return text, done.stdout
+def described(pools):
+    return [pool(count, prevented, pattern=pattern(places)) for places, count, prevented in pools]
 
 
 def keys_by_spellings(pools):
     """Counts the keys of the database by how many spellings of them each pool has."""
     found = Counter({(1,) * len(pools): 1})
-    for places in zip(*(pool.places for pool in pools), strict=True):
+    for places in zip(*(each.places for each in pools), strict=True):
         here = Counter(tuple(place.lower().count(key) for place in places) for key in set("".join(places).lower()))
         before, found = found, Counter()
         for (first, m), (second, n) in itertools.product(before.items(), here.items()):
@@ -51,7 +45,7 @@ def chance_of_no_clash(pools):
     """Counts as src/regions.tests does, except that a pool can use a key in any of its spellings."""
     keys = keys_by_spellings(pools)
     sparing = {spellings: {} for spellings in keys}
-    for drawn in itertools.product(*(range(pool.count + 1) for pool in pools)):
+    for drawn in itertools.product(*(range(each.count + 1) for each in pools)):
         fewer = [drawn[:i] + (drawn[i] - 1,) + drawn[i + 1:] for i in range(len(pools))]
         ways = 1
         if any(drawn):
@@ -68,17 +62,16 @@ def chance_of_no_clash(pools):
 
 def fullness(pools):
     """No key is expected to be used more often than this."""
-    return sum(Fraction(pool.count * max(keys_by_spellings([pool]))[0], size(pool.places)) for pool in pools)
+    return sum(Fraction(each.count * max(keys_by_spellings([each]))[0], size(each.places)) for each in pools)
 
 
 def check(pools):
     """Returns how far apart the bounds on the chance of a clash are, as a share of the upper one."""
-    text, output = run(pools, "--ignore-case")
-    totals, no_clash = output.split("All pools")[1], chance_of_no_clash(pools)
+    done, no_clash = run(described(pools), "--ignore-case"), chance_of_no_clash(pools)
     for label, truth in [("chance of no clash", no_clash), ("chance of a clash", 1 - no_clash)]:
-        low, high = map(Fraction, re.search(label + r" +(\S+) +(\S+)", totals).groups())
-        assert low <= truth <= high, (text, output, float(truth))
-    assert (low == 0) == (high == 0) == (truth == 0), (text, output)
+        low, high = map(Fraction, total_bounds(done, label))
+        assert low <= truth <= high, (done, float(truth))
+    assert (low == 0) == (high == 0) == (truth == 0), done
     return high and 1 - low / high
 
 
@@ -123,9 +116,9 @@ def growth():
         return
     old = Pool(places, rng.randint(0, min(size(places), 40)), True)
     new = Pool(places_of(width), rng.randint(1, rng.choice([3, 30])), False)
-    text, output = run([old], "--ignore-case", f"--growth={new.count}", "--risk=1", f"--pattern={pattern(new.places)}")
-    bound, truth = Fraction(re.search(r"new clash +at most (\S+)", output)[1]), 1 - chance_of_no_clash([old, new])
-    assert truth <= bound <= truth * (1 + 8 * fullness([old, new]) + Fraction("2.1e-9")), (text, output, float(truth))
+    done = run(described([old]), "--ignore-case", f"--growth={new.count}", "--risk=1", f"--pattern={pattern(new.places)}")
+    bound, truth = Fraction(growth_bound(done)), 1 - chance_of_no_clash([old, new])
+    assert truth <= bound <= truth * (1 + 8 * fullness([old, new]) + Fraction("2.1e-9")), (done, float(truth))
 
 
 def retyped_in_one_case():
@@ -134,11 +127,11 @@ def retyped_in_one_case():
         return [rng.choice(["a", "A", "b", "0", "ab", "AB", "aB0", "Bc"]) for _ in range(2)] + [rng.choice(["ab", "Ab"])] * rng.choice([9, 10])
 
     def answer(pools, future, *options):
-        _, output = run(pools, *options, "--growth=3", "--risk=0.01", f"--pattern={pattern(future)}{{n}}")
-        return re.sub(r"\S*\[\S+ *", "", output)
+        done = run(described(pools), *options, "--growth=3", "--risk=0.01", f"--pattern={pattern(future)}{{n}}", exit_codes=(0, 1))
+        return re.sub(r"\S*\[\S+ *", "", done.output)
 
     pools, future = [Pool(places(), rng.randint(0, 200), rng.random() < 0.5) for _ in range(6)], places()[:3]
-    retyped = [pool._replace(places=[each.lower() for each in pool.places]) for pool in pools]
+    retyped = [each._replace(places=[place.lower() for place in each.places]) for each in pools]
     expected = "Upper and lower case count as the same.\n\n" + answer(retyped, [each.lower() for each in future])
     assert answer(pools, future, "--ignore-case") == expected, pools
 

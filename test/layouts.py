@@ -1,22 +1,30 @@
 #!/usr/bin/env python3
 """Checks that pools which don't overlap cost the built program little, whatever keeps them apart."""
 import itertools
-import os
 import random
-import resource
 import string
-import subprocess
+
+from harness import pool, run
 
 rng = random.Random(1)
 listings = {"[0-9]": string.digits, "[0-9a-f]": "0123456789abcdef", "[0-9a-z]": string.digits + string.ascii_lowercase}
 
 
-def seconds_for(patterns, groups, options):
-    text = "".join(f"p{index} count=1e6 pattern={each} duplicates=possible\n" for index, each in enumerate(patterns))
-    before = resource.getrusage(resource.RUSAGE_CHILDREN).ru_utime
-    done = subprocess.run([os.environ["PROGRAM"], *options], input=text, text=True, capture_output=True, check=True, timeout=60)
-    assert done.stdout.count("Group ") == groups, patterns[0]
-    return resource.getrusage(resource.RUSAGE_CHILDREN).ru_utime - before
+def seconds_for(patterns, count, groups, *options):
+    done = run([pool(count, pattern=each) for each in patterns], *options)
+    assert done.output.count("Group ") == groups, patterns[0]
+    return done.seconds
+
+
+def suffixes():
+    """Comparing every two of 10,000 pools would take tens of times as long as the rest of the work."""
+    uuid = "[0-9a-f]{8}-[0-9a-f]{4}-4[0-9a-f]{3}-[89ab][0-9a-f]{3}-[0-9a-f]{12}"
+    tags = [f"{index * 7919 % 10_000:04}" for index in range(10_000)]
+    listed = ["".join(f"[{digit}{'abcdefghij'[int(digit)]}]" for digit in tag) for tag in tags]
+    by_prefix = seconds_for([f"{tag}-{uuid}" for tag in tags], "4e9", len(tags))
+    for endings in [tags, [f"{tag}-eu[0-9]" for tag in tags], listed]:
+        seconds = seconds_for([f"{uuid}-{ending}" for ending in endings], "4e9", len(tags))
+        assert seconds <= 5 * by_prefix + 0.5, (endings[0], seconds, by_prefix)
 
 
 def some_layouts(listing, width):
@@ -32,7 +40,7 @@ def some_layouts(listing, width):
     return ["".join(places[:at] + ["%s"] + places[at + 5:]) for places, at in zip(layouts, tags_at)]
 
 
-def check(size):
+def tags_anywhere(size):
     listing, width = rng.choice(list(listings)), 30
     layouts = some_layouts(listing, width)
     tags = set()
@@ -45,10 +53,11 @@ def check(size):
     options, has_old = rng.choice([[], ["--ignore-case"]]), rng.random() < 0.3
     groups = 1 if has_old else len(patterns)
     prefixed = [f"{index:05}{each}" for index, each in enumerate(patterns)]
-    by_prefix = seconds_for(prefixed + has_old * [f"[0-9a-z_~-]{{{width + 5}}}"], groups, options)
-    seconds = seconds_for(patterns + has_old * [f"[0-9a-z_~-]{{{width}}}"], groups, options)
+    by_prefix = seconds_for(prefixed + has_old * [f"[0-9a-z_~-]{{{width + 5}}}"], "1e6", groups, *options)
+    seconds = seconds_for(patterns + has_old * [f"[0-9a-z_~-]{{{width}}}"], "1e6", groups, *options)
     assert seconds <= 3 * by_prefix + 0.5, (layouts, options, has_old, seconds, by_prefix)
 
 
+suffixes()
 for _ in range(10):
-    check(16_000)
+    tags_anywhere(16_000)

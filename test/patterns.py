@@ -1,21 +1,19 @@
 #!/usr/bin/env python3
 """Checks the built program's patterns against Python's regular expressions."""
 import itertools
-import os
 import random
 import re
-import subprocess
 import warnings
 from fractions import Fraction
+
+from harness import growth_bound, pool, run, total_bounds
 
 warnings.simplefilter("ignore", FutureWarning)  # Python may give [[ and -- other meanings one day.
 rng = random.Random(1)
 
 
-def run(patterns, *options):
-    """Describes a pool of one identifier for each pattern."""
-    text = "".join(f"p{index} count=1 pattern={each} duplicates=possible\n" for index, each in enumerate(patterns))
-    return subprocess.run([os.environ["PROGRAM"], *options], input=text, encoding="utf-8", capture_output=True)
+def one_of_each(patterns):
+    return [pool(1, pattern=each) for each in patterns]
 
 
 def printed(output):
@@ -33,14 +31,14 @@ def strings(characters, longest):
 def odd_syntax(candidates):
     """A pattern is refused, or else is printed as one that matches the same strings and reads back."""
     pattern = "".join(rng.choices([*"a.-]{}[\\^|", r"\.", r"\-", r"\]", r"\{", "{1}", "{,1}", *["[a.]", r"[\]-]"] * 4], k=3))
-    done = run([pattern])
-    if done.returncode != 0:
-        assert done.returncode == 2 and "pattern" in done.stderr and not done.stdout, (pattern, done)
+    done = run(one_of_each([pattern]), exit_codes=(0, 2))
+    if done.exit_code == 2:
+        assert "pattern" in done.errors and not done.output, (pattern, done)
         return
 
-    [shown] = printed(done.stdout)
+    [shown] = printed(done.output)
     assert matches(pattern, candidates) == matches(shown, candidates) != set(), (pattern, shown)
-    assert run([shown]).stdout == done.stdout, (pattern, shown)
+    assert run(one_of_each([shown])).output == done.output, (pattern, shown)
 
 
 def written(places):
@@ -69,11 +67,11 @@ def overlaps_and_spellings(candidates):
 
     def answer():
         *patterns, planned = map(written, shapes)
-        done = run(patterns, "--growth", "1", "--risk", risk, f"--pattern={planned}")
-        return done.returncode, done.stdout
+        return run(one_of_each(patterns), "--growth", "1", "--risk", risk, f"--pattern={planned}", exit_codes=(0, 1))
 
-    code, output = answer()
-    assert answer() == (code, output), shapes
+    done, again = answer(), answer()
+    code, output = done.exit_code, done.output
+    assert (again.exit_code, again.output) == (code, output), shapes
     assert [matches(each, candidates) for each in printed(output)] == spaces, output
 
     groups = [{index} for index in range(len(spaces))]
@@ -86,7 +84,7 @@ def overlaps_and_spellings(candidates):
         assert members == groups[min(members)], output
 
     pairs = sum(Fraction(len(a & b), len(a) * len(b)) for a, b in itertools.combinations(spaces, 2))
-    low, high = map(Fraction, re.findall(r"between pools +(\S+) +(\S+)", output)[-1])
+    low, high = map(Fraction, total_bounds(done, "between pools"))
     assert low <= pairs <= high <= pairs * Fraction("1.000000002"), output
 
     # The new identifier clashes unless each pool's is another.
@@ -96,7 +94,7 @@ def overlaps_and_spellings(candidates):
         for space in spaces:
             missed *= 1 - Fraction(each in space, len(space))
         clash += (1 - missed) / len(future)
-    bound = Fraction(re.search(r"new clash +at most (\S+)", output)[1])
+    bound = Fraction(growth_bound(done))
     assert clash <= bound and (bound == 0) == (clash == 0), output
     assert (code, output.split()[-1]) == ((0, "yes") if bound <= Fraction(risk) else (1, "no")), output
 

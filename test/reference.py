@@ -1,39 +1,27 @@
 #!/usr/bin/env python3
 """Compares the built program with answers that Python works out by other methods."""
 import itertools
-import os
 import random
 import re
-import subprocess
 from collections import Counter
 from decimal import MAX_EMAX, MIN_EMIN, Decimal, getcontext
 from fractions import Fraction
 from functools import cache
 from math import comb, factorial, prod
 
+from harness import growth_bound, pool, run, total_bounds
+
 getcontext().prec = 400
 getcontext().Emax, getcontext().Emin = MAX_EMAX, MIN_EMIN
 rng = random.Random(1)
 
 
-def pool(count, prefix, alphabet, length, prevented):
-    duplicates = "prevented" if prevented else "possible"
-    return f"count={count} prefix={prefix} alphabet={alphabet} length={length} duplicates={duplicates}"
-
-
-def run(pools, *options):
-    text = "".join(f"pool{index} {line}\n" for index, line in enumerate(pools))
-    command = [os.environ["PROGRAM"], *options]
-    return text, subprocess.run(command, input=text, text=True, capture_output=True, check=True).stdout
-
-
 def check(pools, no_clash, is_tight):
-    text, output = run(pools)
-    totals = output.split("All pools")[1]
+    done = run(pools)
     for label, truth in [("chance of a clash", 1 - no_clash), ("chance of no clash", no_clash)]:
-        low, high = map(Decimal, re.search(label + r" +(\S+) +(\S+)", totals).groups())
-        assert low <= truth <= high, (text, label, low, high, float(truth))
-        assert not is_tight or high - low <= high * Decimal("2.1e-9"), (text, label, low, high)
+        low, high = map(Decimal, total_bounds(done, label))
+        assert low <= truth <= high, (done.text, label, low, high, float(truth))
+        assert not is_tight or high - low <= high * Decimal("2.1e-9"), (done.text, label, low, high)
 
 
 @cache
@@ -59,7 +47,7 @@ def billions_in_nested_spaces():
     pools, total = [], Decimal(0)
     for count, (prefix, random_length, taken) in zip(counts, shapes):
         prevented = rng.random() < 0.5
-        pools.append(pool(count, prefix, "hex", random_length, prevented))
+        pools.append(pool(count, prevented, prefix=prefix, alphabet="hex", length=random_length))
         total += hazard(16**random_length, taken, count)
         if prevented:
             total -= hazard(16**random_length, 0, count)
@@ -87,7 +75,7 @@ def hundreds_in_partly_overlapping_spaces():
         for right in range(min(counts[1] - left, right_part) + 1)
     )
     outcomes = comb(sizes[0], counts[0]) * comb(sizes[1], counts[1]) * comb(sizes[2], counts[2])
-    pools = [pool(count, "", name, length, True) for count, (name, _) in zip(counts, alphabets)]
+    pools = [pool(count, prevented=True, prefix="", alphabet=name, length=length) for count, (name, _) in zip(counts, alphabets)]
     check(pools, Fraction(ways, outcomes), is_tight=False)
 
 
@@ -103,7 +91,8 @@ def a_few_beside_billions_that_partly_overlap():
         * Fraction(comb(many_size - many, inside), comb(many_size, inside))
         for inside in range(few + 1)
     )
-    check([pool(few, "", few_name, length, True), pool(many, "", many_name, length, True)], no_clash, is_tight=False)
+    pools = [pool(count, prevented=True, prefix="", alphabet=name, length=length) for count, name in [(few, few_name), (many, many_name)]]
+    check(pools, no_clash, is_tight=False)
 
 
 def ways_without_a_clash(regions, counts):
@@ -137,7 +126,7 @@ def spaces_that_all_partly_overlap():
     pools, counts, outcomes = [], [], []
     for (prefix, letters), space, limit in zip(shapes, spaces, most):
         count, prevented = min(limit, rng.randint(1, len(space))), rng.random() < 0.7
-        pools.append(pool(count, prefix, f"[{''.join(letters)}]", width - len(prefix), prevented))
+        pools.append(pool(count, prevented, prefix=prefix, alphabet=f"[{''.join(letters)}]", length=width - len(prefix)))
         counts.append(count)
         outcomes.append(comb(len(space), count) if prevented else Fraction(len(space) ** count, factorial(count)))
     regions = Counter(tuple(i for i, space in enumerate(spaces) if each in space) for each in set.union(*spaces))
@@ -154,15 +143,15 @@ def growth_beside_existing_pools():
         # The series needs a sparse space. In a fuller one the risk is far above any that's asked for.
         return 1 if 10 * (taken + count) > 16**length else 1 - (-hazard(16**length, taken, count)).exp()
 
-    pools = [pool(taken, "id-", "hex", length, True) for length, taken in used.items()]
-    text, output = run(pools, "--growth", str(count), "--risk", str(risk), "--alphabet", "hex", "--prefix", "id-")
-    length = int(re.search(r"recommended length +(\d+),", output)[1])
-    bound = Decimal(re.search(r"new clash +at most (\S+)", output)[1])
-    listed = re.search(r"to avoid +([\d, ]+) \(", output)
+    pools = [pool(taken, prevented=True, prefix="id-", alphabet="hex", length=length) for length, taken in used.items()]
+    done = run(pools, "--growth", str(count), "--risk", str(risk), "--alphabet", "hex", "--prefix", "id-")
+    length = int(re.search(r"recommended length +(\d+),", done.output)[1])
+    bound = Decimal(growth_bound(done))
+    listed = re.search(r"to avoid +([\d, ]+) \(", done.output)
     missing = [each for each in range(1, 32) if true_risk(each) > risk]
-    assert true_risk(length) <= bound <= risk, (text, output)
-    assert bound <= true_risk(length) * Decimal("1.000000002"), (text, output)
-    assert [*range(1, length), *map(int, listed[1].split(",") if listed else [])] == missing, (text, output)
+    assert true_risk(length) <= bound <= risk, done
+    assert bound <= true_risk(length) * Decimal("1.000000002"), done
+    assert [*range(1, length), *map(int, listed[1].split(",") if listed else [])] == missing, done
 
 
 def growth_beside_a_pool_of_repeats():
@@ -183,9 +172,9 @@ def growth_beside_a_pool_of_repeats():
 
     truth = sum(many * risk(k) for k, many in enumerate(ways)) / old_size**issued
     future = f"--pattern=[0-9a-f]{{{len(prefix) + length}}}"
-    text, output = run([pool(issued, prefix, letters, length, False)], f"--growth={count}", "--risk=1", future)
-    bound = Fraction(re.search(r"new clash +at most (\S+)", output)[1])
-    assert truth <= bound <= risk(shared) * Fraction("1.000000002"), (text, output, float(truth))
+    done = run([pool(issued, prefix=prefix, alphabet=letters, length=length)], f"--growth={count}", "--risk=1", future)
+    bound = Fraction(growth_bound(done))
+    assert truth <= bound <= risk(shared) * Fraction("1.000000002"), (done, float(truth))
 
 
 for _ in range(40):
