@@ -45,11 +45,11 @@ pub spec fn chance_of_twins(space: Space, scale: Int) -> Int {
 
 // The pairs whose identifiers are both from one pool.
 pub spec fn within(pools: [Pool], scale: Int) -> Int {
-  pools.sum(
-    pool => own_pairs(pool, :possible) * chance_of_match(
-      pool.format.compared, pool.format.compared, scale,
-    ) + own_pairs(pool, :prevented) * chance_of_twins(pool.format.compared, scale)
-  )
+  pools.sum(pool => {
+    space = pool.format.compared
+    own_pairs(pool, :possible) * chance_of_match(space, space, scale)
+      + own_pairs(pool, :prevented) * chance_of_twins(space, scale)
+  })
 }
 
 pub spec fn own_pairs(pool: Pool, duplicates: Duplicates) -> Int {
